@@ -1,0 +1,14 @@
+# Notes
+
+## Open questions
+- **Should a window that's cut short be reported?** The spec doesn't say. Only whole windows are, since a count over 12 days would pass for one over 30. So a list that's shorter than one window has none.
+- **Where do windows of time begin and end?** The items can't show when the records began or stopped, or when the caller's day starts. So the caller names the period to cover.
+- **What are the first window's newcomers?** All of its keys, as if an empty window came before it.
+
+## Rules that always hold
+1. Every count equals a fresh count of that window alone.
+2. A newcomer is in this window and wasn't in the one before, and a departure is the reverse. None is missed or listed twice.
+3. The previous distinct count, plus newcomers, minus departures, equals the new one.
+4. Every tied leader is reported, and where a tie has to be cut or put in order, the key that comes first in the window wins. Hash order never shows.
+5. A window holds exactly the items that I asked for, and no window is skipped, even an empty one.
+6. Input that's out of order is refused before any window is reported, and is never miscounted.
