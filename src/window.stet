@@ -1,0 +1,73 @@
+// One window that slides along a list, and what a caller can ask about it.
+
+import ./spans { Span }
+import ./tally { Id, Tally }
+
+// The keys in one window. It's unique because it holds tables for the whole list, which a caller
+// who kept each window would copy every time.
+pub unique type Window<K: Key + Copy> {
+  // The window holds items[start..end].
+  pub readonly start: Size,
+  pub readonly end: Size,
+
+  // A key's id is its position here. So each item's key is hashed once, however the window moves.
+  known_keys: Set<K>,
+
+  // The id of each item's key, for the whole list.
+  ids: List<Id>,
+  tally: Tally,
+}
+
+// Moves a window to each span in turn, and returns what `report` makes of it there. `report` is
+// also given the span's position. Neither end of a span may be before that of the previous one.
+pub fn slide<T, K: Key + Copy, R: Owned, E>(
+  items: [T],
+  key: fn(T) -> K,
+  spans: [Span],
+  report: fn(Size, Window<K>) -> R fails E,
+) -> List<R> fails E {
+  var window = empty_window(items, key), reports = List<R>()
+  for position, span in spans {
+    window.move_to(span)
+    reports.push(report(position, window))
+  }
+
+  reports
+}
+
+fn empty_window<T, K: Key + Copy>(items: [T], key: fn(T) -> K) -> Window<K> {
+  var known_keys = Set<K>(), ids = List<Id>()
+  for item in items { ids.push(id_of(edit known_keys, key(item))) }
+  tally = Tally.new(known_keys.size)
+  Window { start: 0, end: 0, known_keys, ids, tally }
+}
+
+// Gives the key the next id if it has none.
+fn id_of<K: Key + Copy>(edit known_keys: Set<K>, take key: K) -> Id {
+  if known_keys.position(key) is some(id) { return id }
+  known_keys.put(key)
+  known_keys.size - 1
+}
+
+// Items in a gap between the two windows are in neither, so they're never counted.
+fn Window.move_to(edit self, span: Span) {
+  for id in @ids[max(@end, span.start)..span.end] { @tally.add(id) }
+  for id in @ids[@start..min(@end, span.start)] { @tally.remove(id) }
+  @start = span.start
+  @end = span.end
+}
+
+// Returns how many of the window's items have this key.
+pub fn Window.count_of(self, key: read K) -> Size {
+  id = @known_keys.position(key) else return 0
+  @tally.counts[id]
+}
+
+// Returns how many different keys the window has.
+pub fn Window.distinct_count(self) -> Size { @count_seen_at_least(1) }
+
+// Returns how many of the window's keys occur in it at least `times` times.
+pub fn Window.count_seen_at_least(self, times: Int) -> Size { @tally.at_least(times).size }
+
+// Returns how often the most common key occurs, or 0 if the window is empty.
+pub fn Window.highest_count(self) -> Size { @tally.highest_count() }
