@@ -16,6 +16,10 @@ pub unique type Window<K: Key + Copy> {
   // The id of each item's key, for the whole list.
   ids: List<Id>,
   tally: Tally,
+
+  // What the last move changed.
+  newcomer_ids: List<Id> = [],
+  departure_ids: List<Id> = [],
 }
 
 // Moves a window to each span in turn, and returns what `report` makes of it there. `report` is
@@ -49,12 +53,31 @@ fn id_of<K: Key + Copy>(edit known_keys: Set<K>, take key: K) -> Id {
   known_keys.size - 1
 }
 
-// Items in a gap between the two windows are in neither, so they're never counted.
+// Items enter before any leave. So a key that's in both windows never drops to 0 on the way, and
+// can't be taken for a departure or a newcomer. Items in a gap between the two are never counted.
 fn Window.move_to(edit self, span: Span) {
-  for id in @ids[max(@end, span.start)..span.end] { @tally.add(id) }
-  for id in @ids[@start..min(@end, span.start)] { @tally.remove(id) }
+  enter(edit @tally, @ids[max(@end, span.start)..span.end], edit @newcomer_ids)
+  leave(edit @tally, @ids[@start..min(@end, span.start)], edit @departure_ids)
   @start = span.start
   @end = span.end
+}
+
+// Counts the ids, and sets `newcomers` to those that had no count before.
+fn enter(edit tally: Tally, ids: [Id], edit newcomers: List<Id>) {
+  newcomers.clear()
+  for id in ids {
+    if tally.counts[id] == 0 { newcomers.push(id) }
+    tally.add(id)
+  }
+}
+
+// Stops counting the ids, and sets `departures` to those that have no count left.
+fn leave(edit tally: Tally, ids: [Id], edit departures: List<Id>) {
+  departures.clear()
+  for id in ids {
+    tally.remove(id)
+    if tally.counts[id] == 0 { departures.push(id) }
+  }
 }
 
 // Returns how many of the window's items have this key.
@@ -71,3 +94,13 @@ pub fn Window.count_seen_at_least(self, times: Int) -> Size { @tally.at_least(ti
 
 // Returns how often the most common key occurs, or 0 if the window is empty.
 pub fn Window.highest_count(self) -> Size { @tally.highest_count() }
+
+// Returns the keys that are in this window and weren't in the previous one, in the order that they
+// arrived. In the first window, that's all of them.
+pub fn Window.newcomers(self) -> List<K> { @keys_of(@newcomer_ids) }
+
+// Returns the keys that were in the previous window and aren't in this one, in the order that their
+// last items left.
+pub fn Window.departures(self) -> List<K> { @keys_of(@departure_ids) }
+
+fn Window.keys_of(self, ids: [Id]) -> List<K> { ids.map(id => @known_keys.key_at(id)) }

@@ -31,6 +31,24 @@ test "a size or a step below 1 is refused, even for an empty list" {
   expect distinct_counts(letters, size: 1, step: bad) fails :step_not_positive
 }
 
+// Shows each window as its newcomers and departures, as in "+ab -c".
+fn changes(letters: Str, size: Int, step: Int) -> List<Text> {
+  variety.by_items(letters.char_list(), letter => "{letter}", size, step, window => {
+    "+{window.newcomers().join("")} -{window.departures().join("")}"
+  })
+}
+
+expect changes("abbcd", size: 3, step: 1) == ["+ab -", "+c -a", "+d -"]
+
+test "a key that leaves and comes back in one step is neither a newcomer nor a departure" {
+  expect changes("aba", size: 2, step: 1) == ["+ab -", "+ -"]
+  expect changes("abca", size: 2, step: 2) == ["+ab -", "+c -b"]
+}
+
+test "a key that's only between two windows is never mentioned" {
+  expect changes("abxca", size: 2, step: 3) == ["+ab -", "+c -b"]
+}
+
 data Order { customer: Text, cents: Int }
 
 test "a key can be text, and is worked out once for each item" {

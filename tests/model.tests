@@ -31,11 +31,25 @@ fn expect_fresh_count(window: Window<Letter>, letters: [Letter]) {
   }
 }
 
+fn expect_changes(window: Window<Letter>, previous: [Letter], letters: [Letter]) {
+  newcomers = seen_at_least(letters, 1).filter(letter => not previous.has(letter))
+  expect window.newcomers() == newcomers
+
+  last_seen_first = seen_at_least(previous.reversed(), 1)
+  expect window.departures() == last_seen_first.reversed().filter(letter => not letters.has(letter))
+
+  change = window.newcomers().size - window.departures().size
+  expect Set.of(previous).size + change == window.distinct_count()
+}
+
 fn expect_item_windows(letters: [Letter], size: Int, step: Int) {
-  var start = 0
+  var start = 0, previous = List<Letter>()
   _ = variety.by_items(letters, letter => letter, size, step, window => {
     expect window.start == start and window.end == start + size
-    expect_fresh_count(window, letters[start..start + size])
+    held = letters[start..start + size]
+    expect_fresh_count(window, held)
+    expect_changes(window, previous, held)
+    previous = held
     start += step
   })
 
