@@ -7,6 +7,7 @@ import ./src/spans
 import ./src/window as windows
 
 pub type Window<K: Key + Copy> = windows.Window<K>
+pub type Counted<K> = windows.Counted<K>
 pub type Problem = spans.Problem
 
 // Returns what `report` makes of each window of `size` items. The first begins at the first item,

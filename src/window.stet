@@ -2,9 +2,16 @@
 
 import ./spans { Span }
 import ./tally { Id, Tally }
+import ./upcoming { Upcoming }
 
-// The keys in one window. It's unique because it holds tables for the whole list, which a caller
-// who kept each window would copy every time.
+// A key, and how many of a window's items have it.
+pub data Counted<K> { key: K, count: Size }
+
+// The keys in one window. Their *rank order* puts the most common first, and among keys that tie,
+// the one that first occurs earliest in the window.
+//
+// It's unique because it holds tables for the whole list, which a caller who kept each window would
+// copy every time.
 pub unique type Window<K: Key + Copy> {
   // The window holds items[start..end].
   pub readonly start: Size,
@@ -16,6 +23,7 @@ pub unique type Window<K: Key + Copy> {
   // The id of each item's key, for the whole list.
   ids: List<Id>,
   tally: Tally,
+  upcoming: Upcoming,
 
   // What the last move changed.
   newcomer_ids: List<Id> = [],
@@ -43,7 +51,8 @@ fn empty_window<T, K: Key + Copy>(items: [T], key: fn(T) -> K) -> Window<K> {
   var known_keys = Set<K>(), ids = List<Id>()
   for item in items { ids.push(id_of(edit known_keys, key(item))) }
   tally = Tally.new(known_keys.size)
-  Window { start: 0, end: 0, known_keys, ids, tally }
+  upcoming = Upcoming.new(ids, known_keys.size)
+  Window { start: 0, end: 0, known_keys, ids, tally, upcoming }
 }
 
 // Gives the key the next id if it has none.
@@ -58,6 +67,7 @@ fn id_of<K: Key + Copy>(edit known_keys: Set<K>, take key: K) -> Id {
 fn Window.move_to(edit self, span: Span) {
   enter(edit @tally, @ids[max(@end, span.start)..span.end], edit @newcomer_ids)
   leave(edit @tally, @ids[@start..min(@end, span.start)], edit @departure_ids)
+  @upcoming.pass(@ids, @start, span.start)
   @start = span.start
   @end = span.end
 }
@@ -95,6 +105,28 @@ pub fn Window.count_seen_at_least(self, times: Int) -> Size { @tally.at_least(ti
 // Returns how often the most common key occurs, or 0 if the window is empty.
 pub fn Window.highest_count(self) -> Size { @tally.highest_count() }
 
+// Returns each of the window's keys once, in rank order.
+pub fn Window.keys(self) -> List<K> { @seen_at_least(1) }
+
+// Returns the window's keys that occur in it at least `times` times, in rank order.
+pub fn Window.seen_at_least(self, times: Int) -> List<K> {
+  @keys_of(@in_rank_order(@tally.at_least(times)))
+}
+
+// Returns all the keys that tie for the highest count, in rank order.
+pub fn Window.leaders(self) -> List<K> { @seen_at_least(@highest_count()) }
+
+// Returns the first `limit` keys in rank order, or all of them if there are fewer. Unlike
+// `leaders`, it may cut a tie.
+pub fn Window.most_common(self, limit: Size) -> List<Counted<K>> {
+  last = @tally.at_least(1).first_items(limit).last() else return []
+  ids = @in_rank_order(@tally.at_least(@tally.counts[last]))
+  ids[..min(limit, ids.size)].map(id => Counted {
+    key: @known_keys.key_at(id),
+    count: @tally.counts[id],
+  })
+}
+
 // Returns the keys that are in this window and weren't in the previous one, in the order that they
 // arrived. In the first window, that's all of them.
 pub fn Window.newcomers(self) -> List<K> { @keys_of(@newcomer_ids) }
@@ -104,3 +136,7 @@ pub fn Window.newcomers(self) -> List<K> { @keys_of(@newcomer_ids) }
 pub fn Window.departures(self) -> List<K> { @keys_of(@departure_ids) }
 
 fn Window.keys_of(self, ids: [Id]) -> List<K> { ids.map(id => @known_keys.key_at(id)) }
+
+fn Window.in_rank_order(self, ids: [Id]) -> List<Id> {
+  ids.sorted_by(id => (-@tally.counts[id], @upcoming.first[id]))
+}

@@ -1,6 +1,6 @@
 // Compares the package with a fresh count of each window, which shares no code with it.
 
-import variety { Window }
+import variety { Counted, Window }
 
 // With so few keys, most windows have repeats and ties.
 type Letter = a | b | c | d | e
@@ -17,6 +17,11 @@ fn seen_at_least(letters: [Letter], times: Int) -> List<Letter> {
   found
 }
 
+// The sort is stable, so keys that tie stay in the order of their first items.
+fn ranked(letters: [Letter], times: Int) -> List<Letter> {
+  seen_at_least(letters, times).sorted_by(letter => -occurrences(letters, letter))
+}
+
 fn expect_fresh_count(window: Window<Letter>, letters: [Letter]) {
   for letter in Letter.all {
     expect window.count_of(letter) == occurrences(letters, letter)
@@ -26,8 +31,16 @@ fn expect_fresh_count(window: Window<Letter>, letters: [Letter]) {
 
   highest = letters.map(letter => occurrences(letters, letter)).max() else 0
   expect window.highest_count() == highest
+  expect window.keys() == ranked(letters, 1)
+  expect window.leaders() == seen_at_least(letters, highest)
   for times in -1..=highest + 1 {
     expect window.count_seen_at_least(times) == seen_at_least(letters, times).size
+    expect window.seen_at_least(times) == ranked(letters, times)
+  }
+
+  counted = ranked(letters, 1).map(key => Counted { key, count: occurrences(letters, key) })
+  for limit in 0..=counted.size + 1 {
+    expect window.most_common(limit) == counted.first_items(limit)
   }
 }
 
