@@ -8,6 +8,7 @@ import ./src/window as windows
 
 pub type Window<K: Key + Copy> = windows.Window<K>
 pub type Counted<K> = windows.Counted<K>
+pub type Period = spans.Period
 pub type Problem = spans.Problem
 
 // Returns what `report` makes of each window of `size` items. The first begins at the first item,
@@ -22,4 +23,20 @@ pub fn by_items<T, K: Key + Copy, R: Owned, E>(
   report: fn(Window<K>) -> R fails E,
 ) -> List<R> fails Problem | E {
   windows.slide(items, key, spans.of_items(items.size, size, step), (_, window) => report(window))
+}
+
+// Returns what `report` makes of each period and the window of items whose time falls in it, even
+// if there are none. `Period.windows` makes periods of one length.
+//
+// The items have to be in order of time, and no period may start or end earlier than the one before
+// it. `key` and `time` are called once for each item. If `report` fails, the slide stops there.
+pub fn by_time<T, K: Key + Copy, R: Owned, E>(
+  items: [T],
+  key: fn(T) -> K,
+  time: fn(T) -> Moment,
+  periods: [Period],
+  report: fn(Period, Window<K>) -> R fails E,
+) -> List<R> fails Problem | E {
+  found = spans.of_periods(items.map(time), periods)
+  windows.slide(items, key, found, (position, window) => report(periods[position], window))
 }

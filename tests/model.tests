@@ -1,6 +1,6 @@
 // Compares the package with a fresh count of each window, which shares no code with it.
 
-import variety { Counted, Window }
+import variety { Counted, Period, Window }
 
 // With so few keys, most windows have repeats and ties.
 type Letter = a | b | c | d | e
@@ -80,4 +80,70 @@ test "so does every window of every list of six letters from three" {
       for step in 1..=3 { expect_item_windows(letters, size, step) }
     }
   }
+}
+
+// Times are a few microseconds apart, so that many items tie or fall on a period's edge.
+type Gap = Int where 0 <= it <= 3
+type Advance = Int where 0 <= it <= 9
+data Visit { letter: Letter, at: Moment }
+
+fn visits_after(first: Moment, gaps: [(Letter, Gap)]) -> List<Visit> {
+  var at = first
+  gaps.map(((letter, gap)) => {
+    at += gap * 1us
+    Visit { letter, at }
+  })
+}
+
+fn expect_time_windows(visits: [Visit], periods: [Period]) {
+  var previous = List<Letter>()
+  reported = variety.by_time(
+    visits,
+    visit => visit.letter,
+    visit => visit.at,
+    periods,
+    (period, window) => {
+      held = visits.filter(visit => period.start <= visit.at < period.end)
+      expect visits[window.start..window.end] == held
+
+      letters = held.map(visit => visit.letter)
+      expect_fresh_count(window, letters)
+      expect_changes(window, previous, letters)
+      previous = letters
+      period
+    },
+  )
+
+  expect reported == periods
+}
+
+test "windows that grow, shrink, repeat and jump agree with a fresh count" (
+  first: Moment,
+  gaps: List<(Letter, Gap)>,
+  advances: List<(Advance, Advance)>,
+) {
+  var start = first - 3us, end = start
+  periods = advances.map(((start_by, end_by)) => {
+    start += start_by * 1us
+    end = max(start, end + end_by * 1us)
+    Period { start, end }
+  })
+
+  expect_time_windows(visits_after(first, gaps), periods)
+}
+
+test "windows of one length agree with a fresh count" (
+  gaps: List<(Letter, Gap)>,
+  size: Small,
+  step: Small,
+) {
+  whole = Period { start: Moment.epoch() - 20us, end: Moment.epoch() + 20us }
+  var expected = List<Period>(), start = whole.start
+  while start + size * 1us <= whole.end {
+    expected.push(Period { start, end: start + size * 1us })
+    start += step * 1us
+  }
+
+  expect whole.windows(size * 1us, step * 1us) == expected
+  expect_time_windows(visits_after(Moment.epoch() - 22us, gaps), expected)
 }
