@@ -119,12 +119,28 @@ pub fn Window.leaders(self) -> List<K> { @seen_at_least(@highest_count()) }
 // Returns the first `limit` keys in rank order, or all of them if there are fewer. Unlike
 // `leaders`, it may cut a tie.
 pub fn Window.most_common(self, limit: Size) -> List<Counted<K>> {
+  ids = @in_rank_order(@contenders(limit))
+  ids.first_items(limit)
+    .map(id => Counted { key: @known_keys.key_at(id), count: @tally.counts[id] })
+}
+
+// Returns some ids that include the first `limit` in rank order.
+fn Window.contenders(self, limit: Size) -> List<Id> {
   last = @tally.at_least(1).first_items(limit).last() else return []
-  ids = @in_rank_order(@tally.at_least(@tally.counts[last]))
-  ids[..min(limit, ids.size)].map(id => Counted {
-    key: @known_keys.key_at(id),
-    count: @tally.counts[id],
-  })
+  cutoff = @tally.counts[last]
+  with_ties = @tally.at_least(cutoff)
+
+  // If most keys occur once, nearly all of them tie, and sorting those for each window would be as
+  // slow as counting it afresh. But then the winners are usually among the window's first items.
+  // This search gives up before it has cost more than the sort.
+  var ids = copy @tally.at_least(cutoff + 1)
+  for at in @start..min(@end, @start + with_ties.size) {
+    id = @ids[at]
+    if @tally.counts[id] == cutoff and @upcoming.first[id] == at { ids.push(id) }
+    if ids.size == limit { return ids }
+  }
+
+  with_ties
 }
 
 // Returns the keys that are in this window and weren't in the previous one, in the order that they

@@ -1,0 +1,54 @@
+// Slides large windows over a million items, whose answers are known from how they were made.
+// Counting each window afresh, or sorting each one's ties, would take hours.
+
+import variety { Counted, Period }
+
+const item_count = 1_000_000
+const size = 100_000
+
+fn check(is_right: Bool, what: Str) {
+  if not is_right { panic("wrong {what}") }
+}
+
+fn all_keys_differ(numbers: [Int]) {
+  reports = variety.by_items(numbers, n => n, size, step: 1, window => {
+    check(window.distinct_count() == size, "distinct count")
+    check(window.most_common(2).map(top => top.key) == [window.start, window.start + 1], "tie")
+    if window.start > 0 {
+      check(window.newcomers() == [window.end - 1], "newcomers")
+      check(window.departures() == [window.start - 1], "departures")
+    }
+  })
+
+  check(reports.size == item_count - size + 1, "number of windows")
+}
+
+fn one_key_has_half_the_items(numbers: [Int]) {
+  _ = variety.by_items(numbers, n => if n % 2 == 0 { 0 } else { n }, size, step: 1, window => {
+    check(window.distinct_count() == size / 2 + 1, "distinct count")
+    check(window.leaders() == [0] and window.count_seen_at_least(2) == 1, "leaders")
+    check(window.most_common(1) == [Counted { key: 0, count: size / 2 }], "most common")
+  })
+}
+
+// Someone visits every 30 seconds, and comes back after 50,000 visits. So 30 days have 86,400.
+fn a_year_of_visits(numbers: [Int]) {
+  year = Period { start: Moment.epoch(), end: Moment.epoch() + item_count * 30s }
+  periods = year.windows(size: 30 * 24h, step: 24h)
+  counts = variety.by_time(
+    numbers,
+    n => "visitor {n % 50_000}",
+    n => year.start + n * 30s,
+    periods,
+    (_, window) => { (window.distinct_count(), window.count_seen_at_least(2)) },
+  )
+
+  check(counts == List.filled(318, (50_000, 36_400)), "visitor counts")
+}
+
+fn main() {
+  numbers = List.filled_by(item_count, n => n)
+  all_keys_differ(numbers)
+  one_key_has_half_the_items(numbers)
+  a_year_of_visits(numbers)
+}
