@@ -3,6 +3,8 @@
 
 pub module
 
+must only panic explicitly
+
 import ./src/spans
 import ./src/window as windows
 

@@ -29,6 +29,13 @@ Problem is Shown {
 
 // Returns every run of `size` items that starts at a multiple of `step`.
 pub fn of_items(item_count: Size, size: Int, step: Int) -> List<Span> fails Problem {
+  claim fails == (size <= 0 or step <= 0)
+  claim if succeeds {
+    (every n, span in result { span.start == n * step and span.end == n * step + size })
+      and result.size * step + size > item_count
+      and move_forward(result, item_count)
+  }
+
   if size <= 0 { fail :size_not_positive }
   if step <= 0 { fail :step_not_positive }
   if size > item_count { return [] }
@@ -41,11 +48,28 @@ pub fn of_items(item_count: Size, size: Int, step: Int) -> List<Span> fails Prob
 
 // Returns the span of the times that fall in each period.
 pub fn of_periods(times: [Moment], periods: [Period]) -> List<Span> fails Problem {
+  claim succeeds == (times_are_in_order(times) and periods_are_in_order(periods))
+  claim if succeeds {
+    result.size == periods.size
+      and (every n, span in result { is_span_of(span, periods[n], times) })
+      and move_forward(result, times.size)
+  }
+
   check_times(times)
   check_periods(periods)
 
   var spans = List<Span>(), start: Size = 0, end: Size = 0
-  for period in periods {
+  for at, period in periods {
+    invariant spans.size == at and move_forward(spans, times.size)
+    invariant every n, span in spans { is_span_of(span, periods[n], times) }
+    invariant if at == 0 {
+      start == 0 and end == 0
+    } else {
+      spans[at - 1] == Span { start, end }
+        and splits_at(times, start, periods[at - 1].start)
+        and splits_at(times, end, periods[at - 1].end)
+    }
+
     start = skip_earlier(times, start, period.start)
     end = skip_earlier(times, end, period.end)
     spans.push(Span { start, end })
@@ -55,12 +79,16 @@ pub fn of_periods(times: [Moment], periods: [Period]) -> List<Span> fails Proble
 }
 
 fn check_times(times: [Moment]) fails Problem {
+  claim succeeds == times_are_in_order(times)
+
   for at in 1..times.size {
     if times[at] < times[at - 1] { fail :item_out_of_order(at) }
   }
 }
 
 fn check_periods(periods: [Period]) fails Problem {
+  claim succeeds == periods_are_in_order(periods)
+
   for at, period in periods {
     if period.end < period.start { fail :period_reversed(at) }
     if at > 0 and (period.start < periods[at - 1].start or period.end < periods[at - 1].end) {
@@ -71,6 +99,10 @@ fn check_periods(periods: [Period]) fails Problem {
 
 // Returns the first position from `start` on whose time isn't before `moment`.
 fn skip_earlier(times: [Moment], start: Size, moment: Moment) -> Size {
+  proved require times_are_in_order(times) and start <= times.size
+  proved require every at in 0..start { times[at] < moment }
+  claim start <= result and splits_at(times, result, moment)
+
   var at = start
   while at < times.size and times[at] < moment { at += 1 }
   at
@@ -79,6 +111,21 @@ fn skip_earlier(times: [Moment], start: Size, moment: Moment) -> Size {
 // Returns the periods of length `size` that fit in this one. The first starts with it, and each
 // later one `step` further on.
 pub fn Period.windows(self, size: Duration, step: Duration) -> List<Period> fails Problem {
+  claim fails == (size <= 0s or step <= 0s or @end < @start)
+  claim if succeeds {
+    every n, period in result {
+      period.start.micros() == @start.micros() + n * step.micros()
+        and period.end.micros() == period.start.micros() + size.micros()
+        and period.end <= @end
+    }
+  }
+
+  claim if succeeds {
+    @start.micros() + result.size * step.micros() + size.micros() > @end.micros()
+  }
+
+  claim if succeeds { periods_are_in_order(result) }
+
   if size <= 0s { fail :size_not_positive }
   if step <= 0s { fail :step_not_positive }
   if @end < @start { fail :period_reversed(0) }
@@ -88,4 +135,35 @@ pub fn Period.windows(self, size: Duration, step: Duration) -> List<Period> fail
     start = @start + step * n
     Period { start, end: start + size }
   })
+}
+
+// Whether one window can visit the spans in turn, without either of its ends going back.
+pub spec fn move_forward(spans: [Span], item_count: Int) -> Bool {
+  (every span in spans { span.start <= span.end <= item_count }) and every at in 1..spans.size {
+    spans[at - 1].start <= spans[at].start and spans[at - 1].end <= spans[at].end
+  }
+}
+
+pub spec fn times_are_in_order(times: [Moment]) -> Bool {
+  every later in 0..times.size {
+    every at in 0..later { times[at] <= times[later] }
+  }
+}
+
+pub spec fn periods_are_in_order(periods: [Period]) -> Bool {
+  (every period in periods { period.start <= period.end }) and every at in 1..periods.size {
+    periods[at - 1].start <= periods[at].start and periods[at - 1].end <= periods[at].end
+  }
+}
+
+// Whether the span has just the times that fall in the period.
+pub spec fn is_span_of(span: Span, period: Period, times: [Moment]) -> Bool {
+  every at, time in times {
+    (span.start <= at < span.end) == (period.start <= time < period.end)
+  }
+}
+
+// Whether the times before `position` are just those that are before `moment`.
+spec fn splits_at(times: [Moment], position: Int, moment: Moment) -> Bool {
+  position <= times.size and every at, time in times { (at < position) == (time < moment) }
 }

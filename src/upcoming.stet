@@ -13,8 +13,15 @@ pub type Upcoming {
 }
 
 pub fn Upcoming.new(ids: [Id], id_count: Size) -> Upcoming {
+  proved require every id in ids { id < id_count }
+  claim result.first.size == id_count and result.is_at(ids, 0)
+
   var first = List<Size>.filled(id_count, ids.size), next = List<Size>.filled(ids.size, ids.size)
   for at, id in reverse ids {
+    invariant first.size == id_count and next.size == ids.size
+    invariant every other, found in first { is_first_from(ids, at, other, found) }
+    invariant every later in at..ids.size { is_first_from(ids, later + 1, ids[later], next[later]) }
+
     next[at] = first[id]
     first[id] = at
   }
@@ -24,5 +31,26 @@ pub fn Upcoming.new(ids: [Id], id_count: Size) -> Upcoming {
 
 // Moves past ids[start..end]. Everything before `start` has to have been passed already.
 pub fn Upcoming.pass(edit self, ids: [Id], start: Size, end: Size) {
-  for at in start..end { @first[ids[at]] = @next[at] }
+  proved require start <= end <= ids.size and @is_at(ids, start)
+  claim @first.size == old @first.size and @is_at(ids, end)
+
+  for at in start..end {
+    invariant @first.size == old @first.size and @is_at(ids, at)
+
+    @first[ids[at]] = @next[at]
+  }
+}
+
+// Whether this was made from `ids`, and has passed just the positions before `start`.
+pub spec fn Upcoming.is_at(self, ids: [Id], start: Int) -> Bool {
+  @next.size == ids.size
+    and (every id in ids { id < @first.size })
+    and (every id, found in @first { is_first_from(ids, start, id, found) })
+    and (every at, found in @next { is_first_from(ids, at + 1, ids[at], found) })
+}
+
+pub spec fn is_first_from(ids: [Id], start: Int, id: Int, found: Int) -> Bool {
+  0 <= start <= found <= ids.size
+    and (found == ids.size or ids[found] == id)
+    and every at in start..found { ids[at] != id }
 }
