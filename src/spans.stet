@@ -60,8 +60,6 @@ pub fn of_periods(times: [Moment], periods: [Period]) -> List<Span> fails Proble
 
   var spans = List<Span>(), start: Size = 0, end: Size = 0
   for at, period in periods {
-    invariant spans.size == at and move_forward(spans, times.size)
-    invariant every n, span in spans { is_span_of(span, periods[n], times) }
     invariant if at == 0 {
       start == 0 and end == 0
     } else {

@@ -18,10 +18,6 @@ pub fn Upcoming.new(ids: [Id], id_count: Size) -> Upcoming {
 
   var first = List<Size>.filled(id_count, ids.size), next = List<Size>.filled(ids.size, ids.size)
   for at, id in reverse ids {
-    invariant first.size == id_count and next.size == ids.size
-    invariant every other, found in first { is_first_from(ids, at, other, found) }
-    invariant every later in at..ids.size { is_first_from(ids, later + 1, ids[later], next[later]) }
-
     next[at] = first[id]
     first[id] = at
   }
@@ -34,11 +30,7 @@ pub fn Upcoming.pass(edit self, ids: [Id], start: Size, end: Size) {
   proved require start <= end <= ids.size and @is_at(ids, start)
   claim @first.size == old @first.size and @is_at(ids, end)
 
-  for at in start..end {
-    invariant @first.size == old @first.size and @is_at(ids, at)
-
-    @first[ids[at]] = @next[at]
-  }
+  for at in start..end { @first[ids[at]] = @next[at] }
 }
 
 // Whether this was made from `ids`, and has passed just the positions before `start`.

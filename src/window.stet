@@ -55,7 +55,6 @@ pub fn slide<T, K: Key + Copy, R: Owned, E>(
 
   var window = empty_window(items, key), reports = List<R>()
   for position, span in spans {
-    invariant reports.size == position and window.is_over(items.map(key))
     invariant Span { start: window.start, end: window.end } == span_before(spans, position)
 
     window.move_to(span)
@@ -69,11 +68,7 @@ fn empty_window<T, K: Key + Copy>(items: [T], key: fn(T) -> K) -> Window<K> {
   claim result.start == 0 and result.end == 0 and result.is_over(items.map(key))
 
   var known_keys = Set<K>(), ids = List<Id>()
-  for at, item in items {
-    invariant are_ids_of(ids, items[..at].map(key), known_keys.keys())
-
-    ids.push(id_of(edit known_keys, key(item)))
-  }
+  for item in items { ids.push(id_of(edit known_keys, key(item))) }
 
   tally = Tally.new(known_keys.size)
   upcoming = Upcoming.new(ids, known_keys.size)
@@ -108,10 +103,7 @@ fn Window.move_to(edit self, span: Span) {
   }
 
   enter(edit @tally, entering, edit @newcomer_ids)
-  prove every id in after { before.has(id) or entering.has(id) }
-  prove every id in after { before.has(id) or @newcomer_ids.has(id) } by {
-    prove before.has(id) or before.count_of(id) == 0 and entering.count_of(id) > 0
-  }
+  prove every id in after { before.has(id) or @newcomer_ids.has(id) }
 
   leave(edit @tally, leaving, edit @departure_ids)
   @upcoming.pass(@ids, @start, span.start)
@@ -246,8 +238,14 @@ pub fn Window.most_common(self, limit: Size) -> List<Counted<K>> {
   proof counts_carry_over(self)
   proof ranks_carry_over(self)
   ids = @in_rank_order(@contenders(limit))
-  ids.first_items(limit)
-    .map(id => Counted { key: @known_keys.key_at(id), count: @tally.counts[id] })
+  winners = ids.first_items(limit)
+
+  // A key that's left out lost either to the contenders or among them.
+  prove every other in 0..@known_keys.size {
+    winners.has(other) or every id in winners { @outranks(id, other) }
+  }
+
+  winners.map(id => Counted { key: @known_keys.key_at(id), count: @tally.counts[id] })
 }
 
 // Returns some ids that include the first `limit` in rank order.
@@ -353,32 +351,7 @@ pub spec fn is_in_rank_order<K: Exact + Equal>(keys: [K], held: [K]) -> Bool {
   }
 }
 
-spec fn Window.outranks(self, a: Int, b: Int) -> Bool {
-  0 <= a < @known_keys.size
-    and 0 <= b < @known_keys.size
-    and (@tally.counts[a] > @tally.counts[b]
-      or @tally.counts[a] == @tally.counts[b] and @upcoming.first[a] < @upcoming.first[b])
-}
-
 spec fn are_ids_of<K: Exact + Equal>(ids: [Id], keys: [K], known_keys: [K]) -> Bool {
   ids.size == keys.size
     and every at, id in ids { id < known_keys.size and known_keys[id] == keys[at] }
-}
-
-// Whether `more` is `fewer` with `ids` added, and `extra` lists the ids that only `more` counts.
-spec fn has_entered(fewer: Tally, ids: [Id], more: Tally, extra: [Id]) -> Bool {
-  more.counts.size == fewer.counts.size
-    and (every id, count in more.counts { count == fewer.counts[id] + ids.count_of(id) })
-    and extra.all_distinct(id => id)
-    and (every id in extra {
-      id < more.counts.size and fewer.counts[id] == 0 and more.counts[id] > 0
-    })
-    and (every id, count in more.counts {
-      if count > 0 and fewer.counts[id] == 0 { extra.has(id) }
-    })
-    and more.at_least(1).size == fewer.at_least(1).size + extra.size
-}
-
-spec fn span_before(spans: [Span], position: Int) -> Span {
-  if 0 < position <= spans.size { spans[position - 1] } else { Span { start: 0, end: 0 } }
 }

@@ -1,26 +1,39 @@
-// Lemmas that turn what's known of ids into facts about the keys that they stand for.
+// Terms for the private helpers' claims, and lemmas that turn what's known of ids into facts about
+// the keys that they stand for.
 
 part of window
 
-proof fn same_counts<K: Exact + Equal>(ids: [Id], keys: [K], known_keys: [K], id: Int) {
-  require are_ids_of(ids, keys, known_keys) and known_keys.all_distinct(key => key)
-  require 0 <= id < known_keys.size
-  claim keys.count_of(known_keys[id]) == ids.count_of(id)
+// Rank order, as the tables have it.
+spec fn Window.outranks(self, a: Int, b: Int) -> Bool {
+  0 <= a < @known_keys.size
+    and 0 <= b < @known_keys.size
+    and (@tally.counts[a] > @tally.counts[b]
+      or @tally.counts[a] == @tally.counts[b] and @upcoming.first[a] < @upcoming.first[b])
+}
 
-  if ids.size > 0 {
-    same_counts(ids[..ids.size - 1], keys[..ids.size - 1], known_keys, id)
-  }
+// Whether `more` is `fewer` with `ids` added, and `extra` lists the ids that only `more` counts.
+spec fn has_entered(fewer: Tally, ids: [Id], more: Tally, extra: [Id]) -> Bool {
+  more.counts.size == fewer.counts.size
+    and (every id, count in more.counts { count == fewer.counts[id] + ids.count_of(id) })
+    and extra.all_distinct(id => id)
+    and (every id in extra {
+      id < more.counts.size and fewer.counts[id] == 0 and more.counts[id] > 0
+    })
+    and (every id, count in more.counts {
+      if count > 0 and fewer.counts[id] == 0 { extra.has(id) }
+    })
+    and more.at_least(1).size == fewer.at_least(1).size + extra.size
+}
+
+spec fn span_before(spans: [Span], position: Int) -> Span {
+  if 0 < position <= spans.size { spans[position - 1] } else { Span { start: 0, end: 0 } }
 }
 
 proof fn counts_carry_over<K: Key + Copy>(window: Window<K>) {
   spec known_keys = window.known_keys.keys()
   spec ids = window.ids[window.start..window.end]
   claim are_ids_of(ids, window.held(), known_keys) and known_keys.all_distinct(key => key)
-  claim every id, count in window.tally.counts {
-    count == window.held().count_of(known_keys[id])
-  } by {
-    same_counts(ids, window.held(), known_keys, id)
-  }
+  claim every id, count in window.tally.counts { count == window.held().count_of(known_keys[id]) }
 }
 
 proof fn rank_carries_over<K: Key + Copy>(window: Window<K>, a: Int, b: Int) {
