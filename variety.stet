@@ -3,8 +3,6 @@
 
 pub module
 
-must only panic explicitly
-
 import ./src/spans
 import ./src/window as windows
 
