@@ -12,3 +12,10 @@
 4. Every tied leader is reported, and where a tie has to be cut or put in order, the key that comes first in the window wins. Hash order never shows.
 5. A window holds exactly the items that I asked for, and no window is skipped, even an empty one.
 6. Input that's out of order is refused before any window is reported, and is never miscounted.
+
+## Other rules
+- Asking for the keys seen at least 0 times, or fewer, gives the window's own keys, as 1 does.
+- An empty window has no leaders, and all of the previous window's keys are its departures.
+- "The previous window" is the last one reported. A key that's only in a gap between two is never mentioned.
+- Items outside every period aren't counted, but still have to be in order.
+- `most_common` takes a Size, so a negative limit is the caller's bug, and panics.

@@ -1,2 +1,86 @@
 # variety
 Gives the distinct count, most common keys, newcomers and departures for every sliding window of a list.
+
+Daily counts of visitors can't be added up to give the number of different visitors in thirty days, and counting every window afresh is slow. This package slides across the list once, and updates its tallies as items enter and leave.
+
+Add it to a Stet project with `stet add PATH/TO/THIS/FOLDER stats/variety`.
+
+## Windows of items
+You pass the items, a function that gives an item's key, and a function that says what you want from each window. You get back a list of its answers. A key can be anything that a Map accepts, such as a number, text, a tuple or a record. An answer has to own its data, so use Text and not Str for keys that you return.
+
+```stet
+import stats/variety
+
+test "every three orders" {
+  orders = ["tea", "tea", "jam", "bun", "jam"]
+  reports = variety.by_items(orders, order => order, size: 3, step: 1, window => {
+    (window.distinct_count(), window.leaders().join(" "))
+  })
+
+  expect reports == [(2, "tea"), (3, "tea jam bun"), (2, "jam")]
+}
+```
+
+The first window begins at the first item, and only whole windows are reported. A step may be larger than the size, which leaves gaps.
+
+## Windows of time
+```stet
+import stats/variety { Period }
+
+data Visit { visitor: Text, at: Moment }
+
+// Returns the number of different visitors in each 30 days of `year`, moving a day at a time.
+fn monthly_visitors(visits: [Visit], year: Period) -> List<Size> {
+  periods = year.windows(size: 30 * 24h, step: 24h)
+  variety.by_time(visits, visit => visit.visitor, visit => visit.at, periods, (_, window) => {
+    window.distinct_count()
+  })
+}
+```
+
+A `Period { start, end }` includes its start and not its end. Every period is reported, even one with no items. The items have to be in order of time, and may tie.
+
+`windows` makes the whole periods of one length that fit in a longer one. You can also list your own, such as calendar months, local days, or the five minutes before each item. They may overlap or leave gaps, so long as none starts or ends earlier than the one before it.
+
+demo/main.stet is a complete program.
+
+## What a window tells you
+| Call | What it gives | Its cost |
+|-|-|-|
+| `distinct_count()` | How many different keys there are | Constant |
+| `count_seen_at_least(times)` | How many of them occur at least that often | Constant |
+| `highest_count()` | How often the most common key occurs, or 0 | Constant |
+| `count_of(key)` | How often one key occurs | One hash lookup |
+| `keys()` | Each key, once | Sorts its answer |
+| `seen_at_least(times)` | The keys that occur at least that often | Sorts its answer |
+| `leaders()` | All the keys that tie for the highest count | Sorts its answer |
+| `most_common(limit)` | The top keys, each as `Counted { key, count }` | Sorts its answer, and at worst all that tie with the last |
+| `newcomers()` | The keys that the previous window didn't have, in the order they arrived | Copies its answer |
+| `departures()` | The previous window's keys that this one doesn't have, in the order their last items left | Copies its answer |
+| `start`, `end` | The window is `items[start..end]` | Constant |
+
+**Ties.** `keys`, `seen_at_least`, `leaders` and `most_common` put the most common key first. Among keys that tie, the one that first occurs earliest in the window comes first. Only `most_common` ever cuts a tie, and by that same rule.
+
+All of the first window's keys are newcomers. The slide takes constant time for each item, however large the window is, and uses memory in proportion to the whole list.
+
+## Failures
+A call fails with a `variety.Problem`, before it has reported any window. A number is the position of the first item or period that's at fault.
+
+| Problem | When |
+|-|-|
+| `:size_not_positive`, `:step_not_positive` | A size or a step is 0 or less |
+| `:item_out_of_order(n)` | An item's time is earlier than that of the item before it |
+| `:period_out_of_order(n)` | A period starts or ends earlier than the one before it |
+| `:period_reversed(n)` | A period ends before it starts. From `windows`, n is 0 |
+
+If your own report function fails, the slide stops and passes that failure on.
+
+## What's proved, and what's tested
+These are proved for every list, with Int keys and a key function that has no side effects:
+- Every count equals a fresh count of that window alone, and `keys`, `seen_at_least` and `leaders` list just the keys that they should, once each.
+- Those lists follow the rule for ties, and `most_common` gives the first keys in that order.
+- The newcomers and departures are just the keys that appeared and vanished, once each. The previous distinct count, plus newcomers, minus departures, equals the new one.
+- Every window that was asked for is reported, in order, and counts just the items that are in it.
+- Input is refused exactly when it has one of the problems above.
+
+Other types of key run the same code, and a release of your program spends a few seconds proving part of it again for each type. The proofs cover calls that return, and indexes are still checked at run time. The order of newcomers and departures, which problem and position a failure names, and that nothing is reported before a refusal are only tested. The tests also compare every answer with a fresh count, and test/large.stet slides over a million items. The costs in the table aren't proved.
