@@ -2,6 +2,7 @@
 // Counting each window afresh, or sorting each one's ties, would take hours.
 
 import variety { Counted, Period }
+import /tests/plain
 
 const item_count = 1_000_000
 const size = 100_000
@@ -46,9 +47,22 @@ fn a_year_of_visits(numbers: [Int]) {
   check(counts == List.filled(318, (50_000, 36_400)), "visitor counts")
 }
 
+// These are long enough to reach the code that only runs on large windows.
+fn skewed_names_agree_with_a_plain_count(window_size: Int, step: Int) {
+  names = plain.skewed_names(seed: 1, window_size + 3 * step + 17, name_count: 500_000)
+  var previous = List<Text>()
+  _ = variety.by_items(names, name => name, window_size, step, window => {
+    held = names[window.start..window.end]
+    if plain.disagreement(window, held, previous) is some(call) { check(false, call) }
+    previous = held
+  })
+}
+
 fn main() {
   numbers = List.filled_by(item_count, n => n)
   all_keys_differ(numbers)
   one_key_has_half_the_items(numbers)
   a_year_of_visits(numbers)
+  skewed_names_agree_with_a_plain_count(window_size: 300_000, step: 90_000)
+  skewed_names_agree_with_a_plain_count(window_size: 70_000, step: 110_000)
 }

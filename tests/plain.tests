@@ -1,0 +1,21 @@
+import variety
+
+type WindowSize = Int where 1 <= it <= 200
+type NameCount = Int where 1 <= it <= 1000
+
+test "longer windows of skewed names agree with a plain count" (
+  seed: Int,
+  name_count: NameCount,
+  size: WindowSize,
+  step: WindowSize,
+) {
+  names = skewed_names(seed, size + 6 * step, name_count)
+  var previous = List<Text>()
+  reports = variety.by_items(names, name => name, size, step, window => {
+    held = names[window.start..window.end]
+    expect disagreement(window, held, previous) is none
+    previous = held
+  })
+
+  expect reports.size == 7
+}
