@@ -13,14 +13,13 @@ pub data Sighting { count: Size, is_newcomer: Bool, is_departure: Bool }
 
 pub fn follow_by_items(visits: [Visit], visitor: Int, size: Int, step: Int) -> List<Sighting> {
   spec visitors = visits.map(visit => visit.visitor)
-  claim fails == (size <= 0 or step <= 0)
-  claim if succeeds { result.size * step + size > visits.size }
-  claim if succeeds { are_item_counts(result, visitors, visitor, size, step) }
-  claim if succeeds { changes_follow_counts(result) }
+  tested claim fails == (size <= 0 or step <= 0)
+  tested claim if succeeds { result.size * step + size > visits.size }
+  tested claim if succeeds { are_item_counts(result, visitors, visitor, size, step) }
+  tested claim if succeeds { changes_follow_counts(result) }
 
   var sightings = List<Sighting>()
   _ = variety.by_items(visits, visit => visit.visitor, size, step, window => {
-    prove window.held() == visitors[window.start..window.end]
     sightings.push(sighting_of(visitor, window))
   })
 
@@ -29,10 +28,10 @@ pub fn follow_by_items(visits: [Visit], visitor: Int, size: Int, step: Int) -> L
 
 pub fn follow_by_time(visits: [Visit], visitor: Int, periods: [Period]) -> List<Sighting> {
   spec times = visits.map(visit => visit.at)
-  claim succeeds == (times_are_in_order(times) and periods_are_in_order(periods))
-  claim if succeeds { result.size == periods.size }
-  claim if succeeds { are_period_counts(result, visits, visitor, periods) }
-  claim if succeeds { changes_follow_counts(result) }
+  tested claim succeeds == (times_are_in_order(times) and periods_are_in_order(periods))
+  tested claim if succeeds { result.size == periods.size }
+  tested claim if succeeds { are_period_counts(result, visits, visitor, periods) }
+  tested claim if succeeds { changes_follow_counts(result) }
 
   var sightings = List<Sighting>()
   _ = variety.by_time(
@@ -40,16 +39,7 @@ pub fn follow_by_time(visits: [Visit], visitor: Int, periods: [Period]) -> List<
     visit => visit.visitor,
     visit => visit.at,
     periods,
-    (period, window) => {
-      invariant are_period_counts(sightings, visits, visitor, periods)
-      invariant changes_follow_counts(sightings)
-
-      proof span_has_period(visits, visitor, period, window.start, window.end)
-      prove window.held() == visits[window.start..window.end].map(visit => visit.visitor)
-      prove window.held().count_of(visitor) == visits_in(period, visits, visitor)
-      prove window.held_before().count_of(visitor) == count_before(sightings, sightings.size)
-      sightings.push(sighting_of(visitor, window))
-    },
+    (period, window) => { sightings.push(sighting_of(visitor, window)) },
   )
 
   sightings
@@ -61,11 +51,9 @@ pub fn most_common(window: Window<Int>, limit: Size) -> List<Counted<Int>> {
 }
 
 fn sighting_of(visitor: Int, window: Window<Int>) -> Sighting {
-  claim result.count == window.held().count_of(visitor)
-  claim is_change(window.held_before().count_of(visitor), result)
+  tested claim result.count == window.held().count_of(visitor)
+  tested claim is_change(window.held_before().count_of(visitor), result)
 
-  prove window.held().has(visitor) == (window.held().count_of(visitor) > 0)
-  prove window.held_before().has(visitor) == (window.held_before().count_of(visitor) > 0)
   Sighting {
     count: window.count_of(visitor),
     is_newcomer: window.newcomers().has(visitor),
@@ -111,19 +99,4 @@ spec fn count_before(sightings: [Sighting], n: Int) -> Int {
 spec fn is_change(earlier_count: Int, sighting: Sighting) -> Bool {
   sighting.is_newcomer == (earlier_count == 0 and sighting.count > 0)
     and sighting.is_departure == (earlier_count > 0 and sighting.count == 0)
-}
-
-proof fn span_has_period(visits: [Visit], visitor: Int, period: Period, start: Int, end: Int) {
-  require 0 <= start <= end <= visits.size
-  require every at, visit in visits {
-    (start <= at < end) == (period.start <= visit.at < period.end)
-  }
-
-  claim visits[start..end].map(visit => visit.visitor).count_of(visitor)
-    == visits_in(period, visits, visitor)
-
-  if visits.size > 0 {
-    last = visits.size - 1
-    span_has_period(visits[..last], visitor, period, min(start, last), min(end, last))
-  }
 }

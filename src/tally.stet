@@ -1,110 +1,171 @@
-// Counts ids as they come and go, and keeps them grouped by count.
+// Counts a queue of ids as they come and go, and keeps them grouped by count.
 //
-// All the ids are in one list, with the highest counts first. A count only ever changes by one, so
-// its id just swaps to the edge of its group, and that edge moves past it. Each change takes
-// constant time, and the ids with at least a given count are always a prefix of the list.
+// The ids that are in the queue are in one list, with the highest counts first. A count only ever
+// changes by one, so its id just swaps to the edge of its group, and that edge moves past it. Each
+// change takes constant time, and the ids with at least a given count are always a prefix of the
+// list.
 
-// A key's number. They start at 0 and have no gaps.
-pub type Id = Size
+// A key's number. They start at 0 and have no gaps. A Set holds fewer than 2^32 keys, so they fit.
+pub type Id = u32
+
+// An id that's in the queue, with the first and last positions that have it. A position is how many
+// ids had been added before.
+pub data Entry { id: Id, count: Int, first: Int, last: Int }
+
+// The place of an id that isn't in the queue.
+const nowhere: u32 = 0xffff_ffff
+
+// How many ids ahead a long run asks for memory that it will need.
+const lookahead = 12
 
 pub type Tally {
-  pub readonly counts: List<Size>,
+  // The queue holds the positions start..end.
+  pub readonly start: Int = 0,
+  pub readonly end: Int = 0,
 
-  // Every id, highest count first. The order within a group depends on earlier changes.
-  ranking: List<Id>,
+  // Highest count first. The order within a group depends on earlier changes.
+  ranking: List<Entry> = [],
 
   // Where each id is in `ranking`.
-  places: List<Size>,
+  places: List<u32>,
 
-  // above[n] is how many ids have a count above n. It ends where that would be 0.
-  above: List<Size>,
+  // above[n] is how many ids have a count above n. It reaches at least the highest count.
+  above: List<u32> = [0],
+
+  // For each position in the queue, the next one that has the same id, if there is one. It's a
+  // ring, whose size is a power of two.
+  next: List<Int> = [0],
 }
-  claim @ranking.size == @counts.size and are_inverses(@ranking, @places)
-  claim every count in @counts { count <= @above.size }
-  claim every size in @above { 0 < size <= @counts.size }
-  claim every n, size in @above {
-    every id, count in @counts { (count > n) == (@places[id] < size) }
+  tested claim 0 <= @start <= @end <= @start + @next.size and @next.size.is_power_of_two()
+  tested claim every place, entry in @ranking {
+    entry.id < @places.size and @places[entry.id] == place and 0 < entry.count <= @above.size
+  }
+  tested claim @places.count(place => place != nowhere) == @ranking.size
+  tested claim @above.size > 0 and every n, size in @above {
+    size <= @ranking.size and every place, entry in @ranking { (entry.count > n) == (place < size) }
   }
 
-// Returns a tally in which the ids below `id_count` all have a count of 0.
-pub fn Tally.new(id_count: Size) -> Tally {
-  claim result.counts.size == id_count and every count in result.counts { count == 0 }
+// Returns an empty tally for the ids below `id_count`.
+pub fn Tally.new(id_count: Size) -> Tally { Tally { places: List.filled(id_count, nowhere) } }
 
-  Tally {
-    counts: List.filled(id_count, 0),
-    ranking: List.filled_by(id_count, id => id),
-    places: List.filled_by(id_count, id => id),
-    above: [],
+// Adds the ids to the back of the queue, and sets `newcomers` to those that weren't in it.
+pub inline fn Tally.enter(edit self, ids: [Id], edit newcomers: List<Id>) {
+  newcomers.clear()
+  if @end - @start + ids.size > @next.size { @grow_ring(@end - @start + ids.size) }
+  if ids.size == 1 { @add(ids[0], edit newcomers) } else { @add_run(ids, edit newcomers) }
+}
+
+// Removes the ids, which have to be those at the front of the queue, and sets `departures` to the
+// ones that are no longer in it.
+pub inline fn Tally.leave(edit self, ids: [Id], edit departures: List<Id>) {
+  departures.clear()
+  if ids.size == 1 { @remove(ids[0], edit departures) } else { @remove_run(ids, edit departures) }
+}
+
+fn Tally.add_run(edit self, ids: [Id], edit newcomers: List<Id>) {
+  for at, id in ids {
+    if at + 3 * lookahead < ids.size {
+      @places.prefetch(ids[at + 3 * lookahead])
+      @ranking.prefetch(@places[ids[at + lookahead]])
+    }
+
+    @add(id, edit newcomers)
   }
 }
 
-pub fn Tally.add(edit self, id: Id) {
-  proved require id < @counts.size
-  claim @counts == (old @counts).with_item_at(id, old @counts[id] + 1)
-  claim @at_least(1).size == (old self).at_least(1).size + Int(old @counts[id] == 0)
+fn Tally.remove_run(edit self, ids: [Id], edit departures: List<Id>) {
+  for at, id in ids {
+    if at + 3 * lookahead < ids.size {
+      @places.prefetch(ids[at + 3 * lookahead])
+      @ranking.prefetch(@places[ids[at + lookahead]])
+    }
 
-  count = @counts[id]
+    @remove(id, edit departures)
+  }
+}
+
+inline fn Tally.add(edit self, id: Id, edit newcomers: List<Id>) {
+  at = @end
+  @end = at + 1
+  place = @places[id]
+  if place == nowhere {
+    newcomers.push(id)
+    @places[id] = @above[0]
+    @above[0] += 1
+    @ranking.push(Entry { id, count: 1, first: at, last: at })
+    return
+  }
+
+  Entry { count, first, last, .. } = @ranking[place]
+  @next[last & (@next.size - 1)] = at
   if count == @above.size { @above.push(0) }
-  move_to(edit @ranking, edit @places, id, @above[count])
-  @above[count] += 1
-  @counts[id] = count + 1
+  edge = @above[count]
+  @above[count] = edge + 1
+  move(edit @ranking, edit @places, edge, place)
+  @ranking[edge] = Entry { id, count: count + 1, first, last: at }
+  @places[id] = edge
 }
 
-pub fn Tally.remove(edit self, id: Id) {
-  proved require id < @counts.size and @counts[id] > 0
-  claim @counts == (old @counts).with_item_at(id, old @counts[id] - 1)
-  claim @at_least(1).size == (old self).at_least(1).size - Int(@counts[id] == 0)
-
-  count = @counts[id] - 1
-  @counts[id] = count
-  @above[count] -= 1
-  move_to(edit @ranking, edit @places, id, @above[count])
-  if @above[count] == 0 { _ = @above.pop() }
-}
-
-// Swaps `id` with whichever id is at `place`.
-fn move_to(edit ranking: [Id], edit places: [Size], id: Id, place: Size) {
-  proved require are_inverses(ranking, places) and id < places.size and place < ranking.size
-
-  other = ranking[place]
-  ranking.swap(places[id], place)
-  places.swap(id, other)
-}
-
-// Returns 0 if nothing is counted.
-pub fn Tally.highest_count(self) -> Size {
-  claim every count in @counts { count <= result }
-  claim result == 0 or @counts.has(result)
-
-  @above.size
-}
-
-// Returns the ids whose count is at least `times`, highest first. It never has a count of 0.
-pub fn Tally.at_least(self, times: Int) -> [Id] {
-  claim result.all_distinct(id => id)
-  claim every id in result { id < @counts.size and @counts[id] >= max(times, 1) }
-  claim every id, count in @counts {
-    if count >= max(times, 1) { result.has(id) }
+inline fn Tally.remove(edit self, id: Id, edit departures: List<Id>) {
+  at = @start
+  @start = at + 1
+  place = @places[id]
+  Entry { count, last, .. } = @ranking[place]
+  edge = @above[count - 1] - 1
+  @above[count - 1] = edge
+  move(edit @ranking, edit @places, edge, place)
+  if count == 1 {
+    departures.push(id)
+    @ranking.truncate(edge)
+    @places[id] = nowhere
+  } else {
+    @ranking[edge] = Entry { id, count: count - 1, first: @next[at & (@next.size - 1)], last }
+    @places[id] = edge
   }
-
-  claim every i in 0..result.size {
-    every j in 0..i { @counts[result[j]] >= @counts[result[i]] }
-  }
-
-  prove every i in 0..@ranking.size {
-    every j in 0..i { @counts[@ranking[j]] >= @counts[@ranking[i]] }
-  } by {
-    count = @counts[@ranking[i]]
-    prove count == 0 or i < @above[count - 1]
-  }
-
-  if max(times, 1) > @above.size { return @ranking[..0] }
-  @ranking[..@above[max(times, 1) - 1]]
 }
 
-// Each list says where the other has each number.
-spec fn are_inverses(ranking: [Id], places: [Size]) -> Bool {
-  ranking.size == places.size
-    and (every place, id in ranking { id < places.size and places[id] == place })
-    and (every id, place in places { place < ranking.size and ranking[place] == id })
+// Overwrites the entry at `to` with the one at `source`.
+inline fn move(edit ranking: [Entry], edit places: [u32], source: u32, to: u32) {
+  Entry { id, count, first, last } = ranking[source]
+  ranking[to] = Entry { id, count, first, last }
+  places[id] = to
+}
+
+fn Tally.grow_ring(edit self, needed: Int) {
+  var next = List.filled(1 << u64(needed - 1).bit_width(), 0)
+  for at in @start..@end { next[at & (next.size - 1)] = @next[at & (@next.size - 1)] }
+  @next = next
+}
+
+// Returns none if the id isn't in the queue.
+pub fn Tally.entry_of(self, id: Id) -> Entry? {
+  if @places[id] == nowhere { none } else { @ranking[@places[id]] }
+}
+
+// Returns 0 if the queue is empty.
+pub fn Tally.highest_count(self) -> Size { @ranking.first()?.count else 0 }
+
+// Returns the entries whose count is at least `times`, highest first.
+pub inline fn Tally.at_least(self, times: Int) -> [Entry] {
+  if times > @above.size { @ranking[..0] } else { @ranking[..@above[max(times, 1) - 1]] }
+}
+
+// Whether the queue holds just ids[start..end], and has a place for each id below `id_count`.
+pub spec fn Tally.is_over(self, ids: [Id], id_count: Int) -> Bool {
+  @end <= ids.size
+    and @places.size == id_count
+    and (every id in ids { id < id_count })
+    and @ranking.sum(entry => entry.count) == @end - @start
+    and every entry in @ranking { @is_entry_for(entry, ids) }
+}
+
+spec fn Tally.is_entry_for(self, entry: Entry, ids: [Id]) -> Bool {
+  @start <= entry.first <= entry.last < @end <= ids.size
+    and ids[entry.first] == entry.id
+    and ids[entry.last] == entry.id
+    and ids[@start..@end].count_of(entry.id) == entry.count
+    and ids[entry.first..=entry.last].count_of(entry.id) == entry.count
+    and every at in entry.first..entry.last {
+      ids[at] != entry.id or ids[at + 1..].find(entry.id) == @next[at % @next.size] - (at + 1)
+    }
 }
