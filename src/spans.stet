@@ -106,6 +106,20 @@ fn skip_earlier(times: [Moment], start: Size, moment: Moment) -> Size {
   at
 }
 
+// Returns the runs of items that are in any of the spans, which have to move forward.
+pub fn covered_by(spans: [Span]) -> List<Span> {
+  var runs = List<Span>()
+  for span in spans {
+    if edit runs.last() is some(run) and span.start <= run.end {
+      run.end = span.end
+    } else {
+      runs.push(span)
+    }
+  }
+
+  runs
+}
+
 // Returns the periods of length `size` that fit in this one. The first starts with it, and each
 // later one `step` further on.
 pub fn Period.windows(self, size: Duration, step: Duration) -> List<Period> fails Problem {

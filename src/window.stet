@@ -1,6 +1,7 @@
 // One window that slides along a list, and what a caller can ask about it.
 
-import ./spans { Span, move_forward }
+import ./numbering { Numbering }
+import ./spans { Span, covered_by, move_forward }
 import ./tally { Entry, Id, Tally }
 
 // A key, and how many of a window's items have it.
@@ -16,11 +17,8 @@ pub unique type Window<K: Key + Copy> {
   pub readonly start: Size,
   pub readonly end: Size,
 
-  // A key's id is its position here. So each item's key is hashed once, however the window moves.
-  known_keys: Set<K>,
-
-  // The id of each key that a window holds, in order. The tally's positions are in this list.
-  ids: List<Id>,
+  // The items that some window holds. The tally's positions are in its list of ids.
+  numbering: Numbering<K>,
   tally: Tally,
 
   // What the last move changed.
@@ -30,10 +28,19 @@ pub unique type Window<K: Key + Copy> {
   // Where the tally was before that move.
   previous: Span = Span { start: 0, end: 0 },
 }
-  tested claim @tally.is_over(@ids, @known_keys.size) and @end - @start == @tally.end - @tally.start
-  tested claim @previous.start <= @previous.end <= @ids.size
-  tested claim is_difference(@newcomer_ids, @held_ids(), @ids[@previous.start..@previous.end])
-  tested claim is_difference(@departure_ids, @ids[@previous.start..@previous.end], @held_ids())
+  tested claim @tally.is_over(@numbering.ids, @numbering.keys.size)
+    and @end - @start == @tally.end - @tally.start
+  tested claim @previous.start <= @previous.end <= @numbering.ids.size
+  tested claim is_difference(
+    @newcomer_ids,
+    @held_ids(),
+    @numbering.ids[@previous.start..@previous.end],
+  )
+  tested claim is_difference(
+    @departure_ids,
+    @numbering.ids[@previous.start..@previous.end],
+    @held_ids(),
+  )
 
 // Moves a window to each span in turn, and returns what `report` makes of it there. `report` is
 // also given the span's position. Neither end of a span may be before that of the previous one.
@@ -46,7 +53,9 @@ pub fn slide<T, K: Key + Copy, R: Owned, E>(
   proved require move_forward(spans, items.size)
   tested claim if succeeds { result.size == spans.size }
 
-  var window = empty_window(items, key, spans), reports = List<R>()
+  numbered = numbering.of(items, key, covered_by(spans))
+  tally = Tally.new(numbered.keys.size)
+  var window = Window { start: 0, end: 0, numbering: numbered, tally }, reports = List<R>()
   for position, span in spans {
     window.move_to(span)
     reports.push(report(position, window))
@@ -55,43 +64,17 @@ pub fn slide<T, K: Key + Copy, R: Owned, E>(
   reports
 }
 
-// `key` is called on every item, as callers are promised, but an item that no window holds is given
-// no id.
-fn empty_window<T, K: Key + Copy>(items: [T], key: fn(T) -> K, spans: [Span]) -> Window<K> {
-  var known_keys = Set<K>(), ids = List<Id>(), at = 0
-  for span in spans {
-    for item in items[at..max(at, span.start)] { _ = key(item) }
-    for item in items[max(at, span.start)..span.end] { ids.push(id_of(edit known_keys, key(item))) }
-    at = span.end
-  }
-
-  for item in items[at..] { _ = key(item) }
-
-  tally = Tally.new(known_keys.size)
-  Window { start: 0, end: 0, known_keys, ids, tally }
-}
-
-// Gives the key the next id if it has none.
-fn id_of<K: Key + Copy>(edit known_keys: Set<K>, take key: K) -> Id {
-  tested claim result < known_keys.size and known_keys.keys()[result] == old key
-  tested claim (old known_keys).keys().is_prefix_of(known_keys.keys())
-
-  if known_keys.position(key) is some(id) { return Id(id) }
-  known_keys.put(key)
-  Id(known_keys.size - 1)
-}
-
 // Items enter before any leave. So a key that's in both windows never drops to 0 on the way, and
 // can't be taken for a departure or a newcomer. Items in a gap between the two are never counted.
 inline fn Window.move_to(edit self, span: Span) {
   proved require @start <= span.start <= span.end and @end <= span.end
-  proved require span.end - max(@end, span.start) <= @ids.size - @tally.end
+  proved require span.end - max(@end, span.start) <= @numbering.ids.size - @tally.end
   tested claim @start == span.start and @end == span.end
   tested claim (old self).distinct_count() + @newcomers().size - @departures().size
     == @distinct_count()
 
-  entering = @ids[@tally.end..@tally.end + span.end - max(@end, span.start)]
-  leaving = @ids[@tally.start..@tally.start + min(@end, span.start) - @start]
+  entering = @numbering.ids[@tally.end..@tally.end + span.end - max(@end, span.start)]
+  leaving = @numbering.ids[@tally.start..@tally.start + min(@end, span.start) - @start]
   @previous = Span { start: @tally.start, end: @tally.end }
   @tally.enter(entering, edit @newcomer_ids)
   @tally.leave(leaving, edit @departure_ids)
@@ -103,7 +86,7 @@ inline fn Window.move_to(edit self, span: Span) {
 pub fn Window.count_of(self, key: read K) -> Size {
   tested claim result == @held().count_of(key)
 
-  id = @known_keys.position(key) else return 0
+  id = @numbering.keys.position(key) else return 0
   @tally.entry_of(Id(id))?.count else 0
 }
 
@@ -152,7 +135,7 @@ pub fn Window.seen_at_least(self, times: Int) -> List<K> {
   tested claim is_in_rank_order(result, @held())
   tested claim result.size == @tally.at_least(times).size
 
-  in_rank_order(@tally.at_least(times)).map(entry => @known_keys.key_at(entry.id))
+  in_rank_order(@tally.at_least(times)).map(entry => @numbering.keys.key_at(entry.id))
 }
 
 // Returns all the keys that tie for the highest count, in rank order.
@@ -182,7 +165,7 @@ pub fn Window.most_common(self, limit: Size) -> List<Counted<K>> {
 
   in_rank_order(@contenders(limit))
     .first_items(limit)
-    .map(entry => Counted { key: @known_keys.key_at(entry.id), count: entry.count })
+    .map(entry => Counted { key: @numbering.keys.key_at(entry.id), count: entry.count })
 }
 
 // Returns some entries that include the first `limit` in rank order.
@@ -195,7 +178,7 @@ fn Window.contenders(self, limit: Size) -> List<Entry> {
   // This search gives up before it has cost more than the sort.
   var entries = copy @tally.at_least(cutoff + 1)
   for at in @tally.start..min(@tally.end, @tally.start + with_ties.size) {
-    entry = @tally.entry_of(@ids[at]) else panic("an id in the window is counted")
+    entry = @tally.entry_of(@numbering.ids[at]) else panic("an id in the window is counted")
     if entry.count == cutoff and entry.first == at { entries.push(entry) }
     if entries.size == limit { return entries }
   }
@@ -220,9 +203,9 @@ pub fn Window.departures(self) -> List<K> {
 }
 
 fn Window.keys_of(self, ids: [Id]) -> List<K> {
-  tested claim are_ids_of(ids, result, @known_keys.keys())
+  tested claim are_ids_of(ids, result, @numbering.keys.keys())
 
-  ids.map(id => @known_keys.key_at(id))
+  ids.map(id => @numbering.keys.key_at(id))
 }
 
 fn in_rank_order(entries: [Entry]) -> List<Entry> {
@@ -234,15 +217,17 @@ fn in_rank_order(entries: [Entry]) -> List<Entry> {
 // The key of each item in the window.
 pub spec fn Window.held(self) -> [K] { @keys_in(@held_ids()) }
 
-spec fn Window.held_ids(self) -> [Id] { @ids[@tally.start..@tally.end] }
+spec fn Window.held_ids(self) -> [Id] { @numbering.ids[@tally.start..@tally.end] }
 
 // The same for the previous window, which is empty if this is the first.
-pub spec fn Window.held_before(self) -> [K] { @keys_in(@ids[@previous.start..@previous.end]) }
+pub spec fn Window.held_before(self) -> [K] {
+  @keys_in(@numbering.ids[@previous.start..@previous.end])
+}
 
 spec fn Window.keys_in(self, ids: [Id]) -> [K] {
-  require every id in ids { id < @known_keys.size }
+  require every id in ids { id < @numbering.keys.size }
 
-  ids.map(id => @known_keys.keys()[id])
+  ids.map(id => @numbering.keys.keys()[id])
 }
 
 // Whether `found` lists, once each, just the values that `these` has and `those` doesn't.

@@ -1,0 +1,131 @@
+// Gives each different key an id, so that it's hashed once however the window moves.
+//
+// In a long list, most of the time goes to waiting for the hash table's memory. So keys are looked
+// up a batch at a time, on all cores, and only the new ones are added in turn. The caller's key
+// function may have effects, so it still runs on the caller's thread, in order.
+
+import parallel
+
+import ./spans { Span }
+import ./tally { Id }
+
+// How the work is divided, which never changes an answer.
+pub data Batching {
+  // This many keys are numbered one at a time, before the first batch.
+  unbatched: Size = 16_384,
+
+  // A batch has this many parts, each for one thread.
+  parts: Size where it > 0 = 64,
+  largest_part: Size where it > 0 = 4096,
+}
+
+pub type Numbering<K: Key + Copy> {
+  // A key's id is its position here.
+  pub readonly keys: Set<K>,
+
+  // The id of each covered item's key, in order.
+  pub readonly ids: List<Id>,
+}
+
+type Part<K: Key + Copy> {
+  keys: List<K> = [],
+
+  // The keys that had no id when the batch began, and where they were in `keys`.
+  new_keys: List<K> = [],
+  new_offsets: List<Size> = [],
+}
+
+// Numbers the keys of the items in `covered`, whose spans are in order and don't overlap. `key` is
+// called on the other items too, as the package's callers are promised.
+pub fn of<T, K: Key + Copy>(
+  items: [T],
+  key: fn(T) -> K,
+  covered: [Span],
+  batching: Batching = Batching {},
+) -> Numbering<K> {
+  var known = Set<K>(), ids = List<Id>.filled(covered.sum(span => span.end - span.start), 0)
+  var cursor = Cursor {}, parts = List<Part<K>>()
+
+  var done = min(ids.size, batching.unbatched), first_keys = List<K>()
+  cursor.read_keys(items, key, covered, done, edit first_keys)
+  for at, first_key in take first_keys { ids[at] = id_of(edit known, first_key) }
+
+  while done < ids.size {
+    // Batches start small, since a key that's new to one is looked up again each time it occurs.
+    part_size = (done / batching.parts).clamp(1, batching.largest_part)
+    edit batch = ids[done..min(ids.size, done + part_size * batching.parts)]
+    part_count = batch.size.ceil_div(part_size)
+    parts.grow_to(part_count, Part {})
+    for n in 0..part_count {
+      size = min(part_size, batch.size - n * part_size)
+      cursor.read_keys(items, key, covered, size, edit parts[n].keys)
+    }
+
+    parallel.each_index(part_count, n => {
+      parts[n].look_up(known, edit batch.chunk_up_to(n, part_size))
+    })
+
+    for n in 0..part_count {
+      parts[n].add_new(edit known, edit batch.chunk_up_to(n, part_size))
+    }
+
+    done += batch.size
+  }
+
+  for item in items[cursor.item..] { _ = key(item) }
+  Numbering { keys: known, ids }
+}
+
+// The next item whose key is wanted, and a span that isn't after the one that has it.
+type Cursor { item: Int = 0, span: Int = 0 }
+
+// Adds the next `count` covered items' keys to `keys`, and drops those of the items in between.
+fn Cursor.read_keys<T, K>(
+  edit self,
+  items: [T],
+  key: fn(T) -> K,
+  covered: [Span],
+  count: Int,
+  edit keys: List<K>,
+) {
+  from items, key
+
+  keys.reserve(count)
+  var left = count
+  while left > 0 {
+    span = covered[@span]
+    start = max(@item, span.start)
+    end = min(start + left, span.end)
+    for item in items[@item..start] { _ = key(item) }
+    for item in items[start..end] { keys.push(key(item)) }
+    left -= end - start
+    @item = end
+    @span += Int(end == span.end)
+  }
+}
+
+// Sets the ids of the keys that are known. The keys are copied and dropped here, and not in
+// `add_new`, because this runs on all cores.
+fn Part.look_up(edit self, known: Set<K>, edit ids: [Id]) {
+  @new_offsets.clear()
+  for at, key in @keys {
+    if known.position(key) is some(id) { ids[at] = Id(id) } else { @new_offsets.push(at) }
+  }
+
+  for at in @new_offsets { @new_keys.push(@keys[at]) }
+  @keys.clear()
+}
+
+fn Part.add_new(edit self, edit known: Set<K>, edit ids: [Id]) {
+  for n, key in @new_keys.take() { ids[@new_offsets[n]] = id_of(edit known, key) }
+}
+
+// Gives the key the next id if it has none.
+inline fn id_of<K: Key + Copy>(edit known: Set<K>, take key: K) -> Id {
+  claim result < known.size and known.keys()[result] == old key
+  claim (old known).keys().is_prefix_of(known.keys())
+
+  if known.position(key) is some(id) { return Id(id) }
+  known.put(key)
+  Id(known.size - 1)
+}
