@@ -1,8 +1,14 @@
 // One window that slides along a list, and what a caller can ask about it.
 
+import parallel
+
 import ./numbering { Numbering }
+import ./ranks
 import ./spans { Span, covered_by, move_forward }
 import ./tally { Entry, Id, Tally }
+
+// Shorter lists of keys are copied faster than another thread can be woken.
+const many_keys = 2048
 
 // A key, and how many of a window's items have it.
 pub data Counted<K> { key: K, count: Size }
@@ -135,7 +141,15 @@ pub fn Window.seen_at_least(self, times: Int) -> List<K> {
   tested claim is_in_rank_order(result, @held())
   tested claim result.size == @tally.at_least(times).size
 
-  in_rank_order(@tally.at_least(times)).map(entry => @numbering.keys.key_at(entry.id))
+  entries = @tally.at_least(times)
+  if entries.size <= ranks.few {
+    if ranks.are_ranked(entries) { return entries.map(entry => @key_of(entry.id)) }
+    order = ranks.order_of_few(entries)
+    return order[..entries.size].map(at => @key_of(entries[at].id))
+  }
+
+  ranked = ranks.in_rank_order(entries)
+  @keys_of(ranked.size, n => ranked[n].id)
 }
 
 // Returns all the keys that tie for the highest count, in rank order.
@@ -163,9 +177,23 @@ pub fn Window.most_common(self, limit: Size) -> List<Counted<K>> {
     result.any(top => top.key == key) or every top in result { ranks_before(top.key, key, @held()) }
   }
 
-  in_rank_order(@contenders(limit))
-    .first_items(limit)
-    .map(entry => Counted { key: @numbering.keys.key_at(entry.id), count: entry.count })
+  top = @tally.at_least(1).first_items(limit)
+  with_ties = @tally.at_least(top.last()?.count else return [])
+  if with_ties.size == top.size and ranks.are_ranked(top) {
+    return top.map(entry => @counted(entry))
+  }
+
+  if with_ties.size <= ranks.few {
+    order = ranks.order_of_few(with_ties)
+    return order[..top.size].map(at => @counted(with_ties[at]))
+  }
+
+  ranked = ranks.in_rank_order(@contenders(limit))
+  List.filled_by(top.size, n => Counted { key: @key_of(ranked[n].id), count: top[n].count })
+}
+
+inline fn Window.counted(self, entry: Entry) -> Counted<K> {
+  Counted { key: @key_of(entry.id), count: entry.count }
 }
 
 // Returns some entries that include the first `limit` in rank order.
@@ -191,7 +219,7 @@ fn Window.contenders(self, limit: Size) -> List<Entry> {
 pub fn Window.newcomers(self) -> List<K> {
   tested claim is_difference(result, @held(), @held_before())
 
-  @keys_of(@newcomer_ids)
+  @keys_of(@newcomer_ids.size, n => @newcomer_ids[n])
 }
 
 // Returns the keys that were in the previous window and aren't in this one, in the order that their
@@ -199,17 +227,14 @@ pub fn Window.newcomers(self) -> List<K> {
 pub fn Window.departures(self) -> List<K> {
   tested claim is_difference(result, @held_before(), @held())
 
-  @keys_of(@departure_ids)
+  @keys_of(@departure_ids.size, n => @departure_ids[n])
 }
 
-fn Window.keys_of(self, ids: [Id]) -> List<K> {
-  tested claim are_ids_of(ids, result, @numbering.keys.keys())
+inline fn Window.key_of(self, id: Id) -> read K { @numbering.keys.key_at(id) }
 
-  ids.map(id => @numbering.keys.key_at(id))
-}
-
-fn in_rank_order(entries: [Entry]) -> List<Entry> {
-  entries.sorted_by(entry => (-entry.count, entry.first))
+inline fn Window.keys_of(self, count: Int, id_at: pure fn(Int) -> Id) -> List<K> {
+  if count < many_keys { return List.filled_by(count, n => @key_of(id_at(n))) }
+  parallel.filled_by(count, n => @key_of(id_at(n)))
 }
 
 // The claims above are written in terms of these definitions, which are never compiled.
@@ -248,9 +273,4 @@ pub spec fn is_in_rank_order<K: Exact + Equal>(keys: [K], held: [K]) -> Bool {
   every i in 0..keys.size {
     every j in 0..i { ranks_before(keys[j], keys[i], held) }
   }
-}
-
-spec fn are_ids_of<K: Exact + Equal>(ids: [Id], keys: [K], known_keys: [K]) -> Bool {
-  ids.size == keys.size
-    and every at, id in ids { id < known_keys.size and known_keys[id] == keys[at] }
 }
