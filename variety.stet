@@ -22,7 +22,15 @@ pub fn by_items<T, K: Key + Copy, R: Owned, E>(
   step: Int,
   report: fn(Window<K>) -> R fails E,
 ) -> List<R> fails Problem | E {
-  windows.slide(items, key, spans.of_items(items.size, size, step), (_, window) => report(window))
+  runs = spans.of_items(items.size, size, step)
+  windows.slide(
+    items,
+    key,
+    runs.covered(),
+    runs.count,
+    n => runs.at(n),
+    (_, window) => report(window),
+  )
 }
 
 // Returns what `report` makes of each period and the window of items whose time falls in it, even
@@ -37,6 +45,13 @@ pub fn by_time<T, K: Key + Copy, R: Owned, E>(
   periods: [Period],
   report: fn(Period, Window<K>) -> R fails E,
 ) -> List<R> fails Problem | E {
-  found = spans.of_periods(items.map(time), periods)
-  windows.slide(items, key, found, (position, window) => report(periods[position], window))
+  found = spans.of_periods(items, time, periods)
+  windows.slide(
+    items,
+    key,
+    spans.covered_by(found),
+    found.size,
+    n => found[n],
+    (n, window) => report(periods[n], window),
+  )
 }

@@ -27,61 +27,73 @@ Problem is Shown {
   }
 }
 
+// `count` runs of `size` items. The first begins at the first item, and each later one `step` items
+// further on.
+pub data Runs { count: Size, size: Int, step: Int }
+
 // Returns every run of `size` items that starts at a multiple of `step`.
-pub fn of_items(item_count: Size, size: Int, step: Int) -> List<Span> fails Problem {
+pub fn of_items(item_count: Size, size: Int, step: Int) -> Runs fails Problem {
   claim fails == (size <= 0 or step <= 0)
   claim if succeeds {
-    (every n, span in result { span.start == n * step and span.end == n * step + size })
-      and result.size * step + size > item_count
-      and move_forward(result, item_count)
+    result.size == size
+      and result.step == step
+      and (result.count == 0 or (result.count - 1) * step + size <= item_count)
+      and result.count * step + size > item_count
   }
 
   if size <= 0 { fail :size_not_positive }
   if step <= 0 { fail :step_not_positive }
-  if size > item_count { return [] }
-
-  List.filled_by((item_count - size) / step + 1, n => Span {
-    start: n * step,
-    end: n * step + size,
-  })
+  Runs { count: if size > item_count { 0 } else { (item_count - size) / step + 1 }, size, step }
 }
 
-// Returns the span of the times that fall in each period.
-pub fn of_periods(times: [Moment], periods: [Period]) -> List<Span> fails Problem {
-  claim succeeds == (times_are_in_order(times) and periods_are_in_order(periods))
-  claim if succeeds {
+pub inline fn Runs.at(self, n: Int) -> Span {
+  claim result.start == n * @step and result.end == n * @step + @size
+
+  Span { start: n * @step, end: n * @step + @size }
+}
+
+// Returns the same as `covered_by` would for all of the runs.
+pub fn Runs.covered(self) -> List<Span> {
+  if @count == 0 or @step > @size { return List.filled_by(@count, n => @at(n)) }
+  [Span { start: 0, end: @at(@count - 1).end }]
+}
+
+// Returns the span of the items whose time falls in each period. `time` is called once for each
+// item, in order, even if the call fails.
+pub fn of_periods<T>(items: [T], time: fn(T) -> Moment, periods: [Period]) -> List<Span>
+    fails Problem {
+  spec times = items.map(time)
+  tested claim succeeds == (times_are_in_order(times) and periods_are_in_order(periods))
+  tested claim if succeeds {
     result.size == periods.size
       and (every n, span in result { is_span_of(span, periods[n], times) })
       and move_forward(result, times.size)
   }
 
-  check_times(times)
-  check_periods(periods)
-
-  var spans = List<Span>(), start: Size = 0, end: Size = 0
-  for at, period in periods {
-    invariant if at == 0 {
-      start == 0 and end == 0
-    } else {
-      spans[at - 1] == Span { start, end }
-        and splits_at(times, start, periods[at - 1].start)
-        and splits_at(times, end, periods[at - 1].end)
+  var spans = List.filled(periods.size, Span { start: items.size, end: items.size })
+  var starts = 0, ends = 0, latest: Moment? = none, first_out_of_order: Size? = none
+  for at, item in items {
+    items.prefetch(at + 64)
+    moment = time(item)
+    if latest is some(before) and moment < before and first_out_of_order is none {
+      first_out_of_order = at
     }
 
-    start = skip_earlier(times, start, period.start)
-    end = skip_earlier(times, end, period.end)
-    spans.push(Span { start, end })
+    latest = moment
+    while starts < periods.size and periods[starts].start <= moment {
+      spans[starts].start = at
+      starts += 1
+    }
+
+    while ends < periods.size and periods[ends].end <= moment {
+      spans[ends].end = at
+      ends += 1
+    }
   }
 
+  if first_out_of_order is some(at) { fail :item_out_of_order(at) }
+  check_periods(periods)
   spans
-}
-
-fn check_times(times: [Moment]) fails Problem {
-  claim succeeds == times_are_in_order(times)
-
-  for at in 1..times.size {
-    if times[at] < times[at - 1] { fail :item_out_of_order(at) }
-  }
 }
 
 fn check_periods(periods: [Period]) fails Problem {
@@ -93,17 +105,6 @@ fn check_periods(periods: [Period]) fails Problem {
       fail :period_out_of_order(at)
     }
   }
-}
-
-// Returns the first position from `start` on whose time isn't before `moment`.
-fn skip_earlier(times: [Moment], start: Size, moment: Moment) -> Size {
-  proved require times_are_in_order(times) and start <= times.size
-  proved require every at in 0..start { times[at] < moment }
-  claim start <= result and splits_at(times, result, moment)
-
-  var at = start
-  while at < times.size and times[at] < moment { at += 1 }
-  at
 }
 
 // Returns the runs of items that are in any of the spans, which have to move forward.
@@ -173,9 +174,4 @@ pub spec fn is_span_of(span: Span, period: Period, times: [Moment]) -> Bool {
   every at, time in times {
     (span.start <= at < span.end) == (period.start <= time < period.end)
   }
-}
-
-// Whether the times before `position` are just those that are before `moment`.
-spec fn splits_at(times: [Moment], position: Int, moment: Moment) -> Bool {
-  position <= times.size and every at, time in times { (at < position) == (time < moment) }
 }

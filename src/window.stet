@@ -4,7 +4,7 @@ import parallel
 
 import ./numbering { Numbering }
 import ./ranks
-import ./spans { Span, covered_by, move_forward }
+import ./spans { Span }
 import ./tally { Entry, Id, Tally }
 
 // Shorter lists of keys are copied faster than another thread can be woken.
@@ -48,26 +48,26 @@ pub unique type Window<K: Key + Copy> {
     @held_ids(),
   )
 
-// Moves a window to each span in turn, and returns what `report` makes of it there. `report` is
-// also given the span's position. Neither end of a span may be before that of the previous one.
+// Moves a window to each of `count` spans in turn, and returns what `report` makes of it there.
+// `report` is also given the span's number. Neither end of a span may be before that of the
+// previous one, and `covered` has to be the runs of items that are in any of them.
 pub fn slide<T, K: Key + Copy, R: Owned, E>(
   items: [T],
   key: fn(T) -> K,
-  spans: [Span],
+  covered: [Span],
+  count: Size,
+  span_at: fn(Size) -> Span,
   report: fn(Size, Window<K>) -> R fails E,
 ) -> List<R> fails E {
-  proved require move_forward(spans, items.size)
-  tested claim if succeeds { result.size == spans.size }
+  tested claim if succeeds { result.size == count }
 
-  numbered = numbering.of(items, key, covered_by(spans))
+  numbered = numbering.of(items, key, covered)
   tally = Tally.new(numbered.keys.size)
-  var window = Window { start: 0, end: 0, numbering: numbered, tally }, reports = List<R>()
-  for position, span in spans {
-    window.move_to(span)
-    reports.push(report(position, window))
-  }
-
-  reports
+  var window = Window { start: 0, end: 0, numbering: numbered, tally }
+  List.filled_by(count, n => {
+    window.move_to(span_at(n))
+    report(n, window)
+  })
 }
 
 // Items enter before any leave. So a key that's in both windows never drops to 0 on the way, and
