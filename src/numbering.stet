@@ -9,6 +9,12 @@ import parallel
 import ./spans { Span }
 import ./tally { Id }
 
+// Shorter lists of keys are copied faster than another thread can be woken.
+const many_keys = 2048
+
+// How many keys ahead a loop asks for memory that it will need.
+const lookahead = 16
+
 // How the work is divided, which never changes an answer.
 pub data Batching {
   // This many keys are numbered one at a time, before the first batch.
@@ -19,9 +25,12 @@ pub data Batching {
   largest_part: Size where it > 0 = 4096,
 }
 
+// A set of keys. A Set can't prefetch a key, but a Map can prefetch the empty array beside it.
+pub type Known<K: Key> = Map<K, [u8; 0]>
+
 pub type Numbering<K: Key + Copy> {
   // A key's id is its position here.
-  pub readonly keys: Set<K>,
+  pub readonly keys: Known<K>,
 
   // The id of each covered item's key, in order.
   pub readonly ids: List<Id>,
@@ -43,7 +52,7 @@ pub fn of<T, K: Key + Copy>(
   covered: [Span],
   batching: Batching = Batching {},
 ) -> Numbering<K> {
-  var known = Set<K>(), ids = List<Id>.filled(covered.sum(span => span.end - span.start), 0)
+  var known = Known<K>(), ids = List<Id>.filled(covered.sum(span => span.end - span.start), 0)
   var cursor = Cursor {}, parts = List<Part<K>>()
 
   var done = min(ids.size, batching.unbatched), first_keys = List<K>()
@@ -106,7 +115,7 @@ fn Cursor.read_keys<T, K>(
 
 // Sets the ids of the keys that are known. The keys are copied and dropped here, and not in
 // `add_new`, because this runs on all cores.
-fn Part.look_up(edit self, known: Set<K>, edit ids: [Id]) {
+fn Part.look_up(edit self, known: Known<K>, edit ids: [Id]) {
   @new_offsets.clear()
   for at, key in @keys {
     if known.position(key) is some(id) { ids[at] = Id(id) } else { @new_offsets.push(at) }
@@ -116,16 +125,30 @@ fn Part.look_up(edit self, known: Set<K>, edit ids: [Id]) {
   @keys.clear()
 }
 
-fn Part.add_new(edit self, edit known: Set<K>, edit ids: [Id]) {
+fn Part.add_new(edit self, edit known: Known<K>, edit ids: [Id]) {
   for n, key in @new_keys.take() { ids[@new_offsets[n]] = id_of(edit known, key) }
 }
 
 // Gives the key the next id if it has none.
-inline fn id_of<K: Key + Copy>(edit known: Set<K>, take key: K) -> Id {
+inline fn id_of<K: Key + Copy>(edit known: Known<K>, take key: K) -> Id {
   claim result < known.size and known.keys()[result] == old key
   claim (old known).keys().is_prefix_of(known.keys())
 
   if known.position(key) is some(id) { return Id(id) }
-  known.put(key)
+  known.put(key, [])
   Id(known.size - 1)
+}
+
+pub inline fn Numbering.key_of(self, id: Id) -> read K { @keys.key_at(id) }
+
+pub inline fn Numbering.prefetch_key(self, id: Id) { @keys.value_at(id).prefetch(0) }
+
+// Returns the keys of `id_at(0)` to `id_at(count - 1)`.
+pub inline fn Numbering.keys_of(self, count: Int, id_at: pure fn(Int) -> Id) -> List<K> {
+  if count < many_keys { return List.filled_by(count, n => @key_of(id_at(n))) }
+
+  parallel.filled_by(count, n => {
+    if n + lookahead < count { @prefetch_key(id_at(n + lookahead)) }
+    @key_of(id_at(n))
+  })
 }

@@ -11,14 +11,6 @@ pub const few = 32
 // Shorter lists are sorted faster than another thread can be woken.
 const many = 4096
 
-pub inline fn are_ranked(entries: [Entry]) -> Bool {
-  for at in 1..entries.size {
-    if is_wrong_way_round(entries[at - 1], entries[at]) { return false }
-  }
-
-  true
-}
-
 inline fn is_wrong_way_round(earlier: Entry, later: Entry) -> Bool {
   earlier.count == later.count and earlier.first > later.first
 }

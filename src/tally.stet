@@ -10,13 +10,16 @@ pub type Id = u32
 
 // An id that's in the queue, with the first and last positions that have it. A position is how many
 // ids had been added before.
-pub data Entry { id: Id, count: Int, first: Int, last: Int }
+pub data Entry { id: Id, count: Size, first: Int, last: Int }
 
 // The place of an id that isn't in the queue.
 const nowhere: u32 = 0xffff_ffff
 
-// How many ids ahead a long run asks for memory that it will need.
-const lookahead = 12
+// How many ids ahead a loop asks for an id's entry. It asks for the entry's place earlier still.
+pub const lookahead = 12
+
+// The ids that one move gave an entry, and those that it left without one.
+pub data Changes { newcomers: List<Id> = [], departures: List<Id> = [] }
 
 pub type Tally {
   // The queue holds the positions start..end.
@@ -48,39 +51,40 @@ pub type Tally {
 // Returns an empty tally for the ids below `id_count`.
 pub fn Tally.new(id_count: Size) -> Tally { Tally { places: List.filled(id_count, nowhere) } }
 
-// Adds the ids to the back of the queue, and sets `newcomers` to those that weren't in it.
-pub inline fn Tally.enter(edit self, ids: [Id], edit newcomers: List<Id>) {
-  newcomers.clear()
-  if @end - @start + ids.size > @next.size { @grow_ring(@end - @start + ids.size) }
-  if ids.size == 1 { @add(ids[0], edit newcomers) } else { @add_run(ids, edit newcomers) }
-}
+// Adds the next `entering` of `ids` to the queue, and then removes its first `leaving`. Because of
+// that order, an id that's there before and after never drops to 0 on the way, and can't be taken
+// for a departure or a newcomer. `ids` has to be the same list in every call.
+pub fn Tally.advance(edit self, ids: [Id], entering: Size, leaving: Size, edit changes: Changes) {
+  changes.newcomers.clear()
+  changes.departures.clear()
 
-// Removes the ids, which have to be those at the front of the queue, and sets `departures` to the
-// ones that are no longer in it.
-pub inline fn Tally.leave(edit self, ids: [Id], edit departures: List<Id>) {
-  departures.clear()
-  if ids.size == 1 { @remove(ids[0], edit departures) } else { @remove_run(ids, edit departures) }
-}
+  // The spare slot is for `shift`.
+  @grow_ring(@end - @start + entering + 1)
+  for _ in 0..entering {
+    @prefetch_after(@end, ids)
+    @add(ids[@end], edit changes.newcomers)
+  }
 
-fn Tally.add_run(edit self, ids: [Id], edit newcomers: List<Id>) {
-  for at, id in ids {
-    if at + 3 * lookahead < ids.size {
-      @places.prefetch(ids[at + 3 * lookahead])
-      @ranking.prefetch(@places[ids[at + lookahead]])
-    }
-
-    @add(id, edit newcomers)
+  for _ in 0..leaving {
+    @prefetch_after(@start, ids)
+    @remove(ids[@start], edit changes.departures)
   }
 }
 
-fn Tally.remove_run(edit self, ids: [Id], edit departures: List<Id>) {
-  for at, id in ids {
-    if at + 3 * lookahead < ids.size {
-      @places.prefetch(ids[at + 3 * lookahead])
-      @ranking.prefetch(@places[ids[at + lookahead]])
-    }
+// Does the same as advancing by one at each end, but faster. The queue can't be empty.
+pub inline fn Tally.shift(edit self, ids: [Id], edit changes: Changes) {
+  changes.newcomers.clear()
+  changes.departures.clear()
+  @prefetch_after(@end, ids)
+  @prefetch_after(@start, ids)
+  @add(ids[@end], edit changes.newcomers)
+  @remove(ids[@start], edit changes.departures)
+}
 
-    @remove(id, edit departures)
+inline fn Tally.prefetch_after(self, at: Int, ids: [Id]) {
+  if at < ids.size - 3 * lookahead {
+    @places.prefetch(ids[at + 3 * lookahead])
+    @ranking.prefetch(@places[ids[at + lookahead]])
   }
 }
 
@@ -132,6 +136,8 @@ inline fn move(edit ranking: [Entry], edit places: [u32], source: u32, to: u32) 
 }
 
 fn Tally.grow_ring(edit self, needed: Int) {
+  if needed <= @next.size { return }
+
   var next = List.filled(1 << u64(needed - 1).bit_width(), 0)
   for at in @start..@end { next[at & (next.size - 1)] = @next[at & (@next.size - 1)] }
   @next = next

@@ -1,14 +1,11 @@
 // One window that slides along a list, and what a caller can ask about it.
 
-import parallel
+import hint
 
 import ./numbering { Numbering }
 import ./ranks
 import ./spans { Span }
-import ./tally { Entry, Id, Tally }
-
-// Shorter lists of keys are copied faster than another thread can be woken.
-const many_keys = 2048
+import ./tally { Changes, Entry, Id, Tally, lookahead }
 
 // A key, and how many of a window's items have it.
 pub data Counted<K> { key: K, count: Size }
@@ -28,8 +25,7 @@ pub unique type Window<K: Key + Copy> {
   tally: Tally,
 
   // What the last move changed.
-  newcomer_ids: List<Id> = [],
-  departure_ids: List<Id> = [],
+  changes: Changes = Changes {},
 
   // Where the tally was before that move.
   previous: Span = Span { start: 0, end: 0 },
@@ -38,12 +34,12 @@ pub unique type Window<K: Key + Copy> {
     and @end - @start == @tally.end - @tally.start
   tested claim @previous.start <= @previous.end <= @numbering.ids.size
   tested claim is_difference(
-    @newcomer_ids,
+    @changes.newcomers,
     @held_ids(),
     @numbering.ids[@previous.start..@previous.end],
   )
   tested claim is_difference(
-    @departure_ids,
+    @changes.departures,
     @numbering.ids[@previous.start..@previous.end],
     @held_ids(),
   )
@@ -70,8 +66,7 @@ pub fn slide<T, K: Key + Copy, R: Owned, E>(
   })
 }
 
-// Items enter before any leave. So a key that's in both windows never drops to 0 on the way, and
-// can't be taken for a departure or a newcomer. Items in a gap between the two are never counted.
+// Items in a gap between the two windows are never counted.
 inline fn Window.move_to(edit self, span: Span) {
   proved require @start <= span.start <= span.end and @end <= span.end
   proved require span.end - max(@end, span.start) <= @numbering.ids.size - @tally.end
@@ -79,11 +74,21 @@ inline fn Window.move_to(edit self, span: Span) {
   tested claim (old self).distinct_count() + @newcomers().size - @departures().size
     == @distinct_count()
 
-  entering = @numbering.ids[@tally.end..@tally.end + span.end - max(@end, span.start)]
-  leaving = @numbering.ids[@tally.start..@tally.start + min(@end, span.start) - @start]
   @previous = Span { start: @tally.start, end: @tally.end }
-  @tally.enter(entering, edit @newcomer_ids)
-  @tally.leave(leaving, edit @departure_ids)
+  ids = @numbering.ids[..]
+  if span.start == @start + 1 and span.end == @end + 1 and @start < @end {
+    if @tally.end + lookahead < ids.size {
+      @numbering.prefetch_key(ids[@tally.end + lookahead])
+      @numbering.prefetch_key(ids[@tally.start + lookahead])
+    }
+
+    @tally.shift(ids, edit @changes)
+  } else {
+    entering = span.end - max(@end, span.start)
+    leaving = min(@end, span.start) - @start
+    @tally.advance(ids, entering, leaving, edit @changes)
+  }
+
   @start = span.start
   @end = span.end
 }
@@ -141,19 +146,27 @@ pub fn Window.seen_at_least(self, times: Int) -> List<K> {
   tested claim is_in_rank_order(result, @held())
   tested claim result.size == @tally.at_least(times).size
 
-  entries = @tally.at_least(times)
+  @keys_in_rank_order(@tally.at_least(times))
+}
+
+// This and the other inline methods keep only their commonest case in the caller's loop.
+inline fn Window.keys_in_rank_order(self, entries: [Entry]) -> List<K> {
+  if entries.size == 1 { [@numbering.key_of(entries[0].id)] } else { @sorted_keys(entries) }
+}
+
+fn Window.sorted_keys(self, entries: [Entry]) -> List<K> {
+  hint.no_inline()
   if entries.size <= ranks.few {
-    if ranks.are_ranked(entries) { return entries.map(entry => @key_of(entry.id)) }
     order = ranks.order_of_few(entries)
-    return order[..entries.size].map(at => @key_of(entries[at].id))
+    return order[..entries.size].map(at => @numbering.key_of(entries[at].id))
   }
 
   ranked = ranks.in_rank_order(entries)
-  @keys_of(ranked.size, n => ranked[n].id)
+  @numbering.keys_of(ranked.size, n => ranked[n].id)
 }
 
 // Returns all the keys that tie for the highest count, in rank order.
-pub fn Window.leaders(self) -> List<K> {
+pub inline fn Window.leaders(self) -> List<K> {
   tested claim every key in result {
     @held().has(key) and @held().count_of(key) == @highest_count()
   }
@@ -164,12 +177,12 @@ pub fn Window.leaders(self) -> List<K> {
 
   tested claim is_in_rank_order(result, @held())
 
-  @seen_at_least(@highest_count())
+  @keys_in_rank_order(@tally.at_least(@highest_count()))
 }
 
 // Returns the first `limit` keys in rank order, or all of them if there are fewer. Unlike
 // `leaders`, it may cut a tie.
-pub fn Window.most_common(self, limit: Size) -> List<Counted<K>> {
+pub inline fn Window.most_common(self, limit: Size) -> List<Counted<K>> {
   tested claim result.size == min(limit, @distinct_count())
   tested claim every top in result { top.count > 0 and top.count == @held().count_of(top.key) }
   tested claim is_in_rank_order(result.map(top => top.key), @held())
@@ -177,28 +190,46 @@ pub fn Window.most_common(self, limit: Size) -> List<Counted<K>> {
     result.any(top => top.key == key) or every top in result { ranks_before(top.key, key, @held()) }
   }
 
-  top = @tally.at_least(1).first_items(limit)
-  with_ties = @tally.at_least(top.last()?.count else return [])
-  if with_ties.size == top.size and ranks.are_ranked(top) {
-    return top.map(entry => @counted(entry))
+  // Up to the first tie, the tally's order is the rank order.
+  entries = @tally.at_least(1)
+  size = min(limit, entries.size)
+  var top = List<Counted<K>>()
+  top.reserve_exact(size)
+  for at in 0..min(size, entries.size - 1) {
+    if entries[at].count == entries[at + 1].count { break }
+    top.push(@counted(entries[at]))
   }
 
+  if top.size < size { top = @with_ties_added(top, size) }
+  top
+}
+
+// Extends `top`, which doesn't end partway through a tie, to the first `size` keys in rank order.
+fn Window.with_ties_added(self, take top: List<Counted<K>>, size: Size) -> List<Counted<K>> {
+  hint.no_inline()
+  rest = @tally.at_least(1)[top.size..size]
+  cutoff = rest[rest.size - 1].count
+  with_ties = @tally.at_least(cutoff)[top.size..]
   if with_ties.size <= ranks.few {
     order = ranks.order_of_few(with_ties)
-    return order[..top.size].map(at => @counted(with_ties[at]))
+    for at in order[..rest.size] { top.push(@counted(with_ties[at])) }
+  } else {
+    ranked = ranks.in_rank_order(@contenders(size, cutoff)[top.size..])
+    for n, entry in rest {
+      top.push(Counted { key: @numbering.key_of(ranked[n].id), count: entry.count })
+    }
   }
 
-  ranked = ranks.in_rank_order(@contenders(limit))
-  List.filled_by(top.size, n => Counted { key: @key_of(ranked[n].id), count: top[n].count })
+  top
 }
 
 inline fn Window.counted(self, entry: Entry) -> Counted<K> {
-  Counted { key: @key_of(entry.id), count: entry.count }
+  Counted { key: @numbering.key_of(entry.id), count: entry.count }
 }
 
-// Returns some entries that include the first `limit` in rank order.
-fn Window.contenders(self, limit: Size) -> List<Entry> {
-  cutoff = @tally.at_least(1).first_items(limit).last()?.count else return []
+// Returns some entries, highest count first, that include the first `limit` in rank order. The last
+// of those has a count of `cutoff`.
+fn Window.contenders(self, limit: Size, cutoff: Size) -> List<Entry> {
   with_ties = @tally.at_least(cutoff)
 
   // If most keys occur once, nearly all of them tie, and sorting those for each window would be as
@@ -216,25 +247,31 @@ fn Window.contenders(self, limit: Size) -> List<Entry> {
 
 // Returns the keys that are in this window and weren't in the previous one, in the order that they
 // arrived. In the first window, that's all of them.
-pub fn Window.newcomers(self) -> List<K> {
+pub inline fn Window.newcomers(self) -> List<K> {
   tested claim is_difference(result, @held(), @held_before())
 
-  @keys_of(@newcomer_ids.size, n => @newcomer_ids[n])
+  @changed_keys(@changes.newcomers)
 }
 
 // Returns the keys that were in the previous window and aren't in this one, in the order that their
 // last items left.
-pub fn Window.departures(self) -> List<K> {
+pub inline fn Window.departures(self) -> List<K> {
   tested claim is_difference(result, @held_before(), @held())
 
-  @keys_of(@departure_ids.size, n => @departure_ids[n])
+  @changed_keys(@changes.departures)
 }
 
-inline fn Window.key_of(self, id: Id) -> read K { @numbering.keys.key_at(id) }
+inline fn Window.changed_keys(self, ids: [Id]) -> List<K> {
+  match ids {
+    [] => []
+    [id] => [@numbering.key_of(id)]
+    else => @many_changed_keys(ids)
+  }
+}
 
-inline fn Window.keys_of(self, count: Int, id_at: pure fn(Int) -> Id) -> List<K> {
-  if count < many_keys { return List.filled_by(count, n => @key_of(id_at(n))) }
-  parallel.filled_by(count, n => @key_of(id_at(n)))
+fn Window.many_changed_keys(self, ids: [Id]) -> List<K> {
+  hint.no_inline()
+  @numbering.keys_of(ids.size, n => ids[n])
 }
 
 // The claims above are written in terms of these definitions, which are never compiled.
