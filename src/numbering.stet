@@ -15,14 +15,16 @@ const many_keys = 2048
 // How many keys ahead a loop asks for memory that it will need.
 const lookahead = 16
 
+const no_id: Id = 0xffff_ffff
+
 // How the work is divided, which never changes an answer.
 pub data Batching {
   // This many keys are numbered one at a time, before the first batch.
   unbatched: Size = 16_384,
 
   // A batch has this many parts, each for one thread.
-  parts: Size where it > 0 = 64,
-  largest_part: Size where it > 0 = 4096,
+  parts: Size where it > 0 = 32,
+  largest_part: Size where it > 0 = 2048,
 }
 
 // A set of keys. A Set can't prefetch a key, but a Map can prefetch the empty array beside it.
@@ -106,7 +108,11 @@ fn Cursor.read_keys<T, K>(
     start = max(@item, span.start)
     end = min(start + left, span.end)
     for item in items[@item..start] { _ = key(item) }
-    for item in items[start..end] { keys.push(key(item)) }
+    for at in start..end {
+      items.prefetch(at + 4 * lookahead)
+      keys.push(key(items[at]))
+    }
+
     left -= end - start
     @item = end
     @span += Int(end == span.end)
@@ -126,7 +132,16 @@ fn Part.look_up(edit self, known: Known<K>, edit ids: [Id]) {
 }
 
 fn Part.add_new(edit self, edit known: Known<K>, edit ids: [Id]) {
-  for n, key in @new_keys.take() { ids[@new_offsets[n]] = id_of(edit known, key) }
+  // An earlier part may have added a key. Looking for all of them first also lets their waits for
+  // memory overlap, which they don't between insertions.
+  for n, key in @new_keys {
+    ids[@new_offsets[n]] = known.position(key).map(Id) else no_id
+  }
+
+  for n, key in @new_keys.take() {
+    edit id = ids[@new_offsets[n]]
+    if id == no_id { id = id_of(edit known, key) }
+  }
 }
 
 // Gives the key the next id if it has none.
