@@ -3,6 +3,7 @@
 
 import parallel
 
+import ./shards { Shards }
 import ./tally { Entry, Id }
 
 // Up to this many entries are sorted without allocating.
@@ -33,23 +34,63 @@ pub fn order_of_few(entries: [Entry]) -> [u8; few] {
   order
 }
 
-pub data Tied { first: Int, id: Id }
+// An id, and its first position in the window.
+pub data Ranked { id: Id, first: Int }
 
-// Returns the entries in rank order. The nth still has the count of `entries[n]`.
-pub fn in_rank_order(entries: [Entry]) -> List<Tied> {
-  var tied = entries.map(entry => Tied { first: entry.first, id: entry.id })
-  var bounds: List<Int> = [0]
-  for at in 1..=entries.size {
-    if at == entries.size or entries[at].count != entries[at - 1].count { bounds.push(at) }
+// Returns the first `size` ids in rank order. `ids` is the list that the shards tally, and they
+// have to count at least that many.
+pub fn first_ranked(shards: Shards, ids: [Id], size: Size) -> List<Ranked> {
+  // The ids that tie with counts[n] belong at bounds[n]..bounds[n + 1].
+  var counts = List<Size>(), bounds: List<Int> = [0], earliest = List<Ranked>()
+  while bounds[counts.size] < size {
+    count = shards.highest_below(counts.last() else Int.max_value())
+    (start, end) = (bounds[counts.size], shards.count_at_least(count))
+    if end > size and search(shards, ids, count, size - start, end - start) is some(found) {
+      earliest = found
+      break
+    }
+
+    counts.push(count)
+    bounds.push(end)
   }
 
-  if entries.size < many {
-    for n in 1..bounds.size {
-      tied[bounds[n - 1]..bounds[n]].sort_by_int(each => each.first)
+  var ranked = List.filled(bounds[counts.size], Ranked { id: 0, first: 0 })
+  if ranked.size < many {
+    for n, count in counts {
+      sort_tie(shards, count, edit ranked[bounds[n]..bounds[n + 1]])
     }
   } else {
-    parallel.parts(edit tied, bounds, (_, edit tie) => tie.sort_by_int(each => each.first))
+    parallel.parts(edit ranked, bounds, (n, edit tie) => sort_tie(shards, counts[n], edit tie))
   }
 
-  tied
+  ranked.append(earliest)
+  ranked.truncate(size)
+  ranked
+}
+
+// Sets `tie` to all the ids that have this count, in rank order.
+fn sort_tie(shards: Shards, count: Size, edit tie: [Ranked]) {
+  var at = 0
+  shards.each_with_count(count, (id, first) => {
+    tie[at] = Ranked { id, first }
+    at += 1
+  })
+
+  tie.sort_by_int(each => each.first)
+}
+
+// Looks for the first `wanted` ids that have this count, among the window's first `tries` items.
+//
+// If most keys occur once, nearly all of them tie, and sorting those for each window would be as
+// slow as counting it afresh. But then the winners are usually near the window's start. With a try
+// for each id in the tie, this gives up before it has cost more than the sort.
+fn search(shards: Shards, ids: [Id], count: Size, wanted: Int, tries: Int) -> List<Ranked>? {
+  var found = List<Ranked>()
+  for at in shards.start..shards.start + tries {
+    entry = shards.entry_of(ids[at]) else panic("an id in the window is counted")
+    if entry.count == count and entry.first == at { found.push(Ranked { id: entry.id, first: at }) }
+    if found.size == wanted { return found }
+  }
+
+  none
 }

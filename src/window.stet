@@ -4,8 +4,9 @@ import hint
 
 import ./numbering { Numbering }
 import ./ranks
+import ./shards { Bits, Changes, Shards, lookahead }
 import ./spans { Span }
-import ./tally { Changes, Entry, Id, Tally, lookahead }
+import ./tally { Entry, Id }
 
 // A key, and how many of a window's items have it.
 pub data Counted<K> { key: K, count: Size }
@@ -22,7 +23,7 @@ pub unique type Window<K: Key + Copy> {
 
   // The items that some window holds. The tally's positions are in its list of ids.
   numbering: Numbering<K>,
-  tally: Tally,
+  tally: Shards,
 
   // What the last move changed.
   changes: Changes = Changes {},
@@ -30,7 +31,8 @@ pub unique type Window<K: Key + Copy> {
   // Where the tally was before that move.
   previous: Span = Span { start: 0, end: 0 },
 }
-  tested claim @tally.is_over(@numbering.ids, @numbering.keys.size)
+  tested claim @tally.is_over(@numbering.ids)
+    and @numbering.ids.all(id => id < @numbering.keys.size)
     and @end - @start == @tally.end - @tally.start
   tested claim @previous.start <= @previous.end <= @numbering.ids.size
   tested claim is_difference(
@@ -46,7 +48,8 @@ pub unique type Window<K: Key + Copy> {
 
 // Moves a window to each of `count` spans in turn, and returns what `report` makes of it there.
 // `report` is also given the span's number. Neither end of a span may be before that of the
-// previous one, and `covered` has to be the runs of items that are in any of them.
+// previous one, and `covered` has to be the runs of items that are in any of them. Tests
+// give `bits` to divide the tally of a short list.
 pub fn slide<T, K: Key + Copy, R: Owned, E>(
   items: [T],
   key: fn(T) -> K,
@@ -54,11 +57,13 @@ pub fn slide<T, K: Key + Copy, R: Owned, E>(
   count: Size,
   span_at: fn(Size) -> Span,
   report: fn(Size, Window<K>) -> R fails E,
+  bits: Bits? = none,
 ) -> List<R> fails E {
   tested claim if succeeds { result.size == count }
 
   numbered = numbering.of(items, key, covered)
-  tally = Tally.new(numbered.keys.size)
+  tally =
+    Shards.new(numbered.keys.size, bits else shards.bits_for(numbered.ids.size / max(count, 1)))
   var window = Window { start: 0, end: 0, numbering: numbered, tally }
   List.filled_by(count, n => {
     window.move_to(span_at(n))
@@ -76,7 +81,7 @@ inline fn Window.move_to(edit self, span: Span) {
 
   @previous = Span { start: @tally.start, end: @tally.end }
   ids = @numbering.ids[..]
-  if span.start == @start + 1 and span.end == @end + 1 and @start < @end {
+  if span.start == @start + 1 and span.end == @end + 1 and @tally.can_shift() {
     if @tally.end + lookahead < ids.size {
       @numbering.prefetch_key(ids[@tally.end + lookahead])
       @numbering.prefetch_key(ids[@tally.start + lookahead])
@@ -112,7 +117,7 @@ pub fn Window.distinct_count(self) -> Size {
 pub fn Window.count_seen_at_least(self, times: Int) -> Size {
   tested claim result == @seen_at_least(times).size
 
-  @tally.at_least(times).size
+  @tally.count_at_least(times)
 }
 
 // Returns how often the most common key occurs, or 0 if the window is empty.
@@ -124,7 +129,8 @@ pub fn Window.highest_count(self) -> Size {
     any key in @held() { @held().count_of(key) == result }
   }
 
-  @tally.highest_count()
+  if @tally.undivided() is some(tally) { return tally.highest_count() }
+  @tally.highest_below(Int.max_value())
 }
 
 // Returns each of the window's keys once, in rank order.
@@ -144,25 +150,31 @@ pub fn Window.seen_at_least(self, times: Int) -> List<K> {
   }
 
   tested claim is_in_rank_order(result, @held())
-  tested claim result.size == @tally.at_least(times).size
+  tested claim result.size == @tally.count_at_least(times)
 
-  @keys_in_rank_order(@tally.at_least(times))
+  @first_keys(@count_seen_at_least(times))
 }
 
-// This and the other inline methods keep only their commonest case in the caller's loop.
-inline fn Window.keys_in_rank_order(self, entries: [Entry]) -> List<K> {
-  if entries.size == 1 { [@numbering.key_of(entries[0].id)] } else { @sorted_keys(entries) }
-}
-
-fn Window.sorted_keys(self, entries: [Entry]) -> List<K> {
-  hint.no_inline()
-  if entries.size <= ranks.few {
-    order = ranks.order_of_few(entries)
-    return order[..entries.size].map(at => @numbering.key_of(entries[at].id))
+// Returns the first `size` keys in rank order, which can't end partway through a tie. This and the
+// other inline methods keep only their commonest case in the caller's loop.
+inline fn Window.first_keys(self, size: Size) -> List<K> {
+  if size == 1 and @tally.undivided() is some(tally) {
+    return [@numbering.key_of(tally.at_least(1)[0].id)]
   }
 
-  ranked = ranks.in_rank_order(entries)
-  @numbering.keys_of(ranked.size, n => ranked[n].id)
+  @sorted_keys(size)
+}
+
+fn Window.sorted_keys(self, size: Size) -> List<K> {
+  hint.no_inline()
+  if size <= ranks.few and @tally.undivided() is some(tally) {
+    entries = tally.at_least(1)[..size]
+    order = ranks.order_of_few(entries)
+    return order[..size].map(at => @numbering.key_of(entries[at].id))
+  }
+
+  ranked = ranks.first_ranked(@tally, @numbering.ids, size)
+  @numbering.keys_of(size, n => ranked[n].id)
 }
 
 // Returns all the keys that tie for the highest count, in rank order.
@@ -177,7 +189,7 @@ pub inline fn Window.leaders(self) -> List<K> {
 
   tested claim is_in_rank_order(result, @held())
 
-  @keys_in_rank_order(@tally.at_least(@highest_count()))
+  @first_keys(@count_seen_at_least(@highest_count()))
 }
 
 // Returns the first `limit` keys in rank order, or all of them if there are fewer. Unlike
@@ -190,14 +202,17 @@ pub inline fn Window.most_common(self, limit: Size) -> List<Counted<K>> {
     result.any(top => top.key == key) or every top in result { ranks_before(top.key, key, @held()) }
   }
 
-  // Up to the first tie, the tally's order is the rank order.
-  entries = @tally.at_least(1)
-  size = min(limit, entries.size)
+  size = min(limit, @distinct_count())
   var top = List<Counted<K>>()
   top.reserve_exact(size)
-  for at in 0..min(size, entries.size - 1) {
-    if entries[at].count == entries[at + 1].count { break }
-    top.push(@counted(entries[at]))
+
+  // Up to its first tie, a tally's order is the rank order.
+  if @tally.undivided() is some(tally) {
+    entries = tally.at_least(1)
+    for at in 0..min(size, entries.size - 1) {
+      if entries[at].count == entries[at + 1].count { break }
+      top.push(@counted(entries[at]))
+    }
   }
 
   if top.size < size { top = @with_ties_added(top, size) }
@@ -207,17 +222,18 @@ pub inline fn Window.most_common(self, limit: Size) -> List<Counted<K>> {
 // Extends `top`, which doesn't end partway through a tie, to the first `size` keys in rank order.
 fn Window.with_ties_added(self, take top: List<Counted<K>>, size: Size) -> List<Counted<K>> {
   hint.no_inline()
-  rest = @tally.at_least(1)[top.size..size]
-  cutoff = rest[rest.size - 1].count
-  with_ties = @tally.at_least(cutoff)[top.size..]
-  if with_ties.size <= ranks.few {
-    order = ranks.order_of_few(with_ties)
-    for at in order[..rest.size] { top.push(@counted(with_ties[at])) }
-  } else {
-    ranked = ranks.in_rank_order(@contenders(size, cutoff)[top.size..])
-    for n, entry in rest {
-      top.push(Counted { key: @numbering.key_of(ranked[n].id), count: entry.count })
+  done = top.size
+  if @tally.undivided() is some(tally) {
+    entries = tally.at_least(tally.at_least(1)[size - 1].count)[done..]
+    if entries.size <= ranks.few {
+      order = ranks.order_of_few(entries)
+      for at in order[..size - done] { top.push(@counted(entries[at])) }
+      return top
     }
+  }
+
+  for ranked in ranks.first_ranked(@tally, @numbering.ids, size)[done..] {
+    top.push(@counted(@tally.entry_of(ranked.id) else panic("a ranked id is counted")))
   }
 
   top
@@ -225,24 +241,6 @@ fn Window.with_ties_added(self, take top: List<Counted<K>>, size: Size) -> List<
 
 inline fn Window.counted(self, entry: Entry) -> Counted<K> {
   Counted { key: @numbering.key_of(entry.id), count: entry.count }
-}
-
-// Returns some entries, highest count first, that include the first `limit` in rank order. The last
-// of those has a count of `cutoff`.
-fn Window.contenders(self, limit: Size, cutoff: Size) -> List<Entry> {
-  with_ties = @tally.at_least(cutoff)
-
-  // If most keys occur once, nearly all of them tie, and sorting those for each window would be as
-  // slow as counting it afresh. But then the winners are usually among the window's first items.
-  // This search gives up before it has cost more than the sort.
-  var entries = copy @tally.at_least(cutoff + 1)
-  for at in @tally.start..min(@tally.end, @tally.start + with_ties.size) {
-    entry = @tally.entry_of(@numbering.ids[at]) else panic("an id in the window is counted")
-    if entry.count == cutoff and entry.first == at { entries.push(entry) }
-    if entries.size == limit { return entries }
-  }
-
-  with_ties
 }
 
 // Returns the keys that are in this window and weren't in the previous one, in the order that they

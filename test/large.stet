@@ -48,8 +48,8 @@ fn a_year_of_visits(numbers: [Int]) {
 }
 
 // These are long enough to reach the code that only runs on large windows.
-fn skewed_names_agree_with_a_plain_count(window_size: Int, step: Int) {
-  names = plain.skewed_names(seed: 1, window_size + 3 * step + 17, name_count: 500_000)
+fn skewed_names_agree_with_a_plain_count(window_size: Int, step: Int, moves: Int) {
+  names = plain.skewed_names(seed: 1, window_size + moves * step + 17, name_count: 500_000)
   var previous = List<Text>()
   _ = variety.by_items(names, name => name, window_size, step, window => {
     held = names[window.start..window.end]
@@ -63,6 +63,8 @@ fn main() {
   all_keys_differ(numbers)
   one_key_has_half_the_items(numbers)
   a_year_of_visits(numbers)
-  skewed_names_agree_with_a_plain_count(window_size: 300_000, step: 90_000)
-  skewed_names_agree_with_a_plain_count(window_size: 70_000, step: 110_000)
+  skewed_names_agree_with_a_plain_count(window_size: 300_000, step: 90_000, moves: 3)
+  skewed_names_agree_with_a_plain_count(window_size: 70_000, step: 110_000, moves: 3)
+  skewed_names_agree_with_a_plain_count(window_size: 30_000, step: 5000, moves: 20)
+  skewed_names_agree_with_a_plain_count(window_size: 2000, step: 1, moves: 500)
 }

@@ -1,6 +1,6 @@
 import variety
 
-type WindowSize = Int where 1 <= it <= 200
+type WindowSize = Int where 1 <= it <= 80
 type NameCount = Int where 1 <= it <= 1000
 
 test "longer windows of skewed names agree with a plain count" (
@@ -9,7 +9,7 @@ test "longer windows of skewed names agree with a plain count" (
   size: WindowSize,
   step: WindowSize,
 ) {
-  names = skewed_names(seed, size + 6 * step, name_count)
+  names = skewed_names(seed, size + 3 * step, name_count)
   var previous = List<Text>()
   reports = variety.by_items(names, name => name, size, step, window => {
     held = names[window.start..window.end]
@@ -17,5 +17,5 @@ test "longer windows of skewed names agree with a plain count" (
     previous = held
   })
 
-  expect reports.size == 7
+  expect reports.size == 4
 }

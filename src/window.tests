@@ -1,0 +1,35 @@
+import /tests/plain
+
+type NameCount = Int where 1 <= it <= 100
+type Advance = Int where 0 <= it <= 20
+type Moves = List<(Advance, Advance)> where it.size <= 6
+
+test "windows that grow, shrink and jump agree with a plain count, however the tally is divided" (
+  seed: Int,
+  name_count: NameCount,
+  moves: Moves,
+  bits: Bits,
+) {
+  var start: Size = 0, end: Size = 0
+  found = moves.map(((start_by, end_by)) => {
+    start += start_by
+    end = max(start, end + end_by)
+    Span { start, end }
+  })
+
+  names = plain.skewed_names(seed, end + 2, name_count)
+  var previous = List<Text>()
+  _ = slide(
+    names,
+    name => name,
+    spans.covered_by(found),
+    found.size,
+    n => found[n],
+    (n, window) => {
+      held = names[found[n].start..found[n].end]
+      expect plain.disagreement(window, held, previous) is none
+      previous = held
+    },
+    bits,
+  )
+}
