@@ -34,13 +34,9 @@ pub fn follow_by_time(visits: [Visit], visitor: Int, periods: [Period]) -> List<
   tested claim if succeeds { changes_follow_counts(result) }
 
   var sightings = List<Sighting>()
-  _ = variety.by_time(
-    visits,
-    visit => visit.visitor,
-    visit => visit.at,
-    periods,
-    (period, window) => { sightings.push(sighting_of(visitor, window)) },
-  )
+  _ = variety.by_time(visits, visit => visit.visitor, visit => visit.at, periods, (_, window) => {
+    sightings.push(sighting_of(visitor, window))
+  })
 
   sightings
 }

@@ -26,7 +26,7 @@ pub type Shards {
   bits: Bits,
   shards: List<Shard>,
 }
-  tested claim 0 <= @start <= @end and @shards.size == 1 << @bits
+  claim 0 <= @start <= @end and @shards.size == 1 << @bits
 
 type Shard {
   tally: Tally,
@@ -53,6 +53,8 @@ pub fn Shards.new(id_count: Size, bits: Bits) -> Shards {
 // order, an id that's there before and after never drops to 0 on the way, and can't be taken for a
 // departure or a newcomer.
 pub fn Shards.advance(edit self, ids: [Id], entering: Size, leaving: Size, edit changes: Changes) {
+  require leaving <= @end - @start
+
   (start, end, bits) = (@start, @end, @bits)
   changes.newcomers.clear()
   changes.departures.clear()

@@ -63,8 +63,8 @@ pub fn Runs.covered(self) -> List<Span> {
 pub fn of_periods<T>(items: [T], time: fn(T) -> Moment, periods: [Period]) -> List<Span>
     fails Problem {
   spec times = items.map(time)
-  tested claim succeeds == (times_are_in_order(times) and periods_are_in_order(periods))
-  tested claim if succeeds {
+  claim succeeds == (times_are_in_order(times) and periods_are_in_order(periods))
+  claim if succeeds {
     result.size == periods.size
       and (every n, span in result { is_span_of(span, periods[n], times) })
       and move_forward(result, times.size)
@@ -73,6 +73,18 @@ pub fn of_periods<T>(items: [T], time: fn(T) -> Moment, periods: [Period]) -> Li
   var spans = List.filled(periods.size, Span { start: items.size, end: items.size })
   var starts = 0, ends = 0, latest: Moment? = none, first_out_of_order: Size? = none
   for at, item in items {
+    invariant spans.size == periods.size
+      and 0 <= starts <= periods.size
+      and 0 <= ends <= periods.size
+    invariant latest == times[..at].last()
+    invariant (first_out_of_order is none) == times_are_in_order(times[..at])
+    invariant if first_out_of_order is none and periods_are_in_order(periods) {
+      every n, span in spans {
+        is_edge(span.start, n < starts, periods[n].start, times, at)
+          and is_edge(span.end, n < ends, periods[n].end, times, at)
+      }
+    }
+
     items.prefetch(at + 64)
     moment = time(item)
     if latest is some(before) and moment < before and first_out_of_order is none {
@@ -174,4 +186,10 @@ pub spec fn is_span_of(span: Span, period: Period, times: [Moment]) -> Bool {
   every at, time in times {
     (span.start <= at < span.end) == (period.start <= time < period.end)
   }
+}
+
+spec fn is_edge(edge: Int, is_found: Bool, moment: Moment, times: [Moment], done: Int) -> Bool {
+  0 <= done <= times.size
+    and (if is_found { 0 <= edge < done and moment <= times[edge] } else { edge == times.size })
+    and every at in 0..min(edge, done) { times[at] < moment }
 }

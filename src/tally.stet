@@ -33,12 +33,12 @@ pub type Tally {
   // one. It's a ring, whose size is a power of two.
   next: List<Int> = [0],
 }
-  tested claim 0 <= @start <= @end <= @start + @next.size and @next.size.is_power_of_two()
-  tested claim every place, entry in @ranking {
+  claim 0 <= @start <= @end <= @start + @next.size and @next.size.is_power_of_two()
+  claim every place, entry in @ranking {
     entry.id < @places.size and @places[entry.id] == place and 0 < entry.count <= @above.size
   }
-  tested claim @places.count(place => place != nowhere) == @ranking.size
-  tested claim @above.size > 0 and every n, size in @above {
+  claim @places.count(place => place != nowhere) == @ranking.size
+  claim @above.size > 0 and every n, size in @above {
     size <= @ranking.size and every place, entry in @ranking { (entry.count > n) == (place < size) }
   }
 
@@ -66,6 +66,8 @@ pub inline fn Tally.prefetch(self, soon: Id, later: Id) {
 
 // Adds an item to the back of the queue, which needs room for it. Returns whether its id is new.
 pub inline fn Tally.add(edit self, id: Id, position: Int) -> Bool {
+  require @end - @start < @next.size
+
   turn = @end
   @end = turn + 1
   place = @places[id]
@@ -90,6 +92,8 @@ pub inline fn Tally.add(edit self, id: Id, position: Int) -> Bool {
 // Removes the item at the front of the queue, whose id this has to be. Returns whether it was that
 // id's last.
 pub inline fn Tally.remove(edit self, id: Id) -> Bool {
+  require @start < @end
+
   turn = @start
   @start = turn + 1
   place = @places[id]

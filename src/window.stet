@@ -73,9 +73,8 @@ pub fn slide<T, K: Key + Copy, R: Owned, E>(
 
 // Items in a gap between the two windows are never counted.
 inline fn Window.move_to(edit self, span: Span) {
-  proved require @start <= span.start <= span.end and @end <= span.end
-  proved require span.end - max(@end, span.start) <= @numbering.ids.size - @tally.end
-  tested claim @start == span.start and @end == span.end
+  tested claim old @start <= span.start <= span.end and old @end <= span.end
+  claim @start == span.start and @end == span.end
   tested claim (old self).distinct_count() + @newcomers().size - @departures().size
     == @distinct_count()
 
@@ -115,7 +114,7 @@ pub fn Window.distinct_count(self) -> Size {
 
 // Returns how many of the window's keys occur in it at least `times` times.
 pub fn Window.count_seen_at_least(self, times: Int) -> Size {
-  tested claim result == @seen_at_least(times).size
+  claim result == @seen_at_least(times).size
 
   @tally.count_at_least(times)
 }
@@ -150,7 +149,7 @@ pub fn Window.seen_at_least(self, times: Int) -> List<K> {
   }
 
   tested claim is_in_rank_order(result, @held())
-  tested claim result.size == @tally.count_at_least(times)
+  claim result.size == @tally.count_at_least(times)
 
   @first_keys(@count_seen_at_least(times))
 }
