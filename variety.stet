@@ -6,7 +6,7 @@ pub module
 import ./src/spans
 import ./src/window as windows
 
-pub type Window<K: Key + Copy> = windows.Window<K>
+pub type Window<K: Key + Copy> = windows.Window<K, 0>
 pub type Counted<K> = windows.Counted<K>
 pub type Period = spans.Period
 pub type Problem = spans.Problem
@@ -22,15 +22,7 @@ pub fn by_items<T, K: Key + Copy, R: Owned, E>(
   step: Int,
   report: fn(Window<K>) -> R fails E,
 ) -> List<R> fails Problem | E {
-  runs = spans.of_items(items.size, size, step)
-  windows.slide(
-    items,
-    key,
-    runs.covered(),
-    runs.count,
-    n => runs.at(n),
-    (_, window) => report(window),
-  )
+  windows.by_items(items, key, size, step, report)
 }
 
 // Returns what `report` makes of each period and the window of items whose time falls in it, even
@@ -45,13 +37,5 @@ pub fn by_time<T, K: Key + Copy, R: Owned, E>(
   periods: [Period],
   report: fn(Period, Window<K>) -> R fails E,
 ) -> List<R> fails Problem | E {
-  found = spans.of_periods(items, time, periods)
-  windows.slide(
-    items,
-    key,
-    spans.covered_by(found),
-    found.size,
-    n => found[n],
-    (n, window) => report(periods[n], window),
-  )
+  windows.by_time(items, key, time, periods, report)
 }

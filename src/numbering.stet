@@ -1,9 +1,14 @@
 // Gives each different key an id, so that it's hashed once however the window moves.
 //
 // In a long list, most of the time goes to waiting for the hash table's memory. So keys are looked
-// up a batch at a time, on all cores, and only the new ones are added in turn. The caller's key
-// function may have effects, so it still runs on the caller's thread, in order.
+// up a batch at a time, which lets the waits overlap, and only the new ones are added in turn. The
+// caller's key function may have effects, so it always runs on the caller's thread, in order.
+//
+// If `threaded` is 1, keys are looked up and copied on all cores. It's a size and not a Bool so
+// that with 0 those loops aren't even built, since they don't compile for a key that holds a host's
+// handle.
 
+import hint
 import parallel
 
 import ./spans { Span }
@@ -22,7 +27,7 @@ pub data Batching {
   // This many keys are numbered one at a time, before the first batch.
   unbatched: Size = 16_384,
 
-  // A batch has this many parts, each for one thread.
+  // A threaded batch has this many parts, each for one thread. Any other has one.
   parts: Size where it > 0 = 32,
   largest_part: Size where it > 0 = 2048,
 }
@@ -30,7 +35,7 @@ pub data Batching {
 // A set of keys. A Set can't prefetch a key, but a Map can prefetch the empty array beside it.
 pub type Known<K: Key> = Map<K, [u8; 0]>
 
-pub type Numbering<K: Key + Copy> {
+pub type Numbering<K: Key + Copy, threaded> {
   // A key's id is its position here.
   pub readonly keys: Known<K>,
 
@@ -48,12 +53,12 @@ type Part<K: Key + Copy> {
 
 // Numbers the keys of the items in `covered`, whose spans are in order and don't overlap. `key` is
 // called on the other items too, as the package's callers are promised.
-pub fn of<T, K: Key + Copy>(
+pub fn of<T, K: Key + Copy, threaded>(
   items: [T],
   key: fn(T) -> K,
   covered: [Span],
   batching: Batching = Batching {},
-) -> Numbering<K> {
+) -> Numbering<K, threaded> {
   var known = Known<K>(), ids = List<Id>.filled(covered.sum(span => span.end - span.start), 0)
   var cursor = Cursor {}, parts = List<Part<K>>()
 
@@ -61,10 +66,11 @@ pub fn of<T, K: Key + Copy>(
   cursor.read_keys(items, key, covered, done, edit first_keys)
   for at, first_key in take first_keys { ids[at] = id_of(edit known, first_key) }
 
+  most_parts = if threaded > 0 { batching.parts } else { 1 }
   while done < ids.size {
     // Batches start small, since a key that's new to one is looked up again each time it occurs.
-    part_size = (done / batching.parts).clamp(1, batching.largest_part)
-    edit batch = ids[done..min(ids.size, done + part_size * batching.parts)]
+    part_size = (done / most_parts).clamp(1, batching.largest_part)
+    edit batch = ids[done..min(ids.size, done + part_size * most_parts)]
     part_count = batch.size.ceil_div(part_size)
     parts.grow_to(part_count, Part {})
     for n in 0..part_count {
@@ -72,9 +78,13 @@ pub fn of<T, K: Key + Copy>(
       cursor.read_keys(items, key, covered, size, edit parts[n].keys)
     }
 
-    parallel.each_index(part_count, n => {
-      parts[n].look_up(known, edit batch.chunk_up_to(n, part_size))
-    })
+    if threaded > 0 {
+      parallel.each_index(part_count, n => {
+        parts[n].look_up(known, edit batch.chunk_up_to(n, part_size))
+      })
+    } else {
+      parts[0].look_up(known, edit batch)
+    }
 
     for n in 0..part_count {
       parts[n].add_new(edit known, edit batch.chunk_up_to(n, part_size))
@@ -120,7 +130,7 @@ fn Cursor.read_keys<T, K>(
 }
 
 // Sets the ids of the keys that are known. The keys are copied and dropped here, and not in
-// `add_new`, because this runs on all cores.
+// `add_new`, because this may run on all cores.
 fn Part.look_up(edit self, known: Known<K>, edit ids: [Id]) {
   @new_offsets.clear()
   for at, key in @keys {
@@ -158,12 +168,16 @@ pub inline fn Numbering.key_of(self, id: Id) -> read K { @keys.key_at(id) }
 
 pub inline fn Numbering.prefetch_key(self, id: Id) { @keys.value_at(id).prefetch(0) }
 
-// Returns the keys of `id_at(0)` to `id_at(count - 1)`.
-pub inline fn Numbering.keys_of(self, count: Int, id_at: pure fn(Int) -> Id) -> List<K> {
-  if count < many_keys { return List.filled_by(count, n => @key_of(id_at(n))) }
+pub fn Numbering.keys_of(self, ids: [Id]) -> List<K> {
+  hint.no_inline()
+  if threaded > 0 {
+    if ids.size >= many_keys { return parallel.filled_by(ids.size, n => @nth_key(ids, n)) }
+  }
 
-  parallel.filled_by(count, n => {
-    if n + lookahead < count { @prefetch_key(id_at(n + lookahead)) }
-    @key_of(id_at(n))
-  })
+  List.filled_by(ids.size, n => @nth_key(ids, n))
+}
+
+inline fn Numbering.nth_key(self, ids: [Id], n: Int) -> K {
+  if n + lookahead < ids.size { @prefetch_key(ids[n + lookahead]) }
+  @key_of(ids[n])
 }

@@ -20,7 +20,7 @@ test "any batching numbers the covered keys in order, and works out every key on
   var asked = List<Int>()
   positions = List.filled_by(words.size, at => at)
   batching = Batching { unbatched, parts: parts + 1, largest_part: largest_part + 1 }
-  numbering = of(positions, at => {
+  numbering: Numbering<Text, 1> = of(positions, at => {
     asked.push(at)
     "{words[at]}"
   }, covered, batching)
@@ -28,5 +28,8 @@ test "any batching numbers the covered keys in order, and works out every key on
   expected = runs.flat_map(((_, run)) => run.map(word => "{word}"))
   expect asked == positions
   expect numbering.keys.keys() == Set.of(expected).keys()
-  expect numbering.ids.map(id => copy numbering.keys.key_at(id)) == expected
+  expect numbering.keys_of(numbering.ids) == expected
+
+  unthreaded: Numbering<Text, 0> = of(words, word => "{word}", covered, batching)
+  expect unthreaded.ids == numbering.ids and unthreaded.keys_of(unthreaded.ids) == expected
 }

@@ -35,11 +35,11 @@ pub fn order_of_few(entries: [Entry]) -> [u8; few] {
 }
 
 // An id, and its first position in the window.
-pub data Ranked { id: Id, first: Int }
+data Ranked { id: Id, first: Int }
 
 // Returns the first `size` ids in rank order. `ids` is the list that the shards tally, and they
 // have to count at least that many.
-pub fn first_ranked(shards: Shards, ids: [Id], size: Size) -> List<Ranked> {
+pub fn first_ranked(shards: Shards, ids: [Id], size: Size) -> List<Id> {
   // The ids that tie with counts[n] belong at bounds[n]..bounds[n + 1].
   var counts = List<Size>(), bounds: List<Int> = [0], earliest = List<Ranked>()
   while bounds[counts.size] < size {
@@ -64,8 +64,7 @@ pub fn first_ranked(shards: Shards, ids: [Id], size: Size) -> List<Ranked> {
   }
 
   ranked.append(earliest)
-  ranked.truncate(size)
-  ranked
+  ranked[..size].map(each => each.id)
 }
 
 // Sets `tie` to all the ids that have this count, in rank order.

@@ -5,7 +5,7 @@ import hint
 import ./numbering { Numbering }
 import ./ranks
 import ./shards { Bits, Changes, Shards, lookahead }
-import ./spans { Span }
+import ./spans { Period, Problem, Span }
 import ./tally { Entry, Id }
 
 // A key, and how many of a window's items have it.
@@ -15,14 +15,14 @@ pub data Counted<K> { key: K, count: Size }
 // the one that first occurs earliest in the window.
 //
 // It's unique because it holds tables for the whole list, which a caller who kept each window would
-// copy every time.
-pub unique type Window<K: Key + Copy> {
+// copy every time. numbering.stet explains `threaded`.
+pub unique type Window<K: Key + Copy, threaded> {
   // The window holds items[start..end].
   pub readonly start: Size,
   pub readonly end: Size,
 
   // The items that some window holds. The tally's positions are in its list of ids.
-  numbering: Numbering<K>,
+  numbering: Numbering<K, threaded>,
   tally: Shards,
 
   // What the last move changed.
@@ -46,22 +46,59 @@ pub unique type Window<K: Key + Copy> {
     @held_ids(),
   )
 
+pub fn by_items<T, K: Key + Copy, R: Owned, E, threaded>(
+  items: [T],
+  key: fn(T) -> K,
+  size: Int,
+  step: Int,
+  report: fn(Window<K, threaded>) -> R fails E,
+) -> List<R> fails Problem | E {
+  runs = spans.of_items(items.size, size, step)
+  slide<T, K, R, E, threaded>(
+    items,
+    key,
+    runs.covered(),
+    runs.count,
+    n => runs.at(n),
+    (_, window) => report(window),
+  )
+}
+
+pub fn by_time<T, K: Key + Copy, R: Owned, E, threaded>(
+  items: [T],
+  key: fn(T) -> K,
+  time: fn(T) -> Moment,
+  periods: [Period],
+  report: fn(Period, Window<K, threaded>) -> R fails E,
+) -> List<R> fails Problem | E {
+  tested claim if succeeds { result.size == periods.size }
+
+  found = spans.of_periods(items, time, periods)
+  covered = spans.covered_by(found)
+  slide<T, K, R, E, threaded>(
+    items,
+    key,
+    covered,
+    found.size,
+    n => found[n],
+    (n, window) => report(periods[n], window),
+  )
+}
+
 // Moves a window to each of `count` spans in turn, and returns what `report` makes of it there.
 // `report` is also given the span's number. Neither end of a span may be before that of the
 // previous one, and `covered` has to be the runs of items that are in any of them. Tests
 // give `bits` to divide the tally of a short list.
-pub fn slide<T, K: Key + Copy, R: Owned, E>(
+fn slide<T, K: Key + Copy, R: Owned, E, threaded>(
   items: [T],
   key: fn(T) -> K,
   covered: [Span],
   count: Size,
   span_at: fn(Size) -> Span,
-  report: fn(Size, Window<K>) -> R fails E,
+  report: fn(Size, Window<K, threaded>) -> R fails E,
   bits: Bits? = none,
 ) -> List<R> fails E {
-  tested claim if succeeds { result.size == count }
-
-  numbered = numbering.of(items, key, covered)
+  numbered: Numbering<K, threaded> = numbering.of(items, key, covered)
   tally =
     Shards.new(numbered.keys.size, bits else shards.bits_for(numbered.ids.size / max(count, 1)))
   var window = Window { start: 0, end: 0, numbering: numbered, tally }
@@ -172,8 +209,7 @@ fn Window.sorted_keys(self, size: Size) -> List<K> {
     return order[..size].map(at => @numbering.key_of(entries[at].id))
   }
 
-  ranked = ranks.first_ranked(@tally, @numbering.ids, size)
-  @numbering.keys_of(size, n => ranked[n].id)
+  @numbering.keys_of(ranks.first_ranked(@tally, @numbering.ids, size))
 }
 
 // Returns all the keys that tie for the highest count, in rank order.
@@ -231,8 +267,8 @@ fn Window.with_ties_added(self, take top: List<Counted<K>>, size: Size) -> List<
     }
   }
 
-  for ranked in ranks.first_ranked(@tally, @numbering.ids, size)[done..] {
-    top.push(@counted(@tally.entry_of(ranked.id) else panic("a ranked id is counted")))
+  for id in ranks.first_ranked(@tally, @numbering.ids, size)[done..] {
+    top.push(@counted(@tally.entry_of(id) else panic("a ranked id is counted")))
   }
 
   top
@@ -262,13 +298,8 @@ inline fn Window.changed_keys(self, ids: [Id]) -> List<K> {
   match ids {
     [] => []
     [id] => [@numbering.key_of(id)]
-    else => @many_changed_keys(ids)
+    else => @numbering.keys_of(ids)
   }
-}
-
-fn Window.many_changed_keys(self, ids: [Id]) -> List<K> {
-  hint.no_inline()
-  @numbering.keys_of(ids.size, n => ids[n])
 }
 
 // The claims above are written in terms of these definitions, which are never compiled.

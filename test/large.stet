@@ -1,6 +1,7 @@
 // Slides large windows over a million items, whose answers are known from how they were made.
 // Counting each window afresh, or sorting each one's ties, would take hours.
 
+import threaded
 import variety { Counted, Period }
 import /tests/plain
 
@@ -56,6 +57,16 @@ fn skewed_names_agree_with_a_plain_count(window_size: Int, step: Int, moves: Int
     if plain.disagreement(window, held, previous) is some(call) { check(false, call) }
     previous = held
   })
+
+  expected = variety.by_items(names, name => name, window_size, step, window => {
+    (window.keys(), window.most_common(3000), window.newcomers(), window.departures())
+  })
+
+  found = threaded.by_items(names, name => name, window_size, step, window => {
+    (window.keys(), window.most_common(3000), window.newcomers(), window.departures())
+  })
+
+  check(found == expected, "threaded answers")
 }
 
 fn main() {
