@@ -30,6 +30,11 @@ pub data Batching {
   // A threaded batch has this many parts, each for one thread. Any other has one.
   parts: Size where it > 0 = 32,
   largest_part: Size where it > 0 = 2048,
+
+  // Once this many keys are known, the frequent ones get a table of their own. They're picked from
+  // the last `sample` keys, and picked again after every 16 times as many.
+  large_table: Size = 200_000,
+  sample: Size = 65_536,
 }
 
 // A set of keys. A Set can't prefetch a key, but a Map can prefetch the empty array beside it.
@@ -67,7 +72,13 @@ pub fn of<T, K: Key + Copy, threaded>(
   for at, first_key in take first_keys { ids[at] = id_of(edit known, first_key) }
 
   most_parts = if threaded > 0 { batching.parts } else { 1 }
+  var frequent = Map<K, Id>(), next_sample = batching.sample
   while done < ids.size {
+    if done >= next_sample and known.size >= batching.large_table {
+      frequent = frequent_in(ids[done - batching.sample..done], known)
+      next_sample = done + 16 * batching.sample
+    }
+
     // Batches start small, since a key that's new to one is looked up again each time it occurs.
     part_size = (done / most_parts).clamp(1, batching.largest_part)
     edit batch = ids[done..min(ids.size, done + part_size * most_parts)]
@@ -80,10 +91,10 @@ pub fn of<T, K: Key + Copy, threaded>(
 
     if threaded > 0 {
       parallel.each_index(part_count, n => {
-        parts[n].look_up(known, edit batch.chunk_up_to(n, part_size))
+        parts[n].look_up(frequent, known, edit batch.chunk_up_to(n, part_size))
       })
     } else {
-      parts[0].look_up(known, edit batch)
+      parts[0].look_up(frequent, known, edit batch)
     }
 
     for n in 0..part_count {
@@ -129,12 +140,33 @@ fn Cursor.read_keys<T, K>(
   }
 }
 
+// Returns the keys that occur several times in `ids`, or none of them if that would catch too few.
+//
+// A processor only looks a few lookups ahead. With these keys out of the way, all of those are
+// waits for memory, so more of the waits overlap.
+fn frequent_in<K: Key + Copy>(ids: [Id], known: Known<K>) -> Map<K, Id> {
+  var counts = Map<Id, Int>()
+  for id in ids { counts.increment(id) }
+  counts.retain((_, count) => count >= 4)
+  if counts.values().sum() < ids.size / 4 { return Map() }
+  Map.of(counts.keys(), id => (known.key_at(id), id))
+}
+
 // Sets the ids of the keys that are known. The keys are copied and dropped here, and not in
 // `add_new`, because this may run on all cores.
-fn Part.look_up(edit self, known: Known<K>, edit ids: [Id]) {
+fn Part.look_up(edit self, frequent: Map<K, Id>, known: Known<K>, edit ids: [Id]) {
   @new_offsets.clear()
-  for at, key in @keys {
-    if known.position(key) is some(id) { ids[at] = Id(id) } else { @new_offsets.push(at) }
+  if frequent.is_empty() {
+    for at, key in @keys {
+      if known.position(key) is some(id) { ids[at] = Id(id) } else { @new_offsets.push(at) }
+    }
+  } else {
+    for at, key in @keys {
+      if frequent.get(key) is some(id) { ids[at] = id } else { @new_offsets.push(at) }
+    }
+
+    for at in @new_offsets { ids[at] = known.position(@keys[at]).map(Id) else no_id }
+    @new_offsets.retain(at => ids[at] == no_id)
   }
 
   for at in @new_offsets { @new_keys.push(@keys[at]) }

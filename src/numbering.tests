@@ -8,6 +8,7 @@ test "any batching numbers the covered keys in order, and works out every key on
   unbatched: Few,
   parts: Few,
   largest_part: Few,
+  sample: Few,
 ) {
   var words = List<Word>(), covered = List<Span>()
   for (gap, run) in runs {
@@ -19,7 +20,14 @@ test "any batching numbers the covered keys in order, and works out every key on
 
   var asked = List<Int>()
   positions = List.filled_by(words.size, at => at)
-  batching = Batching { unbatched, parts: parts + 1, largest_part: largest_part + 1 }
+  batching = Batching {
+    unbatched,
+    parts: parts + 1,
+    largest_part: largest_part + 1,
+    large_table: 2,
+    sample: 3 * sample,
+  }
+
   numbering: Numbering<Text, 1> = of(positions, at => {
     asked.push(at)
     "{words[at]}"
