@@ -31,7 +31,7 @@ pub type Shards {
 type Shard {
   tally: Tally,
 
-  // The positions of the items in the last move that made a newcomer or a departure.
+  // Which of the items that last entered made a newcomer, and which that left made a departure.
   arrivals: List<Int> = [],
   exits: List<Int> = [],
 }
@@ -73,60 +73,39 @@ pub fn Shards.advance(edit self, ids: [Id], entering: Size, leaving: Size, edit 
       if tally.remove(ids[at]) { changes.departures.push(ids[at]) }
     }
   } else {
+    (entered, left) = (ids[end..end + entering], ids[start..start + leaving])
     @shards.parallel_each((number, edit shard) => {
       shard.arrivals.clear()
-      shard.exits.clear()
-      each_own(edit shard.tally, number, bits, ids, end, end + entering, (edit tally, id, at) => {
-        if tally.add(id, at) { shard.arrivals.push(at) }
+      each_own(edit shard.tally, number, bits, entered, (edit tally, id, at) => {
+        if tally.add(id, end + at) { shard.arrivals.push(at) }
       })
 
-      each_own(
-        edit shard.tally,
-        number,
-        bits,
-        ids,
-        start,
-        start + leaving,
-        (edit tally, id, at) => {
-          if tally.remove(id) { shard.exits.push(at) }
-        },
-      )
+      shard.exits.clear()
+      each_own(edit shard.tally, number, bits, left, (edit tally, id, at) => {
+        if tally.remove(id) { shard.exits.push(at) }
+      })
     })
 
-    add_in_order(
-      @shards.map(shard => shard.arrivals[..]),
-      ids,
-      end,
-      entering,
-      edit changes.newcomers,
-    )
-    add_in_order(
-      @shards.map(shard => shard.exits[..]),
-      ids,
-      start,
-      leaving,
-      edit changes.departures,
-    )
+    add_in_order(@shards.map(shard => shard.arrivals[..]), entered, edit changes.newcomers)
+    add_in_order(@shards.map(shard => shard.exits[..]), left, edit changes.departures)
   }
 
   @start = start + leaving
   @end = end + entering
 }
 
-// Visits the items in ids[start..end] that belong to one shard, with their ids in its tally, which
+// Visits the items in `ids` that belong to one shard, with their ids in its tally, which
 // is given room to add them.
 inline fn each_own(
   edit tally: Tally,
   number: Int,
   bits: Bits,
   ids: [Id],
-  start: Int,
-  end: Int,
   visit: fn(edit Tally, Id, Int),
 ) {
-  var offsets = List<u16>.filled(min(end - start, block_size), 0)
-  for first in start..end by block_size {
-    block = ids[first..min(first + block_size, end)]
+  var offsets = List<u16>.filled(min(ids.size, block_size), 0)
+  for first in 0..ids.size by block_size {
+    block = ids[first..].first_items(block_size)
 
     // A branch here couldn't be predicted.
     var count = 0
@@ -147,17 +126,17 @@ inline fn each_own(
   }
 }
 
-// Adds the ids at all the positions, which are among the `size` from `start` on, in order.
-fn add_in_order(lists: [[Int]], ids: [Id], start: Int, size: Size, edit found: List<Id>) {
-  var words = List<u64>.filled(size.ceil_div(64), 0)
+// Adds the ids at all the positions, in the order that `ids` has them.
+fn add_in_order(lists: [[Int]], ids: [Id], edit found: List<Id>) {
+  var words = List<u64>.filled(ids.size.ceil_div(64), 0)
   for positions in lists {
-    for at in positions { words[(at - start) >> 6] |= u64(1) << ((at - start) & 63) }
+    for at in positions { words[at >> 6] |= u64(1) << (at & 63) }
   }
 
   for n, word in words {
     var left = word
     while left != 0 {
-      found.push(ids[start + 64 * n + left.trailing_zeros()])
+      found.push(ids[64 * n + left.trailing_zeros()])
       left &= left - 1
     }
   }
