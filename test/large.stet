@@ -50,7 +50,7 @@ fn a_year_of_visits(numbers: [Int]) {
 
 // These are long enough to reach the code that only runs on large windows.
 fn skewed_names_agree_with_a_plain_count(window_size: Int, step: Int, moves: Int) {
-  names = plain.skewed_names(seed: 1, window_size + moves * step + 17, name_count: 500_000)
+  names = plain.skewed_names(seed: 1, window_size + moves * step + 17, name_count: 50_000_000)
   var previous = List<Text>()
   _ = variety.by_items(names, name => name, window_size, step, window => {
     held = names[window.start..window.end]
