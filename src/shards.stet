@@ -36,9 +36,10 @@ type Shard {
   exits: List<Int> = [],
 }
 
-// Returns how to divide a tally that will take in this many items at each move.
-pub fn bits_for(items_per_move: Int) -> Bits {
-  if items_per_move < 8192 { 0 } else { 2 }
+// Returns how to divide a tally. Short moves aren't worth waking a thread for, and a few ids stay
+// in the cache.
+pub fn bits_for(id_count: Size, items_per_move: Int) -> Bits {
+  if id_count < 32_768 or items_per_move < 8192 { 0 } else { 2 }
 }
 
 // Returns empty tallies for the ids below `id_count`.

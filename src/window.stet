@@ -99,8 +99,8 @@ fn slide<T, K: Key + Copy, R: Owned, E, threaded>(
   bits: Bits? = none,
 ) -> List<R> fails E {
   numbered: Numbering<K, threaded> = numbering.of(items, key, covered)
-  tally =
-    Shards.new(numbered.keys.size, bits else shards.bits_for(numbered.ids.size / max(count, 1)))
+  usual_bits = shards.bits_for(numbered.keys.size, numbered.ids.size / max(count, 1))
+  tally = Shards.new(numbered.keys.size, bits else usual_bits)
   var window = Window { start: 0, end: 0, numbering: numbered, tally }
   List.filled_by(count, n => {
     window.move_to(span_at(n))
