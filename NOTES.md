@@ -4,6 +4,7 @@
 - **Should a window that's cut short be reported?** The spec doesn't say. Only whole windows are, since a count over 12 days would pass for one over 30. So a list that's shorter than one window has none.
 - **Where do windows of time begin and end?** The items can't show when the records began or stopped, or when the caller's day starts. So the caller names the period to cover.
 - **What are the first window's newcomers?** All of its keys, as if an empty window came before it.
+- **May a key be required to be safe on other threads?** Today a key can be anything that a Map accepts, including a host's handle, so only the module `threaded` handles keys on all cores. If handles needn't be keys, `variety` could do that for everyone, and `threaded` could go.
 
 ## Rules that always hold
 1. Every count equals a fresh count of that window alone.
@@ -17,5 +18,5 @@
 - Asking for the keys seen at least 0 times, or fewer, gives the window's own keys, as 1 does.
 - An empty window has no leaders, and all of the previous window's keys are its departures.
 - "The previous window" is the last one reported. A key that's only in a gap between two is never mentioned.
-- Items outside every period aren't counted, but still have to be in order.
+- Items outside every period aren't counted, but still have to be in order, and the key function is still called on them.
 - `most_common` takes a Size, so a negative limit is the caller's bug, and panics.

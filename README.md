@@ -51,17 +51,36 @@ demo/main.stet is a complete program.
 | `count_seen_at_least(times)` | How many of them occur at least that often | Constant |
 | `highest_count()` | How often the most common key occurs, or 0 | Constant |
 | `count_of(key)` | How often one key occurs | One hash lookup |
-| `keys()` | Each key, once | Sorts its answer |
-| `seen_at_least(times)` | The keys that occur at least that often | Sorts its answer |
-| `leaders()` | All the keys that tie for the highest count | Sorts its answer |
-| `most_common(limit)` | The top keys, each as `Counted { key, count }` | Sorts its answer, and at worst all that tie with the last |
+| `keys()` | Each key, once | Sorts the ties in its answer |
+| `seen_at_least(times)` | The keys that occur at least that often | Sorts the ties in its answer |
+| `leaders()` | All the keys that tie for the highest count | Sorts the ties in its answer |
+| `most_common(limit)` | The top keys, each as `Counted { key, count }` | Sorts the ties in its answer, and at worst all that tie with the last |
 | `newcomers()` | The keys that the previous window didn't have, in the order they arrived | Copies its answer |
 | `departures()` | The previous window's keys that this one doesn't have, in the order their last items left | Copies its answer |
 | `start`, `end` | The window is `items[start..end]` | Constant |
 
 **Ties.** `keys`, `seen_at_least`, `leaders` and `most_common` put the most common key first. Among keys that tie, the one that first occurs earliest in the window comes first. Only `most_common` ever cuts a tie, and by that same rule.
 
-All of the first window's keys are newcomers. The slide takes constant time for each item, however large the window is, and uses memory in proportion to the whole list.
+All of the first window's keys are newcomers. The slide takes constant time for each item, however large the window is, and uses 4 bytes for each item that's in some window, a copy of each different key among those, and tables in proportion to the largest window.
+
+## Long lists
+`variety` counts long moves and sorts long answers on several cores, but keeps your keys on your own thread. To have it look them up and copy them on all cores too, change the import:
+
+```stet
+import stats/variety/threaded as variety
+```
+
+It has the same names and gives the same answers, and your own functions still run on your thread, in order. But its `Window` is a type of its own, and its keys can't hold a host's handle that has to stay on one thread.
+
+bench/main.stet makes three reports on ten million visits. On a shared machine with four cores, they took about:
+
+| Report | `variety` | `threaded` |
+|-|-|-|
+| Repeat visitors, leaders, top ten and changes in each 30 days of a year | 1.8 s | 1.1 s |
+| Leaders, top ten and changes among the pages of each 10,000 visits, moving by one | 0.9 s | 0.7 s |
+| Distinct visitors in each 24 hours of the last week | 0.05 s | 0.05 s |
+
+The log itself takes 710 MB, and the reports add 215 MB at their peak.
 
 ## Failures
 A call fails with a `variety.Problem`, before it has reported any window. A number is the position of the first item or period that's at fault.
@@ -76,11 +95,14 @@ A call fails with a `variety.Problem`, before it has reported any window. A numb
 If your own report function fails, the slide stops and passes that failure on.
 
 ## What's proved, and what's tested
-These are proved for every list, with Int keys and a key function that has no side effects:
-- Every count equals a fresh count of that window alone, and `keys`, `seen_at_least` and `leaders` list just the keys that they should, once each.
-- Those lists follow the rule for ties, and `most_common` gives the first keys in that order.
-- The newcomers and departures are just the keys that appeared and vanished, once each. The previous distinct count, plus newcomers, minus departures, equals the new one.
-- Every window that was asked for is reported, in order, and counts just the items that are in it.
-- Input is refused exactly when it has one of the problems above.
+These are proved for every list, given a time function that has no side effects:
+- The windows of items that are worked out are just the whole ones that were asked for, and `Period.windows` makes just the whole periods.
+- The range of items that's worked out for a period has just the items whose time is in it.
+- The checks of the input refuse it exactly when it has one of the problems above.
+- Each tally keeps its keys grouped by the counts that it has for them, highest first.
 
-Other types of key run the same code, and a release of your program spends a few seconds proving part of it again for each type. The proofs cover calls that return, and indexes are still checked at run time. The order of newcomers and departures, which problem and position a failure names, and that nothing is reported before a refusal are only tested. The tests also compare every answer with a fresh count, and test/large.stet slides over a million items. The costs in the table aren't proved.
+The proofs cover calls that return, and indexes are still checked at run time.
+
+**The counts themselves are only tested.** That covers giving each key its number, moving the window to each range and reporting it, every count and list that a window gives, the rule for ties, and the balance of newcomers and departures. Most of those are stated as `tested claim`s in src/window.stet and proved.stet, which are yet to be proved for this design. Which problem and position a failure names, and that nothing is reported before a refusal, are only tested too.
+
+The tests compare every answer with a fresh count, on generated lists, and test/large.stet does so on lists that are long enough to use several cores. It also slides over a million items. The costs in the table aren't proved.

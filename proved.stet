@@ -1,4 +1,4 @@
-// This file is only here for its proofs, and the package's users can't import it.
+// This file is only here for its claims, and the package's users can't import it.
 //
 // A Window's claims are about the keys that it holds. These laws follow one visitor from the
 // caller's list to the reports, to show that those are the right keys.

@@ -2,6 +2,8 @@
 // that two builds can be compared.
 //
 //     stet build bench/main.stet -o tmp/bench && tmp/bench [VISITS]
+//
+// To time it on all cores, import `threaded as variety`.
 
 import random
 import variety { Period, Window }
