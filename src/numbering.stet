@@ -8,7 +8,6 @@
 // that with 0 those loops aren't even built, since they don't compile for a key that holds a host's
 // handle.
 
-import hint
 import parallel
 
 import ./spans { Span }
@@ -201,7 +200,6 @@ pub inline fn Numbering.key_of(self, id: Id) -> read K { @keys.key_at(id) }
 pub inline fn Numbering.prefetch_key(self, id: Id) { @keys.value_at(id).prefetch(0) }
 
 pub fn Numbering.keys_of(self, ids: [Id]) -> List<K> {
-  hint.no_inline()
   if threaded > 0 {
     if ids.size >= many_keys { return parallel.filled_by(ids.size, n => @nth_key(ids, n)) }
   }

@@ -1,7 +1,5 @@
 // One window that slides along a list, and what a caller can ask about it.
 
-import hint
-
 import ./numbering { Numbering }
 import ./ranks
 import ./shards { Bits, Changes, Shards, lookahead }
@@ -202,7 +200,6 @@ inline fn Window.first_keys(self, size: Size) -> List<K> {
 }
 
 fn Window.sorted_keys(self, size: Size) -> List<K> {
-  hint.no_inline()
   if size <= ranks.few and @tally.undivided() is some(tally) {
     entries = tally.at_least(1)[..size]
     order = ranks.order_of_few(entries)
@@ -256,7 +253,6 @@ pub inline fn Window.most_common(self, limit: Size) -> List<Counted<K>> {
 
 // Extends `top`, which doesn't end partway through a tie, to the first `size` keys in rank order.
 fn Window.with_ties_added(self, take top: List<Counted<K>>, size: Size) -> List<Counted<K>> {
-  hint.no_inline()
   done = top.size
   if @tally.undivided() is some(tally) {
     entries = tally.at_least(tally.at_least(1)[size - 1].count)[done..]
