@@ -41,6 +41,46 @@ test "periods that go backward are refused" {
   expect visitors([], [days(0, 1), days(3, 2)]) fails :period_reversed(1)
 }
 
+test "a refusal names the first item or period that's at fault" {
+  expect visitors([("ann", 3), ("bob", 2), ("cy", 4), ("di", 1)], []) fails :item_out_of_order(1)
+  expect visitors([], [days(2, 5), days(1, 5), days(0, 5)]) fails :period_out_of_order(1)
+  expect visitors([], [days(0, 1), days(3, 2), days(5, 4)]) fails :period_reversed(1)
+  expect visitors([], [days(2, 5), days(1, 5), days(7, 6)]) fails :period_out_of_order(1)
+}
+
+test "each item's time and key are worked out once, in order, even outside the periods" {
+  numbers: List<Int> = [0, 1, 2, 3, 4, 5, 6]
+  periods: List<Period> = each([], [days(1, 3), days(2, 3), days(4, 6)], [days(0, 9)])
+  var keyed = List<Int>(), timed = List<Int>()
+  _ = variety.by_time(
+    numbers,
+    n => {
+      keyed.push(n)
+      n
+    },
+    n => {
+      timed.push(n)
+      day(n)
+    },
+    periods,
+    (_, window) => window.distinct_count(),
+  )
+
+  expect keyed == numbers and timed == numbers
+}
+
+data Quiet { period: Period }
+
+test "a report's failure stops the slide" {
+  var reported = List<Period>()
+  expect variety.by_time([0, 2], n => n, day, days(0, 4).windows(24h, 24h), (period, window) => {
+    reported.push(period)
+    if window.distinct_count() == 0 { fail Quiet { period } }
+  }) fails Quiet { .. }
+
+  expect reported == [days(0, 1), days(1, 2)]
+}
+
 test "nothing is reported before a refusal" {
   var reports = 0
   periods = [days(0, 1), days(1, 2), days(0, 2)]
