@@ -3,7 +3,7 @@
 
 import threaded
 import variety { Counted, Period }
-import /tests/plain
+import /tests/plain { Visit }
 
 const item_count = 1_000_000
 const size = 100_000
@@ -69,6 +69,85 @@ fn skewed_names_agree_with_a_plain_count(window_size: Int, step: Int, moves: Int
   check(found == expected, "threaded answers")
 }
 
+// Three visits share each second, and nobody comes for 10,000 seconds in the middle.
+fn visits_with_a_lull(count: Int) -> List<Visit> {
+  names = plain.skewed_names(seed: 2, count, name_count: 50_000_000)
+  List.filled_by(count, n => {
+    second = n / 3 + if n < count / 2 { 0 } else { 10_000 }
+    Visit { name: names[n], at: Moment.epoch() + second * 1s }
+  })
+}
+
+fn periods_agree_with_a_plain_count(visits: [Visit], seconds: [(Int, Int)]) {
+  periods = seconds.map(((start, end)) => Period {
+    start: Moment.epoch() + start * 1s,
+    end: Moment.epoch() + end * 1s,
+  })
+
+  var previous = List<Text>()
+  reported = variety.by_time(
+    visits,
+    visit => visit.name,
+    visit => visit.at,
+    periods,
+    (period, window) => {
+      held = plain.names_in(period, visits)
+      if plain.disagreement(window, held, previous) is some(call) { check(false, call) }
+      previous = held
+      period
+    },
+  )
+
+  check(reported == periods, "periods")
+
+  previous = []
+  threaded_reported = threaded.by_time(
+    visits,
+    visit => visit.name,
+    visit => visit.at,
+    periods,
+    (period, window) => {
+      held = plain.names_in(period, visits)
+      if plain.disagreement(window, held, previous) is some(call) {
+        check(false, "threaded {call}")
+      }
+
+      previous = held
+      period
+    },
+  )
+
+  check(threaded_reported == periods, "threaded periods")
+}
+
+// The visits are in the seconds 0..150_000 and 160_000..310_000.
+fn long_periods_grow_shrink_empty_and_jump() {
+  visits = visits_with_a_lull(900_000)
+
+  // Few long moves, so the tally is divided.
+  periods_agree_with_a_plain_count(visits, [
+    (-50, -10),  // Before the first visit.
+    (-10, 10_000),
+    (0, 90_000),       // It grows,
+    (0, 90_000),       // stays,
+    (1, 90_001),       // creeps,
+    (80_000, 90_001),  // shrinks,
+    (90_001, 90_001),  // and empties.
+    (90_001, 155_000),
+    (151_000, 159_000),  // In the lull.
+    (170_000, 230_000),  // It jumps over visits that are never counted.
+    (240_000, 290_000),
+    (280_000, 400_000),  // Past the last visit.
+    (350_000, 400_000),
+  ])
+
+  // Many short moves, so it isn't.
+  var seconds: List<(Int, Int)> = [(140_000, 141_000), (140_000, 149_000), (148_000, 149_000)]
+  for start in 148_000..163_000 by 500 { seconds.push((start, start + 2000)) }
+  seconds.extend([(200_000, 210_000), (210_000, 210_000), (210_000, 212_000)])
+  periods_agree_with_a_plain_count(visits, seconds)
+}
+
 fn main() {
   numbers = List.filled_by(item_count, n => n)
   all_keys_differ(numbers)
@@ -78,4 +157,5 @@ fn main() {
   skewed_names_agree_with_a_plain_count(window_size: 70_000, step: 110_000, moves: 3)
   skewed_names_agree_with_a_plain_count(window_size: 30_000, step: 5000, moves: 20)
   skewed_names_agree_with_a_plain_count(window_size: 2000, step: 1, moves: 500)
+  long_periods_grow_shrink_empty_and_jump()
 }

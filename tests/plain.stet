@@ -2,7 +2,8 @@
 // the package.
 
 import random
-import variety { Counted, Window }
+import variety { Counted, Period }
+import /src/window { Window }
 
 // Returns `size` names, of which a few come very often and most only a few times.
 pub fn skewed_names(seed: Int, size: Size, name_count: Size) -> List<Text> {
@@ -13,9 +14,20 @@ pub fn skewed_names(seed: Int, size: Size, name_count: Size) -> List<Text> {
   )
 }
 
+pub data Visit { name: Text, at: Moment }
+
+// Returns the names of the visits in the period, by looking at all of them.
+pub fn names_in(period: Period, visits: [Visit]) -> List<Text> {
+  visits.filter(visit => period.start <= visit.at < period.end).map(visit => visit.name)
+}
+
 // Returns a call on which the window and a fresh count disagree, if there is one. `held` is the
 // keys that the window should have, and `previous` is the same for the window before.
-pub fn disagreement<K: Key + Copy>(window: Window<K>, held: [K], previous: [K]) -> Str? {
+pub fn disagreement<K: Key + Copy, threaded>(
+  window: Window<K, threaded>,
+  held: [K],
+  previous: [K],
+) -> Str? {
   from constants
 
   // A Map keeps its keys in the order they came, and the sort is stable.
@@ -26,6 +38,7 @@ pub fn disagreement<K: Key + Copy>(window: Window<K>, held: [K], previous: [K]) 
 
   if window.distinct_count() != counts.size { return "distinct_count" }
   if window.highest_count() != highest { return "highest_count" }
+  if window.keys() != keys_from(ranked, 1) { return "keys" }
   if window.leaders() != keys_from(ranked, highest) { return "leaders" }
   for times in [1, 2, 3, highest / 2, highest + 1] {
     expected = keys_from(ranked, times)
