@@ -195,11 +195,3 @@ pub inline fn Shards.each_with_count(self, count: Size, visit: fn(Id, Int)) {
     }
   }
 }
-
-// Whether each tally holds just its own items of ids[start..end].
-pub spec fn Shards.is_over(self, ids: [Id]) -> Bool {
-  @end <= ids.size and every number, shard in @shards {
-    positions = range_list(@start, @end).filter(at => ids[at] % @shards.size == number)
-    shard.tally.holds(positions.map(at => ids[at] >> @bits), positions)
-  }
-}

@@ -5,6 +5,8 @@
 // change takes constant time, and the ids with at least a given count are always a prefix of the
 // list.
 
+part proofs/tally
+
 // A key's number. They start at 0 and have no gaps. A Set holds fewer than 2^32 keys, so they fit.
 pub type Id = u32
 
@@ -19,6 +21,10 @@ pub type Tally {
   // The queue holds the turns start..end.
   start: Int = 0,
   end: Int = 0,
+
+  // The id and the position that each turn was added with.
+  ids: ProofOnly<List<Id>> = proof_only([]),
+  positions: ProofOnly<List<Int>> = proof_only([]),
 
   // Highest count first. The order within a group depends on earlier changes.
   ranking: List<Entry> = [],
@@ -41,20 +47,40 @@ pub type Tally {
   claim @above.size > 0 and every n, size in @above {
     size <= @ranking.size and every place, entry in @ranking { (entry.count > n) == (place < size) }
   }
+  claim every id, place in @places {
+    place == nowhere or place < @ranking.size and @ranking[place].id == id
+  }
+  claim @ids.size == @end and @positions.size == @end
+  claim every turn in @start..@end { @ids[turn] < @places.size and @places[@ids[turn]] != nowhere }
+  claim every entry in @ranking { is_entry_for(entry, @ids, @positions, @start) }
+  claim are_linked(@next, @ids, @positions, @start)
 
 // Returns an empty tally for the ids below `id_count`.
-pub fn Tally.new(id_count: Size) -> Tally { Tally { places: List.filled(id_count, nowhere) } }
+pub fn Tally.new(id_count: Size) -> Tally {
+  claim result.queue() == Queue { ids: [], positions: [], start: 0 }
+
+  Tally { places: List.filled(id_count, nowhere) }
+}
 
 // Makes room in the queue for this many more items.
 pub fn Tally.reserve(edit self, more: Size) {
+  claim @queue() == (old self).queue()
+
   needed = @end - @start + more
   if needed <= @next.size { return }
 
   var next = List.filled(1 << u64(needed - 1).bit_width(), 0)
+  prove next.size >= needed and next.size.is_power_of_two()
+  spec size = next.size
   for turn in @start..@end {
+    invariant next.size == size
+    invariant every done in @start..turn { link(next, done) == link(@next, done) }
+
+    proof slots_differ(size, turn)
     next[turn & (next.size - 1)] = @next[turn & (@next.size - 1)]
   }
 
+  proof links_carry_over(@next, next, @ids, @positions, @start)
   @next = next
 }
 
@@ -67,11 +93,26 @@ pub inline fn Tally.prefetch(self, soon: Id, later: Id) {
 // Adds an item to the back of the queue, which needs room for it. Returns whether its id is new.
 pub inline fn Tally.add(edit self, id: Id, position: Int) -> Bool {
   require @end - @start < @next.size
+  claim @queue() == (old self).queue().with_added(id, position)
+  claim result == ((old self).count_of(id) == 0)
+  claim every other: Id {
+    @count_of(other) == (old self).count_of(other) + Int(other == id)
+  }
 
+  spec was = self
   turn = @end
   @end = turn + 1
+  @ids = proof_only(@ids + [id])
+  @positions = proof_only(@positions + [position])
+  prove every entry in @ranking {
+    entry.id == id or is_entry_for(entry, @ids, @positions, @start)
+  } by {
+    adding_keeps_others(entry, was.ids, was.positions, @start, id, position)
+  }
+
   place = @places[id]
   if place == nowhere {
+    proof adding_first(@next, was.ids, was.positions, @start, id, position)
     @places[id] = @above[0]
     @above[0] += 1
     @ranking.push(Entry { id, count: 1, first: position, last: turn })
@@ -80,6 +121,7 @@ pub inline fn Tally.add(edit self, id: Id, position: Int) -> Bool {
 
   Entry { count, first, last, .. } = @ranking[place]
   @next[last & (@next.size - 1)] = position
+  proof adding_another(was.ranking[place], was.next, was.ids, was.positions, @start, position)
   if count == @above.size { @above.push(0) }
   edge = @above[count]
   @above[count] = edge + 1
@@ -93,10 +135,23 @@ pub inline fn Tally.add(edit self, id: Id, position: Int) -> Bool {
 // id's last.
 pub inline fn Tally.remove(edit self, id: Id) -> Bool {
   require @start < @end
+  proved require @queue().has_in_front(id)
+  claim @queue() == (old self).queue().without_front()
+  claim result == (@count_of(id) == 0)
+  claim every other: Id {
+    @count_of(other) == (old self).count_of(other) - Int(other == id)
+  }
 
   turn = @start
   @start = turn + 1
+  prove every entry in @ranking {
+    entry.id == id or is_entry_for(entry, @ids, @positions, @start)
+  } by {
+    removing_keeps_others(entry, @ids, @positions, turn)
+  }
+
   place = @places[id]
+  proof removing_front(@ranking[place], @next, @ids, @positions, turn)
   Entry { count, last, .. } = @ranking[place]
   edge = @above[count - 1] - 1
   @above[count - 1] = edge
@@ -121,37 +176,101 @@ inline fn move(edit ranking: [Entry], edit places: [u32], source: u32, to: u32) 
 
 // Returns none if the id isn't in the queue.
 pub fn Tally.entry_of(self, id: Id) -> Entry? {
+  claim (result is none) == (@count_of(id) == 0)
+  claim if result is some(entry) { entry.id == id and @has(entry) }
+
   if @places[id] == nowhere { none } else { @ranking[@places[id]] }
 }
 
 // Returns the highest count that's below `limit`, or 0 if there's none.
 pub inline fn Tally.highest_below(self, limit: Int) -> Size {
+  claim result == 0 or result < limit and any entry in @entries_from(1) { entry.count == result }
+  claim every entry in @entries_from(1) { entry.count <= result or entry.count >= limit }
+
+  proof entries_are_right(self, 1)
+  proof entries_are_right(self, limit)
   @ranking.get(@at_least(limit).size)?.count else 0
 }
 
 // Returns 0 if the queue is empty.
-pub fn Tally.highest_count(self) -> Size { @ranking.first()?.count else 0 }
+pub fn Tally.highest_count(self) -> Size {
+  claim result == 0 or any entry in @entries_from(1) { entry.count == result }
+  claim every entry in @entries_from(1) { entry.count <= result }
+
+  proof entries_are_right(self, 1)
+  @ranking.first()?.count else 0
+}
 
 // Returns the entries whose count is at least `times`, highest first.
 pub inline fn Tally.at_least(self, times: Int) -> [Entry] {
+  claim result == @entries_from(times)
+
   if times > @above.size { @ranking[..0] } else { @ranking[..@above[max(times, 1) - 1]] }
 }
 
-// Whether the queue holds just these ids, at these positions.
-pub spec fn Tally.holds(self, ids: [Id], positions: [Int]) -> Bool {
-  @end - @start == ids.size == positions.size
-    and @ranking.sum(entry => entry.count) == ids.size
-    and every entry in @ranking { @is_entry_for(entry, ids, positions) }
+// The claims above are written in terms of these definitions, which are never compiled.
+
+// The id and the position of every turn so far. Those from `start` on are still in the queue.
+pub spec data Queue { ids: List<Id>, positions: List<Int>, start: Int }
+
+pub spec fn Queue.with_added(self, id: Id, position: Int) -> Queue {
+  Queue { ids: @ids + [id], positions: @positions + [position], start: @start }
 }
 
-spec fn Tally.is_entry_for(self, entry: Entry, ids: [Id], positions: [Int]) -> Bool {
-  entry.count == ids.count_of(entry.id)
-    and ids.find(entry.id) is some(first)
-    and entry.first == positions[first]
-    and ids.find_last(entry.id) == entry.last - @start
-    and every at, id in ids {
-      if id == entry.id and ids[at + 1..].find(id) is some(gap) {
-        @next[(@start + at) % @next.size] == positions[at + 1 + gap]
-      }
-    }
+pub spec fn Queue.without_front(self) -> Queue { Queue { ..self, start: @start + 1 } }
+
+pub spec fn Queue.has_in_front(self, id: Id) -> Bool {
+  0 <= @start < @ids.size and @ids[@start] == id
+}
+
+pub spec fn Tally.queue(self) -> Queue { Queue { ids: @ids, positions: @positions, start: @start } }
+
+// How often the id is in the queue, by a fresh count.
+pub spec fn Tally.count_of(self, id: Id) -> Int { @ids[@start..].count_of(id) }
+
+// Whether the entry has the count and the first position of an id that's in the queue.
+pub spec fn Tally.has(self, entry: Entry) -> Bool {
+  turn = next_at(@ids, entry.id, @start)
+  entry.count == @count_of(entry.id) > 0 and turn < @ids.size and entry.first == @positions[turn]
+}
+
+pub spec fn Tally.entries_from(self, times: Int) -> [Entry] {
+  opaque
+
+  if times > @above.size { [] } else { @ranking[..@above[max(times, 1) - 1]] }
+}
+
+// There's one entry for each id that's in the queue at least `times` times, and the highest counts
+// come first.
+pub proof fn entries_are_right(tally: Tally, times: Int) {
+  spec entries = tally.entries_from(times)
+  spec all = tally.entries_from(1)
+  claim entries.is_prefix_of(all) and entries.all_distinct(entry => entry.id)
+  claim every place, entry in all {
+    tally.has(entry) and (place < entries.size) == (entry.count >= times)
+  }
+
+  claim every id: Id {
+    tally.count_of(id) == 0 or any entry in all { entry.id == id }
+  }
+
+  claim is_highest_first(all)
+
+  prove all == tally.ranking
+  prove every i in 0..all.size {
+    every j in 0..i { all[j].count >= all[i].count }
+  } by {
+    prove i < tally.above[all[i].count - 1]
+  }
+
+  prove every id: Id {
+    tally.count_of(id) == 0
+      or id < tally.places.size and tally.places[id] < all.size and all[tally.places[id]].id == id
+  }
+}
+
+pub spec fn is_highest_first(entries: [Entry]) -> Bool {
+  every i in 0..entries.size {
+    every j in 0..i { entries[j].count >= entries[i].count }
+  }
 }

@@ -29,8 +29,7 @@ pub unique type Window<K: Key + Copy, threaded> {
   // Where the tally was before that move.
   previous: Span = Span { start: 0, end: 0 },
 }
-  tested claim @tally.is_over(@numbering.ids)
-    and @numbering.ids.all(id => id < @numbering.keys.size)
+  tested claim @numbering.ids.all(id => id < @numbering.keys.size)
     and @end - @start == @tally.end - @tally.start
   tested claim @previous.start <= @previous.end <= @numbering.ids.size
   tested claim is_difference(
