@@ -4,7 +4,9 @@
 // So where the moves are long, the ids are dealt among several tallies, which move side by side. An
 // id's low bits pick its tally, and the rest are its id there.
 
-import ./tally { Entry, Id, Tally }
+part proofs/shards
+
+import ./tally { Entry, Id, Queue, Tally, is_highest_first, next_at }
 
 // How many ids ahead a loop asks for an id's entry. It asks for the entry's place earlier still.
 pub const lookahead = 12
@@ -23,10 +25,14 @@ pub type Shards {
   // The tallies hold ids[start..end]. Every call has to be given the same list.
   pub readonly start: Int = 0,
   pub readonly end: Int = 0,
+  pub readonly ids: ProofOnly<List<Id>>,
   bits: Bits,
   shards: List<Shard>,
 }
-  claim 0 <= @start <= @end and @shards.size == 1 << @bits
+  claim 0 <= @start <= @end <= @ids.size and @shards.size == 1 << @bits
+  claim every number, shard in @shards {
+    is_share(shard.tally.queue(), Share { ids: @ids, number, bits: @bits }, @start, @end)
+  }
 
 type Shard {
   tally: Tally,
@@ -43,8 +49,15 @@ pub fn bits_for(id_count: Size, items_per_move: Int) -> Bits {
 }
 
 // Returns empty tallies for the ids below `id_count`.
-pub fn Shards.new(id_count: Size, bits: Bits) -> Shards {
+pub fn Shards.new(id_count: Size, bits: Bits, ids: ProofOnly<List<Id>>) -> Shards {
+  claim result.start == 0 and result.end == 0 and result.ids == ids
+
+  prove every number in 0..1 << bits {
+    is_share(Queue { ids: [], positions: [], start: 0 }, Share { ids, number, bits }, 0, 0)
+  }
+
   Shards {
+    ids,
     bits,
     shards: List.filled_by(1 << bits, _ => Shard { tally: Tally.new((id_count >> bits) + 1) }),
   }
@@ -55,92 +68,280 @@ pub fn Shards.new(id_count: Size, bits: Bits) -> Shards {
 // departure or a newcomer.
 pub fn Shards.advance(edit self, ids: [Id], entering: Size, leaving: Size, edit changes: Changes) {
   require leaving <= @end - @start
+  proved require ids == @ids and @end + entering <= ids.size
+  claim @has_moved(old self, entering, leaving, changes)
 
   (start, end, bits) = (@start, @end, @bits)
   changes.newcomers.clear()
   changes.departures.clear()
   if bits == 0 {
     edit tally = @shards[0].tally
+    spec share = Share { ids, number: 0, bits: 0 }
 
     // The spare slot is for `shift`.
     tally.reserve(entering + 1)
     for at in end..end + entering {
+      invariant is_share(tally.queue(), share, start, at)
+      invariant changes.newcomers == arrivals(ids, start, end, at) and changes.departures.size == 0
+
       prefetch_after(tally, at, ids)
+      proof entering_share(tally, share, start, at)
       if tally.add(ids[at], at) { changes.newcomers.push(ids[at]) }
     }
 
     for at in start..start + leaving {
+      invariant is_share(tally.queue(), share, at, end + entering)
+      invariant changes.newcomers == arrivals(ids, start, end, end + entering)
+      invariant changes.departures == exits(ids, start, at, end + entering)
+
       prefetch_after(tally, at, ids)
+      proof leaving_share(tally, share, at, end + entering)
       if tally.remove(ids[at]) { changes.departures.push(ids[at]) }
     }
   } else {
     (entered, left) = (ids[end..end + entering], ids[start..start + leaving])
+    spec before = @shards
     @shards.parallel_each((number, edit shard) => {
-      shard.arrivals.clear()
-      each_own(edit shard.tally, number, bits, entered, (edit tally, id, at) => {
-        if tally.add(id, end + at) { shard.arrivals.push(at) }
-      })
+      invariant @shards.size == before.size
+      invariant every n in number..before.size { identical(@shards[n], before[n]) }
+      invariant every n in 0..number {
+        @shards[n].has_moved(Share { ids, number: n, bits }, start, end, entering, leaving)
+      }
 
-      shard.exits.clear()
-      each_own(edit shard.tally, number, bits, left, (edit tally, id, at) => {
-        if tally.remove(id) { shard.exits.push(at) }
-      })
+      shard.advance(ids, number, bits, start, end, entering, leaving)
     })
 
-    add_in_order(@shards.map(shard => shard.arrivals[..]), entered, edit changes.newcomers)
-    add_in_order(@shards.map(shard => shard.exits[..]), left, edit changes.departures)
+    arrived = @shards.map(shard => shard.arrivals[..])
+    exited = @shards.map(shard => shard.exits[..])
+    proof shards_agree(@shards, arrived, exited, ids, bits, start, end, entering, leaving)
+    add_in_order(arrived, entered, edit changes.newcomers)
+    add_in_order(exited, left, edit changes.departures)
   }
 
   @start = start + leaving
   @end = end + entering
 }
 
-// Visits the items in `ids` that belong to one shard, with their ids in its tally, which
-// is given room to add them.
-inline fn each_own(
-  edit tally: Tally,
+// Does one shard's part of a move from ids[start..end].
+inline fn Shard.advance(
+  edit self,
+  ids: [Id],
   number: Int,
   bits: Bits,
-  ids: [Id],
-  visit: fn(edit Tally, Id, Int),
+  start: Int,
+  end: Int,
+  entering: Size,
+  leaving: Size,
 ) {
-  var offsets = List<u16>.filled(min(ids.size, block_size), 0)
-  for first in 0..ids.size by block_size {
-    block = ids[first..].first_items(block_size)
+  spec share = Share { ids, number, bits }
+  proved require is_share(@tally.queue(), share, start, end)
+  proved require 0 <= start <= start + leaving <= end <= end + entering <= ids.size
+  claim @has_moved(share, start, end, entering, leaving)
 
-    // A branch here couldn't be predicted.
-    var count = 0
-    for offset, id in block {
-      offsets[count] = u16(offset)
-      count += Int(id & ((1 << bits) - 1) == number)
-    }
+  add_own(edit @tally, ids, number, bits, proof_only(start), end, entering, edit @arrivals)
+  remove_own(
+    edit @tally,
+    ids,
+    number,
+    bits,
+    start,
+    proof_only(end + entering),
+    leaving,
+    edit @exits,
+  )
+}
 
-    tally.reserve(count)
-    own = offsets[..count]
+// Adds one shard's items among the `count` from `end` on, and lists those that made a newcomer.
+inline fn add_own(
+  edit tally: Tally,
+  ids: [Id],
+  number: Int,
+  bits: Bits,
+  start: ProofOnly<Int>,
+  end: Int,
+  count: Size,
+  edit arrived: List<Int>,
+) {
+  spec share = Share { ids, number, bits }
+  proved require is_share(tally.queue(), share, start, end)
+    and 0 <= start <= end <= end + count <= ids.size
+  claim is_share(tally.queue(), share, start, end + count)
+  claim lists_arrivals(arrived, share, start, end, end + count)
+
+  arrived.clear()
+  var offsets = List<u16>.filled(min(count, block_size), 0)
+  var first = end
+  while first < end + count {
+    invariant end <= first <= end + count and is_share(tally.queue(), share, start, first)
+    invariant lists_arrivals(arrived, share, start, end, first)
+
+    block = ids[first..end + count].first_items(block_size)
+    own = offsets[..pick_own(block, number, bits, edit offsets)]
+    tally.reserve(own.size)
+    proof gap_is_skipped(
+      tally.queue(),
+      arrived,
+      share,
+      start,
+      end,
+      first,
+      first + next_own(own, 0, block.size),
+    )
     for n, offset in own {
-      if n < count - 3 * lookahead {
-        tally.prefetch(block[own[n + lookahead]] >> bits, block[own[n + 3 * lookahead]] >> bits)
-      }
+      invariant is_share(tally.queue(), share, start, first + next_own(own, n, block.size))
+      invariant lists_arrivals(arrived, share, start, end, first + next_own(own, n, block.size))
 
-      visit(edit tally, block[offset] >> bits, first + offset)
+      prefetch_own(tally, block, own, n, bits)
+      proof entering_share(tally, share, start, first + offset)
+      proof arrival_is_listed(arrived, share, start, end, first + offset)
+      if tally.add(block[offset] >> bits, first + offset) { arrived.push(first - end + offset) }
+      proof gap_is_skipped(
+        tally.queue(),
+        arrived,
+        share,
+        start,
+        end,
+        first + offset + 1,
+        first + next_own(own, n + 1, block.size),
+      )
     }
+
+    first += block.size
+  }
+}
+
+// Removes its items among the `count` from `start` on, and lists those that made a departure.
+inline fn remove_own(
+  edit tally: Tally,
+  ids: [Id],
+  number: Int,
+  bits: Bits,
+  start: Int,
+  end: ProofOnly<Int>,
+  count: Size,
+  edit exited: List<Int>,
+) {
+  spec share = Share { ids, number, bits }
+  proved require is_share(tally.queue(), share, start, end)
+    and 0 <= start <= start + count <= end <= ids.size
+  claim is_share(tally.queue(), share, start + count, end)
+  claim lists_exits(exited, share, start, start + count, end)
+
+  exited.clear()
+  var offsets = List<u16>.filled(min(count, block_size), 0)
+  var first = start
+  while first < start + count {
+    invariant start <= first <= start + count and is_share(tally.queue(), share, first, end)
+    invariant lists_exits(exited, share, start, first, end)
+
+    block = ids[first..start + count].first_items(block_size)
+    own = offsets[..pick_own(block, number, bits, edit offsets)]
+    proof gap_is_dropped(
+      tally.queue(),
+      exited,
+      share,
+      start,
+      first,
+      first + next_own(own, 0, block.size),
+      end,
+    )
+    for n, offset in own {
+      invariant is_share(tally.queue(), share, first + next_own(own, n, block.size), end)
+      invariant lists_exits(exited, share, start, first + next_own(own, n, block.size), end)
+
+      prefetch_own(tally, block, own, n, bits)
+      proof leaving_share(tally, share, first + offset, end)
+      proof exit_is_listed(exited, share, start, first + offset, end)
+      if tally.remove(block[offset] >> bits) { exited.push(first - start + offset) }
+      proof gap_is_dropped(
+        tally.queue(),
+        exited,
+        share,
+        start,
+        first + offset + 1,
+        first + next_own(own, n + 1, block.size),
+        end,
+      )
+    }
+
+    first += block.size
+  }
+}
+
+// Starts `offsets` with those of one shard's items in the block, and returns how many there are.
+inline fn pick_own(block: [Id], number: Int, bits: Bits, edit offsets: [u16]) -> Size {
+  proved require block.size <= block_size
+  claim result <= offsets.size and are_own(offsets[..result], block, number, bits, block.size)
+
+  // A branch here couldn't be predicted.
+  var count: Size = 0
+  for offset, id in block {
+    invariant count <= offsets.size and are_own(offsets[..count], block, number, bits, offset)
+
+    offsets[count] = u16(offset)
+    count += Int(id & ((1 << bits) - 1) == number)
+  }
+
+  count
+}
+
+inline fn prefetch_own(tally: Tally, block: [Id], own: [u16], n: Int, bits: Bits) {
+  if n < own.size - 3 * lookahead {
+    tally.prefetch(block[own[n + lookahead]] >> bits, block[own[n + 3 * lookahead]] >> bits)
   }
 }
 
 // Adds the ids at all the positions, in the order that `ids` has them.
 fn add_in_order(lists: [[Int]], ids: [Id], edit found: List<Id>) {
-  var words = List<u64>.filled(ids.size.ceil_div(64), 0)
-  for positions in lists {
-    for at in positions { words[at >> 6] |= u64(1) << (at & 63) }
-  }
+  proved require found.size == 0
+  claim found == listed_ids(lists, ids, ids.size)
 
+  words = bits_at(lists, ids.size)
   for n, word in words {
+    invariant found == listed_ids(lists, ids, min(64 * n, ids.size))
+
     var left = word
+    spec var done = 0
     while left != 0 {
+      invariant 0 <= done <= 64 and 64 * n + done <= ids.size
+      invariant every bit in 0..64 { has_bit(left, bit) == (bit >= done and has_bit(word, bit)) }
+      invariant found == listed_ids(lists, ids, 64 * n + done)
+
+      spec lowest = left.trailing_zeros()
+      proof lowest_bit(left)
       found.push(ids[64 * n + left.trailing_zeros()])
+      proof none_is_listed(lists, ids, 64 * n + done, 64 * n + lowest)
+      spec done = lowest + 1
       left &= left - 1
     }
+
+    proof none_is_listed(lists, ids, 64 * n + done, min(64 * n + 64, ids.size))
   }
+}
+
+// Returns at least `count` bits, of which those at the positions are set.
+inline fn bits_at(lists: [[Int]], count: Size) -> List<u64> {
+  claim result.size == count.ceil_div(64)
+  claim every at in 0..64 * result.size { is_set(result, at) == is_listed(lists, at) }
+
+  var words = List<u64>.filled(count.ceil_div(64), 0)
+  for number, positions in lists {
+    invariant words.size == count.ceil_div(64)
+    invariant every at in 0..64 * words.size { is_set(words, at) == is_listed(lists[..number], at) }
+
+    for n, at in positions {
+      invariant words.size == count.ceil_div(64)
+      invariant every other in 0..64 * words.size {
+        is_set(words, other) == (is_listed(lists[..number], other) or positions[..n].has(other))
+      }
+
+      spec before = words
+      words[at >> 6] |= u64(1) << (at & 63)
+      proof setting_bit(before, at)
+    }
+  }
+
+  words
 }
 
 // Whether `shift` can be used.
@@ -148,13 +349,21 @@ pub inline fn Shards.can_shift(self) -> Bool { @bits == 0 and @start < @end }
 
 // Does the same as advancing by one at each end, but faster.
 pub inline fn Shards.shift(edit self, ids: [Id], edit changes: Changes) {
+  proved require ids == @ids and @can_shift()
+  claim @has_moved(old self, 1, 1, changes)
+
   (start, end) = (@start, @end)
   edit tally = @shards[0].tally
   changes.newcomers.clear()
   changes.departures.clear()
   prefetch_after(tally, end, ids)
   prefetch_after(tally, start, ids)
+  proof if end < ids.size {
+    entering_share(tally, Share { ids, number: 0, bits: 0 }, start, end)
+  }
+
   if tally.add(ids[end], end) { changes.newcomers.push(ids[end]) }
+  proof leaving_share(tally, Share { ids, number: 0, bits: 0 }, start, end + 1)
   if tally.remove(ids[start]) { changes.departures.push(ids[start]) }
   @start = start + 1
   @end = end + 1
@@ -194,4 +403,45 @@ pub inline fn Shards.each_with_count(self, count: Size, visit: fn(Id, Int)) {
       visit(entry.id << @bits | Id(number), entry.first)
     }
   }
+}
+
+// The claims above are written in terms of these definitions, which are never compiled.
+
+pub spec fn Shards.has_moved(
+  self,
+  before: Shards,
+  entering: Int,
+  leaving: Int,
+  changes: Changes,
+) -> Bool {
+  @ids == before.ids
+    and @start == before.start + leaving
+    and @end == before.end + entering
+    and changes.newcomers == arrivals(@ids, before.start, before.end, @end)
+    and changes.departures == exits(@ids, before.start, @start, @end)
+}
+
+// The ids in ids[from..to] that are the first of their kind since `start`.
+pub spec fn arrivals(ids: [Id], start: Int, from: Int, to: Int) -> [Id] {
+  decreases to - from
+
+  if to <= from { return [] }
+  arrivals(ids, start, from, to - 1)
+    + if is_arrival(ids, start, to - 1) { [ids[to - 1]] } else { [] }
+}
+
+// The ids in ids[from..to] that are the last of their kind before `end`.
+pub spec fn exits(ids: [Id], from: Int, to: Int, end: Int) -> [Id] {
+  decreases to - from
+
+  if to <= from { return [] }
+  exits(ids, from, to - 1, end) + if is_exit(ids, to - 1, end) { [ids[to - 1]] } else { [] }
+}
+
+pub spec fn is_arrival(ids: [Id], start: Int, at: Int) -> Bool {
+  0 <= start <= at < ids.size and ids[start..at].count_of(ids[at]) == 0
+}
+
+pub spec fn is_exit(ids: [Id], at: Int, end: Int) -> Bool {
+  0 <= at < end <= ids.size and ids[at + 1..end].count_of(ids[at]) == 0
 }

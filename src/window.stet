@@ -97,7 +97,7 @@ fn slide<T, K: Key + Copy, R: Owned, E, threaded>(
 ) -> List<R> fails E {
   numbered: Numbering<K, threaded> = numbering.of(items, key, covered)
   usual_bits = shards.bits_for(numbered.keys.size, numbered.ids.size / max(count, 1))
-  tally = Shards.new(numbered.keys.size, bits else usual_bits)
+  tally = Shards.new(numbered.keys.size, bits else usual_bits, proof_only(numbered.ids))
   var window = Window { start: 0, end: 0, numbering: numbered, tally }
   List.filled_by(count, n => {
     window.move_to(span_at(n))

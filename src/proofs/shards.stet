@@ -1,0 +1,306 @@
+// How the shards' tallies add up to a tally of the whole list.
+
+part of shards
+
+// The items of `ids` that belong to one shard.
+spec data Share { ids: List<Id>, number: Int, bits: Bits }
+
+spec fn shard_of(id: Id, bits: Bits) -> Int {
+  claim 0 <= result < 1 << bits
+
+  id & ((1 << bits) - 1)
+}
+
+spec fn Share.has(self, at: Int) -> Bool {
+  0 <= at < @ids.size and shard_of(@ids[at], @bits) == @number
+}
+
+proof fn ids_split(bits: Bits) {
+  claim every a: Id {
+    every b: Id {
+      if shard_of(a, bits) == shard_of(b, bits) and a >> bits == b >> bits { a == b }
+    }
+  } by {
+    cases bits
+  }
+}
+
+// Whether the queue has been given the share's items before `end`, and still has those from
+// `start`.
+spec fn is_share(queue: Queue, share: Share, start: Int, end: Int) -> Bool {
+  opaque
+
+  0 <= start <= end <= share.ids.size
+    and 0 <= queue.start <= queue.ids.size == queue.positions.size
+    and (every turn, at in queue.positions {
+      share.has(at)
+        and at < end
+        and queue.ids[turn] == share.ids[at] >> share.bits
+        and (turn < queue.start) == (at < start)
+    })
+    and (every turn, at in queue.positions {
+      every earlier in 0..turn { queue.positions[earlier] < at }
+    })
+    and (every at in 0..end {
+      if share.has(at) { queue.positions.has(at) }
+    })
+    and has_counts(queue, share, start, end)
+}
+
+spec fn has_counts(queue: Queue, share: Share, start: Int, end: Int) -> Bool {
+  require 0 <= start <= end <= share.ids.size and 0 <= queue.start <= queue.ids.size
+
+  every id: Id {
+    if shard_of(id, share.bits) == share.number {
+      queue.ids[queue.start..].count_of(id >> share.bits) == share.ids[start..end].count_of(id)
+    }
+  }
+}
+
+proof fn entering_share(tally: Tally, share: Share, start: Int, at: Int) {
+  require is_share(tally.queue(), share, start, at) and share.has(at) and at < 1 << 63
+  claim is_share(tally.queue().with_added(share.ids[at] >> share.bits, at), share, start, at + 1)
+  claim (tally.count_of(share.ids[at] >> share.bits) == 0) == is_arrival(share.ids, start, at)
+
+  queue = tally.queue()
+  id = share.ids[at] >> share.bits
+  more = queue.with_added(id, at)
+  unfold is_share(queue, share, start, at)
+  ids_split(share.bits)
+  prove more.ids[more.start..] == queue.ids[queue.start..] + [id]
+  prove share.ids[start..at + 1] == share.ids[start..at] + [share.ids[at]]
+  prove has_counts(more, share, start, at + 1)
+}
+
+proof fn leaving_share(tally: Tally, share: Share, at: Int, end: Int) {
+  require is_share(tally.queue(), share, at, end) and share.has(at) and at < end
+  claim tally.queue().has_in_front(share.ids[at] >> share.bits)
+  claim is_share(tally.queue().without_front(), share, at + 1, end)
+  claim (tally.count_of(share.ids[at] >> share.bits) == 1) == is_exit(share.ids, at, end)
+
+  queue = tally.queue()
+  id = share.ids[at] >> share.bits
+  unfold is_share(queue, share, at, end)
+  ids_split(share.bits)
+  prove queue.positions.has(at)
+  prove queue.start < queue.ids.size and queue.positions[queue.start] == at
+  prove queue.ids[queue.start..] == [id] + queue.ids[queue.start + 1..]
+  prove share.ids[at..end] == [share.ids[at]] + share.ids[at + 1..end]
+  prove has_counts(queue.without_front(), share, at + 1, end)
+}
+
+// Whether `found` has the offsets from `from` of just the share's arrivals in ids[from..to].
+spec fn lists_arrivals(found: [Int], share: Share, start: Int, from: Int, to: Int) -> Bool {
+  (every offset in found { 0 <= offset < to - from }) and every at in from..to {
+    found.has(at - from) == (share.has(at) and is_arrival(share.ids, start, at))
+  }
+}
+
+spec fn lists_exits(found: [Int], share: Share, from: Int, to: Int, end: Int) -> Bool {
+  (every offset in found { 0 <= offset < to - from }) and every at in from..to {
+    found.has(at - from) == (share.has(at) and is_exit(share.ids, at, end))
+  }
+}
+
+proof fn arrival_is_listed(found: [Int], share: Share, start: Int, from: Int, at: Int) {
+  require from <= at and lists_arrivals(found, share, start, from, at) and share.has(at)
+  claim if is_arrival(share.ids, start, at) {
+    lists_arrivals(found + [at - from], share, start, from, at + 1)
+  } else {
+    lists_arrivals(found, share, start, from, at + 1)
+  }
+}
+
+proof fn exit_is_listed(found: [Int], share: Share, from: Int, at: Int, end: Int) {
+  require from <= at and lists_exits(found, share, from, at, end) and share.has(at)
+  claim if is_exit(share.ids, at, end) {
+    lists_exits(found + [at - from], share, from, at + 1, end)
+  } else {
+    lists_exits(found, share, from, at + 1, end)
+  }
+}
+
+// Other shards' items make no difference as they enter.
+proof fn gap_is_skipped(
+  queue: Queue,
+  found: [Int],
+  share: Share,
+  start: Int,
+  from: Int,
+  at: Int,
+  to: Int,
+) {
+  require from <= at <= to <= share.ids.size and every other in at..to { not share.has(other) }
+  require is_share(queue, share, start, at) and lists_arrivals(found, share, start, from, at)
+  claim is_share(queue, share, start, to) and lists_arrivals(found, share, start, from, to)
+
+  unfold is_share(queue, share, start, at)
+  prove share.ids[start..to] == share.ids[start..at] + share.ids[at..to]
+  prove every id: Id {
+    if shard_of(id, share.bits) == share.number { share.ids[at..to].count_of(id) == 0 }
+  }
+
+  prove has_counts(queue, share, start, to)
+}
+
+// Nor do they as they leave.
+proof fn gap_is_dropped(
+  queue: Queue,
+  found: [Int],
+  share: Share,
+  from: Int,
+  at: Int,
+  to: Int,
+  end: Int,
+) {
+  require from <= at <= to <= end and every other in at..to { not share.has(other) }
+  require is_share(queue, share, at, end) and lists_exits(found, share, from, at, end)
+  claim is_share(queue, share, to, end) and lists_exits(found, share, from, to, end)
+
+  unfold is_share(queue, share, at, end)
+  prove share.ids[at..end] == share.ids[at..to] + share.ids[to..end]
+  prove every id: Id {
+    if shard_of(id, share.bits) == share.number { share.ids[at..to].count_of(id) == 0 }
+  }
+
+  prove has_counts(queue, share, to, end)
+}
+
+// Whether `own` lists just the offsets of one shard's items in block[..size], in order.
+spec fn are_own(own: [u16], block: [Id], number: Int, bits: Bits, size: Int) -> Bool {
+  0 <= size <= block.size
+    and (every n, offset in own {
+      offset < next_own(own, n + 1, size) <= size and shard_of(block[offset], bits) == number
+    })
+    and (every other in 0..min(size, next_own(own, 0, size)) {
+      shard_of(block[other], bits) != number
+    })
+    and every n, offset in own {
+      every other in offset + 1..next_own(own, n + 1, size) {
+        shard_of(block[other], bits) != number
+      }
+    }
+}
+
+spec fn next_own(own: [u16], n: Int, size: Int) -> Int {
+  if 0 <= n < own.size { own[n] } else { size }
+}
+
+spec fn Shard.has_moved(
+  self,
+  share: Share,
+  start: Int,
+  end: Int,
+  entering: Int,
+  leaving: Int,
+) -> Bool {
+  is_share(@tally.queue(), share, start + leaving, end + entering)
+    and lists_arrivals(@arrivals, share, start, end, end + entering)
+    and lists_exits(@exits, share, start, start + leaving, end + entering)
+}
+
+spec fn is_listed(lists: [[Int]], at: Int) -> Bool {
+  any positions in lists { positions.has(at) }
+}
+
+// The ids before `end` whose positions are listed.
+spec fn listed_ids(lists: [[Int]], ids: [Id], end: Int) -> [Id] {
+  if end <= 0 or end > ids.size { return [] }
+  listed_ids(lists, ids, end - 1) + if is_listed(lists, end - 1) { [ids[end - 1]] } else { [] }
+}
+
+proof fn none_is_listed(lists: [[Int]], ids: [Id], from: Int, to: Int) {
+  require 0 <= from <= to <= ids.size and every at in from..to { not is_listed(lists, at) }
+  decreases to - from
+  claim listed_ids(lists, ids, to) == listed_ids(lists, ids, from)
+
+  if from < to { none_is_listed(lists, ids, from, to - 1) }
+}
+
+proof fn shards_agree(
+  shards: [Shard],
+  arrived: [[Int]],
+  exited: [[Int]],
+  ids: [Id],
+  bits: Bits,
+  start: Int,
+  end: Int,
+  entering: Int,
+  leaving: Int,
+) {
+  require 0 <= start <= start + leaving <= end <= end + entering <= ids.size
+  require shards.size == 1 << bits and arrived.size == shards.size and exited.size == shards.size
+  require every number, shard in shards {
+    shard.has_moved(Share { ids, number, bits }, start, end, entering, leaving)
+      and arrived[number] == shard.arrivals
+      and exited[number] == shard.exits
+  }
+
+  claim listed_ids(arrived, ids[end..end + entering], entering)
+    == arrivals(ids, start, end, end + entering)
+  claim listed_ids(exited, ids[start..start + leaving], leaving)
+    == exits(ids, start, start + leaving, end + entering)
+
+  prove every n in 0..entering { is_listed(arrived, n) == is_arrival(ids, start, end + n) } by {
+    prove every number, shard in shards {
+      arrived[number].has(n)
+        == (Share { ids, number, bits }.has(end + n) and is_arrival(ids, start, end + n))
+    }
+
+    prove arrived[shard_of(ids[end + n], bits)].has(n) == is_arrival(ids, start, end + n)
+  }
+
+  prove every n in 0..leaving {
+    is_listed(exited, n) == is_exit(ids, start + n, end + entering)
+  } by {
+    prove every number, shard in shards {
+      exited[number].has(n)
+        == (Share { ids, number, bits }.has(start + n) and is_exit(ids, start + n, end + entering))
+    }
+
+    prove exited[shard_of(ids[start + n], bits)].has(n) == is_exit(ids, start + n, end + entering)
+  }
+
+  prove every n in 0..=entering {
+    listed_ids(arrived, ids[end..end + entering], n) == arrivals(ids, start, end, end + n)
+  }
+
+  prove every n in 0..=leaving {
+    listed_ids(exited, ids[start..start + leaving], n)
+      == exits(ids, start, start + n, end + entering)
+  }
+}
+
+spec fn has_bit(word: u64, bit: Int) -> Bool { 0 <= bit < 64 and (word >> bit) & 1 == 1 }
+
+spec fn is_set(words: [u64], at: Int) -> Bool {
+  0 <= at < 64 * words.size and has_bit(words[at / 64], at % 64)
+}
+
+proof fn lowest_bit(word: u64) {
+  spec lowest = word.trailing_zeros()
+
+  require word != 0
+
+  claim lowest < 64 and has_bit(word, lowest) by bits
+  claim every bit in 0..64 {
+    if bit < lowest { not has_bit(word, bit) }
+  } by bits
+
+  claim every bit in 0..64 {
+    has_bit(word & (word - 1), bit) == (bit != lowest and has_bit(word, bit))
+  } by bits
+}
+
+proof fn setting_bit(words: [u64], at: Int) {
+  require 0 <= at < 64 * words.size and at < 1 << 63
+  claim every other in 0..64 * words.size {
+    is_set(words.with_item_at(at >> 6, words[at >> 6] | u64(1) << (at & 63)), other)
+      == (other == at or is_set(words, other))
+  }
+
+  word = words[at >> 6]
+  prove every bit in 0..64 {
+    has_bit(word | u64(1) << (at & 63), bit) == (bit == at & 63 or has_bit(word, bit))
+  } by bits
+}
