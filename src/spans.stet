@@ -1,6 +1,8 @@
 // Works out which items each window holds. All of the caller's input is checked here, so it's
 // refused before any window has been reported.
 
+import ./coverage { are_apart, end_before, is_covered }
+
 // The items from position `start` up to, but not including, `end`.
 pub data Span { start: Size, end: Size }
 
@@ -29,7 +31,12 @@ Problem is Shown {
 
 // `count` runs of `size` items. The first begins at the first item, and each later one `step` items
 // further on.
-pub data Runs { count: Size, size: Int, step: Int }
+pub type Runs { pub readonly count: Size, pub readonly size: Int, pub readonly step: Int }
+  claim @size > 0 and @step > 0
+  claim @count == 0 or (@count - 1) * @step + @size <= Size.largest()
+
+// The spans that a window visits. Runs aren't listed, since there may be one for each item.
+pub type Route = runs(Runs) | listed(List<Span>)
 
 // Returns every run of `size` items that starts at a multiple of `step`.
 pub fn of_items(item_count: Size, size: Int, step: Int) -> Runs fails Problem {
@@ -46,14 +53,55 @@ pub fn of_items(item_count: Size, size: Int, step: Int) -> Runs fails Problem {
   Runs { count: if size > item_count { 0 } else { (item_count - size) / step + 1 }, size, step }
 }
 
-pub inline fn Runs.at(self, n: Int) -> Span {
+pub inline fn Route.count(self) -> Size {
+  match self {
+    :runs(runs) => runs.count
+    :listed(spans) => spans.size
+  }
+}
+
+pub inline fn Route.at(self, n: Int) -> Span {
+  proved require 0 <= n < @count()
+  claim result == @span(n)
+
+  match self {
+    :runs(runs) => runs.at(n)
+    :listed(spans) => spans[n]
+  }
+}
+
+// Returns the runs of items that are in any of the spans.
+pub fn Route.covered(self) -> List<Span> {
+  spec size = @span(@count() - 1).end
+  proved require @moves_forward(size)
+  claim are_apart(result, size)
+  claim every n in 0..@count() {
+    leads_to(result, @span(n - 1).end, @span(n).start, @span(n).end)
+  }
+
+  match self {
+    :runs(runs) => runs.covered()
+    :listed(spans) => covered_by(spans)
+  }
+}
+
+inline fn Runs.at(self, n: Int) -> Span {
   claim result.start == n * @step and result.end == n * @step + @size
 
   Span { start: n * @step, end: n * @step + @size }
 }
 
 // Returns the same as `covered_by` would for all of the runs.
-pub fn Runs.covered(self) -> List<Span> {
+fn Runs.covered(self) -> List<Span> {
+  claim are_apart(result, if @count == 0 { 0 } else { (@count - 1) * @step + @size })
+  claim every n in 0..@count {
+    leads_to(result, if n == 0 { 0 } else { (n - 1) * @step + @size }, n * @step, n * @step + @size)
+  }
+
+  prove every n in 0..@count {
+    every earlier in 0..n { earlier * @step + @step <= n * @step }
+  }
+
   if @count == 0 or @step > @size { return List.filled_by(@count, n => @at(n)) }
   [Span { start: 0, end: @at(@count - 1).end }]
 }
@@ -65,10 +113,14 @@ pub fn of_periods<T>(items: [T], time: fn(T) -> Moment, periods: [Period]) -> Li
   spec times = items.map(time)
   claim succeeds == (times_are_in_order(times) and periods_are_in_order(periods))
   claim if succeeds {
-    result.size == periods.size
-      and (every n, span in result { is_span_of(span, periods[n], times) })
-      and move_forward(result, times.size)
+    result.size == periods.size and move_forward(result, items.size)
   }
+
+  claim if succeeds {
+    every n, span in result { is_span_of(span, periods[n], times) }
+  }
+
+  claim if fails problem { is_first_fault(problem, times, periods) }
 
   var spans = List.filled(periods.size, Span { start: items.size, end: items.size })
   var starts = 0, ends = 0, latest: Moment? = none, first_out_of_order: Size? = none
@@ -76,6 +128,14 @@ pub fn of_periods<T>(items: [T], time: fn(T) -> Moment, periods: [Period]) -> Li
     invariant spans.size == periods.size
       and 0 <= starts <= periods.size
       and 0 <= ends <= periods.size
+    invariant if periods_are_in_order(periods) {
+      are_found_in_order(spans, starts, ends, at, items.size)
+    }
+
+    invariant if first_out_of_order is some(fault) {
+      fault < at and is_first_early_time(times, fault)
+    }
+
     invariant latest == times[..at].last()
     invariant (first_out_of_order is none) == times_are_in_order(times[..at])
     invariant if first_out_of_order is none and periods_are_in_order(periods) {
@@ -110,6 +170,7 @@ pub fn of_periods<T>(items: [T], time: fn(T) -> Moment, periods: [Period]) -> Li
 
 fn check_periods(periods: [Period]) fails Problem {
   claim succeeds == periods_are_in_order(periods)
+  claim if fails problem { is_first_bad_period(problem, periods) }
 
   for at, period in periods {
     if period.end < period.start { fail :period_reversed(at) }
@@ -120,13 +181,29 @@ fn check_periods(periods: [Period]) fails Problem {
 }
 
 // Returns the runs of items that are in any of the spans, which have to move forward.
-pub fn covered_by(spans: [Span]) -> List<Span> {
+fn covered_by(spans: [Span]) -> List<Span> {
+  spec size = end_before(spans, spans.size)
+  proved require move_forward(spans, size)
+  claim are_apart(result, size)
+  claim every n, span in spans { leads_to(result, end_before(spans, n), span.start, span.end) }
+
+  proof all_move_forward(spans, size)
   var runs = List<Span>()
-  for span in spans {
+  for n, span in spans {
+    invariant are_apart(runs, end_before(spans, n))
+      and end_before(runs, runs.size) == end_before(spans, n)
+    invariant runs.size == 0 or n > 0 and runs[runs.size - 1].start <= spans[n - 1].start
+    invariant every at in 0..size { is_covered(runs, at) == is_covered(spans[..n], at) }
+
+    spec before = runs
     if edit runs.last() is some(run) and span.start <= run.end {
       run.end = span.end
     } else {
       runs.push(span)
+    }
+
+    prove every at in 0..size {
+      is_covered(runs, at) == (is_covered(before, at) or span.start <= at < span.end)
     }
   }
 
@@ -162,10 +239,63 @@ pub fn Period.windows(self, size: Duration, step: Duration) -> List<Period> fail
   })
 }
 
+// The span with this number. A window starts out empty, so that's the span before the first.
+pub spec fn Route.span(self, n: Int) -> Span {
+  if n < 0 or n >= @count() { return Span { start: 0, end: 0 } }
+  match self {
+    :runs(runs) => Span { start: n * runs.step, end: n * runs.step + runs.size }
+    :listed(spans) => spans[n]
+  }
+}
+
+pub spec fn Route.moves_forward(self, item_count: Int) -> Bool {
+  every n in 0..@count() {
+    @span(n - 1).start <= @span(n).start <= @span(n).end <= item_count
+      and @span(n - 1).end <= @span(n).end
+  }
+}
+
 // Whether one window can visit the spans in turn, without either of its ends going back.
 pub spec fn move_forward(spans: [Span], item_count: Int) -> Bool {
   (every span in spans { span.start <= span.end <= item_count }) and every at in 1..spans.size {
     spans[at - 1].start <= spans[at].start and spans[at - 1].end <= spans[at].end
+  }
+}
+
+pub proof fn all_move_forward(spans: [Span], item_count: Int) {
+  require move_forward(spans, item_count)
+  claim every later in 0..spans.size {
+    every at in 0..later {
+      spans[at].start <= spans[later].start and spans[at].end <= spans[later].end
+    }
+  }
+}
+
+// Whether the runs cover start..end, and nothing in any gap between `earlier_end` and that.
+pub spec fn leads_to(runs: [Span], earlier_end: Int, start: Int, end: Int) -> Bool {
+  (every at in earlier_end..start { not is_covered(runs, at) })
+    and every at in start..end { is_covered(runs, at) }
+}
+
+// Whether the problem names the first item that's at fault, or if there's none, the first period.
+pub spec fn is_first_fault(problem: Problem, times: [Moment], periods: [Period]) -> Bool {
+  if problem is :item_out_of_order(at) { return is_first_early_time(times, at) }
+  times_are_in_order(times) and is_first_bad_period(problem, periods)
+}
+
+spec fn is_first_early_time(times: [Moment], at: Int) -> Bool {
+  0 < at < times.size and times[at] < times[at - 1] and times_are_in_order(times[..at])
+}
+
+spec fn is_first_bad_period(problem: Problem, periods: [Period]) -> Bool {
+  match problem {
+    :period_reversed(at) => at < periods.size
+      and periods_are_in_order(periods[..at])
+      and periods[at].end < periods[at].start
+    :period_out_of_order(at) => 0 < at < periods.size
+      and periods_are_in_order(periods[..at])
+      and (periods[at].start < periods[at - 1].start or periods[at].end < periods[at - 1].end)
+    else => false
   }
 }
 
@@ -192,4 +322,13 @@ spec fn is_edge(edge: Int, is_found: Bool, moment: Moment, times: [Moment], done
   0 <= done <= times.size
     and (if is_found { 0 <= edge < done and moment <= times[edge] } else { edge == times.size })
     and every at in 0..min(edge, done) { times[at] < moment }
+}
+
+// Whether the first `starts` spans have their starts and the first `ends` their ends, each in order
+// and no later than `at`. That holds whatever the times are.
+spec fn are_found_in_order(spans: [Span], starts: Int, ends: Int, at: Int, size: Int) -> Bool {
+  ends <= starts and move_forward(spans, size) and every n, span in spans {
+    (if n < starts { span.start <= at } else { span.start == size })
+      and (if n < ends { span.end <= at } else { span.end == size })
+  }
 }

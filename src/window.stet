@@ -1,9 +1,12 @@
 // One window that slides along a list, and what a caller can ask about it.
 
-import ./numbering { Numbering }
+part proofs/window
+
+import ./coverage { are_apart, coverage_grows, covered_before, covered_values, stretch_is_kept }
+import ./numbering { Numbering, are_ids_of, is_id_of }
 import ./ranks
-import ./shards { Bits, Changes, Shards, lookahead }
-import ./spans { Period, Problem, Span }
+import ./shards { Bits, Changes, Shards, arrivals, exits, lookahead }
+import ./spans { Period, Problem, Route, Span, leads_to }
 import ./tally { Entry, Id }
 
 // A key, and how many of a window's items have it.
@@ -27,21 +30,12 @@ pub unique type Window<K: Key + Copy, threaded> {
   changes: Changes = Changes {},
 
   // Where the tally was before that move.
-  previous: Span = Span { start: 0, end: 0 },
+  previous: ProofOnly<Span> = proof_only(Span { start: 0, end: 0 }),
 }
-  tested claim @numbering.ids.all(id => id < @numbering.keys.size)
-    and @end - @start == @tally.end - @tally.start
-  tested claim @previous.start <= @previous.end <= @numbering.ids.size
-  tested claim is_difference(
-    @changes.newcomers,
-    @held_ids(),
-    @numbering.ids[@previous.start..@previous.end],
-  )
-  tested claim is_difference(
-    @changes.departures,
-    @numbering.ids[@previous.start..@previous.end],
-    @held_ids(),
-  )
+  claim @tally.ids == @numbering.ids and @end - @start == @tally.end - @tally.start
+  claim @previous.start <= @tally.start <= @previous.end <= @tally.end
+  claim @changes.newcomers == arrivals(@tally.ids, @previous.start, @previous.end, @tally.end)
+  claim @changes.departures == exits(@tally.ids, @previous.start, @tally.start, @tally.end)
 
 pub fn by_items<T, K: Key + Copy, R: Owned, E, threaded>(
   items: [T],
@@ -51,14 +45,7 @@ pub fn by_items<T, K: Key + Copy, R: Owned, E, threaded>(
   report: fn(Window<K, threaded>) -> R fails E,
 ) -> List<R> fails Problem | E {
   runs = spans.of_items(items.size, size, step)
-  slide<T, K, R, E, threaded>(
-    items,
-    key,
-    runs.covered(),
-    runs.count,
-    n => runs.at(n),
-    (_, window) => report(window),
-  )
+  slide<T, K, R, E, threaded>(items, key, :runs(runs), (_, window) => report(window))
 }
 
 pub fn by_time<T, K: Key + Copy, R: Owned, E, threaded>(
@@ -68,51 +55,82 @@ pub fn by_time<T, K: Key + Copy, R: Owned, E, threaded>(
   periods: [Period],
   report: fn(Period, Window<K, threaded>) -> R fails E,
 ) -> List<R> fails Problem | E {
-  tested claim if succeeds { result.size == periods.size }
+  claim if succeeds { result.size == periods.size }
 
   found = spans.of_periods(items, time, periods)
-  covered = spans.covered_by(found)
-  slide<T, K, R, E, threaded>(
-    items,
-    key,
-    covered,
-    found.size,
-    n => found[n],
-    (n, window) => report(periods[n], window),
-  )
+  slide<T, K, R, E, threaded>(items, key, :listed(found), (n, window) => report(periods[n], window))
 }
 
-// Moves a window to each of `count` spans in turn, and returns what `report` makes of it there.
-// `report` is also given the span's number. Neither end of a span may be before that of the
-// previous one, and `covered` has to be the runs of items that are in any of them. Tests
-// give `bits` to divide the tally of a short list.
+// Moves a window to each span in turn, and returns what `report` makes of it there. `report` is
+// also given the span's number. Tests give `bits` to divide the tally of a short list.
 fn slide<T, K: Key + Copy, R: Owned, E, threaded>(
   items: [T],
   key: fn(T) -> K,
-  covered: [Span],
-  count: Size,
-  span_at: fn(Size) -> Span,
+  route: Route,
   report: fn(Size, Window<K, threaded>) -> R fails E,
   bits: Bits? = none,
 ) -> List<R> fails E {
+  proved require route.moves_forward(items.size)
+  claim if succeeds { result.size == route.count() }
+  claim if succeeds {
+    every n, answer in result {
+      any window: Window<K, threaded> {
+        is_view(view_of(window), items.map(key), route.span(n), route.span(n - 1))
+          and report(n, window) returns _
+          and identical(report(n, window), answer)
+      }
+    }
+  }
+
+  (covered, count) = (route.covered(), route.count())
   numbered: Numbering<K, threaded> = numbering.of(items, key, covered)
   usual_bits = shards.bits_for(numbered.keys.size, numbered.ids.size / max(count, 1))
   tally = Shards.new(numbered.keys.size, bits else usual_bits, proof_only(numbered.ids))
   var window = Window { start: 0, end: 0, numbering: numbered, tally }
-  List.filled_by(count, n => {
-    window.move_to(span_at(n))
-    report(n, window)
-  })
+  var reports = List<R>()
+  reports.reserve_exact(count)
+  for n in 0..count {
+    invariant reports.size == n and window.numbering.ids.size == covered_before(covered, items.size)
+    invariant window.is_placed(route.span(n - 1), covered, items.size)
+    invariant are_ids_of(
+      window.numbering.ids,
+      covered_values(items.map(key), covered, items.size),
+      window.numbering.keys.keys(),
+    )
+    invariant every done, answer in reports {
+      any other: Window<K, threaded> {
+        is_view(view_of(other), items.map(key), route.span(done), route.span(done - 1))
+          and report(done, other) returns _
+          and identical(report(done, other), answer)
+      }
+    }
+
+    spec before = Span { start: window.start, end: window.end }
+    span = route.at(n)
+    proof move_is_covered(before, span, covered, items.size)
+    window.move_to(span)
+    prove is_view(view_of(window), items.map(key), span, before) by {
+      stretch_is_kept(items.map(key), covered, span.start, span.end)
+      stretch_is_kept(items.map(key), covered, before.start, before.end)
+    }
+
+    reports.push(report(n, window))
+  }
+
+  reports
 }
 
 // Items in a gap between the two windows are never counted.
 inline fn Window.move_to(edit self, span: Span) {
-  tested claim old @start <= span.start <= span.end and old @end <= span.end
-  claim @start == span.start and @end == span.end
+  proved require @start <= span.start <= span.end and @end <= span.end
+  proved require @tally.end + span.end - max(@end, span.start) <= @numbering.ids.size
+  claim @start == span.start and @end == span.end and identical(@numbering, old @numbering)
+  claim @previous.start == old @tally.start and @previous.end == old @tally.end
+  claim @tally.end == old @tally.end + span.end - max(old @end, span.start)
   tested claim (old self).distinct_count() + @newcomers().size - @departures().size
     == @distinct_count()
 
-  @previous = Span { start: @tally.start, end: @tally.end }
+  @previous = proof_only(Span { start: @tally.start, end: @tally.end })
   ids = @numbering.ids[..]
   if span.start == @start + 1 and span.end == @end + 1 and @tally.can_shift() {
     if @tally.end + lookahead < ids.size {
@@ -307,6 +325,28 @@ spec fn Window.held_ids(self) -> [Id] { @numbering.ids[@tally.start..@tally.end]
 // The same for the previous window, which is empty if this is the first.
 pub spec fn Window.held_before(self) -> [K] {
   @keys_in(@numbering.ids[@previous.start..@previous.end])
+}
+
+// All that a window's answers depend on.
+pub spec data View<K: Exact> { start: Int, end: Int, held: List<K>, held_before: List<K> }
+
+pub spec fn view_of<K: Key + Copy, threaded>(window: Window<K, threaded>) -> View<K> {
+  View {
+    start: window.start,
+    end: window.end,
+    held: window.held(),
+    held_before: window.held_before(),
+  }
+}
+
+// Whether the window is over this span of the keys, and the previous one was over `before`.
+pub spec fn is_view<K: Exact + Equal>(view: View<K>, keys: [K], span: Span, before: Span) -> Bool {
+  view.start == span.start
+    and view.end == span.end
+    and span.start <= span.end <= keys.size
+    and view.held == keys[span.start..span.end]
+    and before.start <= before.end <= keys.size
+    and view.held_before == keys[before.start..before.end]
 }
 
 spec fn Window.keys_in(self, ids: [Id]) -> [K] {

@@ -22,9 +22,7 @@ test "windows that grow, shrink and jump agree with a plain count, however the t
   _ = slide(
     names,
     name => name,
-    spans.covered_by(found),
-    found.size,
-    n => found[n],
+    :listed(found),
     (n: Size, window: Window<Text, 0>) => {
       held = names[found[n].start..found[n].end]
       expect plain.disagreement(window, held, previous) is none
