@@ -6,7 +6,7 @@
 
 part proofs/shards
 
-import ./tally { Entry, Id, Queue, Tally, is_highest_first, next_at }
+import ./tally { Entry, Id, Queue, Tally, entries_are_right, is_highest_first, next_at }
 
 // How many ids ahead a loop asks for an id's entry. It asks for the entry's place earlier still.
 pub const lookahead = 12
@@ -380,20 +380,50 @@ pub inline fn Shards.undivided(self) -> read Tally? {
 
 // Returns none if the id isn't counted.
 pub fn Shards.entry_of(self, id: Id) -> Entry? {
+  claim (result is none) == (@count_of(id) == 0)
+  claim if result is some(entry) { entry.id == id and @has(entry) }
+
+  proof id_is_in_its_shard(self, id)
   Entry { ..try @shards[id & ((1 << @bits) - 1)].tally.entry_of(id >> @bits), id }
 }
 
 // Returns how many ids have a count of at least `times`. It never includes a count of 0.
 pub inline fn Shards.count_at_least(self, times: Int) -> Size {
+  claim result == @ids_at_least(times).size
+
+  proof sizes_add_up(self, times)
   if @undivided() is some(tally) { return tally.at_least(times).size }
   @shards.sum(shard => shard.tally.at_least(times).size)
 }
 
 // Returns the highest count that's below `limit`, or 0 if there's none.
 pub fn Shards.highest_below(self, limit: Int) -> Size {
+  claim result == 0 or result < limit and any id: Id { @count_of(id) == result }
+  claim every id: Id { @count_of(id) <= result or @count_of(id) >= limit }
+
   var highest: Size = 0
-  for shard in @shards { highest = max(highest, shard.tally.highest_below(limit)) }
+  for number, shard in @shards {
+    invariant highest == 0 or highest < limit and any id: Id { @count_of(id) == highest }
+    invariant every id: Id {
+      shard_of(id, @bits) >= number or @count_of(id) <= highest or @count_of(id) >= limit
+    }
+
+    proof shard_is_right(self, number)
+    highest = max(highest, shard.tally.highest_below(limit))
+  }
+
   highest
+}
+
+// Returns 0 if nothing is counted.
+pub inline fn Shards.highest_count(self) -> Size {
+  proved require @end < Int.max_value()
+  claim result == 0 or any id: Id { @count_of(id) == result }
+  claim every id: Id { @count_of(id) <= result }
+
+  proof shard_is_right(self, 0)
+  if @undivided() is some(tally) { return tally.highest_count() }
+  @highest_below(Int.max_value())
 }
 
 // Visits each id that has this count, with its first position, in no particular order.
@@ -406,6 +436,27 @@ pub inline fn Shards.each_with_count(self, count: Size, visit: fn(Id, Int)) {
 }
 
 // The claims above are written in terms of these definitions, which are never compiled.
+
+// How often the id is in ids[start..end], by a fresh count.
+pub spec fn Shards.count_of(self, id: Id) -> Int {
+  claim 0 <= result <= @end - @start and (result > 0) == @ids[@start..@end].has(id)
+
+  @ids[@start..@end].count_of(id)
+}
+
+pub spec fn Shards.first_of(self, id: Id) -> Int { next_at(@ids, id, @start) }
+
+// Whether the entry has the count and the first position of an id that's counted.
+pub spec fn Shards.has(self, entry: Entry) -> Bool {
+  entry.count == @count_of(entry.id) > 0 and entry.first == @first_of(entry.id)
+}
+
+// The ids that occur at least that often, each once, as `ids_are_right` shows.
+pub spec fn Shards.ids_at_least(self, times: Int) -> [Id] {
+  opaque
+
+  @ids_before(@shards.size, times)
+}
 
 pub spec fn Shards.has_moved(
   self,

@@ -5,9 +5,11 @@ part proofs/window
 import ./coverage { are_apart, coverage_grows, covered_before, covered_values, stretch_is_kept }
 import ./numbering { Numbering, are_ids_of, is_id_of }
 import ./ranks
-import ./shards { Bits, Changes, Shards, arrivals, exits, lookahead }
+import ./shards {
+  Bits, Changes, Shards, arrivals, exits, ids_are_right, is_arrival, is_exit, same_size, lookahead,
+}
 import ./spans { Period, Problem, Route, Span, leads_to }
-import ./tally { Entry, Id }
+import ./tally { Entry, Id, next_at }
 
 // A key, and how many of a window's items have it.
 pub data Counted<K> { key: K, count: Size }
@@ -127,11 +129,11 @@ inline fn Window.move_to(edit self, span: Span) {
   claim @start == span.start and @end == span.end and identical(@numbering, old @numbering)
   claim @previous.start == old @tally.start and @previous.end == old @tally.end
   claim @tally.end == old @tally.end + span.end - max(old @end, span.start)
-  tested claim (old self).distinct_count() + @newcomers().size - @departures().size
-    == @distinct_count()
+  claim (old self).distinct_count() + @newcomers().size - @departures().size == @distinct_count()
 
   @previous = proof_only(Span { start: @tally.start, end: @tally.end })
   ids = @numbering.ids[..]
+  spec before = @tally
   if span.start == @start + 1 and span.end == @end + 1 and @tally.can_shift() {
     if @tally.end + lookahead < ids.size {
       @numbering.prefetch_key(ids[@tally.end + lookahead])
@@ -145,47 +147,53 @@ inline fn Window.move_to(edit self, span: Span) {
     @tally.advance(ids, entering, leaving, edit @changes)
   }
 
+  proof changes_balance(before, @tally, @changes)
   @start = span.start
   @end = span.end
 }
 
 // Returns how many of the window's items have this key.
 pub fn Window.count_of(self, key: read K) -> Size {
-  tested claim result == @held().count_of(key)
+  claim result == @held().count_of(key)
 
+  proof counts_carry_over(self)
   id = @numbering.keys.position(key) else return 0
   @tally.entry_of(Id(id))?.count else 0
 }
 
 // Returns how many different keys the window has.
 pub fn Window.distinct_count(self) -> Size {
-  tested claim result == @keys().size
+  claim result == fresh_count(@held(), 1)
+  claim if @keys() returns keys { result == keys.size }
 
   @count_seen_at_least(1)
 }
 
 // Returns how many of the window's keys occur in it at least `times` times.
 pub fn Window.count_seen_at_least(self, times: Int) -> Size {
-  claim result == @seen_at_least(times).size
+  claim result == fresh_count(@held(), times)
+  claim if @seen_at_least(times) returns keys { result == keys.size }
 
+  proof tally_is_fresh(self, times)
   @tally.count_at_least(times)
 }
 
 // Returns how often the most common key occurs, or 0 if the window is empty.
 pub fn Window.highest_count(self) -> Size {
-  tested claim every key in @held() { @held().count_of(key) <= result }
-  tested claim if @start == @end {
+  claim every key in @held() { @held().count_of(key) <= result }
+  claim if @start == @end {
     result == 0
   } else {
     any key in @held() { @held().count_of(key) == result }
   }
 
-  if @tally.undivided() is some(tally) { return tally.highest_count() }
-  @tally.highest_below(Int.max_value())
+  proof counts_carry_over(self)
+  @tally.highest_count()
 }
 
 // Returns each of the window's keys once, in rank order.
 pub fn Window.keys(self) -> List<K> {
+  claim result.size == fresh_count(@held(), 1)
   tested claim is_difference(result, @held(), [])
   tested claim is_in_rank_order(result, @held())
 
@@ -201,7 +209,7 @@ pub fn Window.seen_at_least(self, times: Int) -> List<K> {
   }
 
   tested claim is_in_rank_order(result, @held())
-  claim result.size == @tally.count_at_least(times)
+  claim result.size == fresh_count(@held(), times)
 
   @first_keys(@count_seen_at_least(times))
 }
@@ -294,20 +302,26 @@ inline fn Window.counted(self, entry: Entry) -> Counted<K> {
 // Returns the keys that are in this window and weren't in the previous one, in the order that they
 // arrived. In the first window, that's all of them.
 pub inline fn Window.newcomers(self) -> List<K> {
-  tested claim is_difference(result, @held(), @held_before())
+  claim is_difference(result, @held(), @held_before())
+  claim is_in_arrival_order(result, @held())
 
+  proof newcomers_are_right(self)
   @changed_keys(@changes.newcomers)
 }
 
 // Returns the keys that were in the previous window and aren't in this one, in the order that their
 // last items left.
 pub inline fn Window.departures(self) -> List<K> {
-  tested claim is_difference(result, @held_before(), @held())
+  claim is_difference(result, @held_before(), @held())
+  claim is_in_exit_order(result, @held_before())
 
+  proof departures_are_right(self)
   @changed_keys(@changes.departures)
 }
 
 inline fn Window.changed_keys(self, ids: [Id]) -> List<K> {
+  claim are_ids_of(ids, result, @numbering.keys.keys())
+
   match ids {
     [] => []
     [id] => [@numbering.key_of(id)]
@@ -323,9 +337,9 @@ pub spec fn Window.held(self) -> [K] { @keys_in(@held_ids()) }
 spec fn Window.held_ids(self) -> [Id] { @numbering.ids[@tally.start..@tally.end] }
 
 // The same for the previous window, which is empty if this is the first.
-pub spec fn Window.held_before(self) -> [K] {
-  @keys_in(@numbering.ids[@previous.start..@previous.end])
-}
+pub spec fn Window.held_before(self) -> [K] { @keys_in(@ids_before()) }
+
+spec fn Window.ids_before(self) -> [Id] { @numbering.ids[@previous.start..@previous.end] }
 
 // All that a window's answers depend on.
 pub spec data View<K: Exact> { start: Int, end: Int, held: List<K>, held_before: List<K> }
@@ -355,6 +369,17 @@ spec fn Window.keys_in(self, ids: [Id]) -> [K] {
   ids.map(id => @numbering.keys.keys()[id])
 }
 
+// How many different keys occur at least that often. Each is counted at its first item.
+pub spec fn fresh_count<K: Exact + Equal>(held: [K], times: Int) -> Int {
+  opaque
+
+  range_list(0, held.size).count(at => is_first_of_many(held, at, times))
+}
+
+spec fn is_first_of_many<K: Exact + Equal>(held: [K], at: Int, times: Int) -> Bool {
+  0 <= at < held.size and not held[..at].has(held[at]) and held.count_of(held[at]) >= times
+}
+
 // Whether `found` lists, once each, just the values that `these` has and `those` doesn't.
 pub spec fn is_difference<V: Exact + Equal>(found: [V], these: [V], those: [V]) -> Bool {
   found.all_distinct(value => value)
@@ -365,8 +390,29 @@ pub spec fn is_difference<V: Exact + Equal>(found: [V], these: [V], those: [V]) 
 // Whether `a` is more common than `b`, or as common and first occurs earlier.
 pub spec fn ranks_before<K: Exact + Equal>(a: K, b: K, held: [K]) -> Bool {
   held.count_of(a) > held.count_of(b)
-    or held.count_of(a) == held.count_of(b)
-      and any at, key in held { key == a and not held[..=at].has(b) }
+    or held.count_of(a) == held.count_of(b) and arrives_before(a, b, held)
+}
+
+// Whether `a` occurs before any `b` does.
+pub spec fn arrives_before<K: Exact + Equal>(a: K, b: K, held: [K]) -> Bool {
+  any at, key in held { key == a and not held[..=at].has(b) }
+}
+
+// Whether `b` occurs after every `a` has.
+pub spec fn leaves_before<K: Exact + Equal>(a: K, b: K, held: [K]) -> Bool {
+  any at, key in held { key == b and not held[at..].has(a) }
+}
+
+pub spec fn is_in_arrival_order<K: Exact + Equal>(keys: [K], held: [K]) -> Bool {
+  every i in 0..keys.size {
+    every j in 0..i { arrives_before(keys[j], keys[i], held) }
+  }
+}
+
+pub spec fn is_in_exit_order<K: Exact + Equal>(keys: [K], held: [K]) -> Bool {
+  every i in 0..keys.size {
+    every j in 0..i { leaves_before(keys[j], keys[i], held) }
+  }
 }
 
 pub spec fn is_in_rank_order<K: Exact + Equal>(keys: [K], held: [K]) -> Bool {

@@ -304,3 +304,140 @@ proof fn setting_bit(words: [u64], at: Int) {
     has_bit(word | u64(1) << (at & 63), bit) == (bit == at & 63 or has_bit(word, bit))
   } by bits
 }
+
+// The id in the whole list that a shard's entry stands for.
+spec fn Shards.id_of(self, entry: Entry) -> Id { @ids.get(entry.first) else 0 }
+
+// The ids with at least this count in the shards before `number`.
+spec fn Shards.ids_before(self, number: Int, times: Int) -> [Id] {
+  if number <= 0 or number > @shards.size { return [] }
+  @ids_before(number - 1, times) + @ids_in(number - 1, times)
+}
+
+spec fn Shards.ids_in(self, number: Int, times: Int) -> [Id] {
+  require 0 <= number < @shards.size
+
+  @shards[number].tally.entries_from(times).map(entry => @id_of(entry))
+}
+
+// Whether an entry of this shard is the one for `id`.
+spec fn Shards.stands_for(self, number: Int, entry: Entry, id: Id) -> Bool {
+  @id_of(entry) == id
+    and shard_of(id, @bits) == number
+    and id >> @bits == entry.id
+    and entry.count == @count_of(id) > 0
+    and entry.first == @first_of(id)
+}
+
+proof fn entry_is_right(shards: Shards, number: Int, entry: Entry) {
+  require 0 <= number < shards.shards.size and shards.shards[number].tally.has(entry)
+  claim shards.stands_for(number, entry, shards.id_of(entry))
+
+  queue = shards.shards[number].tally.queue()
+  share = Share { ids: shards.ids, number, bits: shards.bits }
+  unfold is_share(queue, share, shards.start, shards.end)
+  turn = next_at(queue.ids, entry.id, queue.start)
+  id = shards.id_of(entry)
+  prove shards.start <= entry.first < shards.end and id == shards.ids[entry.first]
+  prove shard_of(id, shards.bits) == number and id >> shards.bits == entry.id
+  first = shards.first_of(id)
+  prove first <= entry.first and share.has(first) and queue.positions.has(first)
+  prove first == entry.first
+}
+
+proof fn id_is_in_its_shard(shards: Shards, id: Id) {
+  spec number = shard_of(id, shards.bits)
+  spec tally = shards.shards[number].tally
+  claim tally.count_of(id >> shards.bits) == shards.count_of(id)
+  claim every entry: Entry {
+    if tally.has(entry) and entry.id == id >> shards.bits { shards.stands_for(number, entry, id) }
+  } by {
+    entry_is_right(shards, number, entry)
+    ids_split(shards.bits)
+  }
+
+  unfold is_share(
+    tally.queue(),
+    Share { ids: shards.ids, number, bits: shards.bits },
+    shards.start,
+    shards.end,
+  )
+}
+
+proof fn shard_is_right(shards: Shards, number: Int) {
+  spec entries = shards.shards[number].tally.entries_from(1)
+
+  require 0 <= number < shards.shards.size
+
+  claim every entry in entries { shards.stands_for(number, entry, shards.id_of(entry)) } by {
+    entries_are_right(shards.shards[number].tally, 1)
+    entry_is_right(shards, number, entry)
+  }
+
+  claim every id: Id {
+    if shard_of(id, shards.bits) == number and shards.count_of(id) > 0 {
+      any entry in entries { shards.stands_for(number, entry, id) }
+    }
+  } by {
+    entries_are_right(shards.shards[number].tally, 1)
+    id_is_in_its_shard(shards, id)
+  }
+}
+
+proof fn shard_ids_are_right(shards: Shards, number: Int, times: Int) {
+  spec ids = shards.ids_in(number, times)
+
+  require 0 <= number < shards.shards.size
+
+  claim ids.all_distinct(id => id)
+  claim every id: Id {
+    ids.has(id) == (shard_of(id, shards.bits) == number and shards.count_of(id) >= max(times, 1))
+  }
+
+  shard_is_right(shards, number)
+  entries_are_right(shards.shards[number].tally, times)
+}
+
+proof fn earlier_ids_are_right(shards: Shards, number: Int, times: Int) {
+  spec ids = shards.ids_before(number, times)
+
+  require 0 <= number <= shards.shards.size
+  decreases number
+
+  claim ids.all_distinct(id => id)
+  claim every id: Id {
+    ids.has(id) == (shard_of(id, shards.bits) < number and shards.count_of(id) >= max(times, 1))
+  }
+
+  if number > 0 {
+    earlier_ids_are_right(shards, number - 1, times)
+    shard_ids_are_right(shards, number - 1, times)
+  }
+}
+
+pub proof fn ids_are_right(shards: Shards, times: Int) {
+  spec ids = shards.ids_at_least(times)
+  claim ids.all_distinct(id => id)
+  claim every id: Id { ids.has(id) == (shards.count_of(id) >= max(times, 1)) }
+
+  earlier_ids_are_right(shards, shards.shards.size, times)
+}
+
+proof fn sizes_add_up(shards: Shards, times: Int) {
+  claim shards.ids_at_least(times).size
+    == shards.shards.sum(shard => shard.tally.entries_from(times).size)
+
+  prove every number in 0..=shards.shards.size {
+    shards.ids_before(number, times).size
+      == shards.shards[..number].sum(shard => shard.tally.entries_from(times).size)
+  }
+}
+
+pub proof fn same_size(these: [Id], those: [Id]) {
+  require these.all_distinct(id => id) and those.all_distinct(id => id)
+  require every id: Id { these.has(id) == those.has(id) }
+  claim these.size == those.size
+
+  pigeonhole(these, id => id, those)
+  pigeonhole(those, id => id, these)
+}

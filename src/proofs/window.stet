@@ -35,3 +35,238 @@ proof fn move_is_covered(before: Span, span: Span, covered: [Span], size: Int) {
   coverage_grows(covered, span.start, span.end)
   coverage_grows(covered, span.end, size)
 }
+
+// Two lists of ids, and the keys that they stand for, have the same shape.
+proof fn ids_stand_for_keys<K: Exact + Equal>(ids: [Id], keys: [K], known: [K]) {
+  require are_ids_of(ids, keys, known) and known.all_distinct(key => key)
+  claim every id: Id {
+    if id < known.size { keys.count_of(known[id]) == ids.count_of(id) }
+  }
+
+  claim every id: Id {
+    if id < known.size { keys.has(known[id]) == ids.has(id) }
+  }
+
+  claim every a in ids {
+    every b in ids {
+      if arrives_before(a, b, ids) { arrives_before(known[a], known[b], keys) }
+    }
+  }
+
+  claim every a in ids {
+    every b in ids {
+      if leaves_before(a, b, ids) { leaves_before(known[a], known[b], keys) }
+    }
+  }
+}
+
+proof fn counts_carry_over<K: Key + Copy, threaded>(window: Window<K, threaded>) {
+  spec known = window.numbering.keys.keys()
+  claim are_ids_of(window.held_ids(), window.held(), known) and known.all_distinct(key => key)
+  claim every id: Id {
+    window.tally.count_of(id) == if id < known.size { window.held().count_of(known[id]) } else { 0 }
+  }
+
+  ids_stand_for_keys(window.held_ids(), window.held(), known)
+}
+
+// Whether `keys` is a difference in these orders, for any keys that the ids stand for.
+proof fn changes_carry_over<K: Exact + Equal>(found: [Id], these: [Id], those: [Id], known: [K]) {
+  spec found_keys = found.map(id => known[id])
+  spec these_keys = these.map(id => known[id])
+
+  require known.all_distinct(key => key) and is_difference(found, these, those)
+  require (every id in these { id < known.size }) and every id in those { id < known.size }
+
+  claim is_difference(found_keys, these_keys, those.map(id => known[id]))
+  claim if is_in_arrival_order(found, these) { is_in_arrival_order(found_keys, these_keys) }
+  claim if is_in_exit_order(found, these) { is_in_exit_order(found_keys, these_keys) }
+
+  ids_stand_for_keys(these, these_keys, known)
+  ids_stand_for_keys(those, those.map(id => known[id]), known)
+}
+
+proof fn arrivals_are_first(ids: [Id], start: Int, from: Int, to: Int) {
+  spec found = arrivals(ids, start, from, to)
+
+  require 0 <= start <= from <= to <= ids.size
+  decreases to - from
+
+  claim every id: Id { found.has(id) == (from <= next_at(ids, id, start) < to) }
+  claim every i in 0..found.size {
+    every j in 0..i {
+      next_at(ids, found[j], start) < next_at(ids, found[i], start)
+    }
+  }
+
+  if from < to {
+    arrivals_are_first(ids, start, from, to - 1)
+    prove is_arrival(ids, start, to - 1) == (next_at(ids, ids[to - 1], start) == to - 1)
+  }
+}
+
+// The last position before `end` that has this id, or -1 if there's none.
+spec fn last_at(ids: [Id], id: Id, end: Int) -> Int {
+  require 0 <= end <= ids.size
+  claim -1 <= result < end and (result == -1 or ids[result] == id)
+  claim every at in result + 1..end { ids[at] != id }
+
+  if end == 0 or ids[end - 1] == id { end - 1 } else { last_at(ids, id, end - 1) }
+}
+
+proof fn exits_are_last(ids: [Id], from: Int, to: Int, end: Int) {
+  spec found = exits(ids, from, to, end)
+
+  require 0 <= from <= to <= end <= ids.size
+  decreases to - from
+
+  claim every id: Id { found.has(id) == (from <= last_at(ids, id, end) < to) }
+  claim every i in 0..found.size {
+    every j in 0..i { last_at(ids, found[j], end) < last_at(ids, found[i], end) }
+  }
+
+  if from < to {
+    exits_are_last(ids, from, to - 1, end)
+    prove is_exit(ids, to - 1, end) == (last_at(ids, ids[to - 1], end) == to - 1)
+  }
+}
+
+// A window moves from ids[start..end] to ids[new_start..new_end].
+proof fn arrivals_are_newcomers(ids: [Id], start: Int, end: Int, new_start: Int, new_end: Int) {
+  spec found = arrivals(ids, start, end, new_end)
+  spec held = ids[new_start..new_end]
+
+  require 0 <= start <= new_start <= end <= new_end <= ids.size
+
+  claim is_difference(found, held, ids[start..end]) and is_in_arrival_order(found, held)
+
+  arrivals_are_first(ids, start, end, new_end)
+  prove every id in found { held[next_at(ids, id, start) - new_start] == id }
+  prove every id in held { next_at(ids, id, start) < new_end }
+  prove every id: Id { ids[start..end].has(id) == (next_at(ids, id, start) < end) }
+  prove every i in 0..found.size {
+    every j in 0..i { arrives_before(found[j], found[i], held) }
+  } by {
+    at = next_at(ids, found[j], start) - new_start
+    prove held[at] == found[j] and not held[..=at].has(found[i])
+  }
+}
+
+proof fn exits_are_departures(ids: [Id], start: Int, end: Int, new_start: Int, new_end: Int) {
+  spec found = exits(ids, start, new_start, new_end)
+  spec held = ids[start..end]
+
+  require 0 <= start <= new_start <= end <= new_end <= ids.size
+
+  claim is_difference(found, held, ids[new_start..new_end]) and is_in_exit_order(found, held)
+
+  exits_are_last(ids, start, new_start, new_end)
+  prove every id in found { held[last_at(ids, id, new_end) - start] == id }
+  prove every id in held { last_at(ids, id, new_end) >= start }
+  prove every id: Id {
+    ids[new_start..new_end].has(id) == (last_at(ids, id, new_end) >= new_start)
+  }
+
+  prove every i in 0..found.size {
+    every j in 0..i { leaves_before(found[j], found[i], held) }
+  } by {
+    at = last_at(ids, found[i], new_end) - start
+    prove held[at] == found[i] and not held[at..].has(found[j])
+  }
+}
+
+proof fn newcomers_are_right<K: Key + Copy, threaded>(window: Window<K, threaded>) {
+  spec keys = window.keys_in(window.changes.newcomers)
+  claim every id in window.changes.newcomers { id < window.numbering.keys.size }
+  claim is_difference(keys, window.held(), window.held_before())
+    and is_in_arrival_order(keys, window.held())
+
+  arrivals_are_newcomers(
+    window.tally.ids, window.previous.start, window.previous.end, window.tally.start,
+    window.tally.end,
+  )
+  changes_carry_over(
+    window.changes.newcomers,
+    window.held_ids(),
+    window.ids_before(),
+    window.numbering.keys.keys(),
+  )
+}
+
+proof fn departures_are_right<K: Key + Copy, threaded>(window: Window<K, threaded>) {
+  spec keys = window.keys_in(window.changes.departures)
+  claim every id in window.changes.departures { id < window.numbering.keys.size }
+  claim is_difference(keys, window.held_before(), window.held())
+    and is_in_exit_order(keys, window.held_before())
+
+  exits_are_departures(
+    window.tally.ids, window.previous.start, window.previous.end, window.tally.start,
+    window.tally.end,
+  )
+  changes_carry_over(
+    window.changes.departures,
+    window.ids_before(),
+    window.held_ids(),
+    window.numbering.keys.keys(),
+  )
+}
+
+// The keys of both windows are the old ones and the newcomers, and also the new ones and the
+// departures.
+proof fn changes_balance(before: Shards, after: Shards, changes: Changes) {
+  require after.has_moved(before, after.end - before.end, after.start - before.start, changes)
+  require before.start <= after.start <= before.end <= after.end
+  claim before.ids_at_least(1).size + changes.newcomers.size
+    == after.ids_at_least(1).size + changes.departures.size
+
+  arrivals_are_newcomers(after.ids, before.start, before.end, after.start, after.end)
+  exits_are_departures(after.ids, before.start, before.end, after.start, after.end)
+  ids_are_right(before, 1)
+  ids_are_right(after, 1)
+  prove every id: Id {
+    before.ids_at_least(1).has(id) == after.ids[before.start..before.end].has(id)
+  }
+
+  prove every id: Id {
+    after.ids_at_least(1).has(id) == after.ids[after.start..after.end].has(id)
+  }
+
+  same_size(before.ids_at_least(1) + changes.newcomers, after.ids_at_least(1) + changes.departures)
+}
+
+// The ids before `end` that are the first of at least `times`.
+spec fn firsts(ids: [Id], times: Int, end: Int) -> [Id] {
+  require 0 <= end <= ids.size
+  claim result.size == range_list(0, end).count(at => is_first_of_many(ids, at, times))
+  claim every id: Id {
+    result.has(id) == (ids[..end].has(id) and ids.count_of(id) >= times)
+  }
+
+  claim result.all_distinct(id => id)
+
+  if end == 0 { return [] }
+  firsts(ids, times, end - 1)
+    + if is_first_of_many(ids, end - 1, times) { [ids[end - 1]] } else { [] }
+}
+
+proof fn tally_is_fresh<K: Key + Copy, threaded>(window: Window<K, threaded>, times: Int) {
+  claim window.tally.ids_at_least(times).size == fresh_count(window.held(), times)
+
+  ids = window.held_ids()
+  keys = window.held()
+  counts_carry_over(window)
+  ids_are_right(window.tally, times)
+  same_size(window.tally.ids_at_least(times), firsts(ids, times, ids.size))
+  prove every at in 0..ids.size {
+    is_first_of_many(ids, at, times) == is_first_of_many(keys, at, times)
+  } by {
+    ids_stand_for_keys(ids[..at], keys[..at], window.numbering.keys.keys())
+  }
+
+  count_same(
+    range_list(0, ids.size),
+    at => is_first_of_many(ids, at, times),
+    at => is_first_of_many(keys, at, times),
+  )
+  unfold fresh_count(keys, times)
+}
