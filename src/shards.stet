@@ -42,6 +42,9 @@ type Shard {
   exits: List<Int> = [],
 }
 
+// An id, and its first position in the window.
+pub data Ranked { id: Id, first: Int }
+
 // Returns how to divide a tally. Short moves aren't worth waking a thread for, and a few ids stay
 // in the cache.
 pub fn bits_for(id_count: Size, items_per_move: Int) -> Bits {
@@ -375,6 +378,9 @@ inline fn prefetch_after(tally: Tally, at: Int, ids: [Id]) {
 
 // Returns the tally of all the ids, unless they're divided.
 pub inline fn Shards.undivided(self) -> read Tally? {
+  claim (result is not none) == @is_undivided()
+  claim if result is some(tally) { identical(tally, @first_tally()) }
+
   if @bits == 0 { @shards[0].tally } else { none }
 }
 
@@ -426,12 +432,30 @@ pub inline fn Shards.highest_count(self) -> Size {
   @highest_below(Int.max_value())
 }
 
-// Visits each id that has this count, with its first position, in no particular order.
-pub inline fn Shards.each_with_count(self, count: Size, visit: fn(Id, Int)) {
+// Starts `tie` with each id that has this count, in no particular order.
+pub inline fn Shards.copy_tie(self, count: Size, edit tie: [Ranked]) {
+  proved require count > 0 and tie.size == @ids_at_least(count).size - @ids_at_least(count + 1).size
+  claim @lists_tie(tie, count)
+
+  var at: Size = 0
   for number, shard in @shards {
-    for entry in shard.tally.at_least(count)[shard.tally.at_least(count + 1).size..] {
-      visit(entry.id << @bits | Id(number), entry.first)
+    invariant at == @ids_before(number, count).size - @ids_before(number, count + 1).size
+    invariant at <= tie.size and @lists_tie_before(tie[..at], count, number)
+
+    entries = shard.tally.at_least(count)[shard.tally.at_least(count + 1).size..]
+    spec before = tie[..at]
+    proof shard_tie_is_right(self, number, count)
+    for n, entry in entries {
+      invariant at == before.size + n <= tie.size and tie[..before.size] == before
+      invariant every done in 0..n { tie[before.size + done] == @ranked(entries[done]) }
+
+      proof id_is_rebuilt(@id_of(entry), @bits)
+      tie[at] = Ranked { id: entry.id << @bits | Id(number), first: entry.first }
+      at += 1
     }
+
+    prove tie[..at] == before + entries.map(entry => @ranked(entry))
+    proof ties_join(self, before, number, count)
   }
 }
 
@@ -456,6 +480,23 @@ pub spec fn Shards.ids_at_least(self, times: Int) -> [Id] {
   opaque
 
   @ids_before(@shards.size, times)
+}
+
+pub spec fn Shards.is_undivided(self) -> Bool { @bits == 0 }
+
+pub spec fn Shards.first_tally(self) -> Tally { @shards[0].tally }
+
+// Whether `tie` lists each id that has this count once, with its first position.
+pub spec fn Shards.lists_tie(self, tie: [Ranked], count: Int) -> Bool {
+  tie.all_distinct(each => each.id)
+    and (every each in tie {
+      @count_of(each.id) == count and each.first == @first_of(each.id)
+    })
+    and every id: Id {
+      if @count_of(id) == count {
+        any each in tie { each.id == id }
+      }
+    }
 }
 
 pub spec fn Shards.has_moved(

@@ -4,9 +4,13 @@ part proofs/window
 
 import ./coverage { are_apart, coverage_grows, covered_before, covered_values, stretch_is_kept }
 import ./numbering { Numbering, are_ids_of, is_id_of }
-import ./ranks
+import ./ranks {
+  ends_tie, few_are_ranked, has_rank, no_two_tie, number_at_least, outranks, rank_of,
+  ranks_follow_counts, ranks_follow_order, untied_is_ranked,
+}
 import ./shards {
-  Bits, Changes, Shards, arrivals, exits, ids_are_right, is_arrival, is_exit, same_size, lookahead,
+  Bits, Changes, Shards, arrivals, exits, ids_are_right, is_arrival, is_exit, same_size,
+  undivided_is_right, lookahead,
 }
 import ./spans { Period, Problem, Route, Span, leads_to }
 import ./tally { Entry, Id, next_at }
@@ -194,30 +198,46 @@ pub fn Window.highest_count(self) -> Size {
 // Returns each of the window's keys once, in rank order.
 pub fn Window.keys(self) -> List<K> {
   claim result.size == fresh_count(@held(), 1)
-  tested claim is_difference(result, @held(), [])
-  tested claim is_in_rank_order(result, @held())
+  claim is_difference(result, @held(), [])
+  claim is_in_rank_order(result, @held())
 
   @seen_at_least(1)
 }
 
 // Returns the window's keys that occur in it at least `times` times, in rank order.
 pub fn Window.seen_at_least(self, times: Int) -> List<K> {
-  tested claim result.all_distinct(key => key)
+  claim result.all_distinct(key => key)
     and every key in result { @held().has(key) and @held().count_of(key) >= times }
-  tested claim every key in @held() {
+  claim every key in @held() {
     if @held().count_of(key) >= times { result.has(key) }
   }
 
-  tested claim is_in_rank_order(result, @held())
+  claim is_in_rank_order(result, @held())
   claim result.size == fresh_count(@held(), times)
 
-  @first_keys(@count_seen_at_least(times))
+  @keys_seen(times)
 }
 
-// Returns the first `size` keys in rank order, which can't end partway through a tie. This and the
-// other inline methods keep only their commonest case in the caller's loop.
+// This and the other inline methods keep only their commonest case in the caller's loop.
+inline fn Window.keys_seen(self, times: Int) -> List<K> {
+  claim result.size == fresh_count(@held(), times) and are_seen(result, @held(), times)
+
+  size = @tally.count_at_least(times)
+  proof tally_is_fresh(self, times)
+  proof count_ends_tie(@tally, times)
+  keys = @first_keys(size)
+  proof first_keys_are_seen(self, keys, times)
+  keys
+}
+
+// Returns the first `size` keys in rank order, which can't end partway through a tie.
 inline fn Window.first_keys(self, size: Size) -> List<K> {
+  proved require is_whole_ties(@tally, size)
+  claim result.size == size and every rank, key in result { @has_rank(key, rank) }
+
   if size == 1 and @tally.undivided() is some(tally) {
+    proof undivided_is_right(@tally, 1)
+    proof untied_is_ranked(@tally, 0)
     return [@numbering.key_of(tally.at_least(1)[0].id)]
   }
 
@@ -225,9 +245,14 @@ inline fn Window.first_keys(self, size: Size) -> List<K> {
 }
 
 fn Window.sorted_keys(self, size: Size) -> List<K> {
+  proved require is_whole_ties(@tally, size)
+  claim result.size == size and every rank, key in result { @has_rank(key, rank) }
+
   if size <= ranks.few and @tally.undivided() is some(tally) {
+    proof undivided_is_right(@tally, 1)
     entries = tally.at_least(1)[..size]
     order = ranks.order_of_few(entries)
+    proof few_are_ranked(@tally, 0, size, order[..size])
     return order[..size].map(at => @numbering.key_of(entries[at].id))
   }
 
@@ -236,59 +261,80 @@ fn Window.sorted_keys(self, size: Size) -> List<K> {
 
 // Returns all the keys that tie for the highest count, in rank order.
 pub inline fn Window.leaders(self) -> List<K> {
-  tested claim every key in result {
+  claim every key in result {
     @held().has(key) and @held().count_of(key) == @highest_count()
   }
 
-  tested claim every key in @held() {
+  claim every key in @held() {
     if @held().count_of(key) == @highest_count() { result.has(key) }
   }
 
-  tested claim is_in_rank_order(result, @held())
+  claim is_in_rank_order(result, @held())
 
-  @first_keys(@count_seen_at_least(@highest_count()))
+  @keys_seen(@highest_count())
 }
 
 // Returns the first `limit` keys in rank order, or all of them if there are fewer. Unlike
 // `leaders`, it may cut a tie.
 pub inline fn Window.most_common(self, limit: Size) -> List<Counted<K>> {
-  tested claim result.size == min(limit, @distinct_count())
-  tested claim every top in result { top.count > 0 and top.count == @held().count_of(top.key) }
-  tested claim is_in_rank_order(result.map(top => top.key), @held())
-  tested claim every key in @held() {
+  claim result.size == min(limit, @distinct_count())
+  claim every top in result { top.count > 0 and top.count == @held().count_of(top.key) }
+  claim is_in_rank_order(result.map(top => top.key), @held())
+  claim every key in @held() {
     result.any(top => top.key == key) or every top in result { ranks_before(top.key, key, @held()) }
   }
 
   size = min(limit, @distinct_count())
+  proof tally_is_fresh(self, 1)
   var top = List<Counted<K>>()
   top.reserve_exact(size)
 
   // Up to its first tie, a tally's order is the rank order.
   if @tally.undivided() is some(tally) {
     entries = tally.at_least(1)
+    proof undivided_is_right(@tally, 1)
     for at in 0..min(size, entries.size - 1) {
+      invariant top.size == at and ends_tie(@tally, at) and @are_top(top)
+
       if entries[at].count == entries[at + 1].count { break }
+      proof untied_is_ranked(@tally, at)
       top.push(@counted(entries[at]))
     }
   }
 
   if top.size < size { top = @with_ties_added(top, size) }
+  proof top_is_right(self, top)
   top
 }
 
 // Extends `top`, which doesn't end partway through a tie, to the first `size` keys in rank order.
 fn Window.with_ties_added(self, take top: List<Counted<K>>, size: Size) -> List<Counted<K>> {
+  proved require @are_top(top) and is_whole_ties(@tally, top.size)
+  proved require top.size < size <= number_at_least(@tally, 1)
+  claim result.size == size and @are_top(result)
+
   done = top.size
   if @tally.undivided() is some(tally) {
-    entries = tally.at_least(tally.at_least(1)[size - 1].count)[done..]
+    lowest = tally.at_least(1)[size - 1].count
+    proof undivided_is_right(@tally, lowest)
+    proof count_ends_tie(@tally, lowest)
+    entries = tally.at_least(lowest)[done..]
     if entries.size <= ranks.few {
       order = ranks.order_of_few(entries)
-      for at in order[..size - done] { top.push(@counted(entries[at])) }
+      proof few_are_ranked(@tally, done, done + entries.size, order[..entries.size])
+      for n, at in order[..size - done] {
+        invariant top.size == done + n and @are_top(top)
+
+        top.push(@counted(entries[at]))
+      }
+
       return top
     }
   }
 
-  for id in ranks.first_ranked(@tally, @numbering.ids, size)[done..] {
+  for n, id in ranks.first_ranked(@tally, @numbering.ids, size)[done..] {
+    invariant top.size == done + n and @are_top(top)
+
     top.push(@counted(@tally.entry_of(id) else panic("a ranked id is counted")))
   }
 
@@ -296,6 +342,9 @@ fn Window.with_ties_added(self, take top: List<Counted<K>>, size: Size) -> List<
 }
 
 inline fn Window.counted(self, entry: Entry) -> Counted<K> {
+  proved require @tally.has(entry)
+  claim @is_counted(result, rank_of(@tally, entry.id))
+
   Counted { key: @numbering.key_of(entry.id), count: entry.count }
 }
 

@@ -441,3 +441,99 @@ pub proof fn same_size(these: [Id], those: [Id]) {
   pigeonhole(these, id => id, those)
   pigeonhole(those, id => id, these)
 }
+
+proof fn id_is_rebuilt(id: Id, bits: Bits) {
+  claim (id >> bits) << bits <= id and Id((id >> bits) << bits) | Id(shard_of(id, bits)) == id by {
+    cases bits
+  }
+}
+
+spec fn Shards.ranked(self, entry: Entry) -> Ranked {
+  Ranked { id: @id_of(entry), first: entry.first }
+}
+
+spec fn Shards.lists_tie_before(self, tie: [Ranked], count: Int, number: Int) -> Bool {
+  tie.all_distinct(each => each.id)
+    and (every each in tie {
+      @count_of(each.id) == count
+        and each.first == @first_of(each.id)
+        and shard_of(each.id, @bits) < number
+    })
+    and every id: Id {
+      if @count_of(id) == count and shard_of(id, @bits) < number {
+        any each in tie { each.id == id }
+      }
+    }
+}
+
+spec fn Shards.tie_in(self, number: Int, count: Int) -> [Entry] {
+  require 0 <= number < @shards.size
+
+  entries = @shards[number].tally.entries_from(count)
+  entries[min(entries.size, @shards[number].tally.entries_from(count + 1).size)..]
+}
+
+proof fn shard_tie_is_right(shards: Shards, number: Int, count: Int) {
+  spec tie = shards.tie_in(number, count)
+
+  require 0 <= number < shards.shards.size and count > 0
+
+  claim tie.all_distinct(entry => entry.id)
+  claim every entry in tie {
+    entry.count == count and shards.stands_for(number, entry, shards.id_of(entry))
+  }
+
+  claim every id: Id {
+    if shard_of(id, shards.bits) == number and shards.count_of(id) == count {
+      any entry in tie { shards.id_of(entry) == id }
+    }
+  }
+
+  tally = shards.shards[number].tally
+  shard_is_right(shards, number)
+  entries_are_right(tally, count)
+  entries_are_right(tally, count + 1)
+  prove every place, entry in tally.entries_from(1) {
+    if entry.count == count { tie[place - tally.entries_from(count + 1).size] == entry }
+  }
+}
+
+proof fn ties_join(shards: Shards, tie: [Ranked], number: Int, count: Int) {
+  spec more = shards.tie_in(number, count).map(entry => shards.ranked(entry))
+
+  require 0 <= number < shards.shards.size
+    and count > 0
+    and shards.lists_tie_before(tie, count, number)
+
+  claim shards.lists_tie_before(tie + more, count, number + 1)
+
+  shard_tie_is_right(shards, number, count)
+  prove every n, entry in shards.tie_in(number, count) {
+    (tie + more)[tie.size + n].id == shards.id_of(entry)
+  }
+
+  prove every n, each in tie { (tie + more)[n] == each }
+}
+
+// An undivided tally's entries are those of the whole list.
+pub proof fn undivided_is_right(shards: Shards, times: Int) {
+  spec all = shards.first_tally().entries_from(1)
+  spec entries = shards.first_tally().entries_from(times)
+
+  require shards.is_undivided()
+
+  claim entries.is_prefix_of(all) and entries.size == shards.ids_at_least(times).size
+  claim is_highest_first(all) and all.all_distinct(entry => entry.id)
+  claim every place, entry in all {
+    shards.has(entry) and (place < entries.size) == (entry.count >= times)
+  }
+
+  claim every id: Id {
+    shards.count_of(id) == 0 or any entry in all { entry.id == id }
+  }
+
+  shard_is_right(shards, 0)
+  sizes_add_up(shards, times)
+  entries_are_right(shards.first_tally(), 1)
+  entries_are_right(shards.first_tally(), times)
+}

@@ -270,3 +270,183 @@ proof fn tally_is_fresh<K: Key + Copy, threaded>(window: Window<K, threaded>, ti
   )
   unfold fresh_count(keys, times)
 }
+
+spec fn Window.has_rank(self, key: K, rank: Int) -> Bool {
+  any id: Id {
+    has_rank(@tally, id, rank) and is_id_of(id, key, @numbering.keys.keys())
+  }
+}
+
+spec fn Window.is_counted(self, counted: Counted<K>, rank: Int) -> Bool {
+  any id: Id {
+    has_rank(@tally, id, rank)
+      and is_id_of(id, counted.key, @numbering.keys.keys())
+      and counted.count == @tally.count_of(id)
+  }
+}
+
+spec fn Window.are_top(self, top: [Counted<K>]) -> Bool {
+  every rank, counted in top { @is_counted(counted, rank) }
+}
+
+// Whether there are this many keys, and the first so many don't end partway through a tie. That
+// only matters in an undivided tally.
+spec fn is_whole_ties(tally: Shards, size: Int) -> Bool {
+  size <= number_at_least(tally, 1) and (not tally.is_undivided() or ends_tie(tally, size))
+}
+
+proof fn count_ends_tie(tally: Shards, times: Int) {
+  claim is_whole_ties(tally, number_at_least(tally, times))
+
+  ids_are_right(tally, times)
+  ids_are_right(tally, 1)
+  pigeonhole(tally.ids_at_least(times), id => id, tally.ids_at_least(1))
+  if tally.is_undivided() { undivided_is_right(tally, times) }
+}
+
+// Whether `keys` lists those that occur at least that often, each once and in rank order.
+spec fn are_seen<K: Exact + Equal>(keys: [K], held: [K], times: Int) -> Bool {
+  keys.all_distinct(key => key)
+    and is_in_rank_order(keys, held)
+    and (every key in keys { held.has(key) and held.count_of(key) >= times })
+    and every key in held { held.count_of(key) < times or keys.has(key) }
+}
+
+proof fn rank_carries_over<K: Key + Copy, threaded>(window: Window<K, threaded>, a: Id, b: Id) {
+  spec known = window.numbering.keys.keys()
+
+  require window.tally.count_of(a) > 0 and window.tally.count_of(b) > 0
+  require rank_of(window.tally, a) < rank_of(window.tally, b)
+
+  claim a < known.size and b < known.size and ranks_before(known[a], known[b], window.held())
+
+  counts_carry_over(window)
+  ranks_follow_order(window.tally, a, b)
+  no_two_tie(window.tally)
+  if window.tally.count_of(a) == window.tally.count_of(b) {
+    at = window.tally.first_of(a) - window.tally.start
+    prove 0 <= at < window.held().size and window.held()[at] == known[a]
+    prove not window.held()[..=at].has(known[b])
+  }
+}
+
+// The id that has this rank, if one does.
+spec fn id_at(tally: Shards, rank: Int) -> Id {
+  opaque
+
+  tally.ids_at_least(1).first_where(id => rank_of(tally, id) == rank) else 0
+}
+
+proof fn id_is_at_its_rank(tally: Shards) {
+  claim every id: Id {
+    if tally.count_of(id) > 0 {
+      rank_of(tally, id) >= 0 and id_at(tally, rank_of(tally, id)) == id
+    }
+  } by {
+    ids_are_right(tally, 1)
+    ranks_follow_counts(tally, id, 1)
+    unfold id_at(tally, rank_of(tally, id))
+    ranks_follow_order(tally, id, id_at(tally, rank_of(tally, id)))
+  }
+}
+
+// The keys with the first `size` ranks.
+spec fn Window.ranked_keys(self, size: Int) -> [K] {
+  require @has_ranks(size)
+
+  @keys_in(range_list(0, size).map(rank => id_at(@tally, rank)))
+}
+
+spec fn Window.has_ranks(self, size: Int) -> Bool {
+  size >= 0 and every rank in 0..size {
+    has_rank(@tally, id_at(@tally, rank), rank) and id_at(@tally, rank) < @numbering.keys.size
+  }
+}
+
+proof fn ranked_keys_are_right<K: Key + Copy, threaded>(window: Window<K, threaded>, size: Int) {
+  spec keys = window.ranked_keys(size)
+  spec held = window.held()
+
+  require window.has_ranks(size)
+
+  claim keys.all_distinct(key => key) and every key in keys { held.has(key) }
+  claim is_in_rank_order(keys, held)
+  claim every at, id in window.held_ids() {
+    keys.has(held[at]) == (rank_of(window.tally, id) < size)
+  }
+
+  claim every other in held {
+    keys.has(other) or every key in keys { ranks_before(key, other, held) }
+  }
+
+  counts_carry_over(window)
+  id_is_at_its_rank(window.tally)
+  known = window.numbering.keys.keys()
+  prove every rank in 0..size { keys[rank] == known[id_at(window.tally, rank)] }
+  prove every i in 0..size {
+    every j in 0..i { ranks_before(keys[j], keys[i], held) }
+  } by {
+    rank_carries_over(window, id_at(window.tally, j), id_at(window.tally, i))
+  }
+
+  prove every at, id in window.held_ids() {
+    window.tally.count_of(id) > 0
+      and if rank_of(window.tally, id) < size { keys[rank_of(window.tally, id)] == held[at] }
+  }
+
+  prove every at, id in window.held_ids() {
+    every rank in 0..size {
+      if rank_of(window.tally, id) >= size { ranks_before(keys[rank], held[at], held) }
+    }
+  } by {
+    rank_carries_over(window, id_at(window.tally, rank), id)
+  }
+}
+
+proof fn first_keys_are_seen<K: Key + Copy, threaded>(
+  window: Window<K, threaded>,
+  keys: [K],
+  times: Int,
+) {
+  require keys.size == number_at_least(window.tally, times)
+    and every rank, key in keys { window.has_rank(key, rank) }
+  claim are_seen(keys, window.held(), times)
+
+  id_is_at_its_rank(window.tally)
+  prove every rank, key in keys {
+    has_rank(window.tally, id_at(window.tally, rank), rank)
+      and is_id_of(id_at(window.tally, rank), key, window.numbering.keys.keys())
+  }
+
+  prove window.has_ranks(keys.size) and keys == window.ranked_keys(keys.size)
+  ranked_keys_are_right(window, keys.size)
+  counts_carry_over(window)
+  prove every at, id in window.held_ids() {
+    keys.has(window.held()[at]) == (window.held().count_of(window.held()[at]) >= times)
+  } by {
+    ranks_follow_counts(window.tally, id, times)
+  }
+}
+
+proof fn top_is_right<K: Key + Copy, threaded>(window: Window<K, threaded>, top: [Counted<K>]) {
+  spec held = window.held()
+
+  require window.are_top(top)
+
+  claim every each in top { each.count > 0 and each.count == held.count_of(each.key) }
+  claim is_in_rank_order(top.map(each => each.key), held)
+  claim every key in held {
+    top.any(each => each.key == key) or every each in top { ranks_before(each.key, key, held) }
+  }
+
+  id_is_at_its_rank(window.tally)
+  prove every rank, each in top {
+    has_rank(window.tally, id_at(window.tally, rank), rank)
+      and is_id_of(id_at(window.tally, rank), each.key, window.numbering.keys.keys())
+      and each.count == window.tally.count_of(id_at(window.tally, rank))
+  }
+
+  prove window.has_ranks(top.size) and top.map(each => each.key) == window.ranked_keys(top.size)
+  ranked_keys_are_right(window, top.size)
+  counts_carry_over(window)
+}
