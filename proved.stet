@@ -1,98 +1,312 @@
-// This file is only here for its claims, and the package's users can't import it.
+// This file is only here for its proofs, and the package's users can't import it.
 //
-// A Window's claims are about the keys that it holds. These laws follow one visitor from the
-// caller's list to the reports, to show that those are the right keys.
+// A Window's claims are about the keys that it holds. These laws go from the caller's list to the
+// list that comes back, to show that those are the right keys and the right answers.
 
-import ./variety { Counted, Period, Window }
-import ./src/spans { periods_are_in_order, times_are_in_order }
+import ./src/spans { Span, is_first_fault, is_span_of, periods_are_in_order, times_are_in_order }
+import ./src/window {
+  Window, are_seen, changes_balance, fresh_count, is_difference, is_in_arrival_order,
+  is_in_exit_order, is_in_rank_order, ranks_before,
+}
+import ./threaded
+import ./variety { Counted, Period, Problem }
 
 pub data Visit { visitor: Int, at: Moment }
 
-// What one window says about one visitor.
-pub data Sighting { count: Size, is_newcomer: Bool, is_departure: Bool }
+// The arguments for the calls that take one.
+pub data Question { visitor: Int, times: Int, limit: Size }
 
-pub fn follow_by_items(visits: [Visit], visitor: Int, size: Int, step: Int) -> List<Sighting> {
-  spec visitors = visits.map(visit => visit.visitor)
-  tested claim fails == (size <= 0 or step <= 0)
-  tested claim if succeeds { result.size * step + size > visits.size }
-  tested claim if succeeds { are_item_counts(result, visitors, visitor, size, step) }
-  tested claim if succeeds { changes_follow_counts(result) }
-
-  var sightings = List<Sighting>()
-  _ = variety.by_items(visits, visit => visit.visitor, size, step, window => {
-    sightings.push(sighting_of(visitor, window))
-  })
-
-  sightings
+// All that one window says.
+pub data Answers {
+  start: Size,
+  end: Size,
+  count_of: Size,
+  distinct_count: Size,
+  count_seen_at_least: Size,
+  highest_count: Size,
+  keys: List<Int>,
+  seen_at_least: List<Int>,
+  leaders: List<Int>,
+  most_common: List<Counted<Int>>,
+  newcomers: List<Int>,
+  departures: List<Int>,
 }
 
-pub fn follow_by_time(visits: [Visit], visitor: Int, periods: [Period]) -> List<Sighting> {
-  spec times = visits.map(visit => visit.at)
-  tested claim succeeds == (times_are_in_order(times) and periods_are_in_order(periods))
-  tested claim if succeeds { result.size == periods.size }
-  tested claim if succeeds { are_period_counts(result, visits, visitor, periods) }
-  tested claim if succeeds { changes_follow_counts(result) }
+// Each law holds for both of the public modules.
+pub type Module = variety | threaded
 
-  var sightings = List<Sighting>()
-  _ = variety.by_time(visits, visit => visit.visitor, visit => visit.at, periods, (_, window) => {
-    sightings.push(sighting_of(visitor, window))
-  })
+pub fn ask_by_items(
+  module: Module,
+  visits: [Visit],
+  question: Question,
+  size: Int,
+  step: Int,
+) -> List<Answers> fails Problem {
+  claim fails == (size <= 0 or step <= 0)
+  claim if fails problem {
+    problem == if size <= 0 { :size_not_positive } else { :step_not_positive }
+  }
 
-  sightings
-}
+  claim if succeeds { are_item_answers(result, question, visits, size, step) }
 
-// A generic method is only proved for the types that it's called with.
-pub fn most_common(window: Window<Int>, limit: Size) -> List<Counted<Int>> {
-  window.most_common(limit)
-}
-
-fn sighting_of(visitor: Int, window: Window<Int>) -> Sighting {
-  tested claim result.count == window.held().count_of(visitor)
-  tested claim is_change(window.held_before().count_of(visitor), result)
-
-  Sighting {
-    count: window.count_of(visitor),
-    is_newcomer: window.newcomers().has(visitor),
-    is_departure: window.departures().has(visitor),
+  match module {
+    :variety => variety.by_items(visits, visitor_of, size, step, window => ask(window, question))
+    :threaded => threaded.by_items(visits, visitor_of, size, step, window => ask(window, question))
   }
 }
 
-spec fn are_item_counts(
-  sightings: [Sighting],
-  visitors: [Int],
-  visitor: Int,
+pub fn ask_by_time(
+  module: Module,
+  visits: [Visit],
+  question: Question,
+  periods: [Period],
+) -> List<(Period, Answers)> fails Problem {
+  spec times = visits.map(visit => visit.at)
+  claim succeeds == (times_are_in_order(times) and periods_are_in_order(periods))
+  claim if fails problem { is_first_fault(problem, times, periods) }
+  claim if succeeds { are_period_answers(result, question, visits, periods) }
+
+  all = match module {
+    :variety => variety.by_time(visits, visitor_of, time_of, periods, (period, window) => {
+      (period, ask(window, question))
+    })
+    :threaded => threaded.by_time(visits, visitor_of, time_of, periods, (period, window) => {
+      (period, ask(window, question))
+    })
+  }
+
+  proof spans_are_periods(all, question, visits, periods)
+  all
+}
+
+// Nothing is reported before a refusal.
+pub fn count_reports_by_items(
+  module: Module,
+  visits: [Visit],
+  size: Int,
+  step: Int,
+  edit reports: Int,
+) fails Problem {
+  claim if fails { reports == old reports }
+
+  _ = match module {
+    :variety => variety.by_items(visits, visitor_of, size, step, _ => { reports += 1 })
+    :threaded => threaded.by_items(visits, visitor_of, size, step, _ => { reports += 1 })
+  }
+}
+
+// The same goes for periods, and `time` is called once for each item even then.
+pub fn count_calls_by_time(
+  module: Module,
+  visits: [Visit],
+  periods: [Period],
+  edit timed: Int,
+  edit reports: Int,
+) fails Problem {
+  claim reports == old reports + if succeeds { periods.size } else { 0 }
+  claim timed == old timed + visits.size
+
+  _ = match module {
+    :variety => variety.by_time(
+      visits,
+      visitor_of,
+      visit => counted_time_of(visit, edit timed),
+      periods,
+      (_, _) => { reports += 1 },
+    )
+    :threaded => threaded.by_time(
+      visits,
+      visitor_of,
+      visit => counted_time_of(visit, edit timed),
+      periods,
+      (_, _) => { reports += 1 },
+    )
+  }
+}
+
+fn visitor_of(visit: Visit) -> Int { visit.visitor }
+fn time_of(visit: Visit) -> Moment { visit.at }
+
+fn counted_time_of(visit: Visit, edit calls: Int) -> Moment {
+  calls += 1
+  visit.at
+}
+
+fn ask<threads>(window: Window<Int, threads>, question: Question) -> Answers {
+  claim result.start == window.start and result.end == window.end
+  claim are_right(result, question, window.held(), window.held_before())
+
+  answers = Answers {
+    start: window.start,
+    end: window.end,
+    count_of: window.count_of(question.visitor),
+    distinct_count: window.distinct_count(),
+    count_seen_at_least: window.count_seen_at_least(question.times),
+    highest_count: window.highest_count(),
+    keys: window.keys(),
+    seen_at_least: window.seen_at_least(question.times),
+    leaders: window.leaders(),
+    most_common: window.most_common(question.limit),
+    newcomers: window.newcomers(),
+    departures: window.departures(),
+  }
+
+  proof changes_balance(window.held_before(), window.held(), answers.newcomers, answers.departures)
+  answers
+}
+
+// Whether the answers are those of a fresh count of `held`, in a window that came after `before`.
+spec fn are_right(answers: Answers, question: Question, held: [Int], before: [Int]) -> Bool {
+  opaque
+
+  answers.count_of == held.count_of(question.visitor)
+    and answers.distinct_count == fresh_count(held, 1) == answers.keys.size
+    and answers.count_seen_at_least
+      == fresh_count(held, question.times)
+      == answers.seen_at_least.size
+    and is_highest(answers.highest_count, held)
+    and are_seen(answers.keys, held, 1)
+    and are_seen(answers.seen_at_least, held, question.times)
+    and are_seen(answers.leaders, held, answers.highest_count)
+    and are_most_common(answers.most_common, held, question.limit)
+    and is_difference(answers.newcomers, held, before)
+    and is_in_arrival_order(answers.newcomers, held)
+    and is_difference(answers.departures, before, held)
+    and is_in_exit_order(answers.departures, before)
+    and fresh_count(before, 1) + answers.newcomers.size - answers.departures.size
+      == answers.distinct_count
+}
+
+spec fn is_highest(count: Int, held: [Int]) -> Bool {
+  if held.size == 0 { return count == 0 }
+  (every key in held { held.count_of(key) <= count })
+    and any key in held { held.count_of(key) == count }
+}
+
+spec fn are_most_common(top: [Counted<Int>], held: [Int], limit: Int) -> Bool {
+  top.size == min(limit, fresh_count(held, 1))
+    and (every each in top { each.count == held.count_of(each.key) > 0 })
+    and is_in_rank_order(top.map(each => each.key), held)
+    and every key in held {
+      top.any(each => each.key == key) or every each in top { ranks_before(each.key, key, held) }
+    }
+}
+
+// Whether there's an answer for each whole window, in order.
+spec fn are_item_answers(
+  all: [Answers],
+  question: Question,
+  visits: [Visit],
   size: Int,
   step: Int,
 ) -> Bool {
-  every n, sighting in sightings {
-    0 <= n * step <= n * step + size <= visitors.size
-      and sighting.count == visitors[n * step..n * step + size].count_of(visitor)
+  all.size * step + size > visits.size and every n, answers in all {
+    answers.start == n * step
+      and answers.end == n * step + size <= visits.size
+      and are_right(
+        answers,
+        question,
+        nth_run(visits, size, step, n),
+        nth_run(visits, size, step, n - 1),
+      )
   }
 }
 
-spec fn are_period_counts(
-  sightings: [Sighting],
+// The visitors in the nth window of items. There are none in the window before the first.
+spec fn nth_run(visits: [Visit], size: Int, step: Int, n: Int) -> [Int] {
+  if n < 0 or not (0 <= n * step <= n * step + size <= visits.size) { return [] }
+  visits.map(visit => visit.visitor)[n * step..n * step + size]
+}
+
+// Whether there's an answer for each period, in order.
+spec fn are_period_answers(
+  all: [(Period, Answers)],
+  question: Question,
   visits: [Visit],
-  visitor: Int,
   periods: [Period],
 ) -> Bool {
-  sightings.size <= periods.size
-    and every n, sighting in sightings { sighting.count == visits_in(periods[n], visits, visitor) }
+  all.size == periods.size and every n, reported in all {
+    (period, answers) = reported
+    period == periods[n]
+      and answers.start <= answers.end <= visits.size
+      and visits[answers.start..answers.end] == visits_in(period, visits)
+      and are_right(
+        answers,
+        question,
+        nth_period(visits, periods, n),
+        nth_period(visits, periods, n - 1),
+      )
+  }
 }
 
-spec fn visits_in(period: Period, visits: [Visit], visitor: Int) -> Int {
-  visits.count(visit => visit.visitor == visitor and period.start <= visit.at < period.end)
+// The visitors in the nth period. There are none in the period before the first.
+spec fn nth_period(visits: [Visit], periods: [Period], n: Int) -> [Int] {
+  period = periods.get(n) else return []
+  visits_in(period, visits).map(visit => visit.visitor)
 }
 
-spec fn changes_follow_counts(sightings: [Sighting]) -> Bool {
-  every n, sighting in sightings { is_change(count_before(sightings, n), sighting) }
+spec fn visits_in(period: Period, visits: [Visit]) -> [Visit] {
+  visits.filter(visit => period.start <= visit.at < period.end)
 }
 
-spec fn count_before(sightings: [Sighting], n: Int) -> Int {
-  if 0 < n <= sightings.size { sightings[n - 1].count } else { 0 }
+proof fn spans_are_periods(
+  all: [(Period, Answers)],
+  question: Question,
+  visits: [Visit],
+  periods: [Period],
+) {
+  require all.size == periods.size
+  require every n, reported in all {
+    reported.0 == periods[n]
+      and is_span_of(nth_span(all, n), periods[n], visits.map(visit => visit.at))
+      and reported.1.start <= reported.1.end <= visits.size
+  }
+
+  require every n, reported in all {
+    are_right(
+      reported.1,
+      question,
+      visitors_in(nth_span(all, n), visits),
+      visitors_in(nth_span(all, n - 1), visits),
+    )
+  }
+
+  claim are_period_answers(all, question, visits, periods)
+
+  prove every n, reported in all {
+    visits[reported.1.start..reported.1.end] == visits_in(periods[n], visits)
+  } by {
+    span_has_period(visits, periods[n], reported.1.start, reported.1.end)
+  }
+
+  prove every n in -1..all.size {
+    visitors_in(nth_span(all, n), visits) == nth_period(visits, periods, n)
+  }
 }
 
-spec fn is_change(earlier_count: Int, sighting: Sighting) -> Bool {
-  sighting.is_newcomer == (earlier_count == 0 and sighting.count > 0)
-    and sighting.is_departure == (earlier_count > 0 and sighting.count == 0)
+spec fn nth_span(all: [(Period, Answers)], n: Int) -> Span {
+  (_, answers) = all.get(n) else return Span { start: 0, end: 0 }
+  Span { start: answers.start, end: answers.end }
+}
+
+spec fn visitors_in(span: Span, visits: [Visit]) -> [Int] {
+  if span.start <= span.end <= visits.size {
+    visits.map(visit => visit.visitor)[span.start..span.end]
+  } else {
+    []
+  }
+}
+
+proof fn span_has_period(visits: [Visit], period: Period, start: Int, end: Int) {
+  require 0 <= start <= end <= visits.size
+  require every at, visit in visits {
+    (start <= at < end) == (period.start <= visit.at < period.end)
+  }
+
+  claim visits[start..end] == visits_in(period, visits)
+
+  if visits.size > 0 {
+    last = visits.size - 1
+    span_has_period(visits[..last], period, min(start, last), min(end, last))
+  }
 }

@@ -122,6 +122,7 @@ pub fn of_periods<T>(items: [T], time: fn(T) -> Moment, periods: [Period]) -> Li
 
   claim if fails problem { is_first_fault(problem, times, periods) }
 
+  proof all_periods_are_in_order(periods)
   var spans = List.filled(periods.size, Span { start: items.size, end: items.size })
   var starts = 0, ends = 0, latest: Moment? = none, first_out_of_order: Size? = none
   for at, item in items {
@@ -152,12 +153,35 @@ pub fn of_periods<T>(items: [T], time: fn(T) -> Moment, periods: [Period]) -> Li
     }
 
     latest = moment
+    spec before = spans
+    spec (old_starts, old_ends) = (starts, ends)
     while starts < periods.size and periods[starts].start <= moment {
+      invariant old_starts <= starts <= periods.size == spans.size
+      invariant every n, span in spans {
+        span.end == before[n].end
+          and if old_starts <= n < starts {
+            span.start == at and periods[n].start <= moment
+          } else {
+            span.start == before[n].start
+          }
+      }
+
       spans[starts].start = at
       starts += 1
     }
 
+    spec started = spans
     while ends < periods.size and periods[ends].end <= moment {
+      invariant old_ends <= ends <= periods.size == spans.size
+      invariant every n, span in spans {
+        span.start == started[n].start
+          and if old_ends <= n < ends {
+            span.end == at and periods[n].end <= moment
+          } else {
+            span.end == started[n].end
+          }
+      }
+
       spans[ends].end = at
       ends += 1
     }
@@ -330,5 +354,15 @@ spec fn are_found_in_order(spans: [Span], starts: Int, ends: Int, at: Int, size:
   ends <= starts and move_forward(spans, size) and every n, span in spans {
     (if n < starts { span.start <= at } else { span.start == size })
       and (if n < ends { span.end <= at } else { span.end == size })
+  }
+}
+
+proof fn all_periods_are_in_order(periods: [Period]) {
+  claim if periods_are_in_order(periods) {
+    every later in 0..periods.size {
+      every at in 0..later {
+        periods[at].start <= periods[later].start and periods[at].end <= periods[later].end
+      }
+    }
   }
 }

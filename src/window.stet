@@ -82,8 +82,8 @@ fn slide<T, K: Key + Copy, R: Owned, E, threaded>(
     every n, answer in result {
       any window: Window<K, threaded> {
         is_view(view_of(window), items.map(key), route.span(n), route.span(n - 1))
-          and report(n, window) returns _
-          and identical(report(n, window), answer)
+          and answer_of(window, n, report) returns _
+          and identical(answer_of(window, n, report), answer)
       }
     }
   }
@@ -106,8 +106,8 @@ fn slide<T, K: Key + Copy, R: Owned, E, threaded>(
     invariant every done, answer in reports {
       any other: Window<K, threaded> {
         is_view(view_of(other), items.map(key), route.span(done), route.span(done - 1))
-          and report(done, other) returns _
-          and identical(report(done, other), answer)
+          and answer_of(other, done, report) returns _
+          and identical(answer_of(other, done, report), answer)
       }
     }
 
@@ -120,10 +120,19 @@ fn slide<T, K: Key + Copy, R: Owned, E, threaded>(
       stretch_is_kept(items.map(key), covered, before.start, before.end)
     }
 
-    reports.push(report(n, window))
+    reports.push(answer_of(window, n, report))
   }
 
   reports
+}
+
+// A claim can say that a call of this returns, which it can't say of a call of `report`.
+inline fn answer_of<K: Key + Copy, R: Owned, E, threaded>(
+  window: Window<K, threaded>,
+  n: Size,
+  report: fn(Size, Window<K, threaded>) -> R fails E,
+) -> R fails E {
+  report(n, window)
 }
 
 // Items in a gap between the two windows are never counted.
@@ -137,7 +146,6 @@ inline fn Window.move_to(edit self, span: Span) {
 
   @previous = proof_only(Span { start: @tally.start, end: @tally.end })
   ids = @numbering.ids[..]
-  spec before = @tally
   if span.start == @start + 1 and span.end == @end + 1 and @tally.can_shift() {
     if @tally.end + lookahead < ids.size {
       @numbering.prefetch_key(ids[@tally.end + lookahead])
@@ -151,9 +159,17 @@ inline fn Window.move_to(edit self, span: Span) {
     @tally.advance(ids, entering, leaving, edit @changes)
   }
 
-  proof changes_balance(before, @tally, @changes)
   @start = span.start
   @end = span.end
+  proof newcomers_are_right(self)
+  proof departures_are_right(self)
+  prove @held_before() == (old self).held()
+  proof changes_balance(
+    @held_before(),
+    @held(),
+    @keys_in(@changes.newcomers),
+    @keys_in(@changes.departures),
+  )
 }
 
 // Returns how many of the window's items have this key.
@@ -434,6 +450,14 @@ pub spec fn is_difference<V: Exact + Equal>(found: [V], these: [V], those: [V]) 
   found.all_distinct(value => value)
     and (every value in found { these.has(value) and not those.has(value) })
     and (every value in these { those.has(value) or found.has(value) })
+}
+
+// Whether `keys` lists those that occur at least that often, each once and in rank order.
+pub spec fn are_seen<K: Exact + Equal>(keys: [K], held: [K], times: Int) -> Bool {
+  keys.all_distinct(key => key)
+    and is_in_rank_order(keys, held)
+    and (every key in keys { held.has(key) and held.count_of(key) >= times })
+    and every key in held { held.count_of(key) < times or keys.has(key) }
 }
 
 // Whether `a` is more common than `b`, or as common and first occurs earlier.

@@ -211,42 +211,37 @@ proof fn departures_are_right<K: Key + Copy, threaded>(window: Window<K, threade
   )
 }
 
-// The keys of both windows are the old ones and the newcomers, and also the new ones and the
-// departures.
-proof fn changes_balance(before: Shards, after: Shards, changes: Changes) {
-  require after.has_moved(before, after.end - before.end, after.start - before.start, changes)
-  require before.start <= after.start <= before.end <= after.end
-  claim before.ids_at_least(1).size + changes.newcomers.size
-    == after.ids_at_least(1).size + changes.departures.size
-
-  arrivals_are_newcomers(after.ids, before.start, before.end, after.start, after.end)
-  exits_are_departures(after.ids, before.start, before.end, after.start, after.end)
-  ids_are_right(before, 1)
-  ids_are_right(after, 1)
-  prove every id: Id {
-    before.ids_at_least(1).has(id) == after.ids[before.start..before.end].has(id)
-  }
-
-  prove every id: Id {
-    after.ids_at_least(1).has(id) == after.ids[after.start..after.end].has(id)
-  }
-
-  same_size(before.ids_at_least(1) + changes.newcomers, after.ids_at_least(1) + changes.departures)
-}
-
-// The ids before `end` that are the first of at least `times`.
-spec fn firsts(ids: [Id], times: Int, end: Int) -> [Id] {
-  require 0 <= end <= ids.size
-  claim result.size == range_list(0, end).count(at => is_first_of_many(ids, at, times))
-  claim every id: Id {
-    result.has(id) == (ids[..end].has(id) and ids.count_of(id) >= times)
-  }
-
-  claim result.all_distinct(id => id)
+// The keys before `end` that are the first of at least `times`.
+spec fn firsts<K: Exact + Equal>(keys: [K], times: Int, end: Int) -> [K] {
+  require 0 <= end <= keys.size
+  claim result.size == range_list(0, end).count(at => is_first_of_many(keys, at, times))
+  claim result.all_distinct(key => key)
+  claim every key in result { keys[..end].has(key) and keys.count_of(key) >= times }
+  claim every key in keys[..end] { keys.count_of(key) < times or result.has(key) }
 
   if end == 0 { return [] }
-  firsts(ids, times, end - 1)
-    + if is_first_of_many(ids, end - 1, times) { [ids[end - 1]] } else { [] }
+  firsts(keys, times, end - 1)
+    + if is_first_of_many(keys, end - 1, times) { [keys[end - 1]] } else { [] }
+}
+
+// The keys of both windows are the old ones and the newcomers, and also the new ones and the
+// departures.
+pub proof fn changes_balance<K: Exact + Equal>(
+  before: [K],
+  held: [K],
+  newcomers: [K],
+  departures: [K],
+) {
+  require is_difference(newcomers, held, before) and is_difference(departures, before, held)
+  claim fresh_count(before, 1) + newcomers.size - departures.size == fresh_count(held, 1)
+
+  unfold fresh_count(before, 1)
+  unfold fresh_count(held, 1)
+  old_keys = firsts(before, 1, before.size)
+  new_keys = firsts(held, 1, held.size)
+  prove is_difference(old_keys, before, []) and is_difference(new_keys, held, [])
+  pigeonhole(old_keys + newcomers, key => key, new_keys + departures)
+  pigeonhole(new_keys + departures, key => key, old_keys + newcomers)
 }
 
 proof fn tally_is_fresh<K: Key + Copy, threaded>(window: Window<K, threaded>, times: Int) {
@@ -302,14 +297,6 @@ proof fn count_ends_tie(tally: Shards, times: Int) {
   ids_are_right(tally, 1)
   pigeonhole(tally.ids_at_least(times), id => id, tally.ids_at_least(1))
   if tally.is_undivided() { undivided_is_right(tally, times) }
-}
-
-// Whether `keys` lists those that occur at least that often, each once and in rank order.
-spec fn are_seen<K: Exact + Equal>(keys: [K], held: [K], times: Int) -> Bool {
-  keys.all_distinct(key => key)
-    and is_in_rank_order(keys, held)
-    and (every key in keys { held.has(key) and held.count_of(key) >= times })
-    and every key in held { held.count_of(key) < times or keys.has(key) }
 }
 
 proof fn rank_carries_over<K: Key + Copy, threaded>(window: Window<K, threaded>, a: Id, b: Id) {
