@@ -249,6 +249,7 @@ spec fn visits_in(period: Period, visits: [Visit]) -> [Visit] {
   visits.filter(visit => period.start <= visit.at < period.end)
 }
 
+// Answers that are right for each period's span are right for the visits in that period.
 proof fn spans_are_periods(
   all: [(Period, Answers)],
   question: Question,
@@ -277,10 +278,6 @@ proof fn spans_are_periods(
     visits[reported.1.start..reported.1.end] == visits_in(periods[n], visits)
   } by {
     span_has_period(visits, periods[n], reported.1.start, reported.1.end)
-  }
-
-  prove every n in -1..all.size {
-    visitors_in(nth_span(all, n), visits) == nth_period(visits, periods, n)
   }
 }
 

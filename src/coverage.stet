@@ -57,9 +57,7 @@ pub proof fn stretch_is_kept<V: Exact>(values: [V], runs: [Span], from: Int, to:
   claim identical(all[first..first + to - from], values[from..to])
 
   coverage_grows(runs, from, to)
-  coverage_grows(runs, to, values.size)
   prove every at in from..to { identical(all[first + at - from], values[at]) } by {
-    coverage_grows(runs, from, at)
     value_is_kept(values, runs, at, values.size)
   }
 }

@@ -13,7 +13,7 @@ part proofs/numbering
 import parallel
 
 import ./coverage {
-  are_apart, coverage_grows, covered_before, covered_values, end_before, is_covered, sizes_add_up,
+  are_apart, coverage_grows, covered_before, covered_values, end_before, sizes_add_up,
   stretch_is_kept,
 }
 import ./spans { Span }
@@ -88,7 +88,6 @@ pub fn of<T, K: Key + Copy, threaded>(
   // The keys that `key` has given for the covered items so far.
   spec var given = first_keys
   for at, first_key in take first_keys {
-    invariant ids.size == covered_before(covered, items.size)
     invariant are_ids_of(ids[..at], given[..at], known.keys())
 
     ids[at] = id_of(edit known, first_key)
@@ -97,10 +96,8 @@ pub fn of<T, K: Key + Copy, threaded>(
   most_parts = if threaded > 0 { batching.parts } else { 1 }
   var frequent = Map<K, Id>(), next_sample = batching.sample
   while done < ids.size {
-    invariant done <= ids.size == covered_before(covered, items.size)
     invariant cursor.is_at(covered, items.size) and covered_before(covered, cursor.item) == done
     invariant are_ids_of(ids[..done], given, known.keys()) and agrees_with(frequent, known.keys())
-    invariant every part in parts { part.is_idle() }
     invariant given == wanted[..done]
 
     if done >= next_sample and known.size >= batching.large_table {
@@ -113,8 +110,6 @@ pub fn of<T, K: Key + Copy, threaded>(
     size = min(ids.size - done, part_size * most_parts)
     var batch_keys: ProofOnly<List<K>> = proof_only([])
     cursor.read_parts(items, key, covered, size, part_size, edit parts, edit batch_keys)
-    spec known_before = known.keys()
-    spec ids_before = ids
     number_batch<K, threaded>(
       edit parts,
       part_size,
@@ -122,15 +117,6 @@ pub fn of<T, K: Key + Copy, threaded>(
       frequent,
       edit known,
       edit ids[done..done + size],
-    )
-    prove ids[..done + size] == ids_before[..done] + ids[done..done + size]
-    proof ids_join(
-      ids_before[..done],
-      given,
-      known_before,
-      ids[done..done + size],
-      batch_keys,
-      known.keys(),
     )
     spec given = given + batch_keys
     done += size
@@ -159,7 +145,6 @@ inline fn number_batch<K: Key + Copy, threaded>(
   claim every part in parts { part.is_idle() }
 
   part_count = ids.size.ceil_div(part_size)
-  proof parts_fit(ids.size, part_size)
   spec dealt = parts
   if threaded > 0 {
     parallel.each_index(part_count, n => {
@@ -177,42 +162,11 @@ inline fn number_batch<K: Key + Copy, threaded>(
     parts[0].look_up(frequent, known, edit ids)
   }
 
-  spec found = parts
-  spec found_ids = ids
   for n in 0..part_count {
+    // Keys are only ever added, so the ids that were found earlier stay right.
     invariant (old known).keys().is_prefix_of(known.keys())
-    invariant every at, part in parts {
-      if n <= at < part_count { identical(part, found[at]) } else { part.is_idle() }
-    }
 
-    invariant every later in n..part_count {
-      part_of(ids, later, part_size) == part_of(found_ids, later, part_size)
-    }
-
-    invariant are_ids_of(
-      ids[..part_start(n, part_size, ids.size)],
-      keys[..part_start(n, part_size, ids.size)],
-      known.keys(),
-    )
-
-    spec before = ids
-    spec known_before = known.keys()
-    spec start = part_start(n, part_size, ids.size)
-    proof found_stays(parts[n], part_of(ids, n, part_size), old known, known)
     parts[n].add_new(edit known, edit ids.chunk_up_to(n, part_size))
-    proof other_parts_stay(before, ids, n, part_size)
-    proof ids_join(
-      before[..start],
-      keys[..start],
-      known_before,
-      part_of(ids, n, part_size),
-      part_of(keys, n, part_size),
-      known.keys(),
-    )
-    prove ids[..part_start(n + 1, part_size, ids.size)]
-      == before[..start] + part_of(ids, n, part_size)
-    prove keys[..part_start(n + 1, part_size, ids.size)]
-      == keys[..start] + part_of(keys, n, part_size)
   }
 }
 
@@ -258,7 +212,6 @@ inline fn Cursor.read_parts<T, K: Key + Copy>(
 
     size = min(part_size, count - n * part_size)
     @read_keys(items, key, covered, size, edit parts[n].keys)
-    proof part_is_added(keys, parts[n].keys, n, part_size)
     spec keys = keys + parts[n].keys
   }
 
@@ -294,13 +247,11 @@ fn Cursor.read_keys<T, K>(
     start = max(@item, span.start)
     end = min(start + left, span.end)
     proof coverage_grows(covered, @item, start)
-    proof coverage_grows(covered, start, end)
     proof stretch_is_kept(items.map(key), covered, start, end)
     for item in items[@item..start] { _ = key(item) }
     spec before = keys
     for at in start..end {
       invariant keys.size == before.size + at - start
-      invariant keys == before + items.map(key)[start..at]
 
       items.prefetch(at + 4 * lookahead)
       keys.push(key(items[at]))
@@ -389,7 +340,6 @@ fn Part.add_new(edit self, edit known: Known<K>, edit ids: [Id]) {
   }
 
   for n, key in @new_keys.take() {
-    invariant (old known).keys().is_prefix_of(known.keys())
     invariant every at, id in ids {
       is_id_of(id, keys[at], known.keys()) or id == no_id and @new_offsets[n..].has(at)
     }

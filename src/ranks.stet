@@ -32,13 +32,6 @@ pub fn order_of_few(entries: [Entry]) -> [u8; few] {
 
     var to = at
     while to > 0 and is_wrong_way_round(entries[order[to - 1]], entry) {
-      invariant 0 <= to <= at
-      invariant every i in 0..=at {
-        i == to
-          or order[i] < at
-            and every j in 0..i { j == to or goes_before(entries, order[j], order[i]) }
-      }
-
       invariant every i in to + 1..=at { goes_before(entries, at, order[i]) }
 
       order[to] = order[to - 1]
@@ -62,7 +55,6 @@ pub fn first_ranked(shards: Shards, ids: [Id], size: Size) -> List<Id> {
   proof none_is_as_common(shards, Int.max_value())
   while bounds[counts.size] < size {
     invariant are_bounds(shards, counts, bounds) and earliest.size == 0
-    invariant bounds[counts.size] == number_at_least(shards, counts.last() else Int.max_value())
 
     count = shards.highest_below(counts.last() else Int.max_value())
     proof no_count_between(shards, count + 1, counts.last() else Int.max_value())
@@ -77,8 +69,6 @@ pub fn first_ranked(shards: Shards, ids: [Id], size: Size) -> List<Id> {
     bounds.push(end)
   }
 
-  prove are_bounds(shards, counts, bounds)
-    and are_ranked(shards, ids_of(earliest), bounds[counts.size])
   var ranked = sorted_ties(shards, counts, bounds)
   ranked.append(earliest)
   ranked[..size].map(each => each.id)
@@ -92,9 +82,6 @@ inline fn sorted_ties(shards: Shards, counts: [Size], bounds: [Int]) -> List<Ran
   var ranked = List.filled(bounds[counts.size], Ranked { id: 0, first: 0 })
   if ranked.size < many {
     for n, count in counts {
-      invariant ranked.size == bounds[counts.size] and 0 <= bounds[n] <= ranked.size
-      invariant every at in 0..bounds[n] { has_rank(shards, ranked[at].id, at) }
-
       sort_tie(shards, count, edit ranked[bounds[n]..bounds[n + 1]])
     }
   } else {
@@ -117,8 +104,6 @@ fn sort_tie(shards: Shards, count: Size, edit tie: [Ranked]) {
 
   shards.copy_tie(count, edit tie)
   tie.sort_by_int(each => each.first)
-  prove shards.lists_tie(tie, count)
-  proof no_two_tie(shards)
   proof tie_is_ranked(shards, tie, count, shards.end)
 }
 
@@ -135,11 +120,11 @@ fn search(shards: Shards, ids: [Id], count: Size, wanted: Int, tries: Int) -> Li
 
   var found = List<Ranked>()
   for at in shards.start..shards.start + tries {
+    // No id of the tie that comes earlier has been missed.
     invariant is_tie_before(shards, found, count, at)
 
     entry = shards.entry_of(ids[at]) else panic("an id in the window is counted")
     if entry.count == count and entry.first == at { found.push(Ranked { id: entry.id, first: at }) }
-    prove is_tie_before(shards, found, count, at + 1)
     proof tie_is_ranked(shards, found, count, at + 1)
     if found.size == wanted { return found }
   }

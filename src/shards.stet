@@ -22,7 +22,7 @@ pub type Bits = Int where 0 <= it <= 2
 pub data Changes { newcomers: List<Id> = [], departures: List<Id> = [] }
 
 pub type Shards {
-  // The tallies hold ids[start..end]. Every call has to be given the same list.
+  // The tallies hold ids[start..end]. Only proofs keep that list, so each move is given it again.
   pub readonly start: Int = 0,
   pub readonly end: Int = 0,
   pub readonly ids: ProofOnly<List<Id>>,
@@ -30,6 +30,7 @@ pub type Shards {
   shards: List<Shard>,
 }
   claim 0 <= @start <= @end <= @ids.size and @shards.size == 1 << @bits
+  // Each tally holds just its own items of those.
   claim every number, shard in @shards {
     is_share(shard.tally.queue(), Share { ids: @ids, number, bits: @bits }, @start, @end)
   }
@@ -175,38 +176,20 @@ inline fn add_own(
   var offsets = List<u16>.filled(min(count, block_size), 0)
   var first = end
   while first < end + count {
-    invariant end <= first <= end + count and is_share(tally.queue(), share, start, first)
-    invariant lists_arrivals(arrived, share, start, end, first)
-
     block = ids[first..end + count].first_items(block_size)
     own = offsets[..pick_own(block, number, bits, edit offsets)]
     tally.reserve(own.size)
-    proof gap_is_skipped(
-      tally.queue(),
-      arrived,
-      share,
-      start,
-      end,
-      first,
-      first + next_own(own, 0, block.size),
-    )
+    spec earliest = first + next_own(own, 0, block.size)
+    proof gap_is_skipped(tally.queue(), arrived, share, start, end, first, earliest)
     for n, offset in own {
       invariant is_share(tally.queue(), share, start, first + next_own(own, n, block.size))
       invariant lists_arrivals(arrived, share, start, end, first + next_own(own, n, block.size))
 
       prefetch_own(tally, block, own, n, bits)
       proof entering_share(tally, share, start, first + offset)
-      proof arrival_is_listed(arrived, share, start, end, first + offset)
       if tally.add(block[offset] >> bits, first + offset) { arrived.push(first - end + offset) }
-      proof gap_is_skipped(
-        tally.queue(),
-        arrived,
-        share,
-        start,
-        end,
-        first + offset + 1,
-        first + next_own(own, n + 1, block.size),
-      )
+      spec next = first + next_own(own, n + 1, block.size)
+      proof gap_is_skipped(tally.queue(), arrived, share, start, end, first + offset + 1, next)
     }
 
     first += block.size
@@ -234,37 +217,19 @@ inline fn remove_own(
   var offsets = List<u16>.filled(min(count, block_size), 0)
   var first = start
   while first < start + count {
-    invariant start <= first <= start + count and is_share(tally.queue(), share, first, end)
-    invariant lists_exits(exited, share, start, first, end)
-
     block = ids[first..start + count].first_items(block_size)
     own = offsets[..pick_own(block, number, bits, edit offsets)]
-    proof gap_is_dropped(
-      tally.queue(),
-      exited,
-      share,
-      start,
-      first,
-      first + next_own(own, 0, block.size),
-      end,
-    )
+    spec earliest = first + next_own(own, 0, block.size)
+    proof gap_is_dropped(tally.queue(), exited, share, start, first, earliest, end)
     for n, offset in own {
       invariant is_share(tally.queue(), share, first + next_own(own, n, block.size), end)
       invariant lists_exits(exited, share, start, first + next_own(own, n, block.size), end)
 
       prefetch_own(tally, block, own, n, bits)
       proof leaving_share(tally, share, first + offset, end)
-      proof exit_is_listed(exited, share, start, first + offset, end)
       if tally.remove(block[offset] >> bits) { exited.push(first - start + offset) }
-      proof gap_is_dropped(
-        tally.queue(),
-        exited,
-        share,
-        start,
-        first + offset + 1,
-        first + next_own(own, n + 1, block.size),
-        end,
-      )
+      spec next = first + next_own(own, n + 1, block.size)
+      proof gap_is_dropped(tally.queue(), exited, share, start, first + offset + 1, next, end)
     }
 
     first += block.size
@@ -279,8 +244,6 @@ inline fn pick_own(block: [Id], number: Int, bits: Bits, edit offsets: [u16]) ->
   // A branch here couldn't be predicted.
   var count: Size = 0
   for offset, id in block {
-    invariant count <= offsets.size and are_own(offsets[..count], block, number, bits, offset)
-
     offsets[count] = u16(offset)
     count += Int(id & ((1 << bits) - 1) == number)
   }
@@ -329,18 +292,12 @@ inline fn bits_at(lists: [[Int]], count: Size) -> List<u64> {
 
   var words = List<u64>.filled(count.ceil_div(64), 0)
   for number, positions in lists {
-    invariant words.size == count.ceil_div(64)
-    invariant every at in 0..64 * words.size { is_set(words, at) == is_listed(lists[..number], at) }
-
     for n, at in positions {
-      invariant words.size == count.ceil_div(64)
       invariant every other in 0..64 * words.size {
         is_set(words, other) == (is_listed(lists[..number], other) or positions[..n].has(other))
       }
 
-      spec before = words
       words[at >> 6] |= u64(1) << (at & 63)
-      proof setting_bit(before, at)
     }
   }
 
@@ -409,7 +366,6 @@ pub fn Shards.highest_below(self, limit: Int) -> Size {
 
   var highest: Size = 0
   for number, shard in @shards {
-    invariant highest == 0 or highest < limit and any id: Id { @count_of(id) == highest }
     invariant every id: Id {
       shard_of(id, @bits) >= number or @count_of(id) <= highest or @count_of(id) >= limit
     }
@@ -440,7 +396,6 @@ pub inline fn Shards.copy_tie(self, count: Size, edit tie: [Ranked]) {
   var at: Size = 0
   for number, shard in @shards {
     invariant at == @ids_before(number, count).size - @ids_before(number, count + 1).size
-    invariant at <= tie.size and @lists_tie_before(tie[..at], count, number)
 
     entries = shard.tally.at_least(count)[shard.tally.at_least(count + 1).size..]
     spec before = tie[..at]

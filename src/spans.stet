@@ -98,10 +98,6 @@ fn Runs.covered(self) -> List<Span> {
     leads_to(result, if n == 0 { 0 } else { (n - 1) * @step + @size }, n * @step, n * @step + @size)
   }
 
-  prove every n in 0..@count {
-    every earlier in 0..n { earlier * @step + @step <= n * @step }
-  }
-
   if @count == 0 or @step > @size { return List.filled_by(@count, n => @at(n)) }
   [Span { start: 0, end: @at(@count - 1).end }]
 }
@@ -214,20 +210,13 @@ fn covered_by(spans: [Span]) -> List<Span> {
   proof all_move_forward(spans, size)
   var runs = List<Span>()
   for n, span in spans {
-    invariant are_apart(runs, end_before(spans, n))
-      and end_before(runs, runs.size) == end_before(spans, n)
-    invariant runs.size == 0 or n > 0 and runs[runs.size - 1].start <= spans[n - 1].start
+    // The runs cover just what the spans so far do.
     invariant every at in 0..size { is_covered(runs, at) == is_covered(spans[..n], at) }
 
-    spec before = runs
     if edit runs.last() is some(run) and span.start <= run.end {
       run.end = span.end
     } else {
       runs.push(span)
-    }
-
-    prove every at in 0..size {
-      is_covered(runs, at) == (is_covered(before, at) or span.start <= at < span.end)
     }
   }
 

@@ -50,6 +50,7 @@ pub type Tally {
   claim every id, place in @places {
     place == nowhere or place < @ranking.size and @ranking[place].id == id
   }
+  // Each id in the queue has an entry, which agrees with a fresh count. So does the ring.
   claim @ids.size == @end and @positions.size == @end
   claim every turn in @start..@end { @ids[turn] < @places.size and @places[@ids[turn]] != nowhere }
   claim every entry in @ranking { is_entry_for(entry, @ids, @positions, @start) }
@@ -71,12 +72,7 @@ pub fn Tally.reserve(edit self, more: Size) {
 
   var next = List.filled(1 << u64(needed - 1).bit_width(), 0)
   prove next.size >= needed and next.size.is_power_of_two()
-  spec size = next.size
   for turn in @start..@end {
-    invariant next.size == size
-    invariant every done in @start..turn { link(next, done) == link(@next, done) }
-
-    proof slots_differ(size, turn)
     next[turn & (next.size - 1)] = @next[turn & (@next.size - 1)]
   }
 
@@ -188,7 +184,6 @@ pub inline fn Tally.highest_below(self, limit: Int) -> Size {
   claim every entry in @entries_from(1) { entry.count <= result or entry.count >= limit }
 
   proof entries_are_right(self, 1)
-  proof entries_are_right(self, limit)
   @ranking.get(@at_least(limit).size)?.count else 0
 }
 
@@ -256,16 +251,10 @@ pub proof fn entries_are_right(tally: Tally, times: Int) {
 
   claim is_highest_first(all)
 
-  prove all == tally.ranking
   prove every i in 0..all.size {
     every j in 0..i { all[j].count >= all[i].count }
   } by {
     prove i < tally.above[all[i].count - 1]
-  }
-
-  prove every id: Id {
-    tally.count_of(id) == 0
-      or id < tally.places.size and tally.places[id] < all.size and all[tally.places[id]].id == id
   }
 }
 

@@ -2,15 +2,15 @@
 
 part proofs/window
 
-import ./coverage { are_apart, coverage_grows, covered_before, covered_values, stretch_is_kept }
+import ./coverage { coverage_grows, covered_before, covered_values, stretch_is_kept }
 import ./numbering { Numbering, are_ids_of, is_id_of }
 import ./ranks {
-  ends_tie, few_are_ranked, has_rank, no_two_tie, number_at_least, outranks, rank_of,
-  ranks_follow_counts, ranks_follow_order, untied_is_ranked,
+  ends_tie, few_are_ranked, has_rank, number_at_least, rank_of, ranks_follow_counts,
+  ranks_follow_order, untied_is_ranked,
 }
 import ./shards {
-  Bits, Changes, Shards, arrivals, exits, ids_are_right, is_arrival, is_exit, same_size,
-  undivided_is_right, lookahead,
+  Bits, Changes, Shards, arrivals, exits, ids_are_right, is_arrival, lookahead, same_size,
+  undivided_is_right,
 }
 import ./spans { Period, Problem, Route, Span, leads_to }
 import ./tally { Entry, Id, next_at }
@@ -78,6 +78,8 @@ fn slide<T, K: Key + Copy, R: Owned, E, threaded>(
 ) -> List<R> fails E {
   proved require route.moves_forward(items.size)
   claim if succeeds { result.size == route.count() }
+
+  // Each answer is what `report` made of a window over that span, which came after the span before.
   claim if succeeds {
     every n, answer in result {
       any window: Window<K, threaded> {
@@ -163,7 +165,6 @@ inline fn Window.move_to(edit self, span: Span) {
   @end = span.end
   proof newcomers_are_right(self)
   proof departures_are_right(self)
-  prove @held_before() == (old self).held()
   proof changes_balance(
     @held_before(),
     @held(),
@@ -234,7 +235,8 @@ pub fn Window.seen_at_least(self, times: Int) -> List<K> {
   @keys_seen(times)
 }
 
-// This and the other inline methods keep only their commonest case in the caller's loop.
+// The body of `seen_at_least`. This and the other inline methods keep only their commonest case in
+// the caller's loop.
 inline fn Window.keys_seen(self, times: Int) -> List<K> {
   claim result.size == fresh_count(@held(), times) and are_seen(result, @held(), times)
 
@@ -252,7 +254,6 @@ inline fn Window.first_keys(self, size: Size) -> List<K> {
   claim result.size == size and every rank, key in result { @has_rank(key, rank) }
 
   if size == 1 and @tally.undivided() is some(tally) {
-    proof undivided_is_right(@tally, 1)
     proof untied_is_ranked(@tally, 0)
     return [@numbering.key_of(tally.at_least(1)[0].id)]
   }
@@ -333,7 +334,6 @@ fn Window.with_ties_added(self, take top: List<Counted<K>>, size: Size) -> List<
   if @tally.undivided() is some(tally) {
     lowest = tally.at_least(1)[size - 1].count
     proof undivided_is_right(@tally, lowest)
-    proof count_ends_tie(@tally, lowest)
     entries = tally.at_least(lowest)[done..]
     if entries.size <= ranks.few {
       order = ranks.order_of_few(entries)

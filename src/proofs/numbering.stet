@@ -44,25 +44,6 @@ spec fn Part.has_found(self, ids: [Id], known: Known<K>) -> Bool {
     and every n, key in @new_keys { key == @looked_up[@new_offsets[n]] }
 }
 
-proof fn found_stays<K: Key + Copy>(part: Part<K>, ids: [Id], known: Known<K>, more: Known<K>) {
-  require part.has_found(ids, known) and known.keys().is_prefix_of(more.keys())
-  claim part.has_found(ids, more)
-}
-
-proof fn ids_join<K: Exact + Equal>(
-  ids: [Id],
-  keys: [K],
-  known: [K],
-  next_ids: [Id],
-  next_keys: [K],
-  more: [K],
-) {
-  require are_ids_of(ids, keys, known)
-    and are_ids_of(next_ids, next_keys, more)
-    and known.is_prefix_of(more)
-  claim are_ids_of(ids + next_ids, keys + next_keys, more)
-}
-
 spec fn part_start(n: Int, size: Int, total: Int) -> Int {
   claim 0 <= result <= max(total, 0)
 
@@ -80,23 +61,10 @@ proof fn parts_fit(total: Int, size: Int) {
   claim every n in 0..total.ceil_div(size) { 0 <= n * size < total }
 }
 
-proof fn part_is_added<V: Exact>(values: [V], added: [V], n: Int, size: Int) {
-  require n >= 0 and size > 0 and values.size == n * size and added.size <= size
-  claim identical(part_of(values + added, n, size), added)
-  claim every earlier in 0..n {
-    identical(part_of(values + added, earlier, size), part_of(values, earlier, size))
-  } by {
-    prove 0 <= earlier * size and (earlier + 1) * size <= n * size
-  }
-}
-
 proof fn other_parts_stay(before: [Id], after: [Id], n: Int, size: Int) {
   require n >= 0 and size > 0 and before.size == after.size
   require every at, id in before { n * size <= at < (n + 1) * size or after[at] == id }
   claim every other: Size {
     other == n or part_of(after, other, size) == part_of(before, other, size)
-  } by {
-    prove other >= n or (other + 1) * size <= n * size
-    prove other <= n or other * size >= (n + 1) * size
   }
 }

@@ -88,8 +88,6 @@ proof fn betters_are_right(shards: Shards, id: Id) {
     betters(shards, id).has(other) == outranks(shards, other, id)
   }
 
-  unfold betters(shards, id)
-  unfold rank_of(shards, id)
   ids_are_right(shards, 1)
   filter_is(shards.ids_at_least(1), other => outranks(shards, other, id))
 }
@@ -99,7 +97,6 @@ pub proof fn ranks_follow_order(shards: Shards, a: Id, b: Id) {
   claim (rank_of(shards, a) < rank_of(shards, b)) == outranks(shards, a, b)
   claim (rank_of(shards, a) == rank_of(shards, b)) == (a == b)
 
-  no_two_tie(shards)
   betters_are_right(shards, a)
   betters_are_right(shards, b)
   if outranks(shards, a, b) {
@@ -142,9 +139,6 @@ proof fn block_is_ranked(shards: Shards, block: [Id], limit: Int) {
   claim every n, id in block { has_rank(shards, id, number_at_least(shards, limit) + n) } by {
     betters_are_right(shards, id)
     ids_are_right(shards, limit)
-    prove every other: Id {
-      block[..n].has(other) == (shards.count_of(other) < limit and outranks(shards, other, id))
-    }
 
     same_size(shards.ids_at_least(limit) + block[..n], betters(shards, id))
   }
@@ -155,8 +149,6 @@ proof fn tie_is_ranked(shards: Shards, tie: [Ranked], count: Int, end: Int) {
   claim every n, each in tie {
     has_rank(shards, each.id, number_at_least(shards, count + 1) + n)
   }
-
-  prove every each in tie { ids_of(tie).has(each.id) }
 
   block_is_ranked(shards, ids_of(tie), count + 1)
 }

@@ -20,8 +20,6 @@ proof fn ids_split(bits: Bits) {
     every b: Id {
       if shard_of(a, bits) == shard_of(b, bits) and a >> bits == b >> bits { a == b }
     }
-  } by {
-    cases bits
   }
 }
 
@@ -66,10 +64,7 @@ proof fn entering_share(tally: Tally, share: Share, start: Int, at: Int) {
   id = share.ids[at] >> share.bits
   more = queue.with_added(id, at)
   unfold is_share(queue, share, start, at)
-  ids_split(share.bits)
   prove more.ids[more.start..] == queue.ids[queue.start..] + [id]
-  prove share.ids[start..at + 1] == share.ids[start..at] + [share.ids[at]]
-  prove has_counts(more, share, start, at + 1)
 }
 
 proof fn leaving_share(tally: Tally, share: Share, at: Int, end: Int) {
@@ -81,11 +76,7 @@ proof fn leaving_share(tally: Tally, share: Share, at: Int, end: Int) {
   queue = tally.queue()
   id = share.ids[at] >> share.bits
   unfold is_share(queue, share, at, end)
-  ids_split(share.bits)
-  prove queue.positions.has(at)
-  prove queue.start < queue.ids.size and queue.positions[queue.start] == at
   prove queue.ids[queue.start..] == [id] + queue.ids[queue.start + 1..]
-  prove share.ids[at..end] == [share.ids[at]] + share.ids[at + 1..end]
   prove has_counts(queue.without_front(), share, at + 1, end)
 }
 
@@ -102,24 +93,6 @@ spec fn lists_exits(found: [Int], share: Share, from: Int, to: Int, end: Int) ->
   }
 }
 
-proof fn arrival_is_listed(found: [Int], share: Share, start: Int, from: Int, at: Int) {
-  require from <= at and lists_arrivals(found, share, start, from, at) and share.has(at)
-  claim if is_arrival(share.ids, start, at) {
-    lists_arrivals(found + [at - from], share, start, from, at + 1)
-  } else {
-    lists_arrivals(found, share, start, from, at + 1)
-  }
-}
-
-proof fn exit_is_listed(found: [Int], share: Share, from: Int, at: Int, end: Int) {
-  require from <= at and lists_exits(found, share, from, at, end) and share.has(at)
-  claim if is_exit(share.ids, at, end) {
-    lists_exits(found + [at - from], share, from, at + 1, end)
-  } else {
-    lists_exits(found, share, from, at + 1, end)
-  }
-}
-
 // Other shards' items make no difference as they enter.
 proof fn gap_is_skipped(
   queue: Queue,
@@ -133,14 +106,6 @@ proof fn gap_is_skipped(
   require from <= at <= to <= share.ids.size and every other in at..to { not share.has(other) }
   require is_share(queue, share, start, at) and lists_arrivals(found, share, start, from, at)
   claim is_share(queue, share, start, to) and lists_arrivals(found, share, start, from, to)
-
-  unfold is_share(queue, share, start, at)
-  prove share.ids[start..to] == share.ids[start..at] + share.ids[at..to]
-  prove every id: Id {
-    if shard_of(id, share.bits) == share.number { share.ids[at..to].count_of(id) == 0 }
-  }
-
-  prove has_counts(queue, share, start, to)
 }
 
 // Nor do they as they leave.
@@ -157,13 +122,7 @@ proof fn gap_is_dropped(
   require is_share(queue, share, at, end) and lists_exits(found, share, from, at, end)
   claim is_share(queue, share, to, end) and lists_exits(found, share, from, to, end)
 
-  unfold is_share(queue, share, at, end)
   prove share.ids[at..end] == share.ids[at..to] + share.ids[to..end]
-  prove every id: Id {
-    if shard_of(id, share.bits) == share.number { share.ids[at..to].count_of(id) == 0 }
-  }
-
-  prove has_counts(queue, share, to, end)
 }
 
 // Whether `own` lists just the offsets of one shard's items in block[..size], in order.
@@ -242,22 +201,12 @@ proof fn shards_agree(
     == exits(ids, start, start + leaving, end + entering)
 
   prove every n in 0..entering { is_listed(arrived, n) == is_arrival(ids, start, end + n) } by {
-    prove every number, shard in shards {
-      arrived[number].has(n)
-        == (Share { ids, number, bits }.has(end + n) and is_arrival(ids, start, end + n))
-    }
-
     prove arrived[shard_of(ids[end + n], bits)].has(n) == is_arrival(ids, start, end + n)
   }
 
   prove every n in 0..leaving {
     is_listed(exited, n) == is_exit(ids, start + n, end + entering)
   } by {
-    prove every number, shard in shards {
-      exited[number].has(n)
-        == (Share { ids, number, bits }.has(start + n) and is_exit(ids, start + n, end + entering))
-    }
-
     prove exited[shard_of(ids[start + n], bits)].has(n) == is_exit(ids, start + n, end + entering)
   }
 
@@ -289,19 +238,6 @@ proof fn lowest_bit(word: u64) {
 
   claim every bit in 0..64 {
     has_bit(word & (word - 1), bit) == (bit != lowest and has_bit(word, bit))
-  } by bits
-}
-
-proof fn setting_bit(words: [u64], at: Int) {
-  require 0 <= at < 64 * words.size and at < 1 << 63
-  claim every other in 0..64 * words.size {
-    is_set(words.with_item_at(at >> 6, words[at >> 6] | u64(1) << (at & 63)), other)
-      == (other == at or is_set(words, other))
-  }
-
-  word = words[at >> 6]
-  prove every bit in 0..64 {
-    has_bit(word | u64(1) << (at & 63), bit) == (bit == at & 63 or has_bit(word, bit))
   } by bits
 }
 
@@ -338,11 +274,8 @@ proof fn entry_is_right(shards: Shards, number: Int, entry: Entry) {
   unfold is_share(queue, share, shards.start, shards.end)
   turn = next_at(queue.ids, entry.id, queue.start)
   id = shards.id_of(entry)
-  prove shards.start <= entry.first < shards.end and id == shards.ids[entry.first]
-  prove shard_of(id, shards.bits) == number and id >> shards.bits == entry.id
   first = shards.first_of(id)
   prove first <= entry.first and share.has(first) and queue.positions.has(first)
-  prove first == entry.first
 }
 
 proof fn id_is_in_its_shard(shards: Shards, id: Id) {
@@ -355,13 +288,6 @@ proof fn id_is_in_its_shard(shards: Shards, id: Id) {
     entry_is_right(shards, number, entry)
     ids_split(shards.bits)
   }
-
-  unfold is_share(
-    tally.queue(),
-    Share { ids: shards.ids, number, bits: shards.bits },
-    shards.start,
-    shards.end,
-  )
 }
 
 proof fn shard_is_right(shards: Shards, number: Int) {
@@ -370,7 +296,6 @@ proof fn shard_is_right(shards: Shards, number: Int) {
   require 0 <= number < shards.shards.size
 
   claim every entry in entries { shards.stands_for(number, entry, shards.id_of(entry)) } by {
-    entries_are_right(shards.shards[number].tally, 1)
     entry_is_right(shards, number, entry)
   }
 
@@ -443,9 +368,7 @@ pub proof fn same_size(these: [Id], those: [Id]) {
 }
 
 proof fn id_is_rebuilt(id: Id, bits: Bits) {
-  claim (id >> bits) << bits <= id and Id((id >> bits) << bits) | Id(shard_of(id, bits)) == id by {
-    cases bits
-  }
+  claim (id >> bits) << bits <= id and Id((id >> bits) << bits) | Id(shard_of(id, bits)) == id
 }
 
 spec fn Shards.ranked(self, entry: Entry) -> Ranked {
@@ -489,13 +412,7 @@ proof fn shard_tie_is_right(shards: Shards, number: Int, count: Int) {
     }
   }
 
-  tally = shards.shards[number].tally
   shard_is_right(shards, number)
-  entries_are_right(tally, count)
-  entries_are_right(tally, count + 1)
-  prove every place, entry in tally.entries_from(1) {
-    if entry.count == count { tie[place - tally.entries_from(count + 1).size] == entry }
-  }
 }
 
 proof fn ties_join(shards: Shards, tie: [Ranked], number: Int, count: Int) {
@@ -533,7 +450,5 @@ pub proof fn undivided_is_right(shards: Shards, times: Int) {
   }
 
   shard_is_right(shards, 0)
-  sizes_add_up(shards, times)
-  entries_are_right(shards.first_tally(), 1)
   entries_are_right(shards.first_tally(), times)
 }

@@ -44,24 +44,10 @@ spec fn is_linked(ring: [Int], ids: [Id], positions: [Int], turn: Int) -> Bool {
   next == ids.size or link(ring, turn) == positions[next]
 }
 
-// Turns that are less than a ring's size apart don't share a slot.
-proof fn slots_differ(size: Int, turn: Int) {
-  require size > 0 and turn >= 0
-  claim every other in max(0, turn - size + 1)..turn + size {
-    other == turn or other % size != turn % size
-  }
-}
-
 proof fn links_carry_over(ring: [Int], larger: [Int], ids: [Id], positions: [Int], start: Int) {
   require are_linked(ring, ids, positions, start)
   require every turn in start..ids.size { link(larger, turn) == link(ring, turn) }
   claim are_linked(larger, ids, positions, start)
-}
-
-proof fn next_at_after_adding(ids: [Id], added: Id, id: Id, from: Int) {
-  require 0 <= from <= ids.size
-  claim next_at(ids + [added], id, from)
-    == next_at(ids, id, from) + Int(next_at(ids, id, from) == ids.size and added != id)
 }
 
 proof fn adding_keeps_others(
@@ -74,9 +60,6 @@ proof fn adding_keeps_others(
 ) {
   require is_entry_for(entry, ids, positions, start)
   claim entry.id == id or is_entry_for(entry, ids + [id], positions + [position], start)
-
-  next_at_after_adding(ids, id, entry.id, start)
-  prove (ids + [id])[start..] == ids[start..] + [id]
 }
 
 proof fn adding_first(ring: [Int], ids: [Id], positions: [Int], start: Int, id: Id, position: Int) {
@@ -89,14 +72,6 @@ proof fn adding_first(ring: [Int], ids: [Id], positions: [Int], start: Int, id: 
     start,
   )
   claim are_linked(ring, ids + [id], positions + [position], start)
-
-  next_at_after_adding(ids, id, id, start)
-  prove (ids + [id])[start..] == ids[start..] + [id]
-  prove every turn in start..ids.size {
-    is_linked(ring, ids + [id], positions + [position], turn)
-  } by {
-    next_at_after_adding(ids, id, ids[turn], turn + 1)
-  }
 }
 
 proof fn adding_another(
@@ -125,25 +100,11 @@ proof fn adding_another(
     positions + [position],
     start,
   )
-
-  next_at_after_adding(ids, entry.id, entry.id, start)
-  prove more[start..] == ids[start..] + [entry.id]
-  prove start <= entry.last < ids.size
-  slots_differ(ring.size, entry.last)
-  linked = ring.with_item_at(entry.last % ring.size, position)
-  prove every turn in start..ids.size { is_linked(linked, more, positions + [position], turn) } by {
-    next_at_after_adding(ids, entry.id, ids[turn], turn + 1)
-    prove is_linked(ring, ids, positions, turn)
-    prove (turn == entry.last)
-      == (ids[turn] == entry.id and next_at(ids, ids[turn], turn + 1) == ids.size)
-  }
 }
 
 proof fn removing_keeps_others(entry: Entry, ids: [Id], positions: [Int], start: Int) {
   require 0 <= start < ids.size and is_entry_for(entry, ids, positions, start)
   claim entry.id == ids[start] or is_entry_for(entry, ids, positions, start + 1)
-
-  prove ids[start..] == [ids[start]] + ids[start + 1..]
 }
 
 proof fn removing_front(entry: Entry, ring: [Int], ids: [Id], positions: [Int], start: Int) {
@@ -162,9 +123,4 @@ proof fn removing_front(entry: Entry, ring: [Int], ids: [Id], positions: [Int], 
       start + 1,
     )
   }
-
-  prove ids[start..] == [ids[start]] + ids[start + 1..]
-  prove is_linked(ring, ids, positions, start)
-
-  count_of_positive(ids[start + 1..], entry.id)
 }

@@ -32,8 +32,6 @@ proof fn move_is_covered(before: Span, span: Span, covered: [Span], size: Int) {
 
   coverage_grows(covered, before.end, max(before.end, span.start))
   coverage_grows(covered, max(before.end, span.start), span.end)
-  coverage_grows(covered, span.start, span.end)
-  coverage_grows(covered, span.end, size)
 }
 
 // Two lists of ids, and the keys that they stand for, have the same shape.
@@ -66,11 +64,9 @@ proof fn counts_carry_over<K: Key + Copy, threaded>(window: Window<K, threaded>)
   claim every id: Id {
     window.tally.count_of(id) == if id < known.size { window.held().count_of(known[id]) } else { 0 }
   }
-
-  ids_stand_for_keys(window.held_ids(), window.held(), known)
 }
 
-// Whether `keys` is a difference in these orders, for any keys that the ids stand for.
+// A difference of ids, and its order, hold for the keys that they stand for too.
 proof fn changes_carry_over<K: Exact + Equal>(found: [Id], these: [Id], those: [Id], known: [K]) {
   spec found_keys = found.map(id => known[id])
   spec these_keys = these.map(id => known[id])
@@ -83,7 +79,6 @@ proof fn changes_carry_over<K: Exact + Equal>(found: [Id], these: [Id], those: [
   claim if is_in_exit_order(found, these) { is_in_exit_order(found_keys, these_keys) }
 
   ids_stand_for_keys(these, these_keys, known)
-  ids_stand_for_keys(those, those.map(id => known[id]), known)
 }
 
 proof fn arrivals_are_first(ids: [Id], start: Int, from: Int, to: Int) {
@@ -105,32 +100,6 @@ proof fn arrivals_are_first(ids: [Id], start: Int, from: Int, to: Int) {
   }
 }
 
-// The last position before `end` that has this id, or -1 if there's none.
-spec fn last_at(ids: [Id], id: Id, end: Int) -> Int {
-  require 0 <= end <= ids.size
-  claim -1 <= result < end and (result == -1 or ids[result] == id)
-  claim every at in result + 1..end { ids[at] != id }
-
-  if end == 0 or ids[end - 1] == id { end - 1 } else { last_at(ids, id, end - 1) }
-}
-
-proof fn exits_are_last(ids: [Id], from: Int, to: Int, end: Int) {
-  spec found = exits(ids, from, to, end)
-
-  require 0 <= from <= to <= end <= ids.size
-  decreases to - from
-
-  claim every id: Id { found.has(id) == (from <= last_at(ids, id, end) < to) }
-  claim every i in 0..found.size {
-    every j in 0..i { last_at(ids, found[j], end) < last_at(ids, found[i], end) }
-  }
-
-  if from < to {
-    exits_are_last(ids, from, to - 1, end)
-    prove is_exit(ids, to - 1, end) == (last_at(ids, ids[to - 1], end) == to - 1)
-  }
-}
-
 // A window moves from ids[start..end] to ids[new_start..new_end].
 proof fn arrivals_are_newcomers(ids: [Id], start: Int, end: Int, new_start: Int, new_end: Int) {
   spec found = arrivals(ids, start, end, new_end)
@@ -141,15 +110,6 @@ proof fn arrivals_are_newcomers(ids: [Id], start: Int, end: Int, new_start: Int,
   claim is_difference(found, held, ids[start..end]) and is_in_arrival_order(found, held)
 
   arrivals_are_first(ids, start, end, new_end)
-  prove every id in found { held[next_at(ids, id, start) - new_start] == id }
-  prove every id in held { next_at(ids, id, start) < new_end }
-  prove every id: Id { ids[start..end].has(id) == (next_at(ids, id, start) < end) }
-  prove every i in 0..found.size {
-    every j in 0..i { arrives_before(found[j], found[i], held) }
-  } by {
-    at = next_at(ids, found[j], start) - new_start
-    prove held[at] == found[j] and not held[..=at].has(found[i])
-  }
 }
 
 proof fn exits_are_departures(ids: [Id], start: Int, end: Int, new_start: Int, new_end: Int) {
@@ -159,20 +119,6 @@ proof fn exits_are_departures(ids: [Id], start: Int, end: Int, new_start: Int, n
   require 0 <= start <= new_start <= end <= new_end <= ids.size
 
   claim is_difference(found, held, ids[new_start..new_end]) and is_in_exit_order(found, held)
-
-  exits_are_last(ids, start, new_start, new_end)
-  prove every id in found { held[last_at(ids, id, new_end) - start] == id }
-  prove every id in held { last_at(ids, id, new_end) >= start }
-  prove every id: Id {
-    ids[new_start..new_end].has(id) == (last_at(ids, id, new_end) >= new_start)
-  }
-
-  prove every i in 0..found.size {
-    every j in 0..i { leaves_before(found[j], found[i], held) }
-  } by {
-    at = last_at(ids, found[i], new_end) - start
-    prove held[at] == found[i] and not held[at..].has(found[j])
-  }
 }
 
 proof fn newcomers_are_right<K: Key + Copy, threaded>(window: Window<K, threaded>) {
@@ -235,8 +181,6 @@ pub proof fn changes_balance<K: Exact + Equal>(
   require is_difference(newcomers, held, before) and is_difference(departures, before, held)
   claim fresh_count(before, 1) + newcomers.size - departures.size == fresh_count(held, 1)
 
-  unfold fresh_count(before, 1)
-  unfold fresh_count(held, 1)
   old_keys = firsts(before, 1, before.size)
   new_keys = firsts(held, 1, held.size)
   prove is_difference(old_keys, before, []) and is_difference(new_keys, held, [])
@@ -257,13 +201,6 @@ proof fn tally_is_fresh<K: Key + Copy, threaded>(window: Window<K, threaded>, ti
   } by {
     ids_stand_for_keys(ids[..at], keys[..at], window.numbering.keys.keys())
   }
-
-  count_same(
-    range_list(0, ids.size),
-    at => is_first_of_many(ids, at, times),
-    at => is_first_of_many(keys, at, times),
-  )
-  unfold fresh_count(keys, times)
 }
 
 spec fn Window.has_rank(self, key: K, rank: Int) -> Bool {
@@ -296,7 +233,6 @@ proof fn count_ends_tie(tally: Shards, times: Int) {
   ids_are_right(tally, times)
   ids_are_right(tally, 1)
   pigeonhole(tally.ids_at_least(times), id => id, tally.ids_at_least(1))
-  if tally.is_undivided() { undivided_is_right(tally, times) }
 }
 
 proof fn rank_carries_over<K: Key + Copy, threaded>(window: Window<K, threaded>, a: Id, b: Id) {
@@ -309,7 +245,6 @@ proof fn rank_carries_over<K: Key + Copy, threaded>(window: Window<K, threaded>,
 
   counts_carry_over(window)
   ranks_follow_order(window.tally, a, b)
-  no_two_tie(window.tally)
   if window.tally.count_of(a) == window.tally.count_of(b) {
     at = window.tally.first_of(a) - window.tally.start
     prove 0 <= at < window.held().size and window.held()[at] == known[a]
@@ -331,8 +266,6 @@ proof fn id_is_at_its_rank(tally: Shards) {
     }
   } by {
     ids_are_right(tally, 1)
-    ranks_follow_counts(tally, id, 1)
-    unfold id_at(tally, rank_of(tally, id))
     ranks_follow_order(tally, id, id_at(tally, rank_of(tally, id)))
   }
 }
@@ -377,11 +310,6 @@ proof fn ranked_keys_are_right<K: Key + Copy, threaded>(window: Window<K, thread
   }
 
   prove every at, id in window.held_ids() {
-    window.tally.count_of(id) > 0
-      and if rank_of(window.tally, id) < size { keys[rank_of(window.tally, id)] == held[at] }
-  }
-
-  prove every at, id in window.held_ids() {
     every rank in 0..size {
       if rank_of(window.tally, id) >= size { ranks_before(keys[rank], held[at], held) }
     }
@@ -400,10 +328,6 @@ proof fn first_keys_are_seen<K: Key + Copy, threaded>(
   claim are_seen(keys, window.held(), times)
 
   id_is_at_its_rank(window.tally)
-  prove every rank, key in keys {
-    has_rank(window.tally, id_at(window.tally, rank), rank)
-      and is_id_of(id_at(window.tally, rank), key, window.numbering.keys.keys())
-  }
 
   prove window.has_ranks(keys.size) and keys == window.ranked_keys(keys.size)
   ranked_keys_are_right(window, keys.size)
@@ -427,11 +351,6 @@ proof fn top_is_right<K: Key + Copy, threaded>(window: Window<K, threaded>, top:
   }
 
   id_is_at_its_rank(window.tally)
-  prove every rank, each in top {
-    has_rank(window.tally, id_at(window.tally, rank), rank)
-      and is_id_of(id_at(window.tally, rank), each.key, window.numbering.keys.keys())
-      and each.count == window.tally.count_of(id_at(window.tally, rank))
-  }
 
   prove window.has_ranks(top.size) and top.map(each => each.key) == window.ranked_keys(top.size)
   ranked_keys_are_right(window, top.size)
