@@ -19,4 +19,5 @@
 - An empty window has no leaders, and all of the previous window's keys are its departures.
 - "The previous window" is the last one reported. A key that's only in a gap between two is never mentioned.
 - Items outside every period aren't counted, but still have to be in order, and the key function is still called on them.
+- If both an item and a period are at fault, the refusal names the item. A period that's both reversed and out of order is called reversed.
 - `most_common` takes a Size, so a negative limit is the caller's bug, and panics.

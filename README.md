@@ -95,14 +95,26 @@ A call fails with a `variety.Problem`, before it has reported any window. A numb
 If your own report function fails, the slide stops and passes that failure on.
 
 ## What's proved, and what's tested
-These are proved for every list, given a time function that has no side effects:
-- The windows of items that are worked out are just the whole ones that were asked for, and `Period.windows` makes just the whole periods.
-- The range of items that's worked out for a period has just the items whose time is in it.
-- The checks of the input refuse it exactly when it has one of the problems above.
-- Each tally keeps its keys grouped by the counts that it has for them, highest first.
+These are proved for `variety` and `threaded`, for lists of any length, from the list that you pass to the list that comes back. proved.stet states them.
+- You get one answer for each whole window of items, or for each period, in order. Each is about just the items that you asked for.
+- Every count equals a fresh count of that window alone, and each list has just the keys that it should, once each.
+- `keys`, `seen_at_least`, `leaders` and `most_common` follow the rule for ties, and `most_common` leaves out no key that should beat one that it gives.
+- The newcomers and the departures are exact, and in the orders that the table gives. The previous distinct count, plus newcomers, minus departures, equals the new one.
+- `by_items` and `by_time` refuse the input exactly when it has one of the problems above, and name the first item or period that's at fault. Nothing is reported before a refusal.
+- `time` is called as many times as there are items.
 
-The proofs cover calls that return, and indexes are still checked at run time.
+It's also proved that `Period.windows` makes just the whole periods, and when it refuses.
 
-**The counts themselves are only tested.** That covers giving each key its number, moving the window to each range and reporting it, every count and list that a window gives, the rule for ties, and the balance of newcomers and departures. Most of those are stated as `tested claim`s in src/window.stet and proved.stet, which are yet to be proved for this design. Which problem and position a failure names, and that nothing is reported before a refusal, are only tested too.
+**Where the proofs stop.**
+- They cover calls that return. It isn't proved that a call ends or never panics. Indexes, sums and the room in a tally's queue are checked at run time.
+- The laws use Int keys, and a report that asks the window everything. The slide and the window's calls are also proved for Text keys. Other types of key run the same code, but aren't proved here.
+- The proofs about answers take your key, time and report functions to have no side effects.
+- They assume what Stet's own library claims, and that a loop on several cores gives a plain loop's result.
 
-The tests compare every answer with a fresh count, on generated lists, and test/large.stet does so on lists that are long enough to use several cores. It also slides over a million items. The costs in the table aren't proved.
+**These are only tested:**
+- That `key` is called once for each item, that `key` and `time` are called in order, and that a report's failure stops the slide.
+- The answers when your functions have side effects.
+- Which problem `Period.windows` names, and the wording of the messages.
+- That `variety` accepts a host's handle as a key.
+
+The tests also compare every answer with a fresh count on generated lists. test/large.stet does so for windows of items and of time that are long enough to use several cores, and slides over a million items. The costs in the table aren't proved.

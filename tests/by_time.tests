@@ -48,6 +48,11 @@ test "a refusal names the first item or period that's at fault" {
   expect visitors([], [days(2, 5), days(1, 5), days(7, 6)]) fails :period_out_of_order(1)
 }
 
+test "an item's fault is named before a period's, and a reversed period before its order" {
+  expect visitors([("ann", 1), ("bob", 0)], [days(1, 0)]) fails :item_out_of_order(1)
+  expect visitors([], [days(2, 5), days(1, 0)]) fails :period_reversed(1)
+}
+
 test "each item's time and key are worked out once, in order, even outside the periods" {
   numbers: List<Int> = [0, 1, 2, 3, 4, 5, 6]
   periods: List<Period> = each([], [days(1, 3), days(2, 3), days(4, 6)], [days(0, 9)])
