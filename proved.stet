@@ -87,6 +87,7 @@ pub fn count_reports_by_items(
   step: Int,
   edit reports: Int,
 ) fails Problem {
+  claim fails == (size <= 0 or step <= 0)
   claim if fails { reports == old reports }
 
   _ = match module {

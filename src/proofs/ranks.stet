@@ -65,7 +65,7 @@ proof fn fewer_are_more_common(shards: Shards, count: Int) {
 }
 
 // Of two ids that are counted, one outranks the other.
-pub proof fn no_two_tie(shards: Shards) {
+proof fn no_two_tie(shards: Shards) {
   claim every id: Id {
     if shards.count_of(id) > 0 {
       shards.first_of(id) < shards.end and shards.ids[shards.first_of(id)] == id
