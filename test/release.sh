@@ -27,3 +27,11 @@ END
 
 stet release
 test "$(out/main)" = "[1, 2]"
+
+# A proof that passes here for some keys may fail there for others. So a project that has no claims
+# mustn't be left any of the package's to prove, as a `proved require` on a `pub` function would do.
+stet prove -v > proof.txt 2>&1
+if grep '^Proved' proof.txt; then
+  echo "a project with no claims had to prove some of the package's"
+  exit 1
+fi
