@@ -111,7 +111,7 @@ It's also proved that `Period.windows` makes just the whole periods, and when it
 - The proofs about answers take your key, time and report functions to have no side effects.
 - They assume what Stet's own library claims, and that a loop on several cores gives a plain loop's result.
 
-Your own `stet prove` also proves the package's internal preconditions, for your types of key. That takes a minute or two the first time, and is then cached. Tests and builds don't wait for it.
+Your own `stet prove` or release only proves the package again if a claim of yours depends on it. That takes a minute or two the first time, and is then cached.
 
 **These are only tested:**
 - That `key` is called once for each item, that `key` and `time` are called in order, and that a report's failure stops the slide.

@@ -67,7 +67,7 @@ type Part<K: Key + Copy> {
 
 // Numbers the keys of the items in `covered`, whose spans are in order and don't overlap. `key` is
 // called on the other items too, as the package's callers are promised.
-pub fn of<T, K: Key + Copy, threaded>(
+internal fn of<T, K: Key + Copy, threaded>(
   items: [T],
   key: fn(T) -> K,
   covered: [Span],

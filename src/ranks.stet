@@ -19,7 +19,7 @@ inline fn is_wrong_way_round(earlier: Entry, later: Entry) -> Bool {
 }
 
 // Returns an array that starts with the entries' positions, in rank order.
-pub fn order_of_few(entries: [Entry]) -> [u8; few] {
+internal fn order_of_few(entries: [Entry]) -> [u8; few] {
   require entries.size <= few
   proved require is_highest_first(entries)
   claim is_order_of(result[..entries.size], entries)
@@ -46,7 +46,7 @@ pub fn order_of_few(entries: [Entry]) -> [u8; few] {
 
 // Returns the first `size` ids in rank order. `ids` is the list that the shards tally, and they
 // have to count at least that many.
-pub fn first_ranked(shards: Shards, ids: [Id], size: Size) -> List<Id> {
+internal fn first_ranked(shards: Shards, ids: [Id], size: Size) -> List<Id> {
   proved require ids == shards.ids and size <= number_at_least(shards, 1)
   claim result.size == size and are_ranked(shards, result, 0)
 

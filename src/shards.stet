@@ -70,7 +70,13 @@ pub fn Shards.new(id_count: Size, bits: Bits, ids: ProofOnly<List<Id>>) -> Shard
 // Counts the next `entering` ids, and then stops counting the first `leaving`. Because of that
 // order, an id that's there before and after never drops to 0 on the way, and can't be taken for a
 // departure or a newcomer.
-pub fn Shards.advance(edit self, ids: [Id], entering: Size, leaving: Size, edit changes: Changes) {
+internal fn Shards.advance(
+  edit self,
+  ids: [Id],
+  entering: Size,
+  leaving: Size,
+  edit changes: Changes,
+) {
   require leaving <= @end - @start
   proved require ids == @ids and @end + entering <= ids.size
   claim @has_moved(old self, entering, leaving, changes)
@@ -308,7 +314,7 @@ inline fn bits_at(lists: [[Int]], count: Size) -> List<u64> {
 pub inline fn Shards.can_shift(self) -> Bool { @bits == 0 and @start < @end }
 
 // Does the same as advancing by one at each end, but faster.
-pub inline fn Shards.shift(edit self, ids: [Id], edit changes: Changes) {
+internal inline fn Shards.shift(edit self, ids: [Id], edit changes: Changes) {
   proved require ids == @ids and @can_shift()
   claim @has_moved(old self, 1, 1, changes)
 
@@ -378,7 +384,7 @@ pub fn Shards.highest_below(self, limit: Int) -> Size {
 }
 
 // Returns 0 if nothing is counted.
-pub inline fn Shards.highest_count(self) -> Size {
+internal inline fn Shards.highest_count(self) -> Size {
   proved require @end < Int.max_value()
   claim result == 0 or any id: Id { @count_of(id) == result }
   claim every id: Id { @count_of(id) <= result }
@@ -389,7 +395,7 @@ pub inline fn Shards.highest_count(self) -> Size {
 }
 
 // Starts `tie` with each id that has this count, in no particular order.
-pub inline fn Shards.copy_tie(self, count: Size, edit tie: [Ranked]) {
+internal inline fn Shards.copy_tie(self, count: Size, edit tie: [Ranked]) {
   proved require count > 0 and tie.size == @ids_at_least(count).size - @ids_at_least(count + 1).size
   claim @lists_tie(tie, count)
 

@@ -60,7 +60,7 @@ pub inline fn Route.count(self) -> Size {
   }
 }
 
-pub inline fn Route.at(self, n: Int) -> Span {
+internal inline fn Route.at(self, n: Int) -> Span {
   proved require 0 <= n < @count()
   claim result == @span(n)
 
@@ -71,7 +71,7 @@ pub inline fn Route.at(self, n: Int) -> Span {
 }
 
 // Returns the runs of items that are in any of the spans.
-pub fn Route.covered(self) -> List<Span> {
+internal fn Route.covered(self) -> List<Span> {
   spec size = @span(@count() - 1).end
   proved require @moves_forward(size)
   claim are_apart(result, size)

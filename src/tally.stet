@@ -129,7 +129,7 @@ pub inline fn Tally.add(edit self, id: Id, position: Int) -> Bool {
 
 // Removes the item at the front of the queue, whose id this has to be. Returns whether it was that
 // id's last.
-pub inline fn Tally.remove(edit self, id: Id) -> Bool {
+internal inline fn Tally.remove(edit self, id: Id) -> Bool {
   require @start < @end
   proved require @queue().has_in_front(id)
   claim @queue() == (old self).queue().without_front()
