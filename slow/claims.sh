@@ -15,17 +15,44 @@ stet add "$package" stats/variety
 
 cat > src/main.stet <<'END'
 import stats/variety
+import stats/variety/threaded
 
+// Between them, these have each way of making a key that `stet doc 2.9` lists, except a handle.
 type Address = [u8; 4]
+type Digest = [u8; 32]
+type Tree = leaf(Int) | node(List<Tree>)
+type Hour = Int where 0 <= it < 24
 
-fn distinct_counts(visits: [Address], size: Int) -> List<Size> {
+data Mixed {
+  numbers: (Bool, Char, i128, ()),
+  hour: Hour,
+  at: Moment,
+  name: Text?,
+  boxed: Box<Int>,
+  frozen: Frozen<Text>,
+}
+
+// Each report makes all of the window's calls that handle keys.
+fn report_on<K: Key + Copy>(keys: [K], size: Int) {
   claim fails == (size <= 0)
 
-  variety.by_items(visits, visit => visit, size, step: 1, window => window.distinct_count())
+  _ = variety.by_items(keys, key => key, size, step: 1, window => {
+    lists = [window.keys(), window.leaders(), window.newcomers(), window.departures()]
+    (lists.size, window.most_common(3).size, window.count_of(keys[0]))
+  })
+
+  _ = threaded.by_items(keys, key => key, size, step: 1, window => {
+    lists = [window.keys(), window.leaders(), window.newcomers(), window.departures()]
+    (lists.size, window.most_common(3).size, window.count_of(keys[0]))
+  })
 }
 
 fn main() {
-  _ = distinct_counts([], size: 2)
+  report_on<Address>([], size: 2)
+  report_on<Digest>([], size: 2)
+  report_on<Tree>([], size: 2)
+  report_on<Mixed>([], size: 2)
+  report_on<Str>([], size: 2)
 }
 END
 
