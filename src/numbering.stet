@@ -274,7 +274,16 @@ fn frequent_in<K: Key + Copy>(ids: [Id], known: Known<K>) -> Map<K, Id> {
   for id in ids { counts.increment(id) }
   counts.retain((_, count) => count >= 4)
   if counts.values().sum() < ids.size / 4 { return Map() }
-  Map.of(counts.keys(), id => (known.key_at(id), id))
+
+  // With `Map.of`, a user's project can't prove the claim for keys that are arrays or trees.
+  var frequent = Map<K, Id>()
+  for id in counts.keys() {
+    invariant agrees_with(frequent, known.keys())
+
+    frequent.put(known.key_at(id), id)
+  }
+
+  frequent
 }
 
 // Sets the ids of the keys that are known. The keys are copied and dropped here, and not in
