@@ -103,7 +103,7 @@ These are proved for `variety` and `threaded`, for lists of any length, from the
 - `by_items` and `by_time` refuse the input exactly when it has one of the problems above, and name the first item or period that's at fault. Nothing is reported before a refusal.
 - `time` is called as many times as there are items.
 
-It's also proved that `Period.windows` makes just the whole periods, and when it refuses.
+It's also proved that `Period.windows` makes just the whole periods, and refuses exactly when its input has one of the problems above, naming one that it has.
 
 **Where the proofs stop.**
 - They cover calls that return. It isn't proved that a call ends or never panics. Indexes, sums and the room in a tally's queue are checked at run time.
@@ -116,7 +116,7 @@ Your own `stet prove` or release only proves the package again if a claim of you
 **These are only tested:**
 - That `key` is called once for each item, that `key` and `time` are called in order, and that a report's failure stops the slide.
 - The answers when your functions have side effects.
-- Which problem `Period.windows` names, and the wording of the messages.
+- The wording of the messages.
 - That `variety` accepts a host's handle as a key.
 
 The tests also compare every answer with a fresh count on generated lists. test/large.stet does so for windows of items and of time that are long enough to use several cores, and slides over a million items. The costs in the table aren't proved.

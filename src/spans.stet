@@ -227,6 +227,15 @@ fn covered_by(spans: [Span]) -> List<Span> {
 // later one `step` further on.
 pub fn Period.windows(self, size: Duration, step: Duration) -> List<Period> fails Problem {
   claim fails == (size <= 0s or step <= 0s or @end < @start)
+  claim if fails problem {
+    match problem {
+      :size_not_positive => size <= 0s
+      :step_not_positive => step <= 0s
+      :period_reversed(at) => at == 0 and @end < @start
+      else => false
+    }
+  }
+
   claim if succeeds {
     every n, period in result {
       period.start.micros() == @start.micros() + n * step.micros()
@@ -307,6 +316,7 @@ spec fn is_first_bad_period(problem: Problem, periods: [Period]) -> Bool {
       and periods[at].end < periods[at].start
     :period_out_of_order(at) => 0 < at < periods.size
       and periods_are_in_order(periods[..at])
+      and periods[at].start <= periods[at].end
       and (periods[at].start < periods[at - 1].start or periods[at].end < periods[at - 1].end)
     else => false
   }
