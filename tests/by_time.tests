@@ -35,6 +35,14 @@ test "items out of order are refused, even outside the periods" {
   expect "{Problem.item_out_of_order(2)}" == "item 2 is earlier than the item before it"
 }
 
+test "the other problems have messages too" {
+  expect "{Problem.size_not_positive}" == "a window's size has to be more than 0"
+  expect "{Problem.step_not_positive}" == "the step between windows has to be more than 0"
+  expect "{Problem.period_reversed(3)}" == "period 3 ends before it starts"
+  expect "{Problem.period_out_of_order(1)}"
+    == "period 1 starts or ends earlier than the period before it"
+}
+
 test "periods that go backward are refused" {
   expect visitors([], [days(1, 3), days(0, 3)]) fails :period_out_of_order(1)
   expect visitors([], [days(1, 3), days(1, 2)]) fails :period_out_of_order(1)
