@@ -61,7 +61,9 @@ demo/main.stet is a complete program.
 
 **Ties.** `keys`, `seen_at_least`, `leaders` and `most_common` put the most common key first. Among keys that tie, the one that first occurs earliest in the window comes first. Only `most_common` ever cuts a tie, and by that same rule.
 
-All of the first window's keys are newcomers. The slide takes constant time for each item, however large the window is, and uses 4 bytes for each item that's in some window, a copy of each different key among those, and tables in proportion to the largest window.
+All of the first window's keys are newcomers. The slide takes constant time for each item, however large the window is. But `most_common` can be slow where the step is small and a large tie is late in the window, since each window sorts that tie again. With 50,000 keys in it, that takes about 0.1 ms a window.
+
+**Memory.** A call uses 4 bytes for each item that's in some window, a table with a copy of each different key among those, and tables in proportion to the largest window and to the number of windows. It also holds the keys of up to 16,384 items at once, or 65,536 with `threaded`, even if they're all the same. So if your keys are long, have `key` return a borrow, as in `page => page.text[..]`.
 
 ## Long lists
 `variety` counts long moves and sorts long answers on several cores, but keeps your keys on your own thread. To have it look them up and copy them on all cores too, change the import:
@@ -107,7 +109,7 @@ It's also proved that `Period.windows` makes just the whole periods, and refuses
 
 **Where the proofs stop.**
 - They cover calls that return. It isn't proved that a call ends or never panics. Indexes, sums and the room in a tally's queue are checked at run time.
-- The laws use Int keys, and a report that asks the window everything. The slide and the window's calls are also proved for Text keys. Other types of key run the same code, but aren't proved here.
+- The laws use Int keys, and a report that asks the window everything. The slide and the window's calls are also proved for Text keys. Other types of key run the same code, but the laws aren't proved for them.
 - The proofs about answers take your key, time and report functions to have no side effects.
 - They assume what Stet's own library claims, and that a loop on several cores gives a plain loop's result.
 
@@ -118,5 +120,6 @@ Your own `stet prove` or release only proves the package again if a claim of you
 - The answers when your functions have side effects.
 - The wording of the messages.
 - That `variety` accepts a host's handle as a key.
+- That another project can be released with the package (test/release.sh), and can prove a claim about a call for keys of many types (slow/claims.sh, which the gate doesn't run).
 
 The tests also compare every answer with a fresh count on generated lists. test/large.stet does so for windows of items and of time that are long enough to use several cores, and slides over a million items. The costs in the table aren't proved.
