@@ -56,6 +56,7 @@ pub proof fn stretch_is_kept<V: Exact>(values: [V], runs: [Span], from: Int, to:
   claim covered_before(runs, to) == first + to - from <= all.size
   claim identical(all[first..first + to - from], values[from..to])
 
+  // Each value lands after those that are covered before it, and here those have no gaps.
   coverage_grows(runs, from, to)
   prove every at in from..to { identical(all[first + at - from], values[at]) } by {
     value_is_kept(values, runs, at, values.size)

@@ -277,11 +277,7 @@ fn frequent_in<K: Key + Copy>(ids: [Id], known: Known<K>) -> Map<K, Id> {
 
   // With `Map.of`, a user's project can't prove the claim for keys that are arrays or trees.
   var frequent = Map<K, Id>()
-  for id in counts.keys() {
-    invariant agrees_with(frequent, known.keys())
-
-    frequent.put(known.key_at(id), id)
-  }
+  for id in counts.keys() { frequent.put(known.key_at(id), id) }
 
   frequent
 }

@@ -71,7 +71,6 @@ pub fn Tally.reserve(edit self, more: Size) {
   if needed <= @next.size { return }
 
   var next = List.filled(1 << u64(needed - 1).bit_width(), 0)
-  prove next.size >= needed and next.size.is_power_of_two()
   for turn in @start..@end {
     next[turn & (next.size - 1)] = @next[turn & (@next.size - 1)]
   }

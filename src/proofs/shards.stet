@@ -63,7 +63,6 @@ proof fn entering_share(tally: Tally, share: Share, start: Int, at: Int) {
   queue = tally.queue()
   id = share.ids[at] >> share.bits
   more = queue.with_added(id, at)
-  unfold is_share(queue, share, start, at)
   prove more.ids[more.start..] == queue.ids[queue.start..] + [id]
 }
 
@@ -75,7 +74,6 @@ proof fn leaving_share(tally: Tally, share: Share, at: Int, end: Int) {
 
   queue = tally.queue()
   id = share.ids[at] >> share.bits
-  unfold is_share(queue, share, at, end)
   prove queue.ids[queue.start..] == [id] + queue.ids[queue.start + 1..]
   prove has_counts(queue.without_front(), share, at + 1, end)
 }
@@ -273,6 +271,8 @@ proof fn entry_is_right(shards: Shards, number: Int, entry: Entry) {
   share = Share { ids: shards.ids, number, bits: shards.bits }
   unfold is_share(queue, share, shards.start, shards.end)
   turn = next_at(queue.ids, entry.id, queue.start)
+
+  // The id's first item is in this shard's queue, so the entry can't have a later one as its first.
   id = shards.id_of(entry)
   first = shards.first_of(id)
   prove first <= entry.first and share.has(first) and queue.positions.has(first)
