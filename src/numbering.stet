@@ -364,6 +364,22 @@ inline fn id_of<K: Key + Copy>(edit known: Known<K>, take key: K) -> Id {
   Id(known.size - 1)
 }
 
+pub fn Numbering.empty() -> Numbering<K, threaded> {
+  claim result.keys.size == 0 and result.ids.size == 0
+
+  Numbering { keys: Known<K>(), ids: [] }
+}
+
+// Numbers one more item, and returns its id.
+pub inline fn Numbering.append(edit self, take key: K) -> Id {
+  claim @ids == old @ids + [result] and is_id_of(result, old key, @keys.keys())
+  claim (old @keys).keys().is_prefix_of(@keys.keys())
+
+  id = id_of(edit @keys, key)
+  @ids.push(id)
+  id
+}
+
 pub inline fn Numbering.key_of(self, id: Id) -> read K { @keys.key_at(id) }
 
 pub inline fn Numbering.prefetch_key(self, id: Id) { @keys.value_at(id).prefetch(0) }

@@ -67,6 +67,14 @@ pub fn Shards.new(id_count: Size, bits: Bits, ids: ProofOnly<List<Id>>) -> Shard
   }
 }
 
+// Notes that the list has one more id at its end. It isn't counted until a move reaches it.
+pub inline fn Shards.append(edit self, id: Id) {
+  claim @start == old @start and @end == old @end and @ids == old @ids + [id]
+
+  @ids = proof_only(@ids + [id])
+  @shards[id & ((1 << @bits) - 1)].tally.allow_ids(Int(id >> @bits) + 1)
+}
+
 // Counts the next `entering` ids, and then stops counting the first `leaving`. Because of that
 // order, an id that's there before and after never drops to 0 on the way, and can't be taken for a
 // departure or a newcomer.

@@ -63,6 +63,13 @@ pub fn Tally.new(id_count: Size) -> Tally {
   Tally { places: List.filled(id_count, nowhere) }
 }
 
+// Lets the tally count the ids below `id_count`, as well as those that it already could.
+pub inline fn Tally.allow_ids(edit self, id_count: Size) {
+  claim @queue() == (old self).queue()
+
+  @places.grow_to(id_count, nowhere)
+}
+
 // Makes room in the queue for this many more items.
 pub fn Tally.reserve(edit self, more: Size) {
   claim @queue() == (old self).queue()

@@ -137,8 +137,16 @@ inline fn answer_of<K: Key + Copy, R: Owned, E, threaded>(
   report(n, window)
 }
 
+// Returns a window over no items, whose list is then built by `append`.
+internal fn Window.empty() -> Window<K, threaded> {
+  Window { start: 0, end: 0, numbering: Numbering.empty(), tally: Shards.new(0, 0, proof_only([])) }
+}
+
+// Adds an item to the list, for the next move to count.
+internal inline fn Window.append(edit self, take key: K) { @tally.append(@numbering.append(key)) }
+
 // Items in a gap between the two windows are never counted.
-inline fn Window.move_to(edit self, span: Span) {
+internal inline fn Window.move_to(edit self, span: Span) {
   proved require @start <= span.start <= span.end and @end <= span.end
   proved require @tally.end + span.end - max(@end, span.start) <= @numbering.ids.size
   claim @start == span.start and @end == span.end and identical(@numbering, old @numbering)

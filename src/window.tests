@@ -31,3 +31,20 @@ test "windows that grow, shrink and jump agree with a plain count, however the t
     bits,
   )
 }
+
+test "so do windows whose items are added just before each move" (
+  seed: Int,
+  name_count: NameCount,
+  moves: Moves,
+) {
+  names = plain.skewed_names(seed, 20 * moves.size, name_count)
+  var window = Window<Text, 0>.empty()
+  for (start_by, end_by) in moves {
+    previous = names[window.start..window.end]
+    start = window.start + start_by
+    end = max(start, window.end + end_by)
+    for name in names[max(start, window.end)..end] { window.append(name) }
+    window.move_to(Span { start, end })
+    expect plain.disagreement(window, names[start..end], previous) is none
+  }
+}
