@@ -4,6 +4,7 @@
 
 pub module
 
+import ./src/feeds
 import ./src/window as windows
 import ./variety
 
@@ -11,6 +12,10 @@ pub type Window<K: Key + Copy> = windows.Window<K, 1>
 pub type Counted<K> = variety.Counted<K>
 pub type Period = variety.Period
 pub type Problem = variety.Problem
+
+// A feed copies long answers on all cores, but looks keys up on your own thread.
+pub type ItemFeed<K: Key + Copy + Owned> = feeds.ItemFeed<K, 1>
+pub type FeedProblem = variety.FeedProblem
 
 // See `variety.by_items`.
 pub fn by_items<T, K: Key + Copy, R: Owned, E>(

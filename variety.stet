@@ -3,6 +3,7 @@
 
 pub module
 
+import ./src/feeds
 import ./src/spans
 import ./src/window as windows
 
@@ -10,6 +11,10 @@ pub type Window<K: Key + Copy> = windows.Window<K, 0>
 pub type Counted<K> = windows.Counted<K>
 pub type Period = spans.Period
 pub type Problem = spans.Problem
+
+// A feed gives the same answers for a log that's still growing.
+pub type ItemFeed<K: Key + Copy + Owned> = feeds.ItemFeed<K, 0>
+pub type FeedProblem = feeds.FeedProblem
 
 // Returns what `report` makes of each window of `size` items. The first begins at the first item,
 // and each later one `step` items further on. Only whole windows are reported.
