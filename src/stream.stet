@@ -29,8 +29,11 @@ internal inline fn Stream.report_newest<K, threaded, R: Owned, E>(
   report: fn(Window<K, threaded>) -> R fails E,
 ) -> R fails E {
   @window.move_to(Span { start: @count - size, end: @count })
-  report(@window) catch failure {
+  answer = report(@window) catch failure {
     @has_report_failed = true
     fail failure
   }
+
+  @window.forget_past()
+  answer
 }

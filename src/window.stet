@@ -15,6 +15,10 @@ import ./shards {
 import ./spans { Period, Problem, Route, Span, leads_to }
 import ./tally { Entry, Id, next_at }
 
+// A feed may keep this many more of the items that have left, so that a small window isn't forever
+// making new tables.
+pub const spare_items = 64
+
 // A key, and how many of a window's items have it.
 pub data Counted<K> { key: K, count: Size }
 
@@ -144,6 +148,19 @@ internal fn Window.empty() -> Window<K, threaded> {
 
 // Adds an item to the list, for the next move to count.
 internal inline fn Window.append(edit self, take key: K) { @tally.append(@numbering.append(key)) }
+
+// Drops the items that have left, and their keys, once they outnumber those that are still here. So
+// each of them pays for counting at most one item again. The last move's changes are lost.
+internal inline fn Window.forget_past(edit self) {
+  if @tally.start > @end - @start + spare_items { self = @counted_afresh() }
+}
+
+fn Window.counted_afresh(self) -> Window<K, threaded> {
+  var fresh = Window<K, threaded>.empty()
+  for id in @numbering.ids[@tally.start..@tally.end] { fresh.append(@numbering.key_of(id)) }
+  fresh.move_to(Span { start: @start, end: @end })
+  fresh
+}
 
 // Items in a gap between the two windows are never counted.
 internal inline fn Window.move_to(edit self, span: Span) {

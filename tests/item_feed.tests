@@ -109,3 +109,14 @@ test "each batch gets the answers that it adds to one call on all the items" (
     done += batch_size
   }
 }
+
+// The generated lists are often too short for a feed to drop its past more than once.
+test "the answers stay the same over many times the window" {
+  (size, step) = each((1, 1), (7, 2), (5, 9), (70, 1), (70, 69))
+  names = plain.skewed_names(seed: 1, 700, name_count: each(5, 5000))
+  asked = names.first_items(10)
+  var feed = ItemFeed<Text>.new(size, step)
+  found = names.flat_map(name => feed.add([name], key => key, window => answers.of(window, asked)))
+  expect found
+    == variety.by_items(names, key => key, size, step, window => answers.of(window, asked))
+}
