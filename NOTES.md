@@ -22,7 +22,7 @@
 - If both an item and a period are at fault, the refusal names the item. A period that's both reversed and out of order is called reversed.
 - `most_common` takes a Size, so a negative limit is the caller's bug, and panics.
 - A feed's clock starts before every moment, and not at its first period. So items before that period are accepted, and count toward a window's start and end.
-- A feed asks a refused batch's items for their times, perhaps not all of them, and never for their keys.
+- A feed asks a refused batch's items for their times, but not for their keys.
 - When a feed's report fails, the answers that the same call had already made are lost, and the rest of its batch isn't asked for keys.
 - A feed whose report has failed says so even to a call that would have done nothing, or had a problem of its own.
 - Periods without end stop at the last Moment, about 18,000 years from now. One that would end later is never reported.

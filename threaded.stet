@@ -15,6 +15,7 @@ pub type Problem = variety.Problem
 
 // A feed copies long answers on all cores, but looks keys up on your own thread.
 pub type ItemFeed<K: Key + Copy + Owned> = feeds.ItemFeed<K, 1>
+pub type TimeFeed<K: Key + Copy + Owned> = feeds.TimeFeed<K, 1>
 pub type FeedProblem = variety.FeedProblem
 
 // See `variety.by_items`.

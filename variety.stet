@@ -14,6 +14,7 @@ pub type Problem = spans.Problem
 
 // A feed gives the same answers for a log that's still growing.
 pub type ItemFeed<K: Key + Copy + Owned> = feeds.ItemFeed<K, 0>
+pub type TimeFeed<K: Key + Copy + Owned> = feeds.TimeFeed<K, 0>
 pub type FeedProblem = feeds.FeedProblem
 
 // Returns what `report` makes of each window of `size` items. The first begins at the first item,

@@ -1,16 +1,17 @@
 // Feeds, which are given a log a batch at a time, and report each window when it's complete.
 
-import ./spans { Problem }
+import ./spans { Period, Problem, check_periods }
 import ./stream { Stream }
 import ./window { Window }
 
 // Why a feed refused a call. These aren't cases of Problem, so that a caller's `match` on that
-// doesn't have to name them.
-pub type FeedProblem = | report_failed
+// doesn't have to name them. A number is the position in the batch of the first item at fault.
+pub type FeedProblem = item_too_early(Size) | report_failed
 
 FeedProblem is Shown {
   fn text(self) -> Text {
     match self {
+      :item_too_early(at) => "item {at} is earlier than the item before it, or than the clock"
       :report_failed => "the feed has stopped, because an earlier report failed"
     }
   }
@@ -56,4 +57,101 @@ pub fn ItemFeed.add<K, threaded, T, R: Owned, E>(
   }
 
   answers
+}
+
+// A feed whose windows are periods of time.
+pub type TimeFeed<K: Key + Copy + Owned, threaded> {
+  periods: List<Period>,
+
+  // How many periods have been reported, which is also the number of the next.
+  reported: Int = 0,
+
+  // The latest moment that an item or the clock has reached.
+  reached: Moment? = none,
+
+  // The times of the items that are in the next period so far. They're always the newest items.
+  times_in_next: Deque<Moment> = Deque(),
+  stream: Stream<K, threaded>,
+}
+
+// Opens a feed for these periods. None may start or end earlier than the one before it.
+pub fn TimeFeed.listed(take periods: List<Period>) -> TimeFeed<K, threaded> fails Problem {
+  check_periods(periods)
+  TimeFeed { periods, stream: Stream.empty() }
+}
+
+// Accepts the next items, and returns what `report` makes of each period that they complete. That
+// takes an item at or after the period's end.
+//
+// No item may be earlier than the one before it, or than the clock. A batch that's refused changes
+// nothing. `key` and `time` are called once for each item that's accepted. If `report` fails, the
+// feed stops there for good.
+pub fn TimeFeed.add<K, threaded, T, R: Owned, E>(
+  edit self,
+  items: [T],
+  key: fn(T) -> K,
+  time: fn(T) -> Moment,
+  report: fn(Period, Window<K, threaded>) -> R fails E,
+) -> List<R> fails FeedProblem | E {
+  if @stream.has_report_failed { fail FeedProblem.report_failed }
+  times = items.map(time)
+  check_order(times, @reached)
+
+  var answers = List<R>()
+  for at, item in items {
+    @reach(times[at], report, edit answers)
+    @accept(key(item), times[at])
+  }
+
+  answers
+}
+
+// Says that the clock has reached `moment`, and returns what `report` makes of each period that
+// this completes, even an empty one. If an item or the clock was already there, it does nothing.
+pub fn TimeFeed.advance_to<K, threaded, R: Owned, E>(
+  edit self,
+  moment: Moment,
+  report: fn(Period, Window<K, threaded>) -> R fails E,
+) -> List<R> fails FeedProblem | E {
+  if @stream.has_report_failed { fail FeedProblem.report_failed }
+
+  var answers = List<R>()
+  @reach(moment, report, edit answers)
+  answers
+}
+
+fn check_order(times: [Moment], reached: Moment?) fails FeedProblem {
+  var latest = reached
+  for at, moment in times {
+    if latest is some(before) and moment < before { fail :item_too_early(at) }
+    latest = moment
+  }
+}
+
+// Reports each period that's left and ends by `moment`.
+inline fn TimeFeed.reach<K, threaded, R: Owned, E>(
+  edit self,
+  moment: Moment,
+  report: fn(Period, Window<K, threaded>) -> R fails E,
+  edit answers: List<R>,
+) fails E {
+  while @periods.get(@reported) is some(period) and period.end <= moment {
+    answers.push(@stream.report_newest(@times_in_next.size, window => report(period, window)))
+    @reported += 1
+    while @times_in_next.first() is some(oldest) and not @has_next_begun(oldest) {
+      @times_in_next.pop_front()
+    }
+  }
+
+  @reached = max(@reached else moment, moment)
+}
+
+inline fn TimeFeed.accept(edit self, take key: K, moment: Moment) {
+  is_in_next = @has_next_begun(moment)
+  if is_in_next { @times_in_next.push_back(moment) }
+  @stream.accept(key, is_in_next)
+}
+
+inline fn TimeFeed.has_next_begun(self, moment: Moment) -> Bool {
+  @periods.get(@reported) is some(next) and next.start <= moment
 }

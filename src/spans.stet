@@ -188,7 +188,7 @@ pub fn of_periods<T>(items: [T], time: fn(T) -> Moment, periods: [Period]) -> Li
   spans
 }
 
-fn check_periods(periods: [Period]) fails Problem {
+pub fn check_periods(periods: [Period]) fails Problem {
   claim succeeds == periods_are_in_order(periods)
   claim if fails problem { is_first_bad_period(problem, periods) }
 

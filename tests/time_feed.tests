@@ -1,0 +1,125 @@
+import variety { FeedProblem, Period, TimeFeed, Window }
+import ./answers
+import ./plain { Visit }
+
+fn second(number: Int) -> Moment { Moment.epoch() + number * 1s }
+fn seconds(start: Int, end: Int) -> Period { Period { start: second(start), end: second(end) } }
+
+// Reads a batch such as "a@1 b@6", where b comes at second 6.
+fn visits(batch: Str) -> List<Visit> {
+  batch.words().map(word => {
+    (name, at) = word.cut('@')
+    Visit { name, at: second(at?.to_int() else panic("{word} has no time")) }
+  })
+}
+
+fn summary(period: Period, window: Window<Text>) -> Text {
+  "{period.start.seconds()} to {period.end.seconds()}: {answers.summary(window)}"
+}
+
+fn add(edit feed: TimeFeed<Text>, batch: Str) -> List<Text> {
+  feed.add(visits(batch), visit => visit.name, visit => visit.at, summary)
+}
+
+test "one batch can complete every listed period, and later items still have to be in order" {
+  var feed = TimeFeed<Text>.listed([seconds(0, 10), seconds(10, 10), seconds(20, 30)])
+  expect add(edit feed, "a@-1 a@3 b@15 c@20 a@40")
+    == ["0 to 10: 1..2 [a] +[a] -[]", "10 to 10: 2..2 [] +[] -[a]", "20 to 30: 3..4 [c] +[c] -[]"]
+
+  expect add(edit feed, "b@39") fails :item_too_early(0)
+  expect add(edit feed, "b@40") == []
+}
+
+test "listed periods that go backward are refused" {
+  expect TimeFeed<Text>.listed([seconds(5, 9), seconds(4, 9)]) fails :period_out_of_order(1)
+  expect TimeFeed<Text>.listed([seconds(5, 9), seconds(4, 3)]) fails :period_reversed(1)
+}
+
+test "the clock completes a period at its end, and an empty batch never does" {
+  var feed = TimeFeed<Text>.listed([seconds(0, 0), seconds(0, 10)])
+  expect add(edit feed, "") == []
+  expect add(edit feed, "a@0") == ["0 to 0: 0..0 [] +[] -[]"]
+  expect feed.advance_to(second(10) - 1us, summary) == []
+  expect feed.advance_to(second(10), summary) == ["0 to 10: 0..1 [a] +[a] -[]"]
+  expect feed.advance_to(second(10), summary) == []
+}
+
+test "the clock doesn't go back" {
+  var feed = TimeFeed<Text>.listed([])
+  expect feed.advance_to(second(5), summary) == [] and feed.advance_to(second(3), summary) == []
+  expect add(edit feed, "a@4") fails :item_too_early(0)
+  expect add(edit feed, "a@5 b@7") == [] and feed.advance_to(second(6), summary) == []
+  expect add(edit feed, "a@6") fails :item_too_early(0)
+}
+
+test "a refusal names the first item that's too early" {
+  var feed = TimeFeed<Text>.listed([])
+  expect add(edit feed, "a@3 b@3 c@2 d@4 e@1") fails :item_too_early(2)
+  expect "{FeedProblem.item_too_early(2)}"
+    == "item 2 is earlier than the item before it, or than the clock"
+}
+
+test "each accepted item's time and key are worked out once, in order, even outside the periods" {
+  numbers: List<Int> = [0, 1, 2, 3, 4, 5, 6]
+  var feed = TimeFeed<Int>.listed(each([], [seconds(1, 3), seconds(2, 3), seconds(4, 6)]))
+  var keyed = List<Int>(), timed = List<Int>()
+  for batch in numbers.chunks(3) {
+    _ = feed.add(
+      batch,
+      n => {
+        keyed.push(n)
+        n
+      },
+      n => {
+        timed.push(n)
+        second(n)
+      },
+      (_, window) => window.distinct_count(),
+    )
+  }
+
+  expect keyed == numbers and timed == numbers
+}
+
+test "a refused batch isn't asked for keys, and nothing is reported" {
+  var feed = TimeFeed<Int>.listed([seconds(0, 1)]), keyed = 0, reported = 0
+  expect feed.add(
+    [0, 2, 1],
+    n => {
+      keyed += 1
+      n
+    },
+    second,
+    (_, _) => { reported += 1 },
+  ) fails :item_too_early(2)
+
+  expect keyed == 0 and reported == 0
+}
+
+data Quiet {}
+
+fn refuse_quiet(period: Period, window: Window<Text>, edit reported: List<Period>) {
+  reported.push(period)
+  if window.distinct_count() == 0 { fail Quiet {} }
+}
+
+test "a report's failure is passed on, and then every call is refused" {
+  var feed = TimeFeed<Text>.listed(seconds(0, 4).windows(1s, 1s)), reported = List<Period>()
+  expect add(edit feed, "a@0") == []
+  if each(true, false) {
+    expect feed.advance_to(second(3), (period, window) => {
+      refuse_quiet(period, window, edit reported)
+    }) fails Quiet {}
+  } else {
+    expect feed.add(
+      visits("b@3"),
+      visit => visit.name,
+      visit => visit.at,
+      (period, window) => { refuse_quiet(period, window, edit reported) },
+    ) fails Quiet {}
+  }
+
+  expect reported == [seconds(0, 1), seconds(1, 2)]
+  expect add(edit feed, each("", "c@3", "c@-1")) fails :report_failed
+  expect feed.advance_to(second(each(0, 9)), summary) fails :report_failed
+}
