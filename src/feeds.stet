@@ -1,17 +1,23 @@
 // Feeds, which are given a log a batch at a time, and report each window when it's complete.
 
-import ./spans { Period, Problem, check_periods }
+import ./schedule { Schedule }
+import ./spans { Period, Problem }
 import ./stream { Stream }
 import ./window { Window }
 
+// The most periods without end that one call may complete. A mistyped year could otherwise ask for
+// more answers than the memory holds.
+const period_limit = 10_000_000
+
 // Why a feed refused a call. These aren't cases of Problem, so that a caller's `match` on that
 // doesn't have to name them. A number is the position in the batch of the first item at fault.
-pub type FeedProblem = item_too_early(Size) | report_failed
+pub type FeedProblem = item_too_early(Size) | too_many_periods | report_failed
 
 FeedProblem is Shown {
   fn text(self) -> Text {
     match self {
       :item_too_early(at) => "item {at} is earlier than the item before it, or than the clock"
+      :too_many_periods => "the call would complete more than {period_limit.with_commas()} periods"
       :report_failed => "the feed has stopped, because an earlier report failed"
     }
   }
@@ -61,7 +67,7 @@ pub fn ItemFeed.add<K, threaded, T, R: Owned, E>(
 
 // A feed whose windows are periods of time.
 pub type TimeFeed<K: Key + Copy + Owned, threaded> {
-  periods: List<Period>,
+  schedule: Schedule,
 
   // How many periods have been reported, which is also the number of the next.
   reported: Int = 0,
@@ -76,8 +82,14 @@ pub type TimeFeed<K: Key + Copy + Owned, threaded> {
 
 // Opens a feed for these periods. None may start or end earlier than the one before it.
 pub fn TimeFeed.listed(take periods: List<Period>) -> TimeFeed<K, threaded> fails Problem {
-  check_periods(periods)
-  TimeFeed { periods, stream: Stream.empty() }
+  TimeFeed { schedule: Schedule.listed(periods), stream: Stream.empty() }
+}
+
+// Opens a feed for periods of length `size`, without end. The first begins at `start`, and each
+// later one `step` further on. A call that would complete more than ten million is refused.
+pub fn TimeFeed.endless(start: Moment, size: Duration, step: Duration) -> TimeFeed<K, threaded>
+    fails Problem {
+  TimeFeed { schedule: Schedule.endless(start, size, step), stream: Stream.empty() }
 }
 
 // Accepts the next items, and returns what `report` makes of each period that they complete. That
@@ -96,6 +108,7 @@ pub fn TimeFeed.add<K, threaded, T, R: Owned, E>(
   if @stream.has_report_failed { fail FeedProblem.report_failed }
   times = items.map(time)
   check_order(times, @reached)
+  if times.last() is some(last) { @check_limit(last) }
 
   var answers = List<R>()
   for at, item in items {
@@ -114,6 +127,7 @@ pub fn TimeFeed.advance_to<K, threaded, R: Owned, E>(
   report: fn(Period, Window<K, threaded>) -> R fails E,
 ) -> List<R> fails FeedProblem | E {
   if @stream.has_report_failed { fail FeedProblem.report_failed }
+  @check_limit(moment)
 
   var answers = List<R>()
   @reach(moment, report, edit answers)
@@ -128,6 +142,12 @@ fn check_order(times: [Moment], reached: Moment?) fails FeedProblem {
   }
 }
 
+fn TimeFeed.check_limit(self, moment: Moment) fails FeedProblem {
+  if @schedule.endless_count_by(moment) is some(count) and count - @reported > period_limit {
+    fail :too_many_periods
+  }
+}
+
 // Reports each period that's left and ends by `moment`.
 inline fn TimeFeed.reach<K, threaded, R: Owned, E>(
   edit self,
@@ -135,7 +155,7 @@ inline fn TimeFeed.reach<K, threaded, R: Owned, E>(
   report: fn(Period, Window<K, threaded>) -> R fails E,
   edit answers: List<R>,
 ) fails E {
-  while @periods.get(@reported) is some(period) and period.end <= moment {
+  while @schedule.get(@reported) is some(period) and period.end <= moment {
     answers.push(@stream.report_newest(@times_in_next.size, window => report(period, window)))
     @reported += 1
     while @times_in_next.first() is some(oldest) and not @has_next_begun(oldest) {
@@ -153,5 +173,5 @@ inline fn TimeFeed.accept(edit self, take key: K, moment: Moment) {
 }
 
 inline fn TimeFeed.has_next_begun(self, moment: Moment) -> Bool {
-  @periods.get(@reported) is some(next) and next.start <= moment
+  @schedule.get(@reported) is some(next) and next.start <= moment
 }

@@ -3,7 +3,7 @@
 
 import tasks
 import threaded
-import variety { ItemFeed }
+import variety { ItemFeed, Period, TimeFeed }
 import /tests/answers { Answers }
 import /tests/plain
 
@@ -44,6 +44,43 @@ fn ten_million_keys_go_by(size: Int, step: Int) {
   check(reported == (10_000_000 - size) / step + 1, "number of windows")
 }
 
+fn second(number: Int) -> Moment { Moment.epoch() + number * 1s }
+
+fn a_long_period_slides_one_item_at_a_time() {
+  var feed = TimeFeed<Int>.endless(second(0), size: 100_000s, step: 1s), reported = 0
+  for n in 0..=300_000 {
+    reported += feed.add([n], key => key, second, (_, window) => {
+      check(window.end == n and window.distinct_count() == 100_000, "distinct count")
+    }).size
+  }
+
+  check(reported == 200_001, "number of periods")
+}
+
+fn ten_million_seconds_go_by(take feed: TimeFeed<Int>, period_count: Int) {
+  var reported = 0
+  for first in 0..10_000_000 by 1000 {
+    reported += feed.add(List.filled_by(1000, n => first + n), key => key, second, (_, window) => {
+      check(window.distinct_count() == 1000, "distinct count")
+    }).size
+  }
+
+  check(reported == period_count, "number of periods")
+}
+
+fn one_call_completes_ten_million_periods() {
+  var feed = TimeFeed<Int>.endless(second(0), size: 1s, step: 1s)
+  _ = feed.add([0, 1], key => key, second, (_, _) => ())
+  starts = feed.advance_to(second(10_000_001), (period, _) => period.start.seconds())
+  check(starts == List.filled_by(10_000_000, n => n + 1), "periods")
+}
+
+fn listed_periods_have_no_limit() {
+  var feed =
+    TimeFeed<Int>.listed(Period { start: second(0), end: second(10_000_001) }.windows(1s, 1s))
+  check(feed.advance_to(second(10_000_001), (_, _) => ()).size == 10_000_001, "number of periods")
+}
+
 // These answers are long enough to be sorted and copied on several cores.
 fn long_answers_are_those_of_one_call() {
   names = plain.skewed_names(seed: 1, 300_000, name_count: 50_000_000)
@@ -61,11 +98,23 @@ fn long_answers_are_those_of_one_call() {
 }
 
 fn main() {
-  tasks.isolated(limits: tasks.Limits { cpu: :total(5s) }, a_large_window_slides_one_item_at_a_time)
+  tasks.isolated(limits: tasks.Limits { cpu: :total(5s) }, () => {
+    a_large_window_slides_one_item_at_a_time()
+    a_long_period_slides_one_item_at_a_time()
+  })
+
   tasks.isolated(limits: tasks.Limits { memory: little_memory }, () => {
     ten_million_keys_go_by(size: 1000, step: 1)
     ten_million_keys_go_by(size: 1000, step: 5_000_000)
+    ten_million_seconds_go_by(TimeFeed<Int>.endless(second(0), size: 1000s, step: 1s), 9_999_000)
+    ten_million_seconds_go_by(TimeFeed<Int>.endless(second(0), size: 1000s, step: 5_000_000s), 2)
+
+    // Millions of items come before this period, and millions after it.
+    only = Period { start: second(5_000_000), end: second(5_001_000) }
+    ten_million_seconds_go_by(TimeFeed<Int>.listed([only]), 1)
   })
 
+  one_call_completes_ten_million_periods()
+  listed_periods_have_no_limit()
   long_answers_are_those_of_one_call()
 }

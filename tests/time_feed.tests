@@ -96,6 +96,78 @@ test "a refused batch isn't asked for keys, and nothing is reported" {
   expect keyed == 0 and reported == 0
 }
 
+fn feed_at_second_25() -> TimeFeed<Text> {
+  var feed = TimeFeed<Text>.endless(second(0), size: 10s, step: 5s)
+  expect add(edit feed, "a@1 b@6 a@9") == [] and add(edit feed, "c@9") == []
+
+  first = feed.add(
+    visits("b@10"),
+    visit => visit.name,
+    visit => visit.at,
+    (period, window) => {
+      (summary(period, window), window.most_common(9).map(top => top.count))
+    },
+  )
+
+  expect first.size == 1 and first[0].0 == "0 to 10: 0..4 [a b c] +[a b c] -[]"
+  expect first[0].1 == [2, 1, 1]
+  expect feed.advance_to(second(25), summary) == [
+    "5 to 15: 1..5 [b a c] +[] -[]",
+    "10 to 20: 4..5 [b] +[] -[a c]",
+    "15 to 25: 5..5 [] +[] -[b]",
+  ]
+
+  feed
+}
+
+test "periods without end are completed by items and by the clock" {
+  var feed = feed_at_second_25()
+  expect feed.advance_to(second(20), summary) == []
+}
+
+test "a refused batch can be mended" {
+  var feed = feed_at_second_25(), reported = 0
+  expect add(edit feed, "d@24") fails :item_too_early(0)
+  expect feed.add(
+    visits("d@25 e@31 f@30"),
+    visit => visit.name,
+    visit => visit.at,
+    (_, _) => { reported += 1 },
+  ) fails :item_too_early(2)
+
+  expect reported == 0
+  expect add(edit feed, "d@25 f@30 e@31") == ["20 to 30: 5..6 [d] +[d] -[]"]
+}
+
+test "periods without end need a size and a step that make sense" {
+  bad = each(0s, -1s)
+  expect TimeFeed<Text>.endless(second(0), size: bad, step: each(1s, 0s)) fails :size_not_positive
+  expect TimeFeed<Text>.endless(second(0), size: 1s, step: bad) fails :step_not_positive
+}
+
+// test/large_feeds.stet goes on to complete exactly ten million.
+test "a call that would complete one period too many is refused" {
+  var feed = TimeFeed<Text>.endless(second(0), size: 1s, step: 1s)
+  expect add(edit feed, "a@0") == []
+  expect add(edit feed, each("b@10000001", "b@5000000 b@10000001")) fails :too_many_periods
+  expect feed.advance_to(second(10_000_001), summary) fails :too_many_periods
+  expect add(edit feed, "b@10000001 c@1 d@10000001") fails :item_too_early(1)
+  expect add(edit feed, "b@1") == ["0 to 1: 0..1 [a] +[a] -[]"]
+  expect feed.advance_to(second(10_000_002), summary) fails :too_many_periods
+  expect "{FeedProblem.too_many_periods}" == "the call would complete more than 10,000,000 periods"
+}
+
+test "periods without end stop at the end of time" {
+  half = (1 << 59) * 1us
+  all_time = Period { start: Moment.epoch() - half, end: Moment.epoch() + half }
+  start =
+    each(all_time.start, all_time.start + 1us, Moment.epoch(), all_time.end - 1us, all_time.end)
+  (size, step) = (each(1us, half, half * 2), each(half / 3, half, half * 2))
+  var feed = TimeFeed<Text>.endless(start, size, step)
+  expect feed.advance_to(all_time.end, (period, _) => period)
+    == Period { start, end: all_time.end }.windows(size, step)
+}
+
 data Quiet {}
 
 fn refuse_quiet(period: Period, window: Window<Text>, edit reported: List<Period>) {
