@@ -21,12 +21,20 @@ fn main() {
     window.distinct_count()
   })
 
-  Console.print("{counts}")
+  var by_items = variety.ItemFeed<Address>.new(size: 2, step: 1)
+  live = by_items.add(visits, visit => visit, window => window.distinct_count())
+
+  start = Moment.epoch()
+  var by_time = variety.TimeFeed<Address>.endless(start, size: 1s, step: 1s)
+  _ = by_time.add(visits, visit => visit, _ => start, (_, _) => ())
+  timed = by_time.advance_to(start + 2s, (_, window) => window.distinct_count())
+
+  Console.print("{counts} {live} {timed}")
 }
 END
 
 stet release
-test "$(out/main)" = "[1, 2]"
+test "$(out/main)" = "[1, 2] [1, 2] [2, 0]"
 
 # A proof that passes here for some keys may fail there for others. So a project that has no claims
 # mustn't be left any of the package's to prove, as a `proved require` on a `pub` function would do.

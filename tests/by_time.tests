@@ -43,6 +43,16 @@ test "the other problems have messages too" {
     == "period 1 starts or ends earlier than the period before it"
 }
 
+// This stops compiling if Problem gets another case, as a caller's code would.
+fn position_of(problem: Problem) -> Size? {
+  match problem {
+    :size_not_positive | :step_not_positive => none
+    :item_out_of_order(at) | :period_out_of_order(at) | :period_reversed(at) => at
+  }
+}
+
+expect position_of(:period_reversed(3)) == 3
+
 test "periods that go backward are refused" {
   expect visitors([], [days(1, 3), days(0, 3)]) fails :period_out_of_order(1)
   expect visitors([], [days(1, 3), days(1, 2)]) fails :period_out_of_order(1)
