@@ -7,6 +7,12 @@ pub module
 import ./src/feeds
 import ./src/window as windows
 import ./variety
+import ./src/schedule
+import ./src/stream
+
+pub type Accepted<K> = stream.Accepted<K>
+
+pub type Schedule = schedule.Schedule
 
 pub type Window<K: Key + Copy> = windows.Window<K, 1>
 pub type Counted<K> = variety.Counted<K>

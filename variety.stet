@@ -6,6 +6,12 @@ pub module
 import ./src/feeds
 import ./src/spans
 import ./src/window as windows
+import ./src/schedule
+import ./src/stream
+
+pub type Accepted<K> = stream.Accepted<K>
+
+pub type Schedule = schedule.Schedule
 
 pub type Window<K: Key + Copy> = windows.Window<K, 0>
 pub type Counted<K> = windows.Counted<K>

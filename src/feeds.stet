@@ -1,9 +1,11 @@
 // Feeds, which are given a log a batch at a time, and report each window when it's complete.
 
-import ./schedule { Schedule }
-import ./spans { Period, Problem }
-import ./stream { Stream }
-import ./window { Window }
+part proofs/feeds
+
+import ./schedule { Schedule, periods_move_forward }
+import ./spans { Period, Problem, Span, times_are_in_order }
+import ./stream { Accepted, Stream, answer_of }
+import ./window { Window, is_view, view_of }
 
 // The most periods without end that one call may complete. A mistyped year could otherwise ask for
 // more answers than the memory holds.
@@ -25,17 +27,34 @@ FeedProblem is Shown {
 
 // A feed whose windows are measured in items.
 pub type ItemFeed<K: Key + Copy + Owned, threaded> {
-  size: Int,
-  step: Int,
+  pub readonly size: Int,
+  pub readonly step: Int,
+  pub readonly reported: ProofOnly<Int> = proof_only(0),
 
   // How many more items it takes to complete the next window.
   missing: Int,
   stream: Stream<K, threaded>,
 }
+  claim @size > 0 and @step > 0 and 0 <= @reported <= @stream.count
+  // Every complete window has been reported, and only the next one's items are waiting.
+  claim @missing > 0 and @stream.count + @missing == @reported * @step + @size
+  claim @stream.last_span() == nth_run(@size, @step, @reported - 1)
+  claim @reported == 0 or (@reported - 1) * @step + @size <= @stream.count
+  claim @stream.waiting_count()
+    == max(0, @stream.count - max(@stream.last_span().end, @reported * @step))
 
 // Opens a feed for windows of `size` items. The first begins at the first item, and each later one
 // `step` items further on.
 pub fn ItemFeed.new(size: Int, step: Int) -> ItemFeed<K, threaded> fails Problem {
+  claim fails == (size <= 0 or step <= 0)
+  claim if succeeds {
+    result.size == size
+      and result.step == step
+      and result.reported == 0
+      and result.accepted().keys.size == 0
+      and not result.has_stopped()
+  }
+
   if size <= 0 { fail :size_not_positive }
   if step <= 0 { fail :step_not_positive }
   ItemFeed { size, step, missing: size, stream: Stream.empty() }
@@ -50,14 +69,53 @@ pub fn ItemFeed.add<K, threaded, T, R: Owned, E>(
   key: fn(T) -> K,
   report: fn(Window<K, threaded>) -> R fails E,
 ) -> List<R> fails FeedProblem | E {
+  spec all = (old self).accepted().keys + items.map(key)
+  spec first = old @reported
+  claim fails == @has_stopped() and @size == old @size and @step == old @step
+  claim if (old self).has_stopped() { fails and identical(self, old self) }
+  claim if succeeds { @accepted().keys == all and @reported == first + result.size }
+
+  // Each answer is what `report` made of the next window, which came after the one before.
+  claim if succeeds {
+    every n, answer in result {
+      any window: Window<K, threaded> {
+        is_view(
+          view_of(window),
+          all,
+          nth_run(@size, @step, first + n),
+          nth_run(@size, @step, first + n - 1),
+        )
+          and answer_of(window, report) returns _
+          and identical(answer_of(window, report), answer)
+      }
+    }
+  }
+
   if @stream.has_report_failed { fail FeedProblem.report_failed }
 
   var answers = List<R>()
-  for item in items {
+  for at, item in items {
+    invariant not @stream.has_report_failed and @reported == first + answers.size
+    invariant @stream.count == old @stream.count + at
+    invariant @stream.accepted.keys == all[..@stream.count]
+    invariant every n, answer in answers {
+      any window: Window<K, threaded> {
+        is_view(
+          view_of(window),
+          all,
+          nth_run(@size, @step, first + n),
+          nth_run(@size, @step, first + n - 1),
+        )
+          and answer_of(window, report) returns _
+          and identical(answer_of(window, report), answer)
+      }
+    }
+
     @stream.accept(key(item), is_in_next: @missing <= @size)
     @missing -= 1
     if @missing == 0 {
       @missing = @step
+      @reported = proof_only(@reported + 1)
       answers.push(@stream.report_newest(@size, report))
     }
   }
@@ -67,21 +125,39 @@ pub fn ItemFeed.add<K, threaded, T, R: Owned, E>(
 
 // A feed whose windows are periods of time.
 pub type TimeFeed<K: Key + Copy + Owned, threaded> {
-  schedule: Schedule,
+  pub readonly schedule: Schedule,
 
   // How many periods have been reported, which is also the number of the next.
-  reported: Int = 0,
+  pub readonly reported: Int = 0,
 
   // The latest moment that an item or the clock has reached.
-  reached: Moment? = none,
+  pub readonly reached: Moment? = none,
+
+  // The time of each item that has been accepted.
+  pub readonly times: ProofOnly<List<Moment>> = proof_only([]),
 
   // The times of the items that are in the next period so far. They're always the newest items.
   times_in_next: Deque<Moment> = Deque(),
   stream: Stream<K, threaded>,
 }
+  claim @times.size == @stream.count and times_are_in_order(@times)
+  claim every time in @times { is_reached(time, @reached) }
+  // Every complete period has been reported, and only the next one's items are kept.
+  claim @stream.has_report_failed or are_complete(@schedule, @reported, @reached)
+  claim @stream.has_report_failed
+    or is_ready_for(
+      @reported,
+      @schedule,
+      @times,
+      @times_in_next.items(),
+      @stream.last_span(),
+      @stream.waiting_count(),
+    )
 
 // Opens a feed for these periods. None may start or end earlier than the one before it.
 pub fn TimeFeed.listed(take periods: List<Period>) -> TimeFeed<K, threaded> fails Problem {
+  claim if succeeds { result.is_new() and result.schedule.is_listed(old periods) }
+
   TimeFeed { schedule: Schedule.listed(periods), stream: Stream.empty() }
 }
 
@@ -89,6 +165,10 @@ pub fn TimeFeed.listed(take periods: List<Period>) -> TimeFeed<K, threaded> fail
 // later one `step` further on. A call that would complete more than ten million is refused.
 pub fn TimeFeed.endless(start: Moment, size: Duration, step: Duration) -> TimeFeed<K, threaded>
     fails Problem {
+  claim if succeeds {
+    result.is_new() and result.schedule.is_endless(start, size, step)
+  }
+
   TimeFeed { schedule: Schedule.endless(start, size, step), stream: Stream.empty() }
 }
 
@@ -105,6 +185,35 @@ pub fn TimeFeed.add<K, threaded, T, R: Owned, E>(
   time: fn(T) -> Moment,
   report: fn(Period, Window<K, threaded>) -> R fails E,
 ) -> List<R> fails FeedProblem | E {
+  spec all_keys = (old self).accepted().keys + items.map(key)
+  spec all_times = old @times + items.map(time)
+  spec is_refused = not (old self).accepts(items.map(time))
+  claim identical(@schedule, old @schedule)
+  claim if is_refused { fails and identical(self, old self) } else { fails == @has_stopped() }
+  claim if succeeds {
+    @accepted().keys == all_keys
+      and @times == all_times
+      and @reported == old @reported + result.size
+      and @reached == if items.size == 0 { old @reached } else { all_times.last() }
+  }
+
+  // Each answer is what `report` made of the next period's window, which came after the one before.
+  claim if succeeds {
+    every n, answer in result {
+      any window: Window<K, threaded> {
+        is_view(
+          view_of(window),
+          all_keys,
+          nth_span(@schedule, old @reported + n, all_times),
+          nth_span(@schedule, old @reported + n - 1, all_times),
+        )
+          and @schedule.nth(old @reported + n) is some(period)
+          and answer_for(period, window, report) returns _
+          and identical(answer_for(period, window, report), answer)
+      }
+    }
+  }
+
   if @stream.has_report_failed { fail FeedProblem.report_failed }
   times = items.map(time)
   check_order(times, @reached)
@@ -112,7 +221,27 @@ pub fn TimeFeed.add<K, threaded, T, R: Owned, E>(
 
   var answers = List<R>()
   for at, item in items {
-    @reach(times[at], report, edit answers)
+    invariant not @stream.has_report_failed and identical(@schedule, old @schedule)
+    invariant @reported == old @reported + answers.size and @times == old @times + times[..at]
+    invariant @reached == if at == 0 { old @reached } else { times[at - 1] }
+    invariant @stream.accepted.keys == all_keys[..@stream.count]
+    invariant every n, answer in answers {
+      any window: Window<K, threaded> {
+        is_view(
+          view_of(window),
+          all_keys,
+          nth_span(@schedule, old @reported + n, all_times),
+          nth_span(@schedule, old @reported + n - 1, all_times),
+        )
+          and @schedule.nth(old @reported + n) is some(period)
+          and answer_for(period, window, report) returns _
+          and identical(answer_for(period, window, report), answer)
+      }
+    }
+
+    answers.append(@reach(times[at], report))
+    proof spans_are_final(@schedule, @reported, @times, times[at..])
+    prove @times + times[at..] == all_times
     @accept(key(item), times[at])
   }
 
@@ -126,52 +255,268 @@ pub fn TimeFeed.advance_to<K, threaded, R: Owned, E>(
   moment: Moment,
   report: fn(Period, Window<K, threaded>) -> R fails E,
 ) -> List<R> fails FeedProblem | E {
+  spec is_refused = (old self).has_stopped() or (old self).is_too_far(moment)
+  claim identical(@schedule, old @schedule)
+    and @accepted().keys == (old self).accepted().keys
+    and @times == old @times
+  claim if is_refused { fails and identical(self, old self) } else { fails == @has_stopped() }
+  claim if succeeds {
+    @reported == old @reported + result.size and @reached == max(old @reached else moment, moment)
+  }
+
+  claim if succeeds {
+    every n, answer in result {
+      any window: Window<K, threaded> {
+        is_view(
+          view_of(window),
+          @accepted().keys,
+          nth_span(@schedule, old @reported + n, @times),
+          nth_span(@schedule, old @reported + n - 1, @times),
+        )
+          and @schedule.nth(old @reported + n) is some(period)
+          and answer_for(period, window, report) returns _
+          and identical(answer_for(period, window, report), answer)
+      }
+    }
+  }
+
   if @stream.has_report_failed { fail FeedProblem.report_failed }
   @check_limit(moment)
-
-  var answers = List<R>()
-  @reach(moment, report, edit answers)
-  answers
+  @reach(moment, report)
 }
 
 fn check_order(times: [Moment], reached: Moment?) fails FeedProblem {
+  claim succeeds == can_follow(times, reached)
+  claim if fails problem {
+    problem is :item_too_early(at) and is_first_too_early(at, times, reached)
+  }
+
   var latest = reached
   for at, moment in times {
+    invariant can_follow(times[..at], reached)
+    invariant latest == if at == 0 { reached } else { times[at - 1] }
+
     if latest is some(before) and moment < before { fail :item_too_early(at) }
     latest = moment
   }
 }
 
 fn TimeFeed.check_limit(self, moment: Moment) fails FeedProblem {
+  proved require not @has_stopped()
+  claim fails == @is_too_far(moment)
+  claim if fails problem { problem == :too_many_periods }
+
   if @schedule.endless_count_by(moment) is some(count) and count - @reported > period_limit {
     fail :too_many_periods
   }
 }
 
-// Reports each period that's left and ends by `moment`.
+// Returns what `report` makes of each period that's left and ends by `moment`.
 inline fn TimeFeed.reach<K, threaded, R: Owned, E>(
   edit self,
   moment: Moment,
   report: fn(Period, Window<K, threaded>) -> R fails E,
-  edit answers: List<R>,
-) fails E {
-  while @schedule.get(@reported) is some(period) and period.end <= moment {
-    answers.push(@stream.report_newest(@times_in_next.size, window => report(period, window)))
-    @reported += 1
-    while @times_in_next.first() is some(oldest) and not @has_next_begun(oldest) {
-      @times_in_next.pop_front()
+) -> List<R> fails E {
+  proved require not @has_stopped()
+  claim identical(@schedule, old @schedule)
+    and @accepted().keys == (old self).accepted().keys
+    and @times == old @times
+  claim fails == @has_stopped()
+  claim if succeeds {
+    @reported == old @reported + result.size and @reached == max(old @reached else moment, moment)
+  }
+
+  claim if succeeds {
+    every n, answer in result {
+      any window: Window<K, threaded> {
+        is_view(
+          view_of(window),
+          @accepted().keys,
+          nth_span(@schedule, old @reported + n, @times),
+          nth_span(@schedule, old @reported + n - 1, @times),
+        )
+          and @schedule.nth(old @reported + n) is some(period)
+          and answer_for(period, window, report) returns _
+          and identical(answer_for(period, window, report), answer)
+      }
     }
   }
 
   @reached = max(@reached else moment, moment)
+  var answers = List<R>()
+  while @schedule.get(@reported) is some(next) and next.end <= moment {
+    invariant not @stream.has_report_failed and @stream.accepted.keys == old @stream.accepted.keys
+    invariant @reported == old @reported + answers.size
+    invariant @reported == 0 or is_complete(@schedule.nth(@reported - 1), @reached)
+    invariant not is_complete(@schedule.nth(@reported), old @reached)
+    invariant is_ready_for(
+      @reported,
+      @schedule,
+      @times,
+      @times_in_next.items(),
+      @stream.last_span(),
+      @stream.waiting_count(),
+    )
+    invariant every n, answer in answers {
+      any window: Window<K, threaded> {
+        is_view(
+          view_of(window),
+          @stream.accepted.keys,
+          nth_span(@schedule, old @reported + n, @times),
+          nth_span(@schedule, old @reported + n - 1, @times),
+        )
+          and @schedule.nth(old @reported + n) is some(period)
+          and answer_for(period, window, report) returns _
+          and identical(answer_for(period, window, report), answer)
+      }
+    }
+
+    proof next_is_newest(
+      @reported,
+      @schedule,
+      @times,
+      @times_in_next.items(),
+      @stream.last_span(),
+      @stream.waiting_count(),
+    )
+    spec kept = @times_in_next.items()
+    size = @times_in_next.size
+    answers.push(@stream.report_newest(size, window => answer_for(next, window, report)))
+    @reported += 1
+    drop_earlier(edit @times_in_next, @schedule.get(@reported))
+    proof ready_after_report(@reported, @schedule, @times, kept, @times_in_next.items())
+  }
+
+  answers
+}
+
+// A claim can say that a call of this returns, which it can't say of a call of `report`.
+inline fn answer_for<K: Key + Copy, R: Owned, E, threaded>(
+  period: Period,
+  window: Window<K, threaded>,
+  report: fn(Period, Window<K, threaded>) -> R fails E,
+) -> R fails E {
+  report(period, window)
+}
+
+// Drops the times that are before the period, or all of them if there's none.
+inline fn drop_earlier(edit times: Deque<Moment>, period: Period?) {
+  claim is_rest_of(times.items(), (old times).items(), period)
+
+  while times.first() is some(oldest) and not has_begun(period, oldest) {
+    invariant times.size <= old times.size
+    invariant times.items() == (old times).items()[old times.size - times.size..]
+    invariant every at in 0..old times.size - times.size {
+      not has_begun(period, (old times).items()[at])
+    }
+
+    times.pop_front()
+  }
 }
 
 inline fn TimeFeed.accept(edit self, take key: K, moment: Moment) {
-  is_in_next = @has_next_begun(moment)
+  proved require not @has_stopped() and @reached == moment
+  claim not @has_stopped() and identical(@schedule, old @schedule)
+  claim @reported == old @reported and @reached == old @reached
+  claim @accepted().keys == (old self).accepted().keys + [old key]
+    and @times == old @times + [moment]
+
+  proof ready_after_item(
+    @reported,
+    @schedule,
+    @times,
+    @times_in_next.items(),
+    @stream.last_span(),
+    @stream.waiting_count(),
+    moment,
+  )
+  is_in_next = has_begun(@schedule.get(@reported), moment)
   if is_in_next { @times_in_next.push_back(moment) }
   @stream.accept(key, is_in_next)
+  @times = proof_only(@times + [moment])
 }
 
-inline fn TimeFeed.has_next_begun(self, moment: Moment) -> Bool {
-  @schedule.get(@reported) is some(next) and next.start <= moment
+inline fn has_begun(period: Period?, moment: Moment) -> Bool {
+  period is some(Period { start, .. }) and start <= moment
+}
+
+// The claims above are written in terms of these definitions, which are never compiled.
+
+// The key of each item that has been accepted.
+pub spec fn ItemFeed.accepted(self) -> Accepted<K> { @stream.accepted }
+pub spec fn TimeFeed.accepted(self) -> Accepted<K> { @stream.accepted }
+
+pub spec fn ItemFeed.has_stopped(self) -> Bool { @stream.has_report_failed }
+pub spec fn TimeFeed.has_stopped(self) -> Bool { @stream.has_report_failed }
+
+pub spec fn TimeFeed.is_new(self) -> Bool {
+  @times.size == 0 and @reported == 0 and @reached is none and not @has_stopped()
+}
+
+// Whether a batch with these times is accepted.
+pub spec fn TimeFeed.accepts(self, times: [Moment]) -> Bool {
+  not @has_stopped()
+    and can_follow(times, @reached)
+    and (times.size == 0 or not @is_too_far(times[times.size - 1]))
+}
+
+// Whether reaching this moment would complete too many periods without end.
+pub spec fn TimeFeed.is_too_far(self, moment: Moment) -> Bool {
+  not @schedule.has_list() and is_complete(@schedule.nth(@reported + period_limit), moment)
+}
+
+pub spec fn can_follow(times: [Moment], reached: Moment?) -> Bool {
+  times_are_in_order(times)
+    and if reached is some(moment) {
+      every time in times { moment <= time }
+    } else {
+      true
+    }
+}
+
+pub spec fn is_first_too_early(at: Int, times: [Moment], reached: Moment?) -> Bool {
+  0 <= at < times.size
+    and can_follow(times[..at], reached)
+    and not can_follow(times[..at + 1], reached)
+}
+
+pub spec fn is_reached(moment: Moment, reached: Moment?) -> Bool {
+  reached is some(latest) and moment <= latest
+}
+
+pub spec fn is_complete(period: Period?, reached: Moment?) -> Bool {
+  period is some(Period { end, .. }) and is_reached(end, reached)
+}
+
+// Whether just the first `count` periods are complete.
+pub spec fn are_complete(schedule: Schedule, count: Int, reached: Moment?) -> Bool {
+  count >= 0
+    and (count == 0 or is_complete(schedule.nth(count - 1), reached))
+    and not is_complete(schedule.nth(count), reached)
+}
+
+// The nth window of items. The one before the first is empty.
+pub spec fn nth_run(size: Int, step: Int, n: Int) -> Span {
+  if n < 0 or not (0 <= n * step <= n * step + size <= Size.largest()) {
+    return Span { start: 0, end: 0 }
+  }
+
+  Span { start: n * step, end: n * step + size }
+}
+
+// The items in the nth period, which start after all the earlier items. The same goes for it.
+pub spec fn nth_span(schedule: Schedule, n: Int, times: [Moment]) -> Span {
+  opaque
+
+  period = schedule.nth(n) else return Span { start: 0, end: 0 }
+  Span {
+    start: min(count_before(period.start, times), Size.largest()),
+    end: min(count_before(period.end, times), Size.largest()),
+  }
+}
+
+pub spec fn count_before(moment: Moment, times: [Moment]) -> Int {
+  claim 0 <= result <= times.size
+
+  times.count(time => time < moment)
 }

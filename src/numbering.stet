@@ -357,7 +357,7 @@ fn Part.add_new(edit self, edit known: Known<K>, edit ids: [Id]) {
 // Gives the key the next id if it has none.
 inline fn id_of<K: Key + Copy>(edit known: Known<K>, take key: K) -> Id {
   claim result < known.size and known.keys()[result] == old key
-  claim (old known).keys().is_prefix_of(known.keys())
+  claim (old known).keys().is_prefix_of(known.keys()) and known.size <= old known.size + 1
 
   if known.position(key) is some(id) { return Id(id) }
   known.put(key, [])
@@ -373,7 +373,7 @@ pub fn Numbering.empty() -> Numbering<K, threaded> {
 // Numbers one more item, and returns its id.
 pub inline fn Numbering.append(edit self, take key: K) -> Id {
   claim @ids == old @ids + [result] and is_id_of(result, old key, @keys.keys())
-  claim (old @keys).keys().is_prefix_of(@keys.keys())
+  claim (old @keys).keys().is_prefix_of(@keys.keys()) and @keys.size <= old @keys.size + 1
 
   id = id_of(edit @keys, key)
   @ids.push(id)

@@ -71,6 +71,18 @@ pub fn Shards.new(id_count: Size, bits: Bits, ids: ProofOnly<List<Id>>) -> Shard
 pub inline fn Shards.append(edit self, id: Id) {
   claim @start == old @start and @end == old @end and @ids == old @ids + [id]
 
+  prove every number, shard in @shards {
+    is_share(shard.tally.queue(), Share { ids: @ids + [id], number, bits: @bits }, @start, @end)
+  } by {
+    appending_keeps_share(
+      shard.tally.queue(),
+      Share { ids: @ids, number, bits: @bits },
+      @start,
+      @end,
+      id,
+    )
+  }
+
   @ids = proof_only(@ids + [id])
   @shards[id & ((1 << @bits) - 1)].tally.allow_ids(Int(id >> @bits) + 1)
 }

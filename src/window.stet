@@ -143,21 +143,45 @@ inline fn answer_of<K: Key + Copy, R: Owned, E, threaded>(
 
 // Returns a window over no items, whose list is then built by `append`.
 internal fn Window.empty() -> Window<K, threaded> {
+  claim result.start == 0 and result.end == 0 and result.is_tidy() and result.waiting().size == 0
+
   Window { start: 0, end: 0, numbering: Numbering.empty(), tally: Shards.new(0, 0, proof_only([])) }
 }
 
 // Adds an item to the list, for the next move to count.
-internal inline fn Window.append(edit self, take key: K) { @tally.append(@numbering.append(key)) }
+internal inline fn Window.append(edit self, take key: K) {
+  claim @start == old @start and @end == old @end and @held() == (old self).held()
+  claim @waiting() == (old self).waiting() + [old key]
+  claim if (old self).is_tidy() { @is_tidy() }
+
+  spec before = @tally.ids
+  @tally.append(@numbering.append(key))
+  proof arrivals_stay(before, @tally.ids, @previous.start, @previous.end, @tally.end)
+  proof exits_stay(before, @tally.ids, @previous.start, @tally.start, @tally.end)
+}
 
 // Drops the items that have left, and their keys, once they outnumber those that are still here. So
 // each of them pays for counting at most one item again. The last move's changes are lost.
 internal inline fn Window.forget_past(edit self) {
+  proved require @waiting().size == 0 and @has_no_spare_keys()
+  claim @start == old @start and @end == old @end and @held() == (old self).held()
+  claim @waiting().size == 0 and @is_tidy()
+
   if @tally.start > @end - @start + spare_items { self = @counted_afresh() }
 }
 
 fn Window.counted_afresh(self) -> Window<K, threaded> {
+  claim result.start == @start and result.end == @end and result.held() == @held()
+  claim result.waiting().size == 0 and result.is_tidy()
+
   var fresh = Window<K, threaded>.empty()
-  for id in @numbering.ids[@tally.start..@tally.end] { fresh.append(@numbering.key_of(id)) }
+  for at, id in @numbering.ids[@tally.start..@tally.end] {
+    invariant fresh.start == 0 and fresh.end == 0 and fresh.tally.end == 0
+    invariant fresh.waiting() == @held()[..at] and fresh.is_tidy()
+
+    fresh.append(@numbering.key_of(id))
+  }
+
   fresh.move_to(Span { start: @start, end: @end })
   fresh
 }
@@ -430,6 +454,16 @@ spec fn Window.held_ids(self) -> [Id] { @numbering.ids[@tally.start..@tally.end]
 pub spec fn Window.held_before(self) -> [K] { @keys_in(@ids_before()) }
 
 spec fn Window.ids_before(self) -> [Id] { @numbering.ids[@previous.start..@previous.end] }
+
+// The keys of the items in the list that no move has reached yet.
+pub spec fn Window.waiting(self) -> [K] { @keys_in(@numbering.ids[@tally.end..]) }
+
+// Whether the list has few items that have left, and no more keys than items.
+pub spec fn Window.is_tidy(self) -> Bool {
+  @has_no_spare_keys() and @tally.start <= @end - @start + spare_items
+}
+
+pub spec fn Window.has_no_spare_keys(self) -> Bool { @numbering.keys.size <= @numbering.ids.size }
 
 // All that a window's answers depend on.
 pub spec data View<K: Exact> { start: Int, end: Int, held: List<K>, held_before: List<K> }

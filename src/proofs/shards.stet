@@ -78,6 +78,13 @@ proof fn leaving_share(tally: Tally, share: Share, at: Int, end: Int) {
   prove has_counts(queue.without_front(), share, at + 1, end)
 }
 
+proof fn appending_keeps_share(queue: Queue, share: Share, start: Int, end: Int, id: Id) {
+  require is_share(queue, share, start, end)
+  claim is_share(queue, Share { ..share, ids: share.ids + [id] }, start, end)
+
+  prove (share.ids + [id])[start..end] == share.ids[start..end]
+}
+
 // Whether `found` has the offsets from `from` of just the share's arrivals in ids[from..to].
 spec fn lists_arrivals(found: [Int], share: Share, start: Int, from: Int, to: Int) -> Bool {
   (every offset in found { 0 <= offset < to - from }) and every at in from..to {

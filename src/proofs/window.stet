@@ -356,3 +356,20 @@ proof fn top_is_right<K: Key + Copy, threaded>(window: Window<K, threaded>, top:
   ranked_keys_are_right(window, top.size)
   counts_carry_over(window)
 }
+
+// A move's changes don't depend on the ids that come after it.
+proof fn arrivals_stay(ids: [Id], longer: [Id], start: Int, from: Int, to: Int) {
+  require ids.is_prefix_of(longer) and to <= ids.size
+  decreases to - from
+  claim arrivals(longer, start, from, to) == arrivals(ids, start, from, to)
+
+  if from < to { arrivals_stay(ids, longer, start, from, to - 1) }
+}
+
+proof fn exits_stay(ids: [Id], longer: [Id], from: Int, to: Int, end: Int) {
+  require ids.is_prefix_of(longer) and end <= ids.size
+  decreases to - from
+  claim exits(longer, from, to, end) == exits(ids, from, to, end)
+
+  if from < to { exits_stay(ids, longer, from, to - 1, end) }
+}
