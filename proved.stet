@@ -3,13 +3,14 @@
 // A Window's claims are about the keys that it holds. These laws go from the caller's list to the
 // list that comes back, to show that those are the right keys and the right answers.
 
+import ./src/feeds { ItemFeed }
 import ./src/spans { Span, is_first_fault, is_span_of, periods_are_in_order, times_are_in_order }
 import ./src/window {
   Window, are_seen, changes_balance, fresh_count, is_difference, is_in_arrival_order,
   is_in_exit_order, is_in_rank_order, ranks_before,
 }
 import ./threaded
-import ./variety { Counted, Period, Problem }
+import ./variety { Counted, FeedProblem, Period, Problem }
 
 pub data Visit { visitor: Int, at: Moment }
 
@@ -125,6 +126,62 @@ pub fn count_calls_by_time(
   }
 }
 
+// However the visits are cut into batches, a feed's answers meet the same law as one call's.
+pub fn feed_by_items(
+  module: Module,
+  visits: [Visit],
+  batch_sizes: [Size],
+  question: Question,
+  size: Int,
+  step: Int,
+) -> List<Answers> fails Problem | FeedProblem {
+  claim fails == (size <= 0 or step <= 0)
+  claim if succeeds and batch_sizes.sum() == visits.size {
+    are_item_answers(result, question, visits, size, step)
+  }
+
+  match module {
+    :variety => add_batches(variety.ItemFeed<Int>.new(size, step), visits, batch_sizes, question)
+    :threaded => add_batches(threaded.ItemFeed<Int>.new(size, step), visits, batch_sizes, question)
+  }
+}
+
+fn add_batches<threads>(
+  take feed: ItemFeed<Int, threads>,
+  visits: [Visit],
+  batch_sizes: [Size],
+  question: Question,
+) -> List<Answers> fails FeedProblem {
+  spec size = old feed.size
+  spec step = old feed.step
+  proved require feed.reported == 0 and feed.accepted().keys.size == 0 and not feed.has_stopped()
+  claim succeeds
+  claim if succeeds and batch_sizes.sum() == visits.size {
+    are_item_answers(result, question, visits, size, step)
+  }
+
+  var all = List<Answers>(), done = 0
+  for at, batch_size in batch_sizes {
+    invariant done == min(batch_sizes[..at].sum(), visits.size) and 0 <= done
+    invariant feed.size == size and feed.step == step and not feed.has_stopped()
+    invariant feed.reported == all.size
+      and feed.accepted().keys == visits.map(visit => visit.visitor)[..done]
+    invariant every n, answers in all { is_item_answer(answers, n, question, visits, size, step) }
+
+    batch = visits[done..].first_items(batch_size)
+    more = feed.add(batch, visitor_of, window => ask(window, question))
+    done += batch.size
+    prove feed.accepted().keys == visits.map(visit => visit.visitor)[..done]
+    prove every n, answers in more {
+      is_item_answer(answers, all.size + n, question, visits, size, step)
+    }
+
+    all.append(more)
+  }
+
+  all
+}
+
 fn visitor_of(visit: Visit) -> Int { visit.visitor }
 fn time_of(visit: Visit) -> Moment { visit.at }
 
@@ -201,16 +258,26 @@ spec fn are_item_answers(
   size: Int,
   step: Int,
 ) -> Bool {
-  all.size * step + size > visits.size and every n, answers in all {
-    answers.start == n * step
-      and answers.end == n * step + size <= visits.size
-      and are_right(
-        answers,
-        question,
-        nth_run(visits, size, step, n),
-        nth_run(visits, size, step, n - 1),
-      )
-  }
+  all.size * step + size > visits.size
+    and every n, answers in all { is_item_answer(answers, n, question, visits, size, step) }
+}
+
+spec fn is_item_answer(
+  answers: Answers,
+  n: Int,
+  question: Question,
+  visits: [Visit],
+  size: Int,
+  step: Int,
+) -> Bool {
+  answers.start == n * step
+    and answers.end == n * step + size <= visits.size
+    and are_right(
+      answers,
+      question,
+      nth_run(visits, size, step, n),
+      nth_run(visits, size, step, n - 1),
+    )
 }
 
 // The visitors in the nth window of items. There are none in the window before the first.

@@ -8,3 +8,10 @@ test "a visitor is followed as they come, stay, leave and come back" {
   expect all.map(answers => answers.newcomers.has(1)) == [true, false, false, false, true]
   expect all.map(answers => answers.departures.has(1)) == [false, false, false, true, false]
 }
+
+test "a feed follows a visitor too" {
+  visits = [2, 1, 1, 2, 2, 1].map(visitor => Visit { visitor, at: Moment.epoch() })
+  question = Question { visitor: 1, times: 2, limit: 1 }
+  all = feed_by_items(each(Module.all), visits, [1, 0, 3, 2], question, size: 2, step: 1)
+  expect all.map(answers => answers.count_of) == [1, 2, 1, 0, 1]
+}

@@ -47,6 +47,10 @@ pub type ItemFeed<K: Key + Copy + Owned, threaded> {
 // `step` items further on.
 pub fn ItemFeed.new(size: Int, step: Int) -> ItemFeed<K, threaded> fails Problem {
   claim fails == (size <= 0 or step <= 0)
+  claim if fails problem {
+    problem == if size <= 0 { :size_not_positive } else { :step_not_positive }
+  }
+
   claim if succeeds {
     result.size == size
       and result.step == step
