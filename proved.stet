@@ -3,7 +3,10 @@
 // A Window's claims are about the keys that it holds. These laws go from the caller's list to the
 // list that comes back, to show that those are the right keys and the right answers.
 
-import ./src/feeds { ItemFeed }
+import ./src/feeds {
+  ItemFeed, TimeFeed, are_complete, earlier_times_are_first, is_reached, spans_are_final,
+}
+import ./src/schedule { Schedule, periods_move_forward }
 import ./src/spans { Span, is_first_fault, is_span_of, periods_are_in_order, times_are_in_order }
 import ./src/window {
   Window, are_seen, changes_balance, fresh_count, is_difference, is_in_arrival_order,
@@ -180,6 +183,143 @@ fn add_batches<threads>(
   }
 
   all
+}
+
+pub type Call = add(List<Visit>) | advance_to(Moment)
+
+// What a feed of time has been given, leaving out the calls that it refused, and all its answers.
+pub data Run {
+  accepted: List<Visit> = [],
+  reached: Moment? = none,
+  all: List<(Period, Answers)> = [],
+}
+
+// Whatever the calls are, a feed reports just the periods that they complete, and its answers meet
+// the same law as those of one call on all the visits that it accepted.
+pub fn feed_by_list(module: Module, periods: [Period], calls: [Call], question: Question) -> Run
+    fails Problem {
+  claim succeeds == periods_are_in_order(periods)
+  claim if fails problem { is_first_fault(problem, [], periods) }
+  claim if succeeds {
+    result.all.size <= periods.size
+      and (every n, period in periods {
+        (n < result.all.size) == is_reached(period.end, result.reached)
+      })
+      and are_period_answers(result.all, question, result.accepted, periods[..result.all.size])
+  }
+
+  match module {
+    :variety => make_calls(variety.TimeFeed<Int>.listed(periods), calls, question)
+    :threaded => make_calls(threaded.TimeFeed<Int>.listed(periods), calls, question)
+  }
+}
+
+// The same goes for periods without end.
+pub fn feed_without_end(
+  module: Module,
+  start: Moment,
+  size: Duration,
+  step: Duration,
+  calls: [Call],
+  question: Question,
+) -> Run fails Problem {
+  claim fails == (size <= 0s or step <= 0s)
+  claim if fails problem {
+    problem == if size <= 0s { :size_not_positive } else { :step_not_positive }
+  }
+
+  claim if succeeds {
+    every n, reported in result.all {
+      reported.0.start.micros() == start.micros() + n * step.micros()
+        and reported.0.end.micros() == reported.0.start.micros() + size.micros()
+        and is_reached(reported.0.end, result.reached)
+    }
+  }
+
+  claim if succeeds and result.reached is some(reached) {
+    start.micros() + result.all.size * step.micros() + size.micros() > reached.micros()
+  }
+
+  claim if succeeds {
+    are_period_answers(
+      result.all,
+      question,
+      result.accepted,
+      result.all.map(reported => reported.0),
+    )
+  }
+
+  match module {
+    :variety => make_calls(variety.TimeFeed<Int>.endless(start, size, step), calls, question)
+    :threaded => make_calls(threaded.TimeFeed<Int>.endless(start, size, step), calls, question)
+  }
+}
+
+fn make_calls<threads>(
+  take feed: TimeFeed<Int, threads>,
+  calls: [Call],
+  question: Question,
+) -> Run {
+  spec schedule = old feed.schedule
+  proved require feed.is_new()
+  claim every n, reported in result.all { schedule.nth(n) == reported.0 }
+  claim every n in 0..=max(result.all.size, 1 << 48) {
+    (n < result.all.size) == feeds.is_complete(schedule.nth(n), result.reached)
+  }
+
+  claim are_period_answers(
+    result.all,
+    question,
+    result.accepted,
+    result.all.map(reported => reported.0),
+  )
+
+  var run = Run {}
+  for call in calls {
+    invariant identical(feed.schedule, schedule) and is_run_of(run, feed, question)
+
+    make_call(edit feed, call, question, edit run) catch _ {}
+  }
+
+  proof periods_are_complete(schedule, run.all.size, run.reached)
+  proof answers_are_for_periods(run.all, question, run.accepted, schedule)
+  run
+}
+
+fn make_call<threads>(
+  edit feed: TimeFeed<Int, threads>,
+  call: Call,
+  question: Question,
+  edit run: Run,
+) fails FeedProblem {
+  proved require is_run_of(run, feed, question)
+  claim identical(feed.schedule, old feed.schedule) and is_run_of(run, feed, question)
+
+  match call {
+    :add(visits) => {
+      more =
+        feed.add(visits, visitor_of, time_of, (period, window) => (period, ask(window, question)))
+      proof answers_are_final(run.all, question, run.accepted, visits, feed.schedule)
+      run.accepted.extend(visits)
+      if visits.last() is some(last) { run.reached = last.at }
+      prove feed.times == run.accepted.map(visit => visit.at)
+      prove feed.accepted().keys == run.accepted.map(visit => visit.visitor)
+      prove every n, reported in more {
+        is_nth_answer(reported, run.all.size + n, question, run.accepted, feed.schedule)
+      }
+
+      run.all.append(more)
+    }
+    :advance_to(moment) => {
+      more = feed.advance_to(moment, (period, window) => (period, ask(window, question)))
+      run.reached = max(run.reached else moment, moment)
+      prove every n, reported in more {
+        is_nth_answer(reported, run.all.size + n, question, run.accepted, feed.schedule)
+      }
+
+      run.all.append(more)
+    }
+  }
 }
 
 fn visitor_of(visit: Visit) -> Int { visit.visitor }
@@ -374,4 +514,92 @@ proof fn span_has_period(visits: [Visit], period: Period, start: Int, end: Int) 
     last = visits.size - 1
     span_has_period(visits[..last], period, min(start, last), min(end, last))
   }
+}
+
+spec fn is_run_of<threads>(run: Run, feed: TimeFeed<Int, threads>, question: Question) -> Bool {
+  not feed.has_stopped()
+    and feed.reported == run.all.size
+    and feed.reached == run.reached
+    and feed.times == run.accepted.map(visit => visit.at)
+    and feed.accepted().keys == run.accepted.map(visit => visit.visitor)
+    and every n, reported in run.all {
+      is_nth_answer(reported, n, question, run.accepted, feed.schedule)
+    }
+}
+
+// Whether the answers are right for the span of the schedule's nth period.
+spec fn is_nth_answer(
+  reported: (Period, Answers),
+  n: Int,
+  question: Question,
+  visits: [Visit],
+  schedule: Schedule,
+) -> Bool {
+  (period, answers) = reported
+  span = feeds.nth_span(schedule, n, visits.map(visit => visit.at))
+  before = feeds.nth_span(schedule, n - 1, visits.map(visit => visit.at))
+  schedule.nth(n) == period
+    and answers.start == span.start
+    and answers.end == span.end
+    and span.start <= span.end <= visits.size
+    and before.start <= before.end <= visits.size
+    and are_right(answers, question, visitors_in(span, visits), visitors_in(before, visits))
+}
+
+// Visits that come after a period make no difference to its answers.
+proof fn answers_are_final(
+  all: [(Period, Answers)],
+  question: Question,
+  visits: [Visit],
+  later: [Visit],
+  schedule: Schedule,
+) {
+  require every n, reported in all { is_nth_answer(reported, n, question, visits, schedule) }
+  require all.size == 0
+    or every visit in later { feeds.is_complete(schedule.nth(all.size - 1), visit.at) }
+  claim every n, reported in all {
+    is_nth_answer(reported, n, question, visits + later, schedule)
+  }
+
+  spans_are_final(schedule, all.size, visits.map(visit => visit.at), later.map(visit => visit.at))
+  prove (visits + later).map(visit => visit.at)
+    == visits.map(visit => visit.at) + later.map(visit => visit.at)
+  prove every span: Span {
+    if span.end <= visits.size {
+      visitors_in(span, visits + later) == visitors_in(span, visits)
+    }
+  }
+}
+
+proof fn periods_are_complete(schedule: Schedule, count: Int, reached: Moment?) {
+  require are_complete(schedule, count, reached)
+  claim every n in 0..=max(count, 1 << 48) {
+    (n < count) == feeds.is_complete(schedule.nth(n), reached)
+  } by {
+    periods_move_forward(schedule, n)
+    periods_move_forward(schedule, count - 1)
+  }
+}
+
+proof fn answers_are_for_periods(
+  all: [(Period, Answers)],
+  question: Question,
+  visits: [Visit],
+  schedule: Schedule,
+) {
+  spec times = visits.map(visit => visit.at)
+  spec periods = all.map(reported => reported.0)
+
+  require times_are_in_order(times) and visits.size <= Size.largest()
+  require every n, reported in all { is_nth_answer(reported, n, question, visits, schedule) }
+
+  claim are_period_answers(all, question, visits, periods)
+
+  prove every n in -1..all.size { nth_span(all, n) == feeds.nth_span(schedule, n, times) }
+  prove every n, period in periods { is_span_of(nth_span(all, n), period, times) } by {
+    earlier_times_are_first(period.start, times)
+    earlier_times_are_first(period.end, times)
+  }
+
+  spans_are_periods(all, question, visits, periods)
 }

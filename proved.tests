@@ -15,3 +15,18 @@ test "a feed follows a visitor too" {
   all = feed_by_items(each(Module.all), visits, [1, 0, 3, 2], question, size: 2, step: 1)
   expect all.map(answers => answers.count_of) == [1, 2, 1, 0, 1]
 }
+
+test "so does a feed of time, which goes on after a refusal" {
+  (start, question) = (Moment.epoch(), Question { visitor: 1, times: 2, limit: 1 })
+  calls: List<Call> = [
+    :add([Visit { visitor: 1, at: start + 1s }]),
+    :add([Visit { visitor: 1, at: start }]),
+    :advance_to(start + 4s),
+  ]
+
+  periods = Period { start, end: start + 9s }.windows(size: 2s, step: 1s)
+  module = each(Module.all)
+  run = feed_by_list(module, periods, calls, question)
+  expect run.accepted.size == 1 and run.all.map(((_, answers)) => answers.count_of) == [1, 1, 0]
+  expect feed_without_end(module, start, size: 2s, step: 1s, calls, question) == run
+}
