@@ -286,6 +286,7 @@ fn make_calls<threads>(
   run
 }
 
+// A call is refused just when it has a problem, and then the feed is just as it was.
 fn make_call<threads>(
   edit feed: TimeFeed<Int, threads>,
   call: Call,
@@ -294,6 +295,18 @@ fn make_call<threads>(
 ) fails FeedProblem {
   proved require is_run_of(run, feed, question)
   claim identical(feed.schedule, old feed.schedule) and is_run_of(run, feed, question)
+  claim succeeds == (is_in_order(call, old run) and not is_too_far(call, old run, feed.schedule))
+  claim if fails { identical(feed, old feed) }
+  claim if fails problem {
+    match problem {
+      :item_too_early(at) => call is :add(visits)
+        and at < visits.size
+        and are_in_order(visits[..at], old run)
+        and not are_in_order(visits[..=at], old run)
+      :too_many_periods => is_in_order(call, old run)
+      :report_failed => false
+    }
+  }
 
   match call {
     :add(visits) => {
@@ -514,6 +527,28 @@ proof fn span_has_period(visits: [Visit], period: Period, start: Int, end: Int) 
     last = visits.size - 1
     span_has_period(visits[..last], period, min(start, last), min(end, last))
   }
+}
+
+spec fn is_in_order(call: Call, run: Run) -> Bool {
+  if call is :add(visits) { are_in_order(visits, run) } else { true }
+}
+
+// Whether no visit is earlier than one before it, or than the moment that the run has reached.
+spec fn are_in_order(visits: [Visit], run: Run) -> Bool {
+  every at, visit in visits {
+    (run.reached else visit.at) <= visit.at
+      and every earlier in 0..at { visits[earlier].at <= visit.at }
+  }
+}
+
+// Whether the call would complete more than ten million periods without end.
+spec fn is_too_far(call: Call, run: Run, schedule: Schedule) -> Bool {
+  reached: Moment? = match call {
+    :add(visits) => visits.last()?.at
+    :advance_to(moment) => moment
+  }
+
+  not schedule.has_list() and feeds.is_complete(schedule.nth(run.all.size + 10_000_000), reached)
 }
 
 spec fn is_run_of<threads>(run: Run, feed: TimeFeed<Int, threads>, question: Question) -> Bool {
