@@ -47,12 +47,30 @@ fn report_on<K: Key + Copy>(keys: [K], size: Int) {
   })
 }
 
+// A feed's keys have to own their data.
+fn follow<K: Key + Copy + Owned>(keys: [K], size: Int) {
+  claim fails == (size <= 0)
+
+  var by_items = variety.ItemFeed<K>.new(size, step: 1)
+  _ = by_items.add(keys, key => key, window => window.leaders().size)
+
+  start = Moment.epoch()
+  var by_time = threaded.TimeFeed<K>.listed([variety.Period { start, end: start + 1s }])
+  _ = by_time.add(keys, key => key, _ => start, (_, window) => window.leaders().size)
+  _ = by_time.advance_to(start + 1s, (_, window) => window.departures().size)
+}
+
 fn main() {
   report_on<Address>([], size: 2)
   report_on<Digest>([], size: 2)
   report_on<Tree>([], size: 2)
   report_on<Mixed>([], size: 2)
   report_on<Str>([], size: 2)
+  follow<Address>([], size: 2)
+  follow<Digest>([], size: 2)
+  follow<Tree>([], size: 2)
+  follow<Mixed>([], size: 2)
+  follow<Text>([], size: 2)
 }
 END
 
