@@ -155,9 +155,11 @@ fn add_batches<threads>(
   batch_sizes: [Size],
   question: Question,
 ) -> List<Answers> fails FeedProblem {
-  spec size = old feed.size
-  spec step = old feed.step
-  proved require feed.reported == 0 and feed.accepted().keys.size == 0 and not feed.has_stopped()
+  spec size = (old feed).state().size
+  spec step = (old feed).state().step
+  proved require feed.state().reported == 0
+    and feed.accepted().keys.size == 0
+    and not feed.has_stopped()
   claim succeeds
   claim if succeeds and batch_sizes.sum() == visits.size {
     are_item_answers(result, question, visits, size, step)
@@ -166,8 +168,8 @@ fn add_batches<threads>(
   var all = List<Answers>(), done = 0
   for at, batch_size in batch_sizes {
     invariant done == min(batch_sizes[..at].sum(), visits.size) and 0 <= done
-    invariant feed.size == size and feed.step == step and not feed.has_stopped()
-    invariant feed.reported == all.size
+    invariant feed.state().size == size and feed.state().step == step and not feed.has_stopped()
+    invariant feed.state().reported == all.size
       and feed.accepted().keys == visits.map(visit => visit.visitor)[..done]
     invariant every n, answers in all { is_item_answer(answers, n, question, visits, size, step) }
 
@@ -260,7 +262,7 @@ fn make_calls<threads>(
   calls: [Call],
   question: Question,
 ) -> Run {
-  spec schedule = old feed.schedule
+  spec schedule = (old feed).state().schedule
   proved require feed.is_new()
   claim every n, reported in result.all { schedule.nth(n) == reported.0 }
   claim every n in 0..=max(result.all.size, 1 << 48) {
@@ -276,7 +278,7 @@ fn make_calls<threads>(
 
   var run = Run {}
   for call in calls {
-    invariant identical(feed.schedule, schedule) and is_run_of(run, feed, question)
+    invariant identical(feed.state().schedule, schedule) and is_run_of(run, feed, question)
 
     make_call(edit feed, call, question, edit run) catch _ {}
   }
@@ -294,8 +296,10 @@ fn make_call<threads>(
   edit run: Run,
 ) fails FeedProblem {
   proved require is_run_of(run, feed, question)
-  claim identical(feed.schedule, old feed.schedule) and is_run_of(run, feed, question)
-  claim succeeds == (is_in_order(call, old run) and not is_too_far(call, old run, feed.schedule))
+  claim identical(feed.state().schedule, (old feed).state().schedule)
+    and is_run_of(run, feed, question)
+  claim succeeds
+    == (is_in_order(call, old run) and not is_too_far(call, old run, feed.state().schedule))
   claim if fails { identical(feed, old feed) }
   claim if fails problem {
     match problem {
@@ -312,13 +316,13 @@ fn make_call<threads>(
     :add(visits) => {
       more =
         feed.add(visits, visitor_of, time_of, (period, window) => (period, ask(window, question)))
-      proof answers_are_final(run.all, question, run.accepted, visits, feed.schedule)
+      proof answers_are_final(run.all, question, run.accepted, visits, feed.state().schedule)
       run.accepted.extend(visits)
       if visits.last() is some(last) { run.reached = last.at }
-      prove feed.times == run.accepted.map(visit => visit.at)
+      prove feed.state().times == run.accepted.map(visit => visit.at)
       prove feed.accepted().keys == run.accepted.map(visit => visit.visitor)
       prove every n, reported in more {
-        is_nth_answer(reported, run.all.size + n, question, run.accepted, feed.schedule)
+        is_nth_answer(reported, run.all.size + n, question, run.accepted, feed.state().schedule)
       }
 
       run.all.append(more)
@@ -327,7 +331,7 @@ fn make_call<threads>(
       more = feed.advance_to(moment, (period, window) => (period, ask(window, question)))
       run.reached = max(run.reached else moment, moment)
       prove every n, reported in more {
-        is_nth_answer(reported, run.all.size + n, question, run.accepted, feed.schedule)
+        is_nth_answer(reported, run.all.size + n, question, run.accepted, feed.state().schedule)
       }
 
       run.all.append(more)
@@ -553,12 +557,12 @@ spec fn is_too_far(call: Call, run: Run, schedule: Schedule) -> Bool {
 
 spec fn is_run_of<threads>(run: Run, feed: TimeFeed<Int, threads>, question: Question) -> Bool {
   not feed.has_stopped()
-    and feed.reported == run.all.size
-    and feed.reached == run.reached
-    and feed.times == run.accepted.map(visit => visit.at)
+    and feed.state().reported == run.all.size
+    and feed.state().reached == run.reached
+    and feed.state().times == run.accepted.map(visit => visit.at)
     and feed.accepted().keys == run.accepted.map(visit => visit.visitor)
     and every n, reported in run.all {
-      is_nth_answer(reported, n, question, run.accepted, feed.schedule)
+      is_nth_answer(reported, n, question, run.accepted, feed.state().schedule)
     }
 }
 

@@ -10,6 +10,10 @@ import ./variety
 import ./src/schedule
 import ./src/stream
 
+pub type TimeState = feeds.TimeState
+
+pub type ItemState = feeds.ItemState
+
 pub type Accepted<K> = stream.Accepted<K>
 
 pub type Schedule = schedule.Schedule

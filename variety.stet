@@ -9,6 +9,10 @@ import ./src/window as windows
 import ./src/schedule
 import ./src/stream
 
+pub type TimeState = feeds.TimeState
+
+pub type ItemState = feeds.ItemState
+
 pub type Accepted<K> = stream.Accepted<K>
 
 pub type Schedule = schedule.Schedule

@@ -27,9 +27,11 @@ FeedProblem is Shown {
 
 // A feed whose windows are measured in items.
 pub type ItemFeed<K: Key + Copy + Owned, threaded> {
-  pub readonly size: Int,
-  pub readonly step: Int,
-  pub readonly reported: ProofOnly<Int> = proof_only(0),
+  size: Int,
+  step: Int,
+
+  // How many windows have been reported.
+  reported: ProofOnly<Int> = proof_only(0),
 
   // How many more items it takes to complete the next window.
   missing: Int,
@@ -129,16 +131,16 @@ pub fn ItemFeed.add<K, threaded, T, R: Owned, E>(
 
 // A feed whose windows are periods of time.
 pub type TimeFeed<K: Key + Copy + Owned, threaded> {
-  pub readonly schedule: Schedule,
+  schedule: Schedule,
 
   // How many periods have been reported, which is also the number of the next.
-  pub readonly reported: Int = 0,
+  reported: Int = 0,
 
   // The latest moment that an item or the clock has reached.
-  pub readonly reached: Moment? = none,
+  reached: Moment? = none,
 
   // The time of each item that has been accepted.
-  pub readonly times: ProofOnly<List<Moment>> = proof_only([]),
+  times: ProofOnly<List<Moment>> = proof_only([]),
 
   // The times of the items that are in the next period so far. They're always the newest items.
   times_in_next: Deque<Moment> = Deque(),
@@ -450,6 +452,18 @@ inline fn has_begun(period: Period?, moment: Moment) -> Bool {
 pub spec fn ItemFeed.accepted(self) -> Accepted<K> { @stream.accepted }
 pub spec fn TimeFeed.accepted(self) -> Accepted<K> { @stream.accepted }
 
+// A feed's private fields, for the laws in proved.stet.
+pub spec data ItemState { size: Int, step: Int, reported: Int }
+pub spec data TimeState { schedule: Schedule, reported: Int, reached: Moment?, times: List<Moment> }
+
+pub spec fn ItemFeed.state(self) -> ItemState {
+  ItemState { size: @size, step: @step, reported: @reported }
+}
+
+pub spec fn TimeFeed.state(self) -> TimeState {
+  TimeState { schedule: @schedule, reported: @reported, reached: @reached, times: @times }
+}
+
 pub spec fn ItemFeed.has_stopped(self) -> Bool { @stream.has_report_failed }
 pub spec fn TimeFeed.has_stopped(self) -> Bool { @stream.has_report_failed }
 
@@ -508,7 +522,8 @@ pub spec fn nth_run(size: Int, step: Int, n: Int) -> Span {
   Span { start: n * step, end: n * step + size }
 }
 
-// The items in the nth period, which start after all the earlier items. The same goes for it.
+// Where the nth period's items are, among items with these times. The one before the first is
+// empty.
 pub spec fn nth_span(schedule: Schedule, n: Int, times: [Moment]) -> Span {
   opaque
 

@@ -13,14 +13,15 @@ type Periods = listed(List<Period>) | endless(Endless)
 // Periods of one length. The first begins at `start`, and each later one `step` further on.
 type Endless { start: Moment, size: Duration, step: Duration } where size > 0s and step > 0s
 
-pub fn Schedule.listed(take periods: List<Period>) -> Schedule fails Problem {
+internal fn Schedule.listed(take periods: List<Period>) -> Schedule fails Problem {
   claim if succeeds { result.is_listed(old periods) }
 
   check_periods(periods)
   Schedule { periods: :listed(periods) }
 }
 
-pub fn Schedule.endless(start: Moment, size: Duration, step: Duration) -> Schedule fails Problem {
+internal fn Schedule.endless(start: Moment, size: Duration, step: Duration) -> Schedule
+    fails Problem {
   claim if succeeds { result.is_endless(start, size, step) }
 
   if size <= 0s { fail :size_not_positive }
@@ -29,7 +30,7 @@ pub fn Schedule.endless(start: Moment, size: Duration, step: Duration) -> Schedu
 }
 
 // Returns none if there's no period with this number.
-pub inline fn Schedule.get(self, n: Int) -> Period? {
+internal inline fn Schedule.get(self, n: Int) -> Period? {
   claim result == @nth(n)
 
   match @periods {
@@ -42,7 +43,7 @@ pub inline fn Schedule.get(self, n: Int) -> Period? {
 }
 
 // Returns how many periods end by `moment`, or none if they're listed.
-pub fn Schedule.endless_count_by(self, moment: Moment) -> Int? {
+internal fn Schedule.endless_count_by(self, moment: Moment) -> Int? {
   claim (result is none) == @has_list()
   claim if result is some(count) {
     0 <= count <= 1 << 60 and every n in 0..1 << 62 {
