@@ -1,7 +1,7 @@
 # variety
 Gives the distinct count, most common keys, newcomers and departures for every sliding window of a list.
 
-Daily counts of visitors can't be added up to give the number of different visitors in thirty days, and counting every window afresh is slow. This package slides across the list once, and updates its tallies as items enter and leave.
+Daily counts of visitors can't be added up to give the number of different visitors in thirty days, and counting every window afresh is slow. This package slides across the list once, and updates its tallies as items enter and leave. A feed does the same for a log that's still growing.
 
 Add it to a Stet project with `stet add PATH/TO/THIS/FOLDER stats/variety`.
 
@@ -42,7 +42,51 @@ A `Period { start, end }` includes its start and not its end. Every period is re
 
 `windows` makes the whole periods of one length that fit in a longer one. You can also list your own, such as calendar months, local days, or the five minutes before each item. They may overlap or leave gaps, so long as none starts or ends earlier than the one before it.
 
+**`windows` has no limit, so you have to bound it.** A step of `1us` over a year ends the program for lack of memory. If the step or the period comes from your own users, check `(period.end - period.start) / step` first.
+
 demo/main.stet is a complete program.
+
+## A log that's still growing
+Open a feed, and give it items in batches of any size, even one or none. Each call returns your answers for the windows that it completed, in order.
+
+```stet
+import stats/variety
+
+data Visit { visitor: Text, at: Moment }
+
+fn describe(_period: variety.Period, window: variety.Window<Text>) -> Text {
+  "{window.distinct_count()} here, new: {window.newcomers().join(" ")}"
+}
+
+test "the last ten minutes, every five" {
+  opened = Moment.epoch()
+  var feed = variety.TimeFeed<Text>.endless(opened, size: 10m, step: 5m)
+
+  early = [Visit { visitor: "ann", at: opened + 1m }, Visit { visitor: "bob", at: opened + 6m }]
+  expect feed.add(early, visit => visit.visitor, visit => visit.at, describe) == []
+
+  late = [Visit { visitor: "cy", at: opened + 12m }]
+  expect feed.add(late, visit => visit.visitor, visit => visit.at, describe)
+    == ["2 here, new: ann bob"]
+
+  // The site goes quiet, so a timer tells the feed how late it is.
+  expect feed.advance_to(opened + 20m, describe) == ["2 here, new: cy", "1 here, new: "]
+}
+```
+
+| To follow | Open | Then call |
+|-|-|-|
+| Windows of items | `ItemFeed<K>.new(size, step)` | `add(items, key, report)` |
+| Periods that you list | `TimeFeed<K>.listed(periods)` | `add(items, key, time, report)` and `advance_to(moment, report)` |
+| Periods of one length, without end | `TimeFeed<K>.endless(start, size, step)` | The same |
+
+K is the type of your keys, which have to own their data, so use Text and not Str. Pass the same `key` and `time` to each call. You may drop a batch once its call returns.
+
+The windows are the ones that `by_items` or `by_time` would give for all the items that the feed has accepted. So `start` and `end` count from the first of those, and the newcomers and departures are against the last window reported, even by an earlier call.
+
+**When a window is complete.** A window of items is complete when its last item arrives. A period is complete once an item arrives at or after its end, or `advance_to` says that the clock has reached its end. Nothing else completes one. A moment that the clock or an item has already reached does nothing. Items that are earlier than the clock are refused, so if yours can be delayed, keep the clock that far behind.
+
+**Cost.** Sliding takes constant time for each item on average, even in batches of one. That was about 0.1 µs with Int keys and a window of 100,000. Beyond any listed periods, a feed's memory is in proportion to its largest window and its largest batch. To keep it so, a feed counts its window afresh whenever more items have left than it holds, so an occasional call takes time in proportion to the window.
 
 ## What a window tells you
 | Call | What it gives | Its cost |
@@ -63,7 +107,7 @@ demo/main.stet is a complete program.
 
 All of the first window's keys are newcomers. The slide takes constant time for each item, however large the window is. But `most_common` can be slow where the step is small and a large tie is late in the window, since each window sorts that tie again. With 50,000 keys in it, that takes about 0.1 ms a window.
 
-**Memory.** A call uses 4 bytes for each item that's in some window, a table with a copy of each different key among those, and tables in proportion to the largest window and to the number of windows. It also holds the keys of up to 16,384 items at once, or 65,536 with `threaded`, even if they're all the same. So if your keys are long, have `key` return a borrow, as in `page => page.text[..]`.
+**Memory.** A call of `by_items` or `by_time` uses 4 bytes for each item that's in some window, a table with a copy of each different key among those, and tables in proportion to the largest window and to the number of windows. It also holds the keys of up to 16,384 items at once, or 65,536 with `threaded`, even if they're all the same. So if your keys are long, have `key` return a borrow, as in `page => page.text[..]`.
 
 ## Long lists
 `variety` counts long moves and sorts long answers on several cores, but keeps your keys on your own thread. To have it look them up and copy them on all cores too, change the import:
@@ -72,7 +116,7 @@ All of the first window's keys are newcomers. The slide takes constant time for 
 import stats/variety/threaded as variety
 ```
 
-It has the same names and gives the same answers, and your own functions still run on your thread, in order. But its `Window` is a type of its own, and its keys can't hold a host's handle that has to stay on one thread.
+It has the same names and gives the same answers, and your own functions still run on your thread, in order. But its `Window` and its feeds are types of their own, and its keys can't hold a host's handle that has to stay on one thread. Its feeds copy long answers on all cores, but look keys up on your thread.
 
 bench/main.stet makes three reports on ten million visits. On a shared machine with four cores, they took about:
 
@@ -85,7 +129,7 @@ bench/main.stet makes three reports on ten million visits. On a shared machine w
 The log itself takes 710 MB, and the reports add 215 MB at their peak.
 
 ## Failures
-A call fails with a `variety.Problem`, before it has reported any window. A number is the position of the first item or period that's at fault.
+`by_items`, `by_time` and `windows` fail with a `variety.Problem`, before any window is reported. A number is the position of the first item or period that's at fault.
 
 | Problem | When |
 |-|-|
@@ -95,6 +139,14 @@ A call fails with a `variety.Problem`, before it has reported any window. A numb
 | `:period_reversed(n)` | A period ends before it starts. From `windows`, n is 0 |
 
 If your own report function fails, the slide stops and passes that failure on.
+
+Opening a feed fails in the same ways. A call on a feed fails with a `variety.FeedProblem`. It has then reported nothing and changed nothing, so after either of the first two you can mend the call and go on.
+
+| FeedProblem | When |
+|-|-|
+| `:item_too_early(n)` | An item is earlier than the one before it, in this batch or an earlier one, or than the clock. n is the first such item's position in this batch |
+| `:too_many_periods` | The call is in order, but would complete more than ten million periods without end |
+| `:report_failed` | Your report failed in an earlier call, which passed that failure on. The feed refuses every call after that |
 
 ## What's proved, and what's tested
 These are proved for `variety` and `threaded`, for lists of any length, from the list that you pass to the list that comes back. proved.stet states them.
@@ -107,6 +159,12 @@ These are proved for `variety` and `threaded`, for lists of any length, from the
 
 It's also proved that `Period.windows` makes just the whole periods, and refuses exactly when its input has one of the problems above, naming one that it has.
 
+These are proved of the feeds of both modules, for any number of calls.
+- However the items are cut into batches and the clock is moved, you get one answer for each complete window, in order, and none for any other. The answers meet the first four laws above, for all the items that were accepted.
+- Opening a feed is refused exactly when its size, step or periods have a problem. Until a report fails, a call is refused exactly when it has one of the first two problems of a feed, and the first item that's too early is named.
+- A refused call leaves the feed just as it was.
+- Until a report fails, a feed keeps at most twice as many items between calls as its last window held, plus 64, plus those that its next window has so far. It keeps no more keys than items.
+
 **Where the proofs stop.**
 - They cover calls that return. It isn't proved that a call ends or never panics. Indexes, sums and the room in a tally's queue are checked at run time.
 - The laws use Int keys, and a report that asks the window everything. The slide and the window's calls are also proved for Text keys. Other types of key run the same code, but the laws aren't proved for them.
@@ -118,8 +176,11 @@ Your own `stet prove` or release only proves the package again if a claim of you
 **These are only tested:**
 - That `key` is called once for each item, that `key` and `time` are called in order, and that a report's failure stops the slide.
 - The answers when your functions have side effects.
+- That a feed asks each accepted item once for its key and its time, that a refused call never runs your report, and that a report's failure is passed on and stops the feed.
+- That a feed gives an empty window the same `start` and `end` as `by_time` does.
+- A feed's speed, and the memory that its tables really take. test/large_feeds.stet gives feeds ten million different keys, with a limit of 1 MB.
 - The wording of the messages.
 - That `variety` accepts a host's handle as a key.
 - That another project can be released with the package (test/release.sh), and can prove a claim about a call for keys of many types (slow/claims.sh, which the gate doesn't run).
 
-The tests also compare every answer with a fresh count on generated lists. test/large.stet does so for windows of items and of time that are long enough to use several cores, and slides over a million items. The costs in the table aren't proved.
+The tests also compare every answer with a fresh count on generated lists, and a feed's with those of one call. test/large.stet does so for windows of items and of time that are long enough to use several cores, and slides over a million items. The costs in the table aren't proved.

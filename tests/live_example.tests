@@ -1,0 +1,24 @@
+// README.md's example of a feed.
+
+import variety
+
+data Visit { visitor: Text, at: Moment }
+
+fn describe(_period: variety.Period, window: variety.Window<Text>) -> Text {
+  "{window.distinct_count()} here, new: {window.newcomers().join(" ")}"
+}
+
+test "the last ten minutes, every five" {
+  opened = Moment.epoch()
+  var feed = variety.TimeFeed<Text>.endless(opened, size: 10m, step: 5m)
+
+  early = [Visit { visitor: "ann", at: opened + 1m }, Visit { visitor: "bob", at: opened + 6m }]
+  expect feed.add(early, visit => visit.visitor, visit => visit.at, describe) == []
+
+  late = [Visit { visitor: "cy", at: opened + 12m }]
+  expect feed.add(late, visit => visit.visitor, visit => visit.at, describe)
+    == ["2 here, new: ann bob"]
+
+  // The site goes quiet, so a timer tells the feed how late it is.
+  expect feed.advance_to(opened + 20m, describe) == ["2 here, new: cy", "1 here, new: "]
+}
