@@ -6,7 +6,7 @@
 import ./src/feeds {
   ItemFeed, TimeFeed, are_complete, earlier_times_are_first, is_reached, spans_are_final,
 }
-import ./src/schedule { Schedule, periods_move_forward }
+import ./src/schedule { Schedule }
 import ./src/spans { Span, is_first_fault, is_span_of, periods_are_in_order, times_are_in_order }
 import ./src/window {
   Window, are_seen, changes_balance, fresh_count, is_difference, is_in_arrival_order,
@@ -601,8 +601,6 @@ proof fn answers_are_final(
   }
 
   spans_are_final(schedule, all.size, visits.map(visit => visit.at), later.map(visit => visit.at))
-  prove (visits + later).map(visit => visit.at)
-    == visits.map(visit => visit.at) + later.map(visit => visit.at)
   prove every span: Span {
     if span.end <= visits.size {
       visitors_in(span, visits + later) == visitors_in(span, visits)
@@ -614,9 +612,6 @@ proof fn periods_are_complete(schedule: Schedule, count: Int, reached: Moment?) 
   require are_complete(schedule, count, reached)
   claim every n in 0..=max(count, 1 << 48) {
     (n < count) == feeds.is_complete(schedule.nth(n), reached)
-  } by {
-    periods_move_forward(schedule, n)
-    periods_move_forward(schedule, count - 1)
   }
 }
 
@@ -634,7 +629,6 @@ proof fn answers_are_for_periods(
 
   claim are_period_answers(all, question, visits, periods)
 
-  prove every n in -1..all.size { nth_span(all, n) == feeds.nth_span(schedule, n, times) }
   prove every n, period in periods { is_span_of(nth_span(all, n), period, times) } by {
     earlier_times_are_first(period.start, times)
     earlier_times_are_first(period.end, times)

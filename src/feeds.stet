@@ -299,9 +299,6 @@ fn check_order(times: [Moment], reached: Moment?) fails FeedProblem {
 
   var latest = reached
   for at, moment in times {
-    invariant can_follow(times[..at], reached)
-    invariant latest == if at == 0 { reached } else { times[at - 1] }
-
     if latest is some(before) and moment < before { fail :item_too_early(at) }
     latest = moment
   }
@@ -409,15 +406,7 @@ inline fn answer_for<K: Key + Copy, R: Owned, E, threaded>(
 inline fn drop_earlier(edit times: Deque<Moment>, period: Period?) {
   claim is_rest_of(times.items(), (old times).items(), period)
 
-  while times.first() is some(oldest) and not has_begun(period, oldest) {
-    invariant times.size <= old times.size
-    invariant times.items() == (old times).items()[old times.size - times.size..]
-    invariant every at in 0..old times.size - times.size {
-      not has_begun(period, (old times).items()[at])
-    }
-
-    times.pop_front()
-  }
+  while times.first() is some(oldest) and not has_begun(period, oldest) { times.pop_front() }
 }
 
 inline fn TimeFeed.accept(edit self, take key: K, moment: Moment) {

@@ -1,6 +1,6 @@
 // The periods that a feed reports, numbered from 0.
 
-import ./spans { Period, Problem, all_periods_are_in_order, check_periods, periods_are_in_order }
+import ./spans { Period, Problem, check_periods, periods_are_in_order }
 
 // Arithmetic on a Moment stops here, so a period that would end later doesn't exist.
 const end_of_time: Moment = Moment.epoch() + (1 << 59) * 1us
@@ -96,6 +96,4 @@ pub proof fn periods_move_forward(schedule: Schedule, n: Int) {
         and before.end <= period.end
     }
   }
-
-  if schedule.periods is :listed(periods) { all_periods_are_in_order(periods) }
 }

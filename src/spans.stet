@@ -356,7 +356,7 @@ spec fn are_found_in_order(spans: [Span], starts: Int, ends: Int, at: Int, size:
   }
 }
 
-pub proof fn all_periods_are_in_order(periods: [Period]) {
+proof fn all_periods_are_in_order(periods: [Period]) {
   claim if periods_are_in_order(periods) {
     every later in 0..periods.size {
       every at in 0..later {

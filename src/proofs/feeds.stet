@@ -73,13 +73,7 @@ proof fn next_is_newest(
   claim last == nth_span(schedule, n - 1, times) and last.start <= times.size - kept.size
   claim waiting == min(kept.size, times.size - last.end)
 
-  periods_move_forward(schedule, n)
-  if schedule.nth(n) is some(period) {
-    earlier_times_are_first(period.start, times)
-    earlier_times_are_first(period.end, times)
-  }
-
-  if schedule.nth(n - 1) is some(before) { earlier_times_are_first(before.start, times) }
+  if schedule.nth(n) is some(period) { earlier_times_are_first(period.start, times) }
 }
 
 proof fn ready_after_report(
@@ -94,6 +88,7 @@ proof fn ready_after_report(
     and nth_span(schedule, n - 1, times).end == times.size
   claim is_ready_for(n, schedule, times, rest, nth_span(schedule, n - 1, times), 0)
 
+  // A time that was too early for the last period is too early for this one.
   periods_move_forward(schedule, n)
 }
 
@@ -115,5 +110,6 @@ proof fn ready_after_item(
     is_ready_for(n, schedule, times + [moment], kept, last, waiting)
   }
 
+  // The item comes after the last period, so that keeps its span.
   spans_are_final(schedule, n, times, [moment])
 }

@@ -81,8 +81,6 @@ proof fn leaving_share(tally: Tally, share: Share, at: Int, end: Int) {
 proof fn appending_keeps_share(queue: Queue, share: Share, start: Int, end: Int, id: Id) {
   require is_share(queue, share, start, end)
   claim is_share(queue, Share { ..share, ids: share.ids + [id] }, start, end)
-
-  prove (share.ids + [id])[start..end] == share.ids[start..end]
 }
 
 // Whether `found` has the offsets from `from` of just the share's arrivals in ids[from..to].
