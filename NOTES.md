@@ -1,7 +1,7 @@
 # Notes
 
 ## Open questions
-- **Should a feed refuse an item that's far ahead, but completes few periods?** The limit counts periods, so with a step of a day, 2207 typed for 2027 is accepted. It completes 180 years of empty periods, and every true item after it is refused as too early. Refusing it would need a limit on how far time may jump.
+None.
 
 ## Rules that always hold
 1. Every count equals a fresh count of that window alone.
@@ -9,10 +9,12 @@
 3. The previous distinct count, plus newcomers, minus departures, equals the new one.
 4. Every tied leader is reported, and where a tie has to be cut or put in order, the key that comes first in the window wins. Hash order never shows.
 5. A window holds exactly the items that I asked for, and no window is skipped, even an empty one.
-6. Input that's out of order is refused before any window is reported, and is never miscounted. For a feed, that's the whole batch.
-7. However I cut my items into batches and move the clock, a feed reports each complete window once, with the answers that one call on all the accepted items gives.
+6. Input that's out of order, by more than any allowance that I named, is refused before any window is reported, and is never miscounted. For a feed, that's the whole batch.
+7. However I cut my items into batches and move the clock, a feed reports each complete window once, with the answers that one call on all the accepted items gives. For a feed of time, those are in order of time, and items that tie are in the order I gave them.
 8. A refused call leaves my feed just as it was.
-9. A feed doesn't grow with the number of items, or of different keys, that have gone by.
+9. A feed doesn't grow with the number of items, or of different keys, that have gone by. An item that's still within my allowance of the latest, and that the clock hasn't passed, hasn't gone by.
+10. An item that's within my allowance, and not earlier than the clock, is never refused as too early.
+11. A program that was written before allowances still builds, and keeps its answers and its speed.
 
 ## Other rules
 - Asking for the keys seen at least 0 times, or fewer, gives the window's own keys, as 1 does.
@@ -27,3 +29,7 @@
 - A feed whose report has failed says so even to a call that would have done nothing, or had a problem of its own.
 - Periods without end stop at the last Moment, about 18,000 years from now. One that would end later is never reported.
 - The limit of ten million periods is for each call, whether it gives items or moves the clock. Listed periods have none.
+- With an allowance, that limit of ten million is still on the periods that the call completes, and not on those that it leaves waiting for late items.
+- If a feed is opened with a negative allowance and its periods are at fault too, the refusal names the periods' problem.
+- A feed asks a late item for its key in the call that gives it, so `key` sees the items in the order they were given.
+- An allowance reaches no further back than the first Moment, about 18,000 years ago. So any item completes an empty period that ends there.
