@@ -27,6 +27,7 @@ pub type Problem = variety.Problem
 pub type ItemFeed<K: Key + Copy + Owned> = feeds.ItemFeed<K, 1>
 pub type TimeFeed<K: Key + Copy + Owned> = feeds.TimeFeed<K, 1>
 pub type FeedProblem = variety.FeedProblem
+pub type NegativeAllowance = variety.NegativeAllowance
 
 // See `variety.by_items`.
 pub fn by_items<T, K: Key + Copy, R: Owned, E>(

@@ -26,6 +26,7 @@ pub type Problem = spans.Problem
 pub type ItemFeed<K: Key + Copy + Owned> = feeds.ItemFeed<K, 0>
 pub type TimeFeed<K: Key + Copy + Owned> = feeds.TimeFeed<K, 0>
 pub type FeedProblem = feeds.FeedProblem
+pub type NegativeAllowance = feeds.NegativeAllowance
 
 // Returns what `report` makes of each window of `size` items. The first begins at the first item,
 // and each later one `step` items further on. Only whole windows are reported.

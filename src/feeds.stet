@@ -2,6 +2,7 @@
 
 part proofs/feeds
 
+import ./backlog { Backlog }
 import ./schedule { Schedule, periods_move_forward }
 import ./spans { Period, Problem, Span, times_are_in_order }
 import ./stream { Accepted, Stream, answer_of }
@@ -23,6 +24,14 @@ FeedProblem is Shown {
       :report_failed => "the feed has stopped, because an earlier report failed"
     }
   }
+}
+
+// Why an allowance was refused. It has a type of its own, and calls of its own that fail with it,
+// so that a caller who names no allowance has no new failure to handle.
+pub data NegativeAllowance {}
+
+NegativeAllowance is Shown {
+  fn text(self) -> Text { "a feed's allowance can't be negative" }
 }
 
 // A feed whose windows are measured in items.
@@ -133,16 +142,24 @@ pub fn ItemFeed.add<K, threaded, T, R: Owned, E>(
 pub type TimeFeed<K: Key + Copy + Owned, threaded> {
   schedule: Schedule,
 
+  // How much earlier than the latest item another may be.
+  allowance: Duration = 0s,
+
   // How many periods have been reported, which is also the number of the next.
   reported: Int = 0,
 
-  // The latest moment that an item or the clock has reached.
+  // The clock, or the allowance before the latest item if that's later. No item may be earlier than
+  // this, so the periods that end by then are complete.
   reached: Moment? = none,
 
-  // The time of each item that has been accepted.
+  // An item is *settled*, and goes on to the stream, once no other can come before it. These are
+  // the accepted items that aren't settled yet.
+  backlog: Backlog<K> = Backlog.empty(),
+
+  // The time of each settled item.
   times: ProofOnly<List<Moment>> = proof_only([]),
 
-  // The times of the items that are in the next period so far. They're always the newest items.
+  // The times of the settled items that are in the next period. They're always the newest ones.
   times_in_next: Deque<Moment> = Deque(),
   stream: Stream<K, threaded>,
 }
@@ -178,12 +195,37 @@ pub fn TimeFeed.endless(start: Moment, size: Duration, step: Duration) -> TimeFe
   TimeFeed { schedule: Schedule.endless(start, size, step), stream: Stream.empty() }
 }
 
+// Opens a feed as `listed` does, but an item may be up to `allowance` earlier than the latest one
+// before it. So each period waits that much longer for its items, unless the clock completes it.
+pub fn TimeFeed.listed_with_allowance(
+  take periods: List<Period>,
+  allowance: Duration,
+) -> TimeFeed<K, threaded> fails Problem | NegativeAllowance {
+  TimeFeed.with_allowance(Schedule.listed(periods), allowance)
+}
+
+// The same, for the periods of `endless`.
+pub fn TimeFeed.endless_with_allowance(
+  start: Moment,
+  size: Duration,
+  step: Duration,
+  allowance: Duration,
+) -> TimeFeed<K, threaded> fails Problem | NegativeAllowance {
+  TimeFeed.with_allowance(Schedule.endless(start, size, step), allowance)
+}
+
+fn TimeFeed.with_allowance(take schedule: Schedule, allowance: Duration) -> TimeFeed<K, threaded>
+    fails NegativeAllowance {
+  if allowance < 0s { fail NegativeAllowance {} }
+  TimeFeed { schedule, allowance, stream: Stream.empty() }
+}
+
 // Accepts the next items, and returns what `report` makes of each period that they complete. That
-// takes an item at or after the period's end.
+// takes an item that's at least the allowance, if there is one, after the period's end.
 //
-// No item may be earlier than the one before it, or than the clock. A batch that's refused changes
-// nothing. `key` and `time` are called once for each item that's accepted. If `report` fails, the
-// feed stops there for good.
+// No item may be more than the allowance earlier than one before it, or earlier than the clock. A
+// batch that's refused changes nothing. `key` and `time` are called once for each item that's
+// accepted. If `report` fails, the feed stops there for good.
 pub fn TimeFeed.add<K, threaded, T, R: Owned, E>(
   edit self,
   items: [T],
@@ -222,8 +264,7 @@ pub fn TimeFeed.add<K, threaded, T, R: Owned, E>(
 
   if @stream.has_report_failed { fail FeedProblem.report_failed }
   times = items.map(time)
-  check_order(times, @reached)
-  if times.last() is some(last) { @check_limit(last) }
+  if check_order(times, @reached, @allowance) is some(reached) { @check_limit(reached) }
 
   var answers = List<R>()
   for at, item in items {
@@ -245,17 +286,24 @@ pub fn TimeFeed.add<K, threaded, T, R: Owned, E>(
       }
     }
 
-    answers.append(@reach(times[at], report))
-    proof spans_are_final(@schedule, @reported, @times, times[at..])
-    prove @times + times[at..] == all_times
-    @accept(key(item), times[at])
+    // With no allowance, an item is settled as it comes.
+    if @allowance == 0s {
+      answers.append(@reach(times[at], report))
+      proof spans_are_final(@schedule, @reported, @times, times[at..])
+      prove @times + times[at..] == all_times
+      @settle(key(item), times[at])
+    } else {
+      answers.append(@catch_up(times[at] - @allowance, report))
+      @backlog.add(key(item), times[at])
+    }
   }
 
   answers
 }
 
 // Says that the clock has reached `moment`, and returns what `report` makes of each period that
-// this completes, even an empty one. If an item or the clock was already there, it does nothing.
+// this completes, even an empty one. The clock gets no allowance, so no later item may be earlier
+// than `moment`. If one would already have been refused, it does nothing.
 pub fn TimeFeed.advance_to<K, threaded, R: Owned, E>(
   edit self,
   moment: Moment,
@@ -288,20 +336,24 @@ pub fn TimeFeed.advance_to<K, threaded, R: Owned, E>(
 
   if @stream.has_report_failed { fail FeedProblem.report_failed }
   @check_limit(moment)
-  @reach(moment, report)
+  @catch_up(moment, report)
 }
 
-fn check_order(times: [Moment], reached: Moment?) fails FeedProblem {
+// Returns the moment that a feed would reach by accepting these times.
+fn check_order(times: [Moment], reached: Moment?, allowance: Duration) -> Moment?
+    fails FeedProblem {
   claim succeeds == can_follow(times, reached)
   claim if fails problem {
     problem is :item_too_early(at) and is_first_too_early(at, times, reached)
   }
 
-  var latest = reached
+  var earliest = reached
   for at, moment in times {
-    if latest is some(before) and moment < before { fail :item_too_early(at) }
-    latest = moment
+    if earliest is some(limit) and moment < limit { fail :item_too_early(at) }
+    earliest = later_of(earliest, moment - allowance)
   }
+
+  earliest
 }
 
 fn TimeFeed.check_limit(self, moment: Moment) fails FeedProblem {
@@ -314,7 +366,24 @@ fn TimeFeed.check_limit(self, moment: Moment) fails FeedProblem {
   }
 }
 
-// Returns what `report` makes of each period that's left and ends by `moment`.
+// Settles the backlog's items up to `moment`, and returns what `report` makes of each period that's
+// left and ends by then.
+fn TimeFeed.catch_up<K, threaded, R: Owned, E>(
+  edit self,
+  moment: Moment,
+  report: fn(Period, Window<K, threaded>) -> R fails E,
+) -> List<R> fails E {
+  var answers = List<R>()
+  while @backlog.first_time() is some(first) and first <= moment {
+    answers.append(@reach(first, report))
+    @settle(@backlog.take_first(), first)
+  }
+
+  answers.append(@reach(moment, report))
+  answers
+}
+
+// The same, if the backlog has no item before `moment`.
 inline fn TimeFeed.reach<K, threaded, R: Owned, E>(
   edit self,
   moment: Moment,
@@ -345,7 +414,7 @@ inline fn TimeFeed.reach<K, threaded, R: Owned, E>(
     }
   }
 
-  @reached = max(@reached else moment, moment)
+  @reached = later_of(@reached, moment)
   var answers = List<R>()
   while @schedule.get(@reported) is some(next) and next.end <= moment {
     invariant not @stream.has_report_failed and @stream.accepted.keys == old @stream.accepted.keys
@@ -409,7 +478,7 @@ inline fn drop_earlier(edit times: Deque<Moment>, period: Period?) {
   while times.first() is some(oldest) and not has_begun(period, oldest) { times.pop_front() }
 }
 
-inline fn TimeFeed.accept(edit self, take key: K, moment: Moment) {
+inline fn TimeFeed.settle(edit self, take key: K, moment: Moment) {
   proved require not @has_stopped() and @reached == moment
   claim not @has_stopped() and identical(@schedule, old @schedule)
   claim @reported == old @reported and @reached == old @reached
@@ -430,6 +499,8 @@ inline fn TimeFeed.accept(edit self, take key: K, moment: Moment) {
   @stream.accept(key, is_in_next)
   @times = proof_only(@times + [moment])
 }
+
+inline fn later_of(reached: Moment?, moment: Moment) -> Moment { max(reached else moment, moment) }
 
 inline fn has_begun(period: Period?, moment: Moment) -> Bool {
   period is some(Period { start, .. }) and start <= moment

@@ -1,6 +1,6 @@
-// What every kind of feed has: the items that it has accepted, and a window that follows them.
+// What every kind of feed has: the items that it has put in order, and a window that follows them.
 //
-// A window is complete before any later item is accepted, so it's always the newest items.
+// A window is complete before any later item is accepted here, so it's always the newest items.
 
 import ./spans { Span }
 import ./window { Window, is_view, view_of }

@@ -1,4 +1,4 @@
-import variety { FeedProblem, Period, TimeFeed, Window }
+import variety { FeedProblem, NegativeAllowance, Period, Problem, TimeFeed, Window }
 import ./answers
 import ./plain { Visit }
 
@@ -194,4 +194,99 @@ test "a report's failure is passed on, and then every call is refused" {
   expect reported == [seconds(0, 1), seconds(1, 2)]
   expect add(edit feed, each("", "c@3", "c@-1")) fails :report_failed
   expect feed.advance_to(second(each(0, 9)), summary) fails :report_failed
+}
+
+// The rest are about feeds with an allowance.
+
+fn every_ten_seconds(allowance: Duration) -> TimeFeed<Text> {
+  TimeFeed<Text>.endless_with_allowance(second(0), size: 10s, step: 10s, allowance)
+}
+
+test "a late item takes its place by its own time" {
+  var feed = every_ten_seconds(allowance: 3s)
+  expect add(edit feed, "a@5 b@3 a@4") == []
+
+  found = feed.advance_to(second(10), (period, window) => {
+    (summary(period, window), window.count_of("a"), window.count_of("b"))
+  })
+
+  expect found == [("0 to 10: 0..3 [a b] +[b a] -[]", 2, 1)]
+}
+
+test "late items that tie stay in the order they were given" {
+  var feed = every_ten_seconds(allowance: 3s)
+  expect add(edit feed, "a@6") == [] and add(edit feed, "b@3 c@6") == []
+  expect add(edit feed, "d@3") == []
+
+  found = feed.add(
+    visits("e@15"),
+    visit => visit.name,
+    visit => visit.at,
+    (period, window) => (summary(period, window), window.leaders().join(" ")),
+  )
+
+  expect found == [("0 to 10: 0..4 [b d a c] +[b d a c] -[]", "b d a c")]
+}
+
+test "the allowance counts from the latest item, and a refused batch doesn't move it" {
+  var feed = every_ten_seconds(allowance: 3s)
+  expect add(edit feed, "a@8 b@6 c@4") fails :item_too_early(2)
+  expect add(edit feed, "d@1") == []
+  expect feed.advance_to(second(10), summary) == ["0 to 10: 0..1 [d] +[d] -[]"]
+}
+
+test "the clock gets no allowance" {
+  var feed = every_ten_seconds(allowance: 3s)
+  expect add(edit feed, "a@6") == [] and feed.advance_to(second(5), summary) == []
+  expect add(edit feed, "b@4") fails :item_too_early(0)
+  expect add(edit feed, "b@5") == []
+  expect feed.advance_to(second(10), summary) == ["0 to 10: 0..2 [b a] +[b a] -[]"]
+}
+
+test "listed periods take late items too" {
+  var feed = TimeFeed<Text>.listed_with_allowance([seconds(0, 10), seconds(5, 15)], allowance: 2s)
+  expect add(edit feed, "a@6 b@4 c@5") == []
+  expect add(edit feed, "d@20")
+    == ["0 to 10: 0..3 [b c a] +[b c a] -[]", "5 to 15: 1..3 [c a] +[] -[b]"]
+}
+
+test "a negative allowance is refused, after any problem with the periods" {
+  bad = each(-1s, -1us)
+  expect every_ten_seconds(bad) fails NegativeAllowance {}
+  expect TimeFeed<Text>.listed_with_allowance([seconds(0, 10)], bad) fails NegativeAllowance {}
+  expect "{NegativeAllowance {}}" == "a feed's allowance can't be negative"
+
+  expect TimeFeed<Text>.listed_with_allowance([seconds(4, 3)], bad) fails Problem.period_reversed(0)
+  expect TimeFeed<Text>.endless_with_allowance(
+    second(0),
+    1s,
+    0s,
+    bad,
+  ) fails Problem.step_not_positive
+}
+
+test "an allowance of zero is the same as none" {
+  var feed = if each(true, false) {
+    every_ten_seconds(allowance: 0s)
+  } else {
+    TimeFeed<Text>.listed_with_allowance([seconds(0, 10)], allowance: 0s)
+  }
+
+  expect add(edit feed, "a@5 b@4") fails :item_too_early(1)
+  expect add(edit feed, "a@5 b@10") == ["0 to 10: 0..1 [a] +[a] -[]"]
+}
+
+test "a period waits for just as long as an item could still fall in it" {
+  var feed = every_ten_seconds(allowance: 3s)
+  expect add(edit feed, "a@12 b@9") == []
+  expect add(edit feed, "c@13 d@10") == ["0 to 10: 0..1 [b] +[b] -[]"]
+  expect add(edit feed, "e@9") fails :item_too_early(0)
+}
+
+test "the clock completes a period that an item has passed, and leaves that item for the next" {
+  var feed = every_ten_seconds(allowance: 3s)
+  expect add(edit feed, "a@12 b@9") == []
+  expect feed.advance_to(second(10), summary) == ["0 to 10: 0..1 [b] +[b] -[]"]
+  expect add(edit feed, "c@9") fails :item_too_early(0)
+  expect add(edit feed, "c@11 d@23") == ["10 to 20: 1..3 [c a] +[c a] -[b]"]
 }
