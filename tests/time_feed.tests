@@ -290,3 +290,88 @@ test "the clock completes a period that an item has passed, and leaves that item
   expect add(edit feed, "c@9") fails :item_too_early(0)
   expect add(edit feed, "c@11 d@23") == ["10 to 20: 1..3 [c a] +[c a] -[b]"]
 }
+
+test "late items are asked once for their time and key, in the order they were given" {
+  numbers: List<Int> = [3, 1, 2, 6, 4, 9, 7]
+  periods: List<Period> = each([], [seconds(1, 3), seconds(2, 3), seconds(4, 6)])
+  var feed = TimeFeed<Int>.listed_with_allowance(periods, allowance: 2s)
+  var keyed = List<Int>(), timed = List<Int>()
+  for batch in numbers.chunks(3) {
+    _ = feed.add(
+      batch,
+      n => {
+        keyed.push(n)
+        n
+      },
+      n => {
+        timed.push(n)
+        second(n)
+      },
+      (_, window) => window.distinct_count(),
+    )
+  }
+
+  expect keyed == numbers and timed == numbers
+}
+
+test "the limit on periods goes by the latest item of a batch, less the allowance" {
+  var feed = TimeFeed<Text>.endless_with_allowance(second(0), 1s, 1s, allowance: 20_000_000s)
+  expect add(edit feed, each("a@30000001", "a@30000001 b@20000000")) fails :too_many_periods
+  expect add(edit feed, "a@30000001 b@0") fails :item_too_early(1)
+  expect add(edit feed, "a@20000000 b@0") == []
+  expect feed.advance_to(second(10_000_001), summary) fails :too_many_periods
+  expect add(edit feed, "c@20000001") == ["0 to 1: 0..1 [b] +[b] -[]"]
+}
+
+test "the longest allowance reaches from the last moment to the first" {
+  half = (1 << 59) * 1us
+  (first, last) = (Moment.epoch() - half, Moment.epoch() + half)
+  periods: List<Period> = [
+    Period { start: first, end: first + 1us },
+    Period { start: first, end: last },
+  ]
+  var feed = TimeFeed<Text>.listed_with_allowance(periods, allowance: half * 2)
+  for name, at in Map.of_pairs([("a", Moment.epoch()), ("b", last), ("c", first)]) {
+    expect feed.add([name], key => key, _ => at, summary) == []
+  }
+
+  expect feed.advance_to(last, (_, window) => answers.summary(window))
+    == ["0..1 [c] +[c] -[]", "0..2 [c a] +[a] -[]"]
+}
+
+test "a report that fails while late items are counted stops the feed" {
+  var feed = TimeFeed<Text>.listed_with_allowance(seconds(0, 4).windows(1s, 1s), allowance: 5s)
+  var reported = List<Period>()
+  expect add(edit feed, "a@3 b@0") == []
+  if each(true, false) {
+    expect feed.advance_to(second(4), (period, window) => {
+      refuse_quiet(period, window, edit reported)
+    }) fails Quiet {}
+  } else {
+    expect feed.add(
+      visits("c@9"),
+      visit => visit.name,
+      visit => visit.at,
+      (period, window) => { refuse_quiet(period, window, edit reported) },
+    ) fails Quiet {}
+  }
+
+  expect reported == [seconds(0, 1), seconds(1, 2)]
+  expect add(edit feed, each("", "d@9")) fails :report_failed
+  expect feed.advance_to(second(9), summary) fails :report_failed
+}
+
+// These stop compiling, as a caller's code would, if opening a feed with no allowance can fail in
+// another way, or FeedProblem gets another case.
+fn open_both() -> List<TimeFeed<Text>> fails Problem {
+  [TimeFeed<Text>.listed([]), TimeFeed<Text>.endless(second(0), size: 1s, step: 1s)]
+}
+
+fn position_of(problem: FeedProblem) -> Size? {
+  match problem {
+    :item_too_early(at) => at
+    :too_many_periods | :report_failed => none
+  }
+}
+
+expect open_both().size == 2 and position_of(:item_too_early(3)) == 3

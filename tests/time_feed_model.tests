@@ -8,12 +8,14 @@ import ./answers { Answers }
 import ./plain { Visit }
 
 // Times are a few microseconds apart, so that many tie or fall on a period's edge. Each is counted
-// from the one before, and a few go back.
+// from the one before, and a few go back. A scattered batch's items each lag behind one moment.
 type Gap = Int where -1 <= it <= 6
 type Name = Int where 0 <= it < 6
 type Batch = List<(Name, Gap)> where it.size <= 6
 type Jump = Int where -5 <= it <= 20
-type Call = add(Batch) | burst(Name) | advance(Jump)
+type Lag = Int where 0 <= it <= 12
+type Scatter = List<(Name, Lag)> where it.size <= 6
+type Call = add(Batch) | burst(Name) | advance(Jump) | scatter(Gap, Scatter)
 type Calls = List<Call> where it.size <= 20
 
 const asked: List<Text> = ["0", "1", "2", "3", "4", "5"]
@@ -21,20 +23,37 @@ const asked: List<Text> = ["0", "1", "2", "3", "4", "5"]
 fn micro(number: Int) -> Moment { Moment.epoch() + number * 1us }
 
 // What the ticket's rules say that a feed has accepted and reported.
-type Model { periods: List<Period>, accepted: List<Visit> = [], reached: Moment? = none }
+type Model {
+  periods: List<Period>,
+  allowance: Duration,
+  accepted: List<Visit> = [],
+  clock: Moment? = none,
+}
+
+// A period is complete when no item that falls in it could be accepted.
+fn Model.is_complete(self, period: Period) -> Bool {
+  (@clock is some(clock) and period.end <= clock)
+    or @accepted.any(visit => visit.at - period.end >= @allowance)
+}
+
+// The latest moment that an item or the clock has reached.
+fn Model.now(self) -> Moment? {
+  latest = @accepted.map(visit => visit.at).max() else return @clock
+  max(latest, @clock else latest)
+}
 
 fn Model.all_answers(self) -> List<(Period, Answers)> {
-  reached = @reached else return []
-  complete = @periods.filter(period => period.end <= reached)
-  variety.by_time(@accepted, visit => visit.name, visit => visit.at, complete, (period, window) => {
+  complete = @periods[..@periods.partition_point(period => @is_complete(period))]
+  in_order = @accepted.sorted_by(visit => visit.at)
+  variety.by_time(in_order, visit => visit.name, visit => visit.at, complete, (period, window) => {
     (period, answers.of(window, asked))
   })
 }
 
 fn Model.first_too_early(self, batch: [Visit]) -> Size? {
   for at, visit in batch {
-    if @reached is some(reached) and visit.at < reached { return at }
-    if batch[..at].any(earlier => visit.at < earlier.at) { return at }
+    if @clock is some(clock) and visit.at < clock { return at }
+    if (@accepted + batch[..at]).any(earlier => earlier.at - visit.at > @allowance) { return at }
   }
 
   none
@@ -60,24 +79,30 @@ fn batch_of(call: Call, now: Moment) -> List<Visit> {
     :burst(name) =>
       List.filled_by(80, n => Visit { name: "{n * name % 50}", at: now + n / 20 * 1us })
     :advance(_) => []
+    :scatter(gap, lags) =>
+      lags.map(((name, lag)) => Visit { name: "{name}", at: now + (gap - lag) * 1us })
   }
 }
 
-fn expect_model<threads>(take feed: TimeFeed<Text, threads>, periods: [Period], calls: [Call]) {
-  var model = Model { periods }, found = List<(Period, Answers)>()
+fn expect_model<threads>(
+  take feed: TimeFeed<Text, threads>,
+  periods: [Period],
+  calls: [Call],
+  allowance: Duration = 0s,
+) {
+  var model = Model { periods, allowance }, found = List<(Period, Answers)>()
   for call in calls {
-    now = model.reached else micro(0)
+    now = model.now() else micro(0)
     batch = batch_of(call, now)
     if call is :advance(jump) {
       moment = now + jump * 1us
       found.append(feed.advance_to(moment, (period, window) => (period, answers.of(window, asked))))
-      model.reached = max(model.reached else moment, moment)
+      model.clock = max(model.clock else moment, moment)
     } else if model.first_too_early(batch) is some(at) {
       expect add(edit feed, batch) fails problem and problem == FeedProblem.item_too_early(at)
     } else {
       found.append(add(edit feed, batch))
       model.accepted.extend(batch)
-      if batch.last() is some(last) { model.reached = last.at }
     }
 
     expect found == model.all_answers()
@@ -87,30 +112,74 @@ fn expect_model<threads>(take feed: TimeFeed<Text, threads>, periods: [Period], 
 type Advance = Int where 0 <= it <= 9
 type Stride = Int where 1 <= it <= 25
 
+fn listed_periods(first: Jump, advances: [(Advance, Advance)]) -> List<Period> {
+  var start = micro(first), end = start
+  advances.map(((start_by, end_by)) => {
+    start += start_by * 1us
+    end = max(start, end + end_by * 1us)
+    Period { start, end }
+  })
+}
+
+// No calls can reach the end of these.
+fn endless_periods(first: Jump, size: Stride, step: Stride) -> List<Period> {
+  List.filled_by(800, n => Period {
+    start: micro(first + n * step),
+    end: micro(first + n * step + size),
+  })
+}
+
 test "listed periods that grow, shrink, repeat and jump get the answers of one call" (
   first: Jump,
   advances: List<(Advance, Advance)>,
   calls: Calls,
 ) {
-  var start = micro(first), end = start
-  periods = advances.map(((start_by, end_by)) => {
-    start += start_by * 1us
-    end = max(start, end + end_by * 1us)
-    Period { start, end }
-  })
-
+  periods = listed_periods(first, advances)
   expect_model(variety.TimeFeed<Text>.listed(periods), periods, calls)
   expect_model(threaded.TimeFeed<Text>.listed(periods), periods, calls)
 }
 
 test "so do periods without end" (first: Jump, size: Stride, step: Stride, calls: Calls) {
-  // No calls can reach the end of these.
-  periods = List.filled_by(800, n => Period {
-    start: micro(first + n * step),
-    end: micro(first + n * step + size),
-  })
-
+  periods = endless_periods(first, size, step)
   (start, length, stride) = (micro(first), size * 1us, step * 1us)
   expect_model(variety.TimeFeed<Text>.endless(start, length, stride), periods, calls)
   expect_model(threaded.TimeFeed<Text>.endless(start, length, stride), periods, calls)
+}
+
+type Allowance = Int where 0 <= it <= 30
+
+test "listed periods get those answers with an allowance" (
+  first: Jump,
+  advances: List<(Advance, Advance)>,
+  micros: Allowance,
+  calls: Calls,
+) {
+  (periods, allowance) = (listed_periods(first, advances), micros * 1us)
+  expect_model(
+    variety.TimeFeed<Text>.listed_with_allowance(periods, allowance),
+    periods,
+    calls,
+    allowance,
+  )
+  expect_model(
+    threaded.TimeFeed<Text>.listed_with_allowance(periods, allowance),
+    periods,
+    calls,
+    allowance,
+  )
+}
+
+test "and so do periods without end" (
+  first: Jump,
+  size: Stride,
+  step: Stride,
+  micros: Allowance,
+  calls: Calls,
+) {
+  (periods, allowance) = (endless_periods(first, size, step), micros * 1us)
+  (start, length, stride) = (micro(first), size * 1us, step * 1us)
+  plain_feed = variety.TimeFeed<Text>.endless_with_allowance(start, length, stride, allowance)
+  threaded_feed = threaded.TimeFeed<Text>.endless_with_allowance(start, length, stride, allowance)
+  expect_model(plain_feed, periods, calls, allowance)
+  expect_model(threaded_feed, periods, calls, allowance)
 }
