@@ -68,6 +68,37 @@ fn ten_million_seconds_go_by(take feed: TimeFeed<Int>, period_count: Int) {
   check(reported == period_count, "number of periods")
 }
 
+// Each item comes before all the others, so keeping them in a sorted list would take minutes.
+fn items_come_in_reverse() {
+  only = Period { start: second(0), end: second(300_000) }
+  var feed = TimeFeed<Int>.listed_with_allowance([only], allowance: 300_000s)
+  for n in reverse 0..300_000 {
+    check(feed.add([n], key => key, second, (_, _) => ()).is_empty(), "early report")
+  }
+
+  found = feed.advance_to(second(300_000), (_, window) => {
+    (window.start, window.end, window.distinct_count(), window.newcomers())
+  })
+
+  check(found == [(0, 300_000, 300_000, List.filled_by(300_000, n => n))], "reversed items")
+}
+
+// Gives the seconds in reverse within each run of `run`, one at a time. They're settled and
+// reported while many others are still waiting.
+fn late_seconds_go_by(count: Int, run: Int) {
+  var feed = TimeFeed<Int>.endless_with_allowance(second(0), 1000s, step: 1s, allowance: run * 1s)
+  var reported = 0
+  for n in 0..count {
+    late = n / run * run + run - 1 - n % run
+    reported += feed.add([late], key => key, second, (period, window) => {
+      check(window.start == period.start.seconds() and window.distinct_count() == 1000, "window")
+      if window.start > 0 { check(window.newcomers() == [window.end - 1], "newcomers") }
+    }).size
+  }
+
+  check(reported == count - run - 1000, "number of periods")
+}
+
 fn one_call_completes_ten_million_periods() {
   var feed = TimeFeed<Int>.endless(second(0), size: 1s, step: 1s)
   _ = feed.add([0, 1], key => key, second, (_, _) => ())
@@ -103,11 +134,17 @@ fn main() {
     a_long_period_slides_one_item_at_a_time()
   })
 
+  tasks.isolated(limits: tasks.Limits { cpu: :total(5s) }, () => {
+    items_come_in_reverse()
+    late_seconds_go_by(600_000, run: 200_000)
+  })
+
   tasks.isolated(limits: tasks.Limits { memory: little_memory }, () => {
     ten_million_keys_go_by(size: 1000, step: 1)
     ten_million_keys_go_by(size: 1000, step: 5_000_000)
     ten_million_seconds_go_by(TimeFeed<Int>.endless(second(0), size: 1000s, step: 1s), 9_999_000)
     ten_million_seconds_go_by(TimeFeed<Int>.endless(second(0), size: 1000s, step: 5_000_000s), 2)
+    late_seconds_go_by(10_000_000, run: 1000)
 
     // Millions of items come before this period, and millions after it.
     only = Period { start: second(5_000_000), end: second(5_001_000) }
