@@ -336,7 +336,7 @@ pub fn TimeFeed.advance_to<K, threaded, R: Owned, E>(
 
   if @stream.has_report_failed { fail FeedProblem.report_failed }
   @check_limit(moment)
-  @catch_up(moment, report)
+  if @allowance == 0s { @reach(moment, report) } else { @catch_up(moment, report) }
 }
 
 // Returns the moment that a feed would reach by accepting these times.
@@ -347,13 +347,16 @@ fn check_order(times: [Moment], reached: Moment?, allowance: Duration) -> Moment
     problem is :item_too_early(at) and is_first_too_early(at, times, reached)
   }
 
-  var earliest = reached
+  var latest = reached else try times.first()
   for at, moment in times {
-    if earliest is some(limit) and moment < limit { fail :item_too_early(at) }
-    earliest = later_of(earliest, moment - allowance)
+    if moment >= latest {
+      latest = moment
+    } else if moment < later_of(reached, latest - allowance) {
+      fail :item_too_early(at)
+    }
   }
 
-  earliest
+  later_of(reached, latest - allowance)
 }
 
 fn TimeFeed.check_limit(self, moment: Moment) fails FeedProblem {
