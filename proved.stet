@@ -4,8 +4,10 @@
 // list that comes back, to show that those are the right keys and the right answers.
 
 import ./src/feeds {
-  ItemFeed, TimeFeed, are_complete, earlier_times_are_first, is_reached, spans_are_final,
+  ItemFeed, TimeFeed, are_complete, batch_keeps_past, earlier_times_are_first, is_reached,
+  reached_after,
 }
+import ./src/placing { place_divides, place_of, with_batch, with_item }
 import ./src/schedule { Schedule }
 import ./src/spans { Span, is_first_fault, is_span_of, periods_are_in_order, times_are_in_order }
 import ./src/window {
@@ -13,7 +15,7 @@ import ./src/window {
   is_in_exit_order, is_in_rank_order, ranks_before,
 }
 import ./threaded
-import ./variety { Counted, FeedProblem, Period, Problem }
+import ./variety { Counted, FeedProblem, NegativeAllowance, Period, Problem }
 
 pub data Visit { visitor: Int, at: Moment }
 
@@ -191,28 +193,53 @@ pub type Call = add(List<Visit>) | advance_to(Moment)
 
 // What a feed of time has been given, leaving out the calls that it refused, and all its answers.
 pub data Run {
+  allowance: Duration,
   accepted: List<Visit> = [],
-  reached: Moment? = none,
+  clock: Moment? = none,
   all: List<(Period, Answers)> = [],
 }
 
 // Whatever the calls are, a feed reports just the periods that they complete, and its answers meet
-// the same law as those of one call on all the visits that it accepted.
-pub fn feed_by_list(module: Module, periods: [Period], calls: [Call], question: Question) -> Run
-    fails Problem {
-  claim succeeds == periods_are_in_order(periods)
-  claim if fails problem { is_first_fault(problem, [], periods) }
+// the same law as those of one call on all the visits that it accepted, in order of time.
+pub fn feed_by_list(
+  module: Module,
+  periods: [Period],
+  allowance: Duration?,
+  calls: [Call],
+  question: Question,
+) -> Run fails Problem | NegativeAllowance {
+  claim succeeds == (periods_are_in_order(periods) and (allowance else 0s) >= 0s)
+  claim if fails Problem(problem) { is_first_fault(problem, [], periods) }
+  claim if fails NegativeAllowance(_) { periods_are_in_order(periods) }
+  claim if succeeds { result.allowance == (allowance else 0s) }
   claim if succeeds {
     result.all.size <= periods.size
       and (every n, period in periods {
-        (n < result.all.size) == is_reached(period.end, result.reached)
+        (n < result.all.size) == is_reached(period.end, result.reached())
       })
-      and are_period_answers(result.all, question, result.accepted, periods[..result.all.size])
+      and are_period_answers(
+        result.all,
+        question,
+        in_time_order(result.accepted),
+        periods[..result.all.size],
+      )
   }
 
-  match module {
-    :variety => make_calls(variety.TimeFeed<Int>.listed(periods), calls, question)
-    :threaded => make_calls(threaded.TimeFeed<Int>.listed(periods), calls, question)
+  match (module, allowance) {
+    (:variety, none) => make_calls(variety.TimeFeed<Int>.listed(periods), 0s, calls, question)
+    (:threaded, none) => make_calls(threaded.TimeFeed<Int>.listed(periods), 0s, calls, question)
+    (:variety, some(named)) => make_calls(
+      variety.TimeFeed<Int>.listed_with_allowance(periods, named),
+      named,
+      calls,
+      question,
+    )
+    (:threaded, some(named)) => make_calls(
+      threaded.TimeFeed<Int>.listed_with_allowance(periods, named),
+      named,
+      calls,
+      question,
+    )
   }
 }
 
@@ -222,23 +249,27 @@ pub fn feed_without_end(
   start: Moment,
   size: Duration,
   step: Duration,
+  allowance: Duration?,
   calls: [Call],
   question: Question,
-) -> Run fails Problem {
-  claim fails == (size <= 0s or step <= 0s)
-  claim if fails problem {
-    problem == if size <= 0s { :size_not_positive } else { :step_not_positive }
+) -> Run fails Problem | NegativeAllowance {
+  claim fails == (size <= 0s or step <= 0s or (allowance else 0s) < 0s)
+  claim if fails Problem(problem) {
+    (size <= 0s or step <= 0s)
+      and problem == if size <= 0s { :size_not_positive } else { :step_not_positive }
   }
 
+  claim if fails NegativeAllowance(_) { size > 0s and step > 0s }
+  claim if succeeds { result.allowance == (allowance else 0s) }
   claim if succeeds {
     every n, reported in result.all {
       reported.0.start.micros() == start.micros() + n * step.micros()
         and reported.0.end.micros() == reported.0.start.micros() + size.micros()
-        and is_reached(reported.0.end, result.reached)
+        and is_reached(reported.0.end, result.reached())
     }
   }
 
-  claim if succeeds and result.reached is some(reached) {
+  claim if succeeds and result.reached() is some(reached) {
     start.micros() + result.all.size * step.micros() + size.micros() > reached.micros()
   }
 
@@ -246,45 +277,58 @@ pub fn feed_without_end(
     are_period_answers(
       result.all,
       question,
-      result.accepted,
+      in_time_order(result.accepted),
       result.all.map(reported => reported.0),
     )
   }
 
-  match module {
-    :variety => make_calls(variety.TimeFeed<Int>.endless(start, size, step), calls, question)
-    :threaded => make_calls(threaded.TimeFeed<Int>.endless(start, size, step), calls, question)
+  match (module, allowance) {
+    (:variety, none) =>
+      make_calls(variety.TimeFeed<Int>.endless(start, size, step), 0s, calls, question)
+    (:threaded, none) =>
+      make_calls(threaded.TimeFeed<Int>.endless(start, size, step), 0s, calls, question)
+    (:variety, some(named)) => {
+      feed = variety.TimeFeed<Int>.endless_with_allowance(start, size, step, named)
+      make_calls(feed, named, calls, question)
+    }
+    (:threaded, some(named)) => {
+      feed = threaded.TimeFeed<Int>.endless_with_allowance(start, size, step, named)
+      make_calls(feed, named, calls, question)
+    }
   }
 }
 
 fn make_calls<threads>(
   take feed: TimeFeed<Int, threads>,
+  allowance: Duration,
   calls: [Call],
   question: Question,
 ) -> Run {
   spec schedule = (old feed).state().schedule
-  proved require feed.is_new()
+  proved require feed.is_new() and feed.state().allowance == allowance
+  claim result.allowance == allowance
   claim every n, reported in result.all { schedule.nth(n) == reported.0 }
   claim every n in 0..=max(result.all.size, 1 << 48) {
-    (n < result.all.size) == feeds.is_complete(schedule.nth(n), result.reached)
+    (n < result.all.size) == feeds.is_complete(schedule.nth(n), result.reached())
   }
 
   claim are_period_answers(
     result.all,
     question,
-    result.accepted,
+    in_time_order(result.accepted),
     result.all.map(reported => reported.0),
   )
 
-  var run = Run {}
+  var run = Run { allowance }
   for call in calls {
     invariant identical(feed.state().schedule, schedule) and is_run_of(run, feed, question)
+    invariant run.allowance == allowance
 
     make_call(edit feed, call, question, edit run) catch _ {}
   }
 
-  proof periods_are_complete(schedule, run.all.size, run.reached)
-  proof answers_are_for_periods(run.all, question, run.accepted, schedule)
+  proof periods_are_complete(schedule, run.all.size, run.reached())
+  proof answers_are_for_periods(run.all, question, in_time_order(run.accepted), schedule)
   run
 }
 
@@ -298,40 +342,78 @@ fn make_call<threads>(
   proved require is_run_of(run, feed, question)
   claim identical(feed.state().schedule, (old feed).state().schedule)
     and is_run_of(run, feed, question)
+    and run.allowance == old run.allowance
   claim succeeds
-    == (is_in_order(call, old run) and not is_too_far(call, old run, feed.state().schedule))
+    == (is_in_time(call, old run) and not is_too_far(call, old run, feed.state().schedule))
   claim if fails { identical(feed, old feed) }
   claim if fails problem {
     match problem {
       :item_too_early(at) => call is :add(visits)
         and at < visits.size
-        and are_in_order(visits[..at], old run)
-        and not are_in_order(visits[..=at], old run)
-      :too_many_periods => is_in_order(call, old run)
+        and are_in_time(visits[..at], old run)
+        and not are_in_time(visits[..=at], old run)
+      :too_many_periods => is_in_time(call, old run)
       :report_failed => false
     }
   }
 
   match call {
     :add(visits) => {
+      prove every count in 0..=visits.size {
+        are_in_time(visits[..count], run)
+          == feeds.can_follow(visits.map(time_of)[..count], run.reached(), run.allowance)
+      } by {
+        in_time_is_can_follow(visits[..count], run)
+      }
+
+      proof in_time_is_can_follow(visits, run)
+      prove every at in 0..visits.size {
+        if feeds.is_first_too_early(
+          at,
+          visits.map(time_of),
+          feed.state().reached,
+          feed.state().allowance,
+        ) {
+          are_in_time(visits[..at], run) and not are_in_time(visits[..=at], run)
+        }
+      }
+
       more =
         feed.add(visits, visitor_of, time_of, (period, window) => (period, ask(window, question)))
+      proof batch_is_placed(run.accepted, visits)
       proof answers_are_final(run.all, question, run.accepted, visits, feed.state().schedule)
+      proof reached_in_two_steps(times_of(run.accepted), times_of(visits), run.clock, run.allowance)
+      prove visits.map(time_of) == times_of(visits)
+        and visits.map(visitor_of) == visitors_of(visits)
+      prove times_of(run.accepted + visits) == times_of(run.accepted) + times_of(visits)
       run.accepted.extend(visits)
-      if visits.last() is some(last) { run.reached = last.at }
-      prove feed.state().times == run.accepted.map(visit => visit.at)
-      prove feed.accepted().keys == run.accepted.map(visit => visit.visitor)
+      prove feed.state().reached == run.reached()
+      prove feed.state().times == in_time_order(run.accepted).map(visit => visit.at)
+      prove feed.accepted().keys == in_time_order(run.accepted).map(visit => visit.visitor)
       prove every n, reported in more {
-        is_nth_answer(reported, run.all.size + n, question, run.accepted, feed.state().schedule)
+        is_nth_answer(
+          reported,
+          run.all.size + n,
+          question,
+          in_time_order(run.accepted),
+          feed.state().schedule,
+        )
       }
 
       run.all.append(more)
     }
     :advance_to(moment) => {
       more = feed.advance_to(moment, (period, window) => (period, ask(window, question)))
-      run.reached = max(run.reached else moment, moment)
+      run.clock = max(run.clock else moment, moment)
+      prove feed.state().reached == run.reached()
       prove every n, reported in more {
-        is_nth_answer(reported, run.all.size + n, question, run.accepted, feed.state().schedule)
+        is_nth_answer(
+          reported,
+          run.all.size + n,
+          question,
+          in_time_order(run.accepted),
+          feed.state().schedule,
+        )
       }
 
       run.all.append(more)
@@ -533,36 +615,83 @@ proof fn span_has_period(visits: [Visit], period: Period, start: Int, end: Int) 
   }
 }
 
-spec fn is_in_order(call: Call, run: Run) -> Bool {
-  if call is :add(visits) { are_in_order(visits, run) } else { true }
+// The visits in order of time. Those with the same time stay in the order they were given.
+spec fn in_time_order(visits: [Visit]) -> [Visit] {
+  opaque
+
+  claim result.size == visits.size and times_are_in_order(result.map(visit => visit.at))
+
+  last = visits.last() else return []
+  before = in_time_order(visits[..visits.size - 1])
+  proof place_divides(last.at, before.map(visit => visit.at))
+  with_item(before, times_of(before), last, last.at)
 }
 
-// Whether no visit is earlier than one before it, or than the moment that the run has reached.
-spec fn are_in_order(visits: [Visit], run: Run) -> Bool {
+pub proof fn ties_keep_their_order(visits: [Visit], moment: Moment) {
+  decreases visits.size
+  claim in_time_order(visits).filter(visit => visit.at == moment)
+    == visits.filter(visit => visit.at == moment)
+
+  if visits.last() is some(last) {
+    before = in_time_order(visits[..visits.size - 1])
+    at = place_of(last.at, before.map(visit => visit.at))
+    ties_keep_their_order(visits[..visits.size - 1], moment)
+    place_divides(last.at, before.map(visit => visit.at))
+    prove before == before[..at] + before[at..]
+    prove last.at != moment or before[at..].filter(visit => visit.at == moment).size == 0
+  }
+}
+
+// So with no allowance, the laws are about the visits just as they were given.
+pub proof fn visits_in_order_stay(visits: [Visit]) {
+  require times_are_in_order(visits.map(visit => visit.at))
+  decreases visits.size
+  claim in_time_order(visits) == visits
+
+  if visits.size > 0 { visits_in_order_stay(visits[..visits.size - 1]) }
+}
+
+// The clock, or the allowance before the latest visit if that's later.
+spec fn Run.reached(self) -> Moment? {
+  reached_after(@accepted.map(visit => visit.at), @clock, @allowance)
+}
+
+spec fn is_in_time(call: Call, run: Run) -> Bool {
+  if call is :add(visits) { are_in_time(visits, run) } else { true }
+}
+
+// Whether no visit is earlier than the clock, or more than the allowance earlier than one before
+// it.
+spec fn are_in_time(visits: [Visit], run: Run) -> Bool {
+  opaque
+
   every at, visit in visits {
-    (run.reached else visit.at) <= visit.at
-      and every earlier in 0..at { visits[earlier].at <= visit.at }
+    (run.clock else visit.at) <= visit.at
+      and (every earlier in run.accepted { earlier.at - visit.at <= run.allowance })
+      and every earlier in 0..at { visits[earlier].at - visit.at <= run.allowance }
   }
 }
 
 // Whether the call would complete more than ten million periods without end.
 spec fn is_too_far(call: Call, run: Run, schedule: Schedule) -> Bool {
-  reached: Moment? = match call {
-    :add(visits) => visits.last()?.at
-    :advance_to(moment) => moment
+  one_too_many = schedule.nth(run.all.size + 10_000_000)
+  not schedule.has_list() and match call {
+    :add(visits) => any visit in visits {
+      feeds.is_complete(one_too_many, visit.at - run.allowance)
+    }
+    :advance_to(moment) => feeds.is_complete(one_too_many, moment)
   }
-
-  not schedule.has_list() and feeds.is_complete(schedule.nth(run.all.size + 10_000_000), reached)
 }
 
 spec fn is_run_of<threads>(run: Run, feed: TimeFeed<Int, threads>, question: Question) -> Bool {
   not feed.has_stopped()
     and feed.state().reported == run.all.size
-    and feed.state().reached == run.reached
-    and feed.state().times == run.accepted.map(visit => visit.at)
-    and feed.accepted().keys == run.accepted.map(visit => visit.visitor)
+    and feed.state().allowance == run.allowance
+    and feed.state().reached == run.reached()
+    and feed.state().times == in_time_order(run.accepted).map(visit => visit.at)
+    and feed.accepted().keys == in_time_order(run.accepted).map(visit => visit.visitor)
     and every n, reported in run.all {
-      is_nth_answer(reported, n, question, run.accepted, feed.state().schedule)
+      is_nth_answer(reported, n, question, in_time_order(run.accepted), feed.state().schedule)
     }
 }
 
@@ -593,18 +722,84 @@ proof fn answers_are_final(
   later: [Visit],
   schedule: Schedule,
 ) {
-  require every n, reported in all { is_nth_answer(reported, n, question, visits, schedule) }
+  require every n, reported in all {
+    is_nth_answer(reported, n, question, in_time_order(visits), schedule)
+  }
+
   require all.size == 0
     or every visit in later { feeds.is_complete(schedule.nth(all.size - 1), visit.at) }
   claim every n, reported in all {
-    is_nth_answer(reported, n, question, visits + later, schedule)
+    is_nth_answer(reported, n, question, in_time_order(visits + later), schedule)
   }
 
-  spans_are_final(schedule, all.size, visits.map(visit => visit.at), later.map(visit => visit.at))
-  prove every span: Span {
-    if span.end <= visits.size {
-      visitors_in(span, visits + later) == visitors_in(span, visits)
-    }
+  batch_is_placed(visits, later)
+  batch_keeps_past(
+    schedule,
+    all.size,
+    visitors_of(in_time_order(visits)),
+    times_of(in_time_order(visits)),
+    visitors_of(later),
+    times_of(later),
+  )
+  prove every n in -1..all.size {
+    span = feeds.nth_span(schedule, n, times_of(in_time_order(visits)))
+    span == feeds.nth_span(schedule, n, times_of(in_time_order(visits + later)))
+      and visitors_in(span, in_time_order(visits + later))
+        == visitors_in(span, in_time_order(visits))
+  }
+}
+
+spec fn visitors_of(visits: [Visit]) -> [Int] { visits.map(visit => visit.visitor) }
+spec fn times_of(visits: [Visit]) -> [Moment] { visits.map(visit => visit.at) }
+
+// A feed puts a batch's visits where the laws say that they belong.
+proof fn batch_is_placed(visits: [Visit], batch: [Visit]) {
+  spec keys = visitors_of(in_time_order(visits))
+  spec times = times_of(in_time_order(visits))
+
+  decreases batch.size
+
+  claim with_batch(keys, times, visitors_of(batch), times_of(batch))
+    == visitors_of(in_time_order(visits + batch))
+  claim with_batch(times, times, times_of(batch), times_of(batch))
+    == times_of(in_time_order(visits + batch))
+
+  if batch.first() is some(first) {
+    prove with_item(keys, times, first.visitor, first.at)
+      == visitors_of(in_time_order(visits + [first]))
+    prove with_item(times, times, first.at, first.at) == times_of(in_time_order(visits + [first]))
+    batch_is_placed(visits + [first], batch[1..])
+    prove visits + [first] + batch[1..] == visits + batch
+  }
+}
+
+proof fn reached_in_two_steps(
+  first: [Moment],
+  later: [Moment],
+  clock: Moment?,
+  allowance: Duration,
+) {
+  claim reached_after(first + later, clock, allowance)
+    == reached_after(later, reached_after(first, clock, allowance), allowance)
+}
+
+proof fn visit_is_in_time(visit: Visit, run: Run) {
+  require run.allowance >= 0s
+  claim ((run.reached() else visit.at) <= visit.at)
+    == ((run.clock else visit.at) <= visit.at
+      and every earlier in run.accepted { earlier.at - visit.at <= run.allowance })
+}
+
+proof fn in_time_is_can_follow(visits: [Visit], run: Run) {
+  require run.allowance >= 0s
+  claim are_in_time(visits, run) == feeds.can_follow(times_of(visits), run.reached(), run.allowance)
+
+  prove every visit in visits {
+    ((run.reached() else visit.at) <= visit.at)
+      == ((run.clock else visit.at) <= visit.at
+        and every earlier in run.accepted { earlier.at - visit.at <= run.allowance })
+  } by {
+    visit_is_in_time(visit, run)
   }
 }
 

@@ -26,7 +26,24 @@ test "so does a feed of time, which goes on after a refusal" {
 
   periods = Period { start, end: start + 9s }.windows(size: 2s, step: 1s)
   module = each(Module.all)
-  run = feed_by_list(module, periods, calls, question)
+  run = feed_by_list(module, periods, each(none, 0s), calls, question)
   expect run.accepted.size == 1 and run.all.map(((_, answers)) => answers.count_of) == [1, 1, 0]
-  expect feed_without_end(module, start, size: 2s, step: 1s, calls, question) == run
+  expect feed_without_end(module, start, size: 2s, step: 1s, allowance: none, calls, question)
+    == run
+}
+
+test "and a feed with an allowance, which takes a late visit" {
+  (start, question) = (Moment.epoch(), Question { visitor: 1, times: 2, limit: 1 })
+  calls: List<Call> = [
+    :add([Visit { visitor: 1, at: start + 2s }]),
+    :add([Visit { visitor: 1, at: start }]),
+    :add([Visit { visitor: 1, at: start + 1s }]),
+    :advance_to(start + 4s),
+  ]
+
+  periods = Period { start, end: start + 9s }.windows(size: 2s, step: 1s)
+  module = each(Module.all)
+  run = feed_by_list(module, periods, allowance: 1s, calls, question)
+  expect run.accepted.size == 2 and run.all.map(((_, answers)) => answers.count_of) == [1, 2, 1]
+  expect feed_without_end(module, start, size: 2s, step: 1s, allowance: 1s, calls, question) == run
 }

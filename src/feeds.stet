@@ -3,6 +3,7 @@
 part proofs/feeds
 
 import ./backlog { Backlog }
+import ./placing { batch_begins, place_divides, place_follows, place_of, with_batch, with_item }
 import ./schedule { Schedule, periods_move_forward }
 import ./spans { Period, Problem, Span, times_are_in_order }
 import ./stream { Accepted, Stream, answer_of }
@@ -165,6 +166,11 @@ pub type TimeFeed<K: Key + Copy + Owned, threaded> {
 }
   claim @times.size == @stream.count and times_are_in_order(@times)
   claim every time in @times { is_reached(time, @reached) }
+  // The backlog only has items that are within the allowance, and that the clock hasn't passed.
+  claim @allowance > 0s or @allowance == 0s and @backlog.times().size == 0
+  claim every time in @backlog.times() {
+    @reached is some(reached) and time - @allowance <= reached <= time
+  }
   // Every complete period has been reported, and only the next one's items are kept.
   claim @stream.has_report_failed or are_complete(@schedule, @reported, @reached)
   claim @stream.has_report_failed
@@ -179,7 +185,9 @@ pub type TimeFeed<K: Key + Copy + Owned, threaded> {
 
 // Opens a feed for these periods. None may start or end earlier than the one before it.
 pub fn TimeFeed.listed(take periods: List<Period>) -> TimeFeed<K, threaded> fails Problem {
-  claim if succeeds { result.is_new() and result.schedule.is_listed(old periods) }
+  claim if succeeds {
+    result.is_new() and result.schedule.is_listed(old periods) and result.allowance == 0s
+  }
 
   TimeFeed { schedule: Schedule.listed(periods), stream: Stream.empty() }
 }
@@ -189,7 +197,7 @@ pub fn TimeFeed.listed(take periods: List<Period>) -> TimeFeed<K, threaded> fail
 pub fn TimeFeed.endless(start: Moment, size: Duration, step: Duration) -> TimeFeed<K, threaded>
     fails Problem {
   claim if succeeds {
-    result.is_new() and result.schedule.is_endless(start, size, step)
+    result.is_new() and result.schedule.is_endless(start, size, step) and result.allowance == 0s
   }
 
   TimeFeed { schedule: Schedule.endless(start, size, step), stream: Stream.empty() }
@@ -201,6 +209,10 @@ pub fn TimeFeed.listed_with_allowance(
   take periods: List<Period>,
   allowance: Duration,
 ) -> TimeFeed<K, threaded> fails Problem | NegativeAllowance {
+  claim if succeeds {
+    result.is_new() and result.schedule.is_listed(old periods) and result.allowance == allowance
+  }
+
   TimeFeed.with_allowance(Schedule.listed(periods), allowance)
 }
 
@@ -211,6 +223,12 @@ pub fn TimeFeed.endless_with_allowance(
   step: Duration,
   allowance: Duration,
 ) -> TimeFeed<K, threaded> fails Problem | NegativeAllowance {
+  claim if succeeds {
+    result.is_new()
+      and result.schedule.is_endless(start, size, step)
+      and result.allowance == allowance
+  }
+
   TimeFeed.with_allowance(Schedule.endless(start, size, step), allowance)
 }
 
@@ -233,33 +251,27 @@ pub fn TimeFeed.add<K, threaded, T, R: Owned, E>(
   time: fn(T) -> Moment,
   report: fn(Period, Window<K, threaded>) -> R fails E,
 ) -> List<R> fails FeedProblem | E {
-  spec all_keys = (old self).accepted().keys + items.map(key)
-  spec all_times = old @times + items.map(time)
+  spec keys = items.map(key)
+  spec old_times = (old self).accepted_times()
+  spec all_keys = with_batch((old self).accepted().keys, old_times, keys, items.map(time))
+  spec all_times = with_batch(old_times, old_times, items.map(time), items.map(time))
   spec is_refused = not (old self).accepts(items.map(time))
-  claim identical(@schedule, old @schedule)
+  claim identical(@schedule, old @schedule) and @allowance == old @allowance
   claim if is_refused { fails and identical(self, old self) } else { fails == @has_stopped() }
+  claim if is_refused {
+    fails FeedProblem(problem) and (old self).is_problem_with(items.map(time), problem)
+  }
+
   claim if succeeds {
     @accepted().keys == all_keys
-      and @times == all_times
+      and @accepted_times() == all_times
       and @reported == old @reported + result.size
-      and @reached == if items.size == 0 { old @reached } else { all_times.last() }
+      and @reached == reached_after(items.map(time), old @reached, @allowance)
   }
 
   // Each answer is what `report` made of the next period's window, which came after the one before.
   claim if succeeds {
-    every n, answer in result {
-      any window: Window<K, threaded> {
-        is_view(
-          view_of(window),
-          all_keys,
-          nth_span(@schedule, old @reported + n, all_times),
-          nth_span(@schedule, old @reported + n - 1, all_times),
-        )
-          and @schedule.nth(old @reported + n) is some(period)
-          and answer_for(period, window, report) returns _
-          and identical(answer_for(period, window, report), answer)
-      }
-    }
+    are_answers(result, old @reported, @schedule, all_keys, all_times, report)
   }
 
   if @stream.has_report_failed { fail FeedProblem.report_failed }
@@ -269,69 +281,65 @@ pub fn TimeFeed.add<K, threaded, T, R: Owned, E>(
   var answers = List<R>()
   for at, item in items {
     invariant not @stream.has_report_failed and identical(@schedule, old @schedule)
-    invariant @reported == old @reported + answers.size and @times == old @times + times[..at]
-    invariant @reached == if at == 0 { old @reached } else { times[at - 1] }
-    invariant @stream.accepted.keys == all_keys[..@stream.count]
-    invariant every n, answer in answers {
-      any window: Window<K, threaded> {
-        is_view(
-          view_of(window),
-          all_keys,
-          nth_span(@schedule, old @reported + n, all_times),
-          nth_span(@schedule, old @reported + n - 1, all_times),
-        )
-          and @schedule.nth(old @reported + n) is some(period)
-          and answer_for(period, window, report) returns _
-          and identical(answer_for(period, window, report), answer)
-      }
+    invariant @reported == old @reported + answers.size and @allowance == old @allowance
+    invariant @reached == reached_after(times[..at], old @reached, @allowance)
+    invariant can_follow(times[at..], @reached, @allowance)
+    invariant with_batch(@accepted().keys, @accepted_times(), keys[at..], times[at..]) == all_keys
+    invariant with_batch(@accepted_times(), @accepted_times(), times[at..], times[at..])
+      == all_times
+    invariant are_answers(answers, old @reported, @schedule, all_keys, all_times, report)
+
+    more = if @allowance == 0s {
+      @reach(times[at], report)
+    } else {
+      @catch_up(times[at] - @allowance, report)
     }
 
-    // With no allowance, an item is settled as it comes.
-    if @allowance == 0s {
-      answers.append(@reach(times[at], report))
-      proof spans_are_final(@schedule, @reported, @times, times[at..])
-      prove @times + times[at..] == all_times
-      @settle(key(item), times[at])
-    } else {
-      answers.append(@catch_up(times[at] - @allowance, report))
-      @backlog.add(key(item), times[at])
-    }
+    // The rest of the batch comes after these periods, so their answers are final.
+    spec (keys_now, times_now) = (@accepted().keys, @accepted_times())
+    proof batch_keeps_past(@schedule, @reported, keys_now, times_now, keys[at..], times[at..])
+    proof answers_follow(
+      answers,
+      more,
+      old @reported,
+      @schedule,
+      keys_now,
+      times_now,
+      all_keys,
+      all_times,
+      report,
+    )
+    answers.append(more)
+    proof batch_begins(keys_now, times_now, keys, times, at)
+    proof batch_begins(times_now, times_now, times, times, at)
+    @accept(key(item), times[at])
   }
 
   answers
 }
 
 // Says that the clock has reached `moment`, and returns what `report` makes of each period that
-// this completes, even an empty one. The clock gets no allowance, so no later item may be earlier
-// than `moment`. If one would already have been refused, it does nothing.
+// this completes, even an empty one. The clock gets no allowance, so from now on no item may be
+// earlier than `moment`. If that was already so, it does nothing.
 pub fn TimeFeed.advance_to<K, threaded, R: Owned, E>(
   edit self,
   moment: Moment,
   report: fn(Period, Window<K, threaded>) -> R fails E,
 ) -> List<R> fails FeedProblem | E {
+  spec all_keys = (old self).accepted().keys
+  spec all_times = (old self).accepted_times()
   spec is_refused = (old self).has_stopped() or (old self).is_too_far(moment)
   claim identical(@schedule, old @schedule)
-    and @accepted().keys == (old self).accepted().keys
-    and @times == old @times
+    and @allowance == old @allowance
+    and @accepted().keys == all_keys
+    and @accepted_times() == all_times
   claim if is_refused { fails and identical(self, old self) } else { fails == @has_stopped() }
   claim if succeeds {
     @reported == old @reported + result.size and @reached == max(old @reached else moment, moment)
   }
 
   claim if succeeds {
-    every n, answer in result {
-      any window: Window<K, threaded> {
-        is_view(
-          view_of(window),
-          @accepted().keys,
-          nth_span(@schedule, old @reported + n, @times),
-          nth_span(@schedule, old @reported + n - 1, @times),
-        )
-          and @schedule.nth(old @reported + n) is some(period)
-          and answer_for(period, window, report) returns _
-          and identical(answer_for(period, window, report), answer)
-      }
-    }
+    are_answers(result, old @reported, @schedule, all_keys, all_times, report)
   }
 
   if @stream.has_report_failed { fail FeedProblem.report_failed }
@@ -342,13 +350,23 @@ pub fn TimeFeed.advance_to<K, threaded, R: Owned, E>(
 // Returns the moment that a feed would reach by accepting these times.
 fn check_order(times: [Moment], reached: Moment?, allowance: Duration) -> Moment?
     fails FeedProblem {
-  claim succeeds == can_follow(times, reached)
+  proved require allowance >= 0s
+  claim succeeds == can_follow(times, reached, allowance)
+  claim if succeeds { result == reached_after(times, reached, allowance) }
   claim if fails problem {
-    problem is :item_too_early(at) and is_first_too_early(at, times, reached)
+    problem is :item_too_early(at) and is_first_too_early(at, times, reached, allowance)
   }
 
   var latest = reached else try times.first()
   for at, moment in times {
+    invariant can_follow(times[..at], reached, allowance)
+    invariant (reached else latest) <= latest and every time in times[..at] { time <= latest }
+    invariant if at == 0 and reached is none {
+      latest == times[0]
+    } else {
+      reached_after(times[..at], reached, allowance) == later_of(reached, latest - allowance)
+    }
+
     if moment >= latest {
       latest = moment
     } else if moment < later_of(reached, latest - allowance) {
@@ -376,13 +394,41 @@ fn TimeFeed.catch_up<K, threaded, R: Owned, E>(
   moment: Moment,
   report: fn(Period, Window<K, threaded>) -> R fails E,
 ) -> List<R> fails E {
+  spec all_keys = (old self).accepted().keys
+  spec all_times = (old self).accepted_times()
+  proved require not @has_stopped()
+  claim identical(@schedule, old @schedule)
+    and @allowance == old @allowance
+    and @accepted().keys == all_keys
+    and @accepted_times() == all_times
+  claim fails == @has_stopped()
+  claim if succeeds {
+    @reported == old @reported + result.size and @reached == max(old @reached else moment, moment)
+  }
+
+  claim if succeeds {
+    are_answers(result, old @reported, @schedule, all_keys, all_times, report)
+  }
+
   var answers = List<R>()
   while @backlog.first_time() is some(first) and first <= moment {
-    answers.append(@reach(first, report))
+    invariant not @has_stopped() and identical(@schedule, old @schedule)
+    invariant @allowance == old @allowance
+      and @accepted().keys == all_keys
+      and @accepted_times() == all_times
+    invariant @reported == old @reported + answers.size
+    invariant max(@reached else moment, moment) == max(old @reached else moment, moment)
+    invariant are_answers(answers, old @reported, @schedule, all_keys, all_times, report)
+
+    more = @reach(first, report)
+    proof backlog_keeps_answers(self, answers, more, old @reported, report)
+    answers.append(more)
     @settle(@backlog.take_first(), first)
   }
 
-  answers.append(@reach(moment, report))
+  more = @reach(moment, report)
+  proof backlog_keeps_answers(self, answers, more, old @reported, report)
+  answers.append(more)
   answers
 }
 
@@ -392,9 +438,9 @@ inline fn TimeFeed.reach<K, threaded, R: Owned, E>(
   moment: Moment,
   report: fn(Period, Window<K, threaded>) -> R fails E,
 ) -> List<R> fails E {
-  proved require not @has_stopped()
+  proved require not @has_stopped() and every time in @backlog.times() { moment <= time }
   claim identical(@schedule, old @schedule)
-    and @accepted().keys == (old self).accepted().keys
+    and @stream.accepted.keys == old @stream.accepted.keys
     and @times == old @times
   claim fails == @has_stopped()
   claim if succeeds {
@@ -402,19 +448,7 @@ inline fn TimeFeed.reach<K, threaded, R: Owned, E>(
   }
 
   claim if succeeds {
-    every n, answer in result {
-      any window: Window<K, threaded> {
-        is_view(
-          view_of(window),
-          @accepted().keys,
-          nth_span(@schedule, old @reported + n, @times),
-          nth_span(@schedule, old @reported + n - 1, @times),
-        )
-          and @schedule.nth(old @reported + n) is some(period)
-          and answer_for(period, window, report) returns _
-          and identical(answer_for(period, window, report), answer)
-      }
-    }
+    are_answers(result, old @reported, @schedule, @stream.accepted.keys, @times, report)
   }
 
   @reached = later_of(@reached, moment)
@@ -432,19 +466,7 @@ inline fn TimeFeed.reach<K, threaded, R: Owned, E>(
       @stream.last_span(),
       @stream.waiting_count(),
     )
-    invariant every n, answer in answers {
-      any window: Window<K, threaded> {
-        is_view(
-          view_of(window),
-          @stream.accepted.keys,
-          nth_span(@schedule, old @reported + n, @times),
-          nth_span(@schedule, old @reported + n - 1, @times),
-        )
-          and @schedule.nth(old @reported + n) is some(period)
-          and answer_for(period, window, report) returns _
-          and identical(answer_for(period, window, report), answer)
-      }
-    }
+    invariant are_answers(answers, old @reported, @schedule, @stream.accepted.keys, @times, report)
 
     proof next_is_newest(
       @reported,
@@ -481,11 +503,25 @@ inline fn drop_earlier(edit times: Deque<Moment>, period: Period?) {
   while times.first() is some(oldest) and not has_begun(period, oldest) { times.pop_front() }
 }
 
+// With no allowance, an item is settled as it comes.
+inline fn TimeFeed.accept(edit self, take key: K, moment: Moment) {
+  spec old_times = (old self).accepted_times()
+  proved require not @has_stopped()
+  proved require @reached is some(reached) and moment - @allowance <= reached <= moment
+  claim not @has_stopped() and identical(@schedule, old @schedule) and @allowance == old @allowance
+  claim @reported == old @reported and @reached == old @reached
+  claim @accepted().keys == with_item((old self).accepted().keys, old_times, old key, moment)
+  claim @accepted_times() == with_item(old_times, old_times, moment, moment)
+
+  proof place_follows(moment, @times, @backlog.times())
+  if @allowance == 0s { @settle(key, moment) } else { @backlog.add(key, moment) }
+}
+
 inline fn TimeFeed.settle(edit self, take key: K, moment: Moment) {
   proved require not @has_stopped() and @reached == moment
   claim not @has_stopped() and identical(@schedule, old @schedule)
   claim @reported == old @reported and @reached == old @reached
-  claim @accepted().keys == (old self).accepted().keys + [old key]
+  claim @stream.accepted.keys == old @stream.accepted.keys + [old key]
     and @times == old @times + [moment]
 
   proof ready_after_item(
@@ -511,34 +547,92 @@ inline fn has_begun(period: Period?, moment: Moment) -> Bool {
 
 // The claims above are written in terms of these definitions, which are never compiled.
 
-// The key of each item that has been accepted.
+// The key of each item that has been accepted. A feed of time has them in order of time.
 pub spec fn ItemFeed.accepted(self) -> Accepted<K> { @stream.accepted }
-pub spec fn TimeFeed.accepted(self) -> Accepted<K> { @stream.accepted }
+
+pub spec fn TimeFeed.accepted(self) -> Accepted<K> {
+  Accepted { keys: @stream.accepted.keys + @backlog.keys() }
+}
+
+spec fn TimeFeed.accepted_times(self) -> [Moment] { @times + @backlog.times() }
 
 // A feed's private fields, for the laws in proved.stet.
 pub spec data ItemState { size: Int, step: Int, reported: Int }
-pub spec data TimeState { schedule: Schedule, reported: Int, reached: Moment?, times: List<Moment> }
+
+pub spec data TimeState {
+  schedule: Schedule,
+  allowance: Duration,
+  reported: Int,
+  reached: Moment?,
+  times: List<Moment>,
+}
 
 pub spec fn ItemFeed.state(self) -> ItemState {
   ItemState { size: @size, step: @step, reported: @reported }
 }
 
 pub spec fn TimeFeed.state(self) -> TimeState {
-  TimeState { schedule: @schedule, reported: @reported, reached: @reached, times: @times }
+  TimeState {
+    schedule: @schedule,
+    allowance: @allowance,
+    reported: @reported,
+    reached: @reached,
+    times: @accepted_times(),
+  }
 }
 
 pub spec fn ItemFeed.has_stopped(self) -> Bool { @stream.has_report_failed }
 pub spec fn TimeFeed.has_stopped(self) -> Bool { @stream.has_report_failed }
 
 pub spec fn TimeFeed.is_new(self) -> Bool {
-  @times.size == 0 and @reported == 0 and @reached is none and not @has_stopped()
+  @accepted_times().size == 0 and @reported == 0 and @reached is none and not @has_stopped()
+}
+
+// Whether each answer is what `report` made of the next period's window, from period `first` on.
+spec fn are_answers<K: Key + Copy, threaded, R: Owned, E>(
+  answers: [R],
+  first: Int,
+  schedule: Schedule,
+  keys: [K],
+  times: [Moment],
+  report: fn(Period, Window<K, threaded>) -> R fails E,
+) -> Bool {
+  every n in first..first + answers.size {
+    is_nth_answer(answers[n - first], n, schedule, keys, times, report)
+  }
+}
+
+spec fn is_nth_answer<K: Key + Copy, threaded, R: Owned, E>(
+  answer: R,
+  n: Int,
+  schedule: Schedule,
+  keys: [K],
+  times: [Moment],
+  report: fn(Period, Window<K, threaded>) -> R fails E,
+) -> Bool {
+  any window: Window<K, threaded> {
+    is_view(view_of(window), keys, nth_span(schedule, n, times), nth_span(schedule, n - 1, times))
+      and schedule.nth(n) is some(period)
+      and answer_for(period, window, report) returns _
+      and identical(answer_for(period, window, report), answer)
+  }
 }
 
 // Whether a batch with these times is accepted.
 pub spec fn TimeFeed.accepts(self, times: [Moment]) -> Bool {
   not @has_stopped()
-    and can_follow(times, @reached)
-    and (times.size == 0 or not @is_too_far(times[times.size - 1]))
+    and can_follow(times, @reached, @allowance)
+    and not (reached_after(times, @reached, @allowance) is some(reached) and @is_too_far(reached))
+}
+
+// Whether a batch with these times, which isn't accepted, is refused with this problem.
+spec fn TimeFeed.is_problem_with(self, times: [Moment], problem: FeedProblem) -> Bool {
+  match problem {
+    :item_too_early(at) =>
+      not @has_stopped() and is_first_too_early(at, times, @reached, @allowance)
+    :too_many_periods => not @has_stopped() and can_follow(times, @reached, @allowance)
+    :report_failed => @has_stopped()
+  }
 }
 
 // Whether reaching this moment would complete too many periods without end.
@@ -546,19 +640,32 @@ pub spec fn TimeFeed.is_too_far(self, moment: Moment) -> Bool {
   not @schedule.has_list() and is_complete(@schedule.nth(@reported + period_limit), moment)
 }
 
-pub spec fn can_follow(times: [Moment], reached: Moment?) -> Bool {
-  times_are_in_order(times)
-    and if reached is some(moment) {
-      every time in times { moment <= time }
-    } else {
-      true
-    }
+pub spec fn can_follow(times: [Moment], reached: Moment?, allowance: Duration) -> Bool {
+  every at, time in times {
+    (reached else time) <= time and every earlier in 0..at { times[earlier] - time <= allowance }
+  }
 }
 
-pub spec fn is_first_too_early(at: Int, times: [Moment], reached: Moment?) -> Bool {
+pub spec fn is_first_too_early(
+  at: Int,
+  times: [Moment],
+  reached: Moment?,
+  allowance: Duration,
+) -> Bool {
   0 <= at < times.size
-    and can_follow(times[..at], reached)
-    and not can_follow(times[..at + 1], reached)
+    and can_follow(times[..at], reached, allowance)
+    and not can_follow(times[..at + 1], reached, allowance)
+}
+
+// The moment that a feed has reached, once it has accepted items with these times.
+pub spec fn reached_after(times: [Moment], reached: Moment?, allowance: Duration) -> Moment? {
+  claim reached is none or reached is some(before) and is_reached(before, result)
+  claim every time in times { is_reached(time - allowance, result) }
+  claim result == reached or any time in times { result == time - allowance }
+
+  last = times.last() else return reached
+  moment = last - allowance
+  max(reached_after(times[..times.size - 1], reached, allowance) else moment, moment)
 }
 
 pub spec fn is_reached(moment: Moment, reached: Moment?) -> Bool {

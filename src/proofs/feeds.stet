@@ -54,6 +54,126 @@ pub proof fn spans_are_final(schedule: Schedule, count: Int, times: [Moment], la
   }
 }
 
+// Whether the first `count` periods have the same spans and keys among all the items as among some.
+pub spec fn has_same_past<K: Exact + Equal>(
+  schedule: Schedule,
+  count: Int,
+  keys: [K],
+  times: [Moment],
+  all_keys: [K],
+  all_times: [Moment],
+) -> Bool {
+  every n in -1..count {
+    span = nth_span(schedule, n, times)
+    span == nth_span(schedule, n, all_times)
+      and span.end <= keys.size <= all_keys.size
+      and all_keys[..span.end] == keys[..span.end]
+  }
+}
+
+// Answers that are right for some of the items are then right for all of them.
+proof fn answers_follow<K: Key + Copy, threaded, R: Owned, E>(
+  answers: [R],
+  more: [R],
+  first: Int,
+  schedule: Schedule,
+  keys: [K],
+  times: [Moment],
+  all_keys: [K],
+  all_times: [Moment],
+  report: fn(Period, Window<K, threaded>) -> R fails E,
+) {
+  spec next = first + answers.size
+
+  require first >= 0 and are_answers(answers, first, schedule, all_keys, all_times, report)
+  require are_answers(more, next, schedule, keys, times, report)
+  require has_same_past(schedule, next + more.size, keys, times, all_keys, all_times)
+
+  claim are_answers(answers + more, first, schedule, all_keys, all_times, report)
+
+  prove every n in next..next + more.size {
+    is_nth_answer(more[n - next], n, schedule, all_keys, all_times, report)
+  } by {
+    prove is_nth_answer(more[n - next], n, schedule, keys, times, report)
+  }
+}
+
+// The backlog makes no difference to the periods that are complete.
+proof fn backlog_keeps_answers<K: Key + Copy + Owned, threaded, R: Owned, E>(
+  feed: TimeFeed<K, threaded>,
+  answers: [R],
+  more: [R],
+  first: Int,
+  report: fn(Period, Window<K, threaded>) -> R fails E,
+) {
+  spec (schedule, keys, times) = (feed.schedule, feed.stream.accepted.keys, feed.times[..])
+  spec (all_keys, all_times) = (feed.accepted().keys, feed.accepted_times())
+
+  require not feed.has_stopped()
+    and first >= 0
+    and feed.reported == first + answers.size + more.size
+  require are_answers(answers, first, schedule, all_keys, all_times, report)
+  require are_answers(more, first + answers.size, schedule, keys, times, report)
+
+  claim are_answers(answers + more, first, schedule, all_keys, all_times, report)
+
+  spans_are_final(schedule, feed.reported, times, feed.backlog.times())
+  answers_follow(answers, more, first, schedule, keys, times, all_keys, all_times, report)
+}
+
+// Nor do late items, which go among those that follow these periods.
+pub proof fn batch_keeps_past<K: Exact + Equal>(
+  schedule: Schedule,
+  count: Int,
+  keys: [K],
+  times: [Moment],
+  batch: [K],
+  batch_times: [Moment],
+) {
+  spec all_keys = with_batch(keys, times, batch, batch_times)
+  spec all_times = with_batch(times, times, batch_times, batch_times)
+
+  require count >= 0 and times_are_in_order(times)
+  require keys.size == times.size and batch.size == batch_times.size
+  require count == 0 or every time in batch_times { is_complete(schedule.nth(count - 1), time) }
+  decreases batch.size
+
+  claim has_same_past(schedule, count, keys, times, all_keys, all_times)
+
+  if batch.size > 0 {
+    time = batch_times[0]
+    item_keeps_past(schedule, count, times, time)
+    batch_keeps_past(
+      schedule,
+      count,
+      with_item(keys, times, batch[0], time),
+      with_item(times, times, time, time),
+      batch[1..],
+      batch_times[1..],
+    )
+  }
+}
+
+proof fn item_keeps_past(schedule: Schedule, count: Int, times: [Moment], time: Moment) {
+  spec at = place_of(time, times)
+  spec all_times = with_item(times, times, time, time)
+
+  require count >= 0 and times_are_in_order(times)
+  require count == 0 or is_complete(schedule.nth(count - 1), time)
+
+  claim times_are_in_order(all_times)
+  claim every n in -1..count {
+    nth_span(schedule, n, all_times) == nth_span(schedule, n, times)
+      and nth_span(schedule, n, times).end <= at
+  }
+
+  place_divides(time, times)
+  spans_are_final(schedule, count, times[..at], times[at..])
+  spans_are_final(schedule, count, times[..at], [time] + times[at..])
+  prove times[..at] + times[at..] == times
+  prove times[..at] + ([time] + times[at..]) == all_times
+}
+
 proof fn next_is_newest(
   n: Int,
   schedule: Schedule,
