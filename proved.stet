@@ -322,7 +322,6 @@ fn make_calls<threads>(
   var run = Run { allowance }
   for call in calls {
     invariant identical(feed.state().schedule, schedule) and is_run_of(run, feed, question)
-    invariant run.allowance == allowance
 
     make_call(edit feed, call, question, edit run) catch _ {}
   }
@@ -783,24 +782,9 @@ proof fn reached_in_two_steps(
     == reached_after(later, reached_after(first, clock, allowance), allowance)
 }
 
-proof fn visit_is_in_time(visit: Visit, run: Run) {
-  require run.allowance >= 0s
-  claim ((run.reached() else visit.at) <= visit.at)
-    == ((run.clock else visit.at) <= visit.at
-      and every earlier in run.accepted { earlier.at - visit.at <= run.allowance })
-}
-
 proof fn in_time_is_can_follow(visits: [Visit], run: Run) {
   require run.allowance >= 0s
   claim are_in_time(visits, run) == feeds.can_follow(times_of(visits), run.reached(), run.allowance)
-
-  prove every visit in visits {
-    ((run.reached() else visit.at) <= visit.at)
-      == ((run.clock else visit.at) <= visit.at
-        and every earlier in run.accepted { earlier.at - visit.at <= run.allowance })
-  } by {
-    visit_is_in_time(visit, run)
-  }
 }
 
 proof fn periods_are_complete(schedule: Schedule, count: Int, reached: Moment?) {

@@ -360,7 +360,6 @@ fn check_order(times: [Moment], reached: Moment?, allowance: Duration) -> Moment
   var latest = reached else try times.first()
   for at, moment in times {
     invariant can_follow(times[..at], reached, allowance)
-    invariant (reached else latest) <= latest and every time in times[..at] { time <= latest }
     invariant if at == 0 and reached is none {
       latest == times[0]
     } else {

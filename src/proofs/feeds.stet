@@ -121,7 +121,7 @@ proof fn backlog_keeps_answers<K: Key + Copy + Owned, threaded, R: Owned, E>(
   answers_follow(answers, more, first, schedule, keys, times, all_keys, all_times, report)
 }
 
-// Nor do late items, which go among those that follow these periods.
+// Nor does a batch of late items, since they go among the items that follow those periods.
 pub proof fn batch_keeps_past<K: Exact + Equal>(
   schedule: Schedule,
   count: Int,
@@ -167,11 +167,10 @@ proof fn item_keeps_past(schedule: Schedule, count: Int, times: [Moment], time: 
       and nth_span(schedule, n, times).end <= at
   }
 
+  // The item and all that follow its place come after those periods.
   place_divides(time, times)
   spans_are_final(schedule, count, times[..at], times[at..])
   spans_are_final(schedule, count, times[..at], [time] + times[at..])
-  prove times[..at] + times[at..] == times
-  prove times[..at] + ([time] + times[at..]) == all_times
 }
 
 proof fn next_is_newest(
