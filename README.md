@@ -79,14 +79,51 @@ test "the last ten minutes, every five" {
 | Windows of items | `ItemFeed<K>.new(size, step)` | `add(items, key, report)` |
 | Periods that you list | `TimeFeed<K>.listed(periods)` | `add(items, key, time, report)` and `advance_to(moment, report)` |
 | Periods of one length, without end | `TimeFeed<K>.endless(start, size, step)` | The same |
+| Either kind of period, with late items | `TimeFeed<K>.listed_with_allowance(periods, allowance)` or `TimeFeed<K>.endless_with_allowance(start, size, step, allowance)` | The same |
 
 K is the type of your keys, which have to own their data, so use Text and not Str. Pass the same `key` and `time` to each call. You may drop a batch once its call returns.
 
-The windows are the ones that `by_items` or `by_time` would give for all the items that the feed has accepted. So `start` and `end` count from the first of those, and the newcomers and departures are against the last window reported, even by an earlier call.
+The windows are the ones that `by_items` or `by_time` would give for all the items that the feed has accepted, with any late ones in their places. So `start` and `end` count from the first of those, and the newcomers and departures are against the last window reported, even by an earlier call.
 
-**When a window is complete.** A window of items is complete when its last item arrives. A period is complete once an item arrives at or after its end, or `advance_to` says that the clock has reached its end. Nothing else completes one. A moment that the clock or an item has already reached does nothing. Items that are earlier than the clock are refused, so if yours can be delayed, keep the clock that far behind.
+**When a window is complete.** A window of items is complete when its last item arrives. A period is complete once an item arrives at or after its end plus any allowance, or `advance_to` says that the clock has reached its end. Nothing else completes one. A moment that the clock has already reached does nothing, and nor does one that an item has passed by the whole allowance, or reached if there's none. Items that are earlier than the clock are refused, so if yours can be delayed, keep the clock that far behind.
+
+**One item that's far ahead shuts out the true ones after it.** A feed can't know that 2207 was typed for 2027. It completes the periods up to then, and refuses each true item as too early. So if you don't trust your items' times, check them against your own clock first.
 
 **Cost.** Sliding takes constant time for each item on average, even in batches of one. That was about 0.1 µs with Int keys and a window of 100,000. Beyond any listed periods, a feed's memory is in proportion to its largest window and its largest batch. To keep it so, a feed counts its window afresh whenever more items have left than it holds, so an occasional call takes time in proportion to the window.
+
+### Items that are a little late
+A live log seldom arrives in perfect order. Open the feed with an *allowance*, and it accepts an item that's up to that much earlier than the latest of all the items before it. With the same `Visit` and `describe`:
+
+```stet
+test "a visit may be up to two minutes late" {
+  opened = Moment.epoch()
+  var feed =
+    variety.TimeFeed<Text>.endless_with_allowance(opened, size: 10m, step: 5m, allowance: 2m)
+
+  // The first ten minutes are over, but a visit in them could still arrive.
+  first = [Visit { visitor: "ann", at: opened + 10m }, Visit { visitor: "bob", at: opened + 9m }]
+  expect feed.add(first, visit => visit.visitor, visit => visit.at, describe) == []
+
+  second = [Visit { visitor: "cy", at: opened + 8m }, Visit { visitor: "di", at: opened + 12m }]
+  expect feed.add(second, visit => visit.visitor, visit => visit.at, describe)
+    == ["2 here, new: cy bob"]
+
+  too_late = [Visit { visitor: "ed", at: opened + 9m }]
+  expect feed.add(
+    too_late,
+    visit => visit.visitor,
+    visit => visit.at,
+    describe,
+  ) fails :item_too_early(0)
+}
+```
+
+- A late item takes its place by its own time, and items with the same time stay in the order you gave them. That order decides ties, the order of newcomers and departures, and `start` and `end`.
+- Each period is reported that much later, since it waits until no item could still fall in it.
+- The clock gets no allowance. `advance_to` completes every period that ends by then, and an item that's earlier than the clock is refused.
+- An allowance of zero is the same as none.
+
+The feed also holds the key and time of each item that's within the allowance of the latest, even one that's outside every period, until later items or the clock pass it. So memory grows with the allowance, and each item takes time in proportion to the logarithm of the number held. With Int keys, sliding took about 0.14 µs an item with a thousand held, and 0.18 µs with a million.
 
 ## What a window tells you
 | Call | What it gives | Its cost |
@@ -140,11 +177,11 @@ The log itself takes 710 MB, and the reports add 215 MB at their peak.
 
 If your own report function fails, the slide stops and passes that failure on.
 
-Opening a feed fails in the same ways. A call on a feed fails with a `variety.FeedProblem`. It has then reported nothing and changed nothing, so after either of the first two you can mend the call and go on.
+Opening a feed fails in the same ways, or with `variety.NegativeAllowance` if you name an allowance that's less than 0. A call on a feed fails with a `variety.FeedProblem`. It has then reported nothing and changed nothing, so after either of the first two you can mend the call and go on.
 
 | FeedProblem | When |
 |-|-|
-| `:item_too_early(n)` | An item is earlier than the one before it, in this batch or an earlier one, or than the clock. n is the first such item's position in this batch |
+| `:item_too_early(n)` | An item is earlier than the clock, or than an item before it by more than any allowance. That item may be in this batch or an accepted one. n is the position in this batch of the first that's too early |
 | `:too_many_periods` | The call is in order, but would complete more than ten million periods without end |
 | `:report_failed` | Your report failed in an earlier call, which passed that failure on. The feed refuses every call after that |
 
@@ -159,11 +196,11 @@ These are proved for `variety` and `threaded`, for lists of any length, from the
 
 It's also proved that `Period.windows` makes just the whole periods, and refuses exactly when its input has one of the problems above, naming one that it has.
 
-These are proved of the feeds of both modules, for any number of calls.
-- However the items are cut into batches and the clock is moved, you get one answer for each complete window, in order, and none for any other. The answers meet the first four laws above, for all the items that were accepted.
-- Opening a feed is refused exactly when its size, step or periods have a problem. Until a report fails, a call is refused exactly when it has one of the first two problems of a feed, and the first item that's too early is named.
+These are proved of the feeds of both modules, for any number of calls and any allowance.
+- However the items are cut into batches and the clock is moved, you get one answer for each complete window, in order, and none for any other. The answers meet the first four laws above, for all the items that were accepted. For periods, those are in order of time, and items with the same time are in the order you gave them.
+- Opening a feed is refused exactly when its size, step, periods or allowance have a problem. Until a report fails, a call is refused exactly when it has one of the first two problems of a feed, and the first item that's too early is named. So an item that's within the allowance, and not earlier than the clock, is never refused as too early.
 - A refused call leaves the feed just as it was.
-- Until a report fails, a feed keeps at most twice as many items between calls as its last window held, plus 64, plus those that its next window has so far. It keeps no more keys than items.
+- Until a report fails, a feed keeps at most twice as many items between calls as its last window held, plus 64, plus those that its next window has so far. It keeps no more keys than items. With an allowance, it also keeps items that are within that of the latest and aren't earlier than the clock.
 
 **Where the proofs stop.**
 - They cover calls that return. It isn't proved that a call ends or never panics. Indexes, sums and the room in a tally's queue are checked at run time.
@@ -178,7 +215,7 @@ Your own `stet prove` or release only proves the package again if a claim of you
 - The answers when your functions have side effects.
 - That a feed asks each accepted item once for its key and its time, that a refused call never runs your report, and that a report's failure is passed on and stops the feed.
 - That a feed gives an empty window the same `start` and `end` as `by_time` does.
-- A feed's speed, and the memory that its tables really take. test/large_feeds.stet gives feeds ten million different keys, with a limit of 1 MB.
+- A feed's speed, and the memory that its tables really take. test/large_feeds.stet gives feeds ten million different keys, with a limit of 1 MB, and 300,000 items in reverse order, with a limit on time.
 - The wording of the messages.
 - That `variety` accepts a host's handle as a key.
 - That another project can be released with the package (test/release.sh), and can prove a claim about a call for keys of many types (slow/claims.sh, which the gate doesn't run).

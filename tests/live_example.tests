@@ -1,4 +1,4 @@
-// README.md's example of a feed.
+// README.md's examples of a feed.
 
 import variety
 
@@ -21,4 +21,26 @@ test "the last ten minutes, every five" {
 
   // The site goes quiet, so a timer tells the feed how late it is.
   expect feed.advance_to(opened + 20m, describe) == ["2 here, new: cy", "1 here, new: "]
+}
+
+test "a visit may be up to two minutes late" {
+  opened = Moment.epoch()
+  var feed =
+    variety.TimeFeed<Text>.endless_with_allowance(opened, size: 10m, step: 5m, allowance: 2m)
+
+  // The first ten minutes are over, but a visit in them could still arrive.
+  first = [Visit { visitor: "ann", at: opened + 10m }, Visit { visitor: "bob", at: opened + 9m }]
+  expect feed.add(first, visit => visit.visitor, visit => visit.at, describe) == []
+
+  second = [Visit { visitor: "cy", at: opened + 8m }, Visit { visitor: "di", at: opened + 12m }]
+  expect feed.add(second, visit => visit.visitor, visit => visit.at, describe)
+    == ["2 here, new: cy bob"]
+
+  too_late = [Visit { visitor: "ed", at: opened + 9m }]
+  expect feed.add(
+    too_late,
+    visit => visit.visitor,
+    visit => visit.at,
+    describe,
+  ) fails :item_too_early(0)
 }
