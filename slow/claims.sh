@@ -58,6 +58,9 @@ fn follow<K: Key + Copy + Owned>(keys: [K], size: Int) {
   var by_time = threaded.TimeFeed<K>.listed([variety.Period { start, end: start + 1s }])
   _ = by_time.add(keys, key => key, _ => start, (_, window) => window.leaders().size)
   _ = by_time.advance_to(start + 1s, (_, window) => window.departures().size)
+
+  var late = variety.TimeFeed<K>.endless_with_allowance(start, size: 1s, step: 1s, allowance: 1s)
+  _ = late.add(keys, key => key, _ => start, (_, window) => window.leaders().size)
 }
 
 fn main() {

@@ -29,12 +29,16 @@ fn main() {
   _ = by_time.add(visits, visit => visit, _ => start, (_, _) => ())
   timed = by_time.advance_to(start + 2s, (_, window) => window.distinct_count())
 
-  Console.print("{counts} {live} {timed}")
+  var lenient = variety.TimeFeed<Address>.endless_with_allowance(start, 1s, 1s, allowance: 2s)
+  _ = lenient.add([2, 1, 0], n => visits[n], n => start + n * 400ms, (_, _) => ())
+  late = lenient.advance_to(start + 1s, (_, window) => window.distinct_count())
+
+  Console.print("{counts} {live} {timed} {late}")
 }
 END
 
 stet release
-test "$(out/main)" = "[1, 2] [1, 2] [2, 0]"
+test "$(out/main)" = "[1, 2] [1, 2] [2, 0] [2]"
 
 # A proof that passes here for some keys may fail there for others. So a project that has no claims
 # mustn't be left any of the package's to prove, as a `proved require` on a `pub` function would do.
