@@ -186,26 +186,30 @@ Opening a feed fails in the same ways, or with `variety.NegativeAllowance` if yo
 | `:report_failed` | Your report failed in an earlier call, which passed that failure on. The feed refuses every call after that |
 
 ## What's proved, and what's tested
-These are proved for `variety` and `threaded`, for lists of any length, from the list that you pass to the list that comes back. proved.stet states them.
-- You get one answer for each whole window of items, or for each period, in order. Each is about just the items that you asked for.
+The rules in this section are proved for both `variety` and `threaded`, within the limits that follow them. proved.stet states most of them.
+
+**The answers.** These hold for `by_items` and `by_time` on a list of any length. They also hold for a feed, whatever its allowance, its batches and its clock moves.
+- You get one answer for each whole window of items, or for each period, in order. A feed gives one for each complete window, and none for any other.
+- Each window holds just the items that you asked for. A feed of time puts the items that it accepted in order of time, and those with the same time stay in the order you gave them.
 - Every count equals a fresh count of that window alone, and each list has just the keys that it should, once each.
 - `keys`, `seen_at_least`, `leaders` and `most_common` follow the rule for ties, and `most_common` leaves out no key that should beat one that it gives.
-- The newcomers and the departures are exact, and in the orders that the table gives. The previous distinct count, plus newcomers, minus departures, equals the new one.
-- `by_items` and `by_time` refuse the input exactly when it has one of the problems above, and name the first item or period that's at fault. Nothing is reported before a refusal.
-- `time` is called as many times as there are items.
+- The newcomers and the departures are exact, and in the orders given under "What a window tells you". The previous distinct count, plus newcomers, minus departures, equals the new one.
 
-It's also proved that `Period.windows` makes just the whole periods, and refuses exactly when its input has one of the problems above, naming one that it has.
+**Calls on a whole list.**
+- `by_items` and `by_time` refuse the input exactly when it has a problem listed under "Failures", and name the first item or period that's at fault. Nothing is reported before a refusal.
+- `by_time` calls `time` as many times as there are items.
+- `Period.windows` makes just the whole periods. It refuses its input exactly when that has a problem, and names one that it has.
 
-These are proved of the feeds of both modules, for any number of calls and any allowance.
-- However the items are cut into batches and the clock is moved, you get one answer for each complete window, in order, and none for any other. The answers meet the first four laws above, for all the items that were accepted. For periods, those are in order of time, and items with the same time are in the order you gave them.
-- Opening a feed is refused exactly when its size, step, periods or allowance have a problem. Until a report fails, a call is refused exactly when it has one of the first two problems of a feed, and the first item that's too early is named. So an item that's within the allowance, and not earlier than the clock, is never refused as too early.
+**Feeds,** for as long as your report hasn't failed.
+- Opening a feed is refused exactly when its size, step, periods or allowance have a problem.
+- A call is refused exactly when an item is too early or the call would complete too many periods, and the first item that's too early is named. So an item that's within the allowance, and not earlier than the clock, is never refused as too early.
 - A refused call leaves the feed just as it was.
-- Until a report fails, a feed keeps at most twice as many items between calls as its last window held, plus 64, plus those that its next window has so far. It keeps no more keys than items. With an allowance, it also keeps items that are within that of the latest and aren't earlier than the clock.
+- Between calls, a feed keeps at most twice as many items as its last window held, plus 64, plus those that its next window has so far. With an allowance, it also keeps the items that are within that allowance of the latest, until the clock passes them. It keeps no more keys than items.
 
 **Where the proofs stop.**
-- They cover calls that return. It isn't proved that a call ends or never panics. Indexes, sums and the room in a tally's queue are checked at run time.
-- The laws use Int keys, and a report that asks the window everything. The slide and the window's calls are also proved for Text keys. Other types of key run the same code, but the laws aren't proved for them.
-- The proofs about answers take your key, time and report functions to have no side effects.
+- They cover calls that return. It isn't proved that a call ends or never panics. Indexes, sums and the room in the package's tables are checked at run time.
+- The rules are proved for one sample caller. Its keys are Ints, its `key` and `time` each read a field, and its report asks the window everything and never fails. Your own types and functions run the same code, but the rules aren't proved for them. For Text keys, sliding along a list and the window's calls are each proved, but not the whole call.
+- The proofs about answers don't cover functions with side effects.
 - They assume what Stet's own library claims, and that a loop on several cores gives a plain loop's result.
 
 Your own `stet prove` or release only proves the package again if a claim of yours depends on it. That takes a minute or two the first time, and is then cached.
@@ -214,7 +218,7 @@ Your own `stet prove` or release only proves the package again if a claim of you
 - That `key` is called once for each item, that `key` and `time` are called in order, and that a report's failure stops the slide.
 - The answers when your functions have side effects.
 - That a feed asks each accepted item once for its key and its time, that a refused call never runs your report, and that a report's failure is passed on and stops the feed.
-- That a feed gives an empty window the same `start` and `end` as `by_time` does.
+- Where `by_time` puts an empty window's `start` and `end`, and that a feed puts them in the same place.
 - A feed's speed, and the memory that its tables really take. test/large_feeds.stet gives feeds ten million different keys, with a limit of 1 MB, and 300,000 items in reverse order, with a limit on time.
 - The wording of the messages.
 - That `variety` accepts a host's handle as a key.
