@@ -15,6 +15,7 @@ None.
 9. A feed doesn't grow with the number of items, or of different keys, that have gone by. An item that's still within my allowance of the latest, and that the clock hasn't passed, hasn't gone by.
 10. An item that's within my allowance, and not earlier than the clock, is never refused as too early.
 11. A program that was written before allowances still builds, and keeps its answers and its speed.
+12. Where a few keys are busy and the rest occur once, the time for my top keys doesn't grow with the window or the burst.
 
 ## Other rules
 - Asking for the keys seen at least 0 times, or fewer, gives the window's own keys, as 1 does.

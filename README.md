@@ -135,14 +135,18 @@ The feed also holds the key and time of each item that's within the allowance of
 | `keys()` | Each key, once | Sorts the ties in its answer |
 | `seen_at_least(times)` | The keys that occur at least that often | Sorts the ties in its answer |
 | `leaders()` | All the keys that tie for the highest count | Sorts the ties in its answer |
-| `most_common(limit)` | The top keys, each as `Counted { key, count }` | Sorts the ties in its answer, and at worst all that tie with the last |
+| `most_common(limit)` | The top keys, each as `Counted { key, count }` | Sorts the ties in its answer. See below for a tie that it cuts |
 | `newcomers()` | The keys that the previous window didn't have, in the order they arrived | Copies its answer |
 | `departures()` | The previous window's keys that this one doesn't have, in the order their last items left | Copies its answer |
 | `start`, `end` | The window is `items[start..end]` | Constant |
 
 **Ties.** `keys`, `seen_at_least`, `leaders` and `most_common` put the most common key first. Among keys that tie, the one that first occurs earliest in the window comes first. Only `most_common` ever cuts a tie, and by that same rule.
 
-All of the first window's keys are newcomers. The slide takes constant time for each item, however large the window is. But `most_common` can be slow where the step is small and a large tie is late in the window, since each window sorts that tie again. With 50,000 keys in it, that takes about 0.1 ms a window.
+All of the first window's keys are newcomers. The slide takes constant time for each item, however large the window is.
+
+**The cost of cutting a tie.** Where a few keys are busy and the rest occur once, the time for `most_common` depends on your limit, and not on the window or the burst. The top ten of a million windows, each of a million items, took 0.3 s with a burst of 500,000 in them.
+
+It can still be slow where your limit cuts a large tie among keys that each occur *twice or more*, and many other keys come before that tie's winners in the window. Then each window sorts the whole tie again, which adds up if the step is small. With 50,000 keys that each occurred twice, after 100,000 that occurred once, that took about 0.6 ms a window when the tie's items were in random order, and 0.15 ms when they took turns. With ten times as many, it took 13 ms and 2 ms.
 
 **Memory.** A call of `by_items` or `by_time` uses 4 bytes for each item that's in some window, a table with a copy of each different key among those, and tables in proportion to the largest window and to the number of windows. It also holds the keys of up to 16,384 items at once, or 65,536 with `threaded`, even if they're all the same. So if your keys are long, have `key` return a borrow, as in `page => page.text[..]`.
 
@@ -220,6 +224,7 @@ Your own `stet prove` or release only proves the package again if a claim of you
 - That a feed asks each accepted item once for its key and its time, that a refused call never runs your report, and that a report's failure is passed on and stops the feed.
 - Where `by_time` puts an empty window's `start` and `end`, and that a feed puts them in the same place.
 - A feed's speed, and the memory that its tables really take. test/large_feeds.stet gives feeds ten million different keys, with a limit of 1 MB, and 300,000 items in reverse order, with a limit on time.
+- That a few busy keys don't slow `most_common`. test/busy_keys.stet draws logs with bursts, and has a limit on time.
 - The wording of the messages.
 - That `variety` accepts a host's handle as a key.
 - That another project can be released with the package (test/release.sh), and can prove a claim about a call for keys of many types (slow/claims.sh, which the gate doesn't run).

@@ -107,19 +107,23 @@ fn sort_tie(shards: Shards, count: Size, edit tie: [Ranked]) {
   proof tie_is_ranked(shards, tie, count, shards.end)
 }
 
-// Looks for the first `wanted` ids that have this count, among the window's first `tries` items.
+// Looks for the first `wanted` ids that have this count, among `tries` items from the window's
+// start.
 //
 // If most keys occur once, nearly all of them tie, and sorting those for each window would be as
 // slow as counting it afresh. But then the winners are usually near the window's start. With a try
 // for each id in the tie, this gives up before it has cost more than the sort.
+//
+// It jumps over the zones that only repeat earlier ids. So for ids that occur once, it looks at no
+// more than a zone for each id in the whole answer and one more, however busy the others are.
 fn search(shards: Shards, ids: [Id], count: Size, wanted: Int, tries: Int) -> List<Ranked>? {
   proved require ids == shards.ids and count > 0
   claim if result is some(found) {
     are_ranked(shards, ids_of(found), number_at_least(shards, count + 1))
   }
 
-  var found = List<Ranked>()
-  for at in shards.start..shards.start + tries {
+  var found = List<Ranked>(), at = shards.start
+  for _ in 0..tries {
     // No id of the tie that comes earlier has been missed.
     invariant is_tie_before(shards, found, count, at)
 
@@ -127,6 +131,7 @@ fn search(shards: Shards, ids: [Id], count: Size, wanted: Int, tries: Int) -> Li
     if entry.count == count and entry.first == at { found.push(Ranked { id: entry.id, first: at }) }
     proof tie_is_ranked(shards, found, count, at + 1)
     if found.size == wanted { return found }
+    at = shards.skip_repeats(at + 1)
   }
 
   none

@@ -6,7 +6,7 @@
 
 part proofs/shards
 
-import ./tally { Entry, Id, Queue, Tally, entries_are_right, is_highest_first, next_at }
+import ./tally { Entry, Id, Queue, Tally, entries_are_right, is_highest_first, next_at, zone_bits }
 
 // How many ids ahead a loop asks for an id's entry. It asks for the entry's place earlier still.
 pub const lookahead = 12
@@ -412,6 +412,34 @@ internal inline fn Shards.highest_count(self) -> Size {
   proof shard_is_right(self, 0)
   if @undivided() is some(tally) { return tally.highest_count() }
   @highest_below(Int.max_value())
+}
+
+// Returns the next position, from `at` on, that may have an id's first item. It only skips whole
+// zones.
+pub inline fn Shards.skip_repeats(self, at: Size) -> Int {
+  claim result >= min(at, @end)
+  claim every id: Id {
+    @count_of(id) == 0 or @first_of(id) < at or @first_of(id) >= result
+  }
+
+  if at % (1 << zone_bits) != 0 { return at }
+
+  var next = @end
+  for number, shard in @shards {
+    invariant every id: Id {
+      shard_of(id, @bits) >= number
+        or @count_of(id) == 0
+        or @first_of(id) < at
+        or @first_of(id) >= next
+    }
+
+    proof shard_is_right(self, number)
+    if shard.tally.next_first_zone(at >> zone_bits) is some(zone) {
+      next = min(next, zone << zone_bits)
+    }
+  }
+
+  next
 }
 
 // Starts `tie` with each id that has this count, in no particular order.

@@ -7,6 +7,8 @@
 
 part proofs/tally
 
+import ./marks { Marks }
+
 // A key's number. They start at 0 and have no gaps. A Set holds fewer than 2^32 keys, so they fit.
 pub type Id = u32
 
@@ -16,6 +18,9 @@ pub data Entry { id: Id, count: Size, first: Int, last: Int }
 
 // The place of an id that isn't in the queue.
 const nowhere: u32 = 0xffff_ffff
+
+// Positions are grouped into *zones*, of as many as this many bits can number.
+pub const zone_bits = 5
 
 pub type Tally {
   // The queue holds the turns start..end.
@@ -38,6 +43,11 @@ pub type Tally {
   // For each turn in the queue, the position of the next item that has the same id, if there is
   // one. It's a ring, whose size is a power of two.
   next: List<Int> = [0],
+
+  // The zones that have ever held an entry's first item. An item stays first until it leaves, so
+  // each of these that's past the front of the queue still holds one. Marking the items themselves
+  // would slow some slides by a fifth.
+  first_zones: Marks = Marks.empty(),
 }
   claim 0 <= @start <= @end <= @start + @next.size and @next.size.is_power_of_two()
   claim every place, entry in @ranking {
@@ -55,6 +65,7 @@ pub type Tally {
   claim every turn in @start..@end { @ids[turn] < @places.size and @places[@ids[turn]] != nowhere }
   claim every entry in @ranking { is_entry_for(entry, @ids, @positions, @start) }
   claim are_linked(@next, @ids, @positions, @start)
+  claim every entry in @ranking { @first_zones.has(entry.first >> zone_bits) }
 
 // Returns an empty tally for the ids below `id_count`.
 pub fn Tally.new(id_count: Size) -> Tally {
@@ -117,6 +128,7 @@ pub inline fn Tally.add(edit self, id: Id, position: Int) -> Bool {
     proof adding_first(@next, was.ids, was.positions, @start, id, position)
     @places[id] = @above[0]
     @above[0] += 1
+    @first_zones.add(position >> zone_bits)
     @ranking.push(Entry { id, count: 1, first: position, last: turn })
     return true
   }
@@ -164,7 +176,9 @@ internal inline fn Tally.remove(edit self, id: Id) -> Bool {
     return true
   }
 
-  @ranking[edge] = Entry { id, count: count - 1, first: @next[turn & (@next.size - 1)], last }
+  first = @next[turn & (@next.size - 1)]
+  @first_zones.add(first >> zone_bits)
+  @ranking[edge] = Entry { id, count: count - 1, first, last }
   @places[id] = edge
   false
 }
@@ -182,6 +196,18 @@ pub fn Tally.entry_of(self, id: Id) -> Entry? {
   claim if result is some(entry) { entry.id == id and @has(entry) }
 
   if @places[id] == nowhere { none } else { @ranking[@places[id]] }
+}
+
+// Returns the next zone, from this one on, that may hold an entry's first item.
+pub inline fn Tally.next_first_zone(self, zone: Size) -> Size? {
+  claim if result is some(next) { next >= zone }
+  claim every entry in @entries_from(1) {
+    if entry.first >> zone_bits >= zone {
+      result is some(next) and next <= entry.first >> zone_bits
+    }
+  }
+
+  @first_zones.first_from(zone)
 }
 
 // Returns the highest count that's below `limit`, or 0 if there's none.

@@ -48,3 +48,41 @@ test "so do windows whose items are added just before each move" (
     expect plain.disagreement(window, names[start..end], previous) is none
   }
 }
+
+// Each run has the same busy keys, or else keys that come round again after a while.
+type Run = busy(NameCount) | quiet(Advance)
+type Runs = List<Run> where it.size <= 10
+type Stride = Int where 1 <= it <= 150
+
+test "so do windows whose search for the top keys jumps over busy keys" (
+  runs: Runs,
+  busy_count: Bits,
+  step: Stride,
+  bits: Bits,
+) {
+  // The tie is too large to be sorted without a search.
+  var keys = List<Int>()
+  for run in runs + [:busy(100), :quiet(3), :busy(100), :quiet(20), :quiet(20), :quiet(20)] {
+    match run {
+      :busy(length) => for n in 0..length { keys.push(-1 - n % (busy_count + 1)) }
+      :quiet(length) => for _ in 0..3 * length { keys.push(keys.size % 350) }
+    }
+  }
+
+  var found = List<Span>(), previous = List<Int>()
+  for start in 0..keys.size by 20 + step {
+    found.push(Span { start, end: min(start + 400, keys.size) })
+  }
+
+  _ = slide(
+    keys,
+    key => key,
+    :listed(found),
+    (n: Size, window: Window<Int, 0>) => {
+      held = keys[found[n].start..found[n].end]
+      expect plain.disagreement(window, held, previous) is none
+      previous = held
+    },
+    bits,
+  )
+}

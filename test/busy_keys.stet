@@ -165,4 +165,7 @@ fn main() {
     within_limit("one busy key, {call}", () => one_key_is_busy(call))
     within_limit("three busy keys, {call}", () => three_busy_keys_take_turns(call))
   }
+
+  // Work that has a limit stays on one core, so try two of the divided tallies without one.
+  for seed in 12..14 { a_drawn_log(seed) }
 }
