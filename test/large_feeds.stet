@@ -99,6 +99,23 @@ fn late_seconds_go_by(count: Int, run: Int) {
   check(reported == count - run - 1000, "number of periods")
 }
 
+// All but the last thousand of these items come after the only period, and are within the
+// allowance.
+fn ten_million_items_follow_the_last_period() {
+  only = Period { start: second(0), end: second(1000) }
+  var feed = TimeFeed<Int>.listed_with_allowance([only], allowance: 1_000_000_000s)
+  for done in 0..10_000_000 by 1000 {
+    batch = List.filled_by(1000, n => 9_999_999 - done - n)
+    check(feed.add(batch, key => key, second, (_, _) => ()).is_empty(), "early report")
+  }
+
+  found = feed.advance_to(second(1000), (_, window) => {
+    (window.start, window.end, window.distinct_count(), window.newcomers())
+  })
+
+  check(found == [(0, 1000, 1000, List.filled_by(1000, n => n))], "only period")
+}
+
 fn one_call_completes_ten_million_periods() {
   var feed = TimeFeed<Int>.endless(second(0), size: 1s, step: 1s)
   _ = feed.add([0, 1], key => key, second, (_, _) => ())
@@ -145,6 +162,7 @@ fn main() {
     ten_million_seconds_go_by(TimeFeed<Int>.endless(second(0), size: 1000s, step: 1s), 9_999_000)
     ten_million_seconds_go_by(TimeFeed<Int>.endless(second(0), size: 1000s, step: 5_000_000s), 2)
     late_seconds_go_by(10_000_000, run: 1000)
+    ten_million_items_follow_the_last_period()
 
     // Millions of items come before this period, and millions after it.
     only = Period { start: second(5_000_000), end: second(5_001_000) }

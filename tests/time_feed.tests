@@ -250,6 +250,17 @@ test "listed periods take late items too" {
     == ["0 to 10: 0..3 [b c a] +[b c a] -[]", "5 to 15: 1..3 [c a] +[] -[b]"]
 }
 
+test "an item after the last period still completes periods, and makes others too early" {
+  var feed = TimeFeed<Text>.listed_with_allowance([seconds(0, 10)], allowance: 5s)
+  expect add(edit feed, "a@12 b@8") == []
+  expect add(edit feed, "c@14") == [] and add(edit feed, "d@9") == []
+  expect add(edit feed, "e@8") fails :item_too_early(0)
+  expect add(edit feed, "f@15") == ["0 to 10: 0..2 [b d] +[b d] -[]"]
+  expect add(edit feed, "g@20") == []
+  expect add(edit feed, "h@14") fails :item_too_early(0)
+  expect add(edit feed, "h@15") == []
+}
+
 test "a negative allowance is refused, after any problem with the periods" {
   bad = each(-1s, -1us)
   expect every_ten_seconds(bad) fails NegativeAllowance {}
