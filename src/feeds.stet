@@ -171,6 +171,8 @@ pub type TimeFeed<K: Key + Copy + Owned, threaded> {
   claim every time in @backlog.times() {
     @reached is some(reached) and time - @allowance <= reached <= time
   }
+  // Nor does it have one that comes after all the listed periods.
+  claim every time in @backlog.times() { not @schedule.is_over_by(time) }
   // Every complete period has been reported, and only the next one's items are kept.
   claim @stream.has_report_failed or are_complete(@schedule, @reported, @reached)
   claim @stream.has_report_failed

@@ -77,6 +77,11 @@ pub spec fn period_at(start: Int, size: Int) -> Period? {
   }
 }
 
+// Whether the periods are listed, and none of them ends after this moment.
+pub spec fn Schedule.is_over_by(self, moment: Moment) -> Bool {
+  @periods is :listed(periods) and every period in periods { period.end <= moment }
+}
+
 pub spec fn Schedule.has_list(self) -> Bool { @periods is :listed(_) }
 
 pub spec fn Schedule.is_listed(self, periods: [Period]) -> Bool {
