@@ -12,7 +12,7 @@ None.
 6. Input that's out of order, by more than any allowance that I named, is refused before any window is reported, and is never miscounted. For a feed, that's the whole batch.
 7. However I cut my items into batches and move the clock, a feed reports each complete window once, with the answers that one call on all the accepted items gives. For a feed of time, those are in order of time, and items that tie are in the order I gave them.
 8. A refused call leaves my feed just as it was.
-9. A feed doesn't grow with the number of items, or of different keys, that have gone by. An item that's still within my allowance of the latest, and that the clock hasn't passed, hasn't gone by.
+9. A feed doesn't grow with the number of items, or of different keys, that have gone by. An item that's still within my allowance of the latest, and that the clock hasn't passed, hasn't gone by. But a feed never grows with items that are at or after the end of its last listed period, or with any if it lists none.
 10. An item that's within my allowance, and not earlier than the clock, is never refused as too early.
 11. A program that was written before allowances still builds, and keeps its answers and its speed.
 12. Where a few keys are busy and the rest occur once, the time for my top keys doesn't grow with the window or the burst.

@@ -123,7 +123,9 @@ test "a visit may be up to two minutes late" {
 - The clock gets no allowance. `advance_to` completes every period that ends by then, and an item that's earlier than the clock is refused.
 - An allowance of zero is the same as none.
 
-The feed also holds the key and time of each item that's within the allowance of the latest, even one that's outside every period, until later items or the clock pass it. So memory grows with the allowance, and each item takes time in proportion to the logarithm of the number held. With Int keys, sliding took about 0.14 µs an item with a thousand held, and 0.18 µs with a million.
+The feed also holds the key and time of each item that's within the allowance of the latest, even one that's before or between the periods, until later items or the clock pass it. It doesn't hold one that's at or after the end of its last listed period, or any if it lists none, though such an item can still be too early, make others too early and complete periods.
+
+So memory grows with the allowance, and each item takes time in proportion to the logarithm of the number held. With Int keys, sliding took about 0.14 µs an item with a thousand held, and 0.18 µs with a million.
 
 ## What a window tells you
 | Call | What it gives | Its cost |
@@ -208,7 +210,7 @@ The rules in this section are proved for both `variety` and `threaded`, within t
 - Opening a feed is refused exactly when its size, step, periods or allowance have a problem.
 - A call is refused exactly when an item is too early or the call would complete too many periods, and the first item that's too early is named. So an item that's within the allowance, and not earlier than the clock, is never refused as too early.
 - A refused call leaves the feed just as it was.
-- Between calls, a feed keeps at most twice as many items as its last window held, plus 64, plus those that its next window has so far. With an allowance, it also keeps the items that are within that allowance of the latest, until the clock passes them. It keeps no more keys than items.
+- Between calls, a feed keeps at most twice as many items as its last window held, plus 64, plus those that its next window has so far. With an allowance, it also keeps the items that are within that allowance of the latest, until the clock passes them. None of those is at or after the end of its last listed period, and there are none if it lists no periods. It keeps no more keys than items.
 
 **Where the proofs stop.**
 - They cover calls that return. It isn't proved that a call ends or never panics. Indexes, sums and the room in the package's tables are checked at run time.

@@ -157,6 +157,10 @@ pub type TimeFeed<K: Key + Copy + Owned, threaded> {
   // the accepted items that aren't settled yet.
   backlog: Backlog<K> = Backlog.empty(),
 
+  // An item that comes after all the listed periods is in no window, and before none. So it's
+  // dropped instead of joining the backlog, and only proofs keep it.
+  dropped: ProofOnly<Dropped<K>> = proof_only(Dropped { keys: [], times: [] }),
+
   // The time of each settled item.
   times: ProofOnly<List<Moment>> = proof_only([]),
 
@@ -173,6 +177,10 @@ pub type TimeFeed<K: Key + Copy + Owned, threaded> {
   }
   // Nor does it have one that comes after all the listed periods.
   claim every time in @backlog.times() { not @schedule.is_over_by(time) }
+  // The dropped items come after all the others.
+  claim @dropped.keys.size == @dropped.times.size and times_are_in_order(@dropped.times)
+  claim every time in @dropped.times { @allowance > 0s and @schedule.is_over_by(time) }
+  claim every time in @times { @allowance == 0s or not @schedule.is_over_by(time) }
   // Every complete period has been reported, and only the next one's items are kept.
   claim @stream.has_report_failed or are_complete(@schedule, @reported, @reached)
   claim @stream.has_report_failed
@@ -514,12 +522,19 @@ inline fn TimeFeed.accept(edit self, take key: K, moment: Moment) {
   claim @accepted().keys == with_item((old self).accepted().keys, old_times, old key, moment)
   claim @accepted_times() == with_item(old_times, old_times, moment, moment)
 
-  proof place_follows(moment, @times, @backlog.times())
-  if @allowance == 0s { @settle(key, moment) } else { @backlog.add(key, moment) }
+  proof place_is_found(self, moment)
+  if @allowance == 0s {
+    @settle(key, moment)
+  } else if @schedule.has_ended(moment) {
+    @dropped = proof_only(@dropped.with_item(key, moment))
+  } else {
+    @backlog.add(key, moment)
+  }
 }
 
 inline fn TimeFeed.settle(edit self, take key: K, moment: Moment) {
   proved require not @has_stopped() and @reached == moment
+  proved require @allowance == 0s or not @schedule.is_over_by(moment)
   claim not @has_stopped() and identical(@schedule, old @schedule)
   claim @reported == old @reported and @reached == old @reached
   claim @stream.accepted.keys == old @stream.accepted.keys + [old key]
@@ -552,10 +567,19 @@ inline fn has_begun(period: Period?, moment: Moment) -> Bool {
 pub spec fn ItemFeed.accepted(self) -> Accepted<K> { @stream.accepted }
 
 pub spec fn TimeFeed.accepted(self) -> Accepted<K> {
-  Accepted { keys: @stream.accepted.keys + @backlog.keys() }
+  Accepted { keys: @stream.accepted.keys + @backlog.keys() + @dropped.keys }
 }
 
-spec fn TimeFeed.accepted_times(self) -> [Moment] { @times + @backlog.times() }
+spec fn TimeFeed.accepted_times(self) -> [Moment] { @times + @backlog.times() + @dropped.times }
+
+spec data Dropped<K: Exact> { keys: List<K>, times: List<Moment> }
+
+spec fn Dropped.with_item(self, key: K, time: Moment) -> Dropped<K> {
+  Dropped {
+    keys: with_item(@keys, @times, key, time),
+    times: with_item(@times, @times, time, time),
+  }
+}
 
 // A feed's private fields, for the laws in proved.stet.
 pub spec data ItemState { size: Int, step: Int, reported: Int }

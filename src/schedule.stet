@@ -55,6 +55,13 @@ internal fn Schedule.endless_count_by(self, moment: Moment) -> Int? {
   if moment - start < size { 0 } else { (moment - start - size) / step + 1 }
 }
 
+// Returns whether the periods are listed, and the last of them, if any, has ended by `moment`.
+internal inline fn Schedule.has_ended(self, moment: Moment) -> Bool {
+  claim result == @is_over_by(moment)
+
+  @periods is :listed(periods) and (periods.last()?.end else moment) <= moment
+}
+
 // The claims above are written in terms of these definitions, which are never compiled.
 
 pub spec fn Schedule.nth(self, n: Int) -> Period? {

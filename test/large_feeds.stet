@@ -116,6 +116,15 @@ fn ten_million_items_follow_the_last_period() {
   check(found == [(0, 1000, 1000, List.filled_by(1000, n => n))], "only period")
 }
 
+// These come once every period has been reported. Half are at the very end of the last one.
+fn items_follow_reported_periods(periods: [Period]) {
+  var feed = threaded.TimeFeed<Int>.listed_with_allowance(periods, allowance: 1_000_000_000s)
+  check(feed.advance_to(second(1000), (_, _) => ()).size == periods.size, "number of periods")
+  for n in 0..1_000_000 {
+    check(feed.add([1000 + n, 1000], key => key, second, (_, _) => ()).is_empty(), "late report")
+  }
+}
+
 fn one_call_completes_ten_million_periods() {
   var feed = TimeFeed<Int>.endless(second(0), size: 1s, step: 1s)
   _ = feed.add([0, 1], key => key, second, (_, _) => ())
@@ -163,6 +172,8 @@ fn main() {
     ten_million_seconds_go_by(TimeFeed<Int>.endless(second(0), size: 1000s, step: 5_000_000s), 2)
     late_seconds_go_by(10_000_000, run: 1000)
     ten_million_items_follow_the_last_period()
+    items_follow_reported_periods([])
+    items_follow_reported_periods(Period { start: second(0), end: second(1000) }.windows(10s, 5s))
 
     // Millions of items come before this period, and millions after it.
     only = Period { start: second(5_000_000), end: second(5_001_000) }

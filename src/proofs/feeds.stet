@@ -98,7 +98,31 @@ proof fn answers_follow<K: Key + Copy, threaded, R: Owned, E>(
   }
 }
 
-// The backlog makes no difference to the periods that are complete.
+// A new item belongs among the dropped ones if it comes after all the periods, and otherwise among
+// those of the backlog.
+proof fn place_is_found<K: Key + Copy + Owned, threaded>(
+  feed: TimeFeed<K, threaded>,
+  moment: Moment,
+) {
+  spec (backlog, dropped) = (feed.backlog.times(), feed.dropped.times[..])
+
+  require feed.reached is some(reached) and reached <= moment
+
+  claim place_of(moment, feed.accepted_times())
+    == feed.times.size
+      + if feed.schedule.is_over_by(moment) {
+        backlog.size + place_of(moment, dropped)
+      } else {
+        place_of(moment, backlog)
+      }
+
+  claim every at, time in dropped { (at < place_of(moment, dropped)) == (time <= moment) }
+
+  place_divides(moment, dropped)
+  place_follows(moment, feed.times, backlog + dropped)
+}
+
+// The backlog and the dropped items make no difference to the periods that are complete.
 proof fn backlog_keeps_answers<K: Key + Copy + Owned, threaded, R: Owned, E>(
   feed: TimeFeed<K, threaded>,
   answers: [R],
@@ -117,7 +141,7 @@ proof fn backlog_keeps_answers<K: Key + Copy + Owned, threaded, R: Owned, E>(
 
   claim are_answers(answers + more, first, schedule, all_keys, all_times, report)
 
-  spans_are_final(schedule, feed.reported, times, feed.backlog.times())
+  spans_are_final(schedule, feed.reported, times, feed.backlog.times() + feed.dropped.times)
   answers_follow(answers, more, first, schedule, keys, times, all_keys, all_times, report)
 }
 
