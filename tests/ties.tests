@@ -1,3 +1,4 @@
+import threaded
 import variety { Counted }
 
 fn leaders(letters: Str, size: Int) -> List<Text> {
@@ -23,4 +24,14 @@ test "a tie that has to be cut keeps the keys that come first in the window" {
 
   expect top_two[0] == [Counted { key: 5, count: 2 }, Counted { key: 7, count: 1 }]
   expect top_two[1] == [Counted { key: 5, count: 2 }, Counted { key: 1, count: 1 }]
+}
+
+test "a limit of 0 or less gives no keys" {
+  orders: List<Text> = ["tea", "tea", "jam"]
+  limit = each(1, 0, -1, Int.min_value())
+  top: List<Counted<Text>> = if limit == 1 { [Counted { key: "tea", count: 2 }] } else { [] }
+  expect variety.by_items(orders, order => order, 3, 1, window => window.most_common(limit))
+    == [top]
+  expect threaded.by_items(orders, order => order, 3, 1, window => window.most_common(limit))
+    == [top]
 }
