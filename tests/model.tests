@@ -82,6 +82,30 @@ test "so does every window of every list of six letters from three" {
   }
 }
 
+// A caller's numbers may come from a request, so none of them may panic.
+test "any size, step, count or limit is answered or refused" (
+  letters: List<Letter>,
+  size: Int,
+  step: Int,
+  asked: Int,
+) {
+  _ = variety.by_items(letters, letter => letter, each(size, 3), each(step, 1), window => {
+    held = letters[window.start..window.end]
+    expect window.seen_at_least(asked) == ranked(held, asked)
+    expect window.count_seen_at_least(asked) == ranked(held, asked).size
+
+    var first = List<Letter>()
+    for letter in ranked(held, 1) {
+      if first.size < asked { first.push(letter) }
+    }
+
+    expect window.most_common(asked).map(top => top.key) == first
+  }) catch variety.Problem(problem) {
+    expect problem == :size_not_positive and size <= 0
+      or problem == :step_not_positive and step <= 0
+  }
+}
+
 // Times are a few microseconds apart, so that many items tie or fall on a period's edge.
 type Gap = Int where 0 <= it <= 3
 type Advance = Int where 0 <= it <= 9
