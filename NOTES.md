@@ -23,7 +23,6 @@ None.
 - "The previous window" is the last one reported. A key that's only in a gap between two is never mentioned.
 - Items outside every period aren't counted, but still have to be in order, and the key function is still called on them.
 - If both an item and a period are at fault, the refusal names the item. A period that's both reversed and out of order is called reversed.
-- `most_common` takes a Size, so a negative limit is the caller's bug, and panics.
 - A feed's clock starts before every moment, and not at its first period. So items before that period are accepted, and count toward a window's start and end.
 - A feed asks a refused batch's items for their times, but not for their keys.
 - When a feed's report fails, the answers that the same call had already made are lost, and the rest of its batch isn't asked for keys.

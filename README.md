@@ -137,7 +137,7 @@ So memory grows with the allowance, and each item takes time in proportion to th
 | `keys()` | Each key, once | Sorts the ties in its answer |
 | `seen_at_least(times)` | The keys that occur at least that often | Sorts the ties in its answer |
 | `leaders()` | All the keys that tie for the highest count | Sorts the ties in its answer |
-| `most_common(limit)` | The top keys, each as `Counted { key, count }` | Sorts the ties in its answer. See below for a tie that it cuts |
+| `most_common(limit)` | The top keys, each as `Counted { key, count }`. A limit of 0 or less gives none | Sorts the ties in its answer. See below for a tie that it cuts |
 | `newcomers()` | The keys that the previous window didn't have, in the order they arrived | Copies its answer |
 | `departures()` | The previous window's keys that this one doesn't have, in the order their last items left | Copies its answer |
 | `start`, `end` | The window is `items[start..end]` | Constant |

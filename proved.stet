@@ -20,7 +20,7 @@ import ./variety { Counted, FeedProblem, NegativeAllowance, Period, Problem }
 pub data Visit { visitor: Int, at: Moment }
 
 // The arguments for the calls that take one.
-pub data Question { visitor: Int, times: Int, limit: Size }
+pub data Question { visitor: Int, times: Int, limit: Int }
 
 // All that one window says.
 pub data Answers {
@@ -480,7 +480,7 @@ spec fn is_highest(count: Int, held: [Int]) -> Bool {
 }
 
 spec fn are_most_common(top: [Counted<Int>], held: [Int], limit: Int) -> Bool {
-  top.size == min(limit, fresh_count(held, 1))
+  top.size == min(max(limit, 0), fresh_count(held, 1))
     and (every each in top { each.count == held.count_of(each.key) > 0 })
     and is_in_rank_order(top.map(each => each.key), held)
     and every key in held {

@@ -341,16 +341,16 @@ pub inline fn Window.leaders(self) -> List<K> {
 }
 
 // Returns the first `limit` keys in rank order, or all of them if there are fewer. Unlike
-// `leaders`, it may cut a tie.
-pub inline fn Window.most_common(self, limit: Size) -> List<Counted<K>> {
-  claim result.size == min(limit, @distinct_count())
+// `leaders`, it may cut a tie. A limit of 0 or less gives no keys.
+pub inline fn Window.most_common(self, limit: Int) -> List<Counted<K>> {
+  claim result.size == min(max(limit, 0), @distinct_count())
   claim every top in result { top.count > 0 and top.count == @held().count_of(top.key) }
   claim is_in_rank_order(result.map(top => top.key), @held())
   claim every key in @held() {
     result.any(top => top.key == key) or every top in result { ranks_before(top.key, key, @held()) }
   }
 
-  size = min(limit, @distinct_count())
+  size = min(max(limit, 0), @distinct_count())
   proof tally_is_fresh(self, 1)
   var top = List<Counted<K>>()
   top.reserve_exact(size)
