@@ -25,7 +25,7 @@ None.
 - If both an item and a period are at fault, the refusal names the item. A period that's both reversed and out of order is called reversed.
 - A feed's clock starts before every moment, and not at its first period. So items before that period are accepted, and count toward a window's start and end.
 - A feed asks a refused batch's items for their times, but not for their keys.
-- When a feed's report fails, the answers that the same call had already made are lost, and the rest of its batch isn't asked for keys.
+- When a feed's report fails, the rest of its batch isn't asked for keys.
 - A feed whose report has failed says so even to a call that would have done nothing, or had a problem of its own.
 - Periods without end stop at the last Moment, about 18,000 years from now. One that would end later is never reported.
 - The limit of ten million periods is for each call, whether it gives items or moves the clock. Listed periods have none.

@@ -89,6 +89,8 @@ The windows are the ones that `by_items` or `by_time` would give for all the ite
 
 **One item that's far ahead shuts out the true ones after it.** A feed can't know that 2207 was typed for 2027. It completes the periods up to then, and refuses each true item as too early. So if you don't trust your items' times, check them against your own clock first.
 
+**A report that fails loses answers, and stops the feed.** The call passes your failure on, and never returns the answers that it had already made. You can't ask for those windows again, since the feed refuses every later call. To avoid both, see "A report that can fail".
+
 **Cost.** Sliding takes constant time for each item on average, even in batches of one. That was about 0.1 µs with Int keys and a window of 100,000. Beyond any listed periods, a feed's memory is in proportion to its largest window and its largest batch. To keep it so, a feed counts its window afresh whenever more items have left than it holds, so an occasional call takes time in proportion to the window.
 
 ### Items that are a little late
@@ -126,6 +128,34 @@ test "a visit may be up to two minutes late" {
 The feed also holds the key and time of each item that's within the allowance of the latest, even one that's before or between the periods, until later items or the clock pass it. It doesn't hold one that's at or after the end of its last listed period, or any if it lists none, though such an item can still be too early, make others too early and complete periods.
 
 So memory grows with the allowance, and each item takes time in proportion to the logarithm of the number held. With Int keys, sliding took about 0.14 µs an item with a thousand held, and 0.18 µs with a million.
+
+### A report that can fail
+To keep every answer and go on, have your report catch its failure and return it as that window's answer. This works for every kind of feed.
+
+```stet
+data Unpriced { order: Text }
+type Bill = cents(Int) | failed(Unpriced)
+
+fn price_of(order: Str) -> Int fails Unpriced {
+  if order == "c" { fail Unpriced { order } }
+  250
+}
+
+// This report can't fail, since it returns its failure.
+fn bill(window: variety.Window<Text>) -> Bill {
+  cents = price_of(window.leaders()[0]) catch failure { return :failed(failure) }
+  :cents(cents)
+}
+
+test "a failure that's returned as an answer loses no others" {
+  var feed = variety.ItemFeed<Text>.new(size: 1, step: 1)
+  expect feed.add(["a", "b", "c", "d"], order => order, bill)
+    == [:cents(250), :cents(250), :failed(Unpriced { order: "c" }), :cents(250)]
+
+  // The feed goes on.
+  expect feed.add(["e"], order => order, bill) == [:cents(250)]
+}
+```
 
 ## What a window tells you
 | Call | What it gives | Its cost |
@@ -189,7 +219,7 @@ Opening a feed fails in the same ways, or with `variety.NegativeAllowance` if yo
 |-|-|
 | `:item_too_early(n)` | An item is earlier than the clock, or than an item before it by more than any allowance. That item may be in this batch or an accepted one. n is the position in this batch of the first that's too early |
 | `:too_many_periods` | The call is in order, but would complete more than ten million periods without end |
-| `:report_failed` | Your report failed in an earlier call, which passed that failure on. The feed refuses every call after that |
+| `:report_failed` | Your report failed in an earlier call, which passed that failure on and lost its other answers. The feed refuses every call after that |
 
 ## What's proved, and what's tested
 The rules in this section are proved for both `variety` and `threaded`, within the limits that follow them. proved.stet states most of them.

@@ -83,6 +83,37 @@ test "a report's failure is passed on, and stops the feed" {
   expect "{FeedProblem.report_failed}" == "the feed has stopped, because an earlier report failed"
 }
 
+type Outcome = fine(Text) | failed(Unwelcome)
+
+fn refuse_c(keys: [Text]) -> Text fails Unwelcome {
+  if keys.has("c") { fail Unwelcome {} }
+  keys.join(" ")
+}
+
+fn outcome_of(keys: [Text]) -> Outcome {
+  joined = refuse_c(keys) catch failure { return :failed(failure) }
+  :fine(joined)
+}
+
+test "a failure that's returned as an answer leaves the next window as it would have been" {
+  (batch, next) = (["a", "b", "c", "d"], ["e"])
+  expected: List<Outcome> = [:fine("a"), :fine("b"), :failed(Unwelcome {}), :fine("d")]
+
+  var feed = ItemFeed<Text>.new(size: 1, step: 1)
+  expect feed.add(batch, word => word, window => outcome_of(window.keys())) == expected
+  expect add(edit feed, "e") == ["4..5 [e] +[e] -[d]"]
+
+  var other = threaded.ItemFeed<Text>.new(size: 1, step: 1)
+  expect other.add(batch, word => word, window => outcome_of(window.keys())) == expected
+  expect other.add(
+    next,
+    word => word,
+    window => {
+      (window.start, window.end, window.newcomers().join(" "), window.departures().join(" "))
+    },
+  ) == [(4, 5, "e", "d")]
+}
+
 type Stride = Int where 1 <= it <= 12
 type NameCount = Int where 1 <= it <= 200
 type BatchSize = Int where 0 <= it <= 40

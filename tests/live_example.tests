@@ -44,3 +44,26 @@ test "a visit may be up to two minutes late" {
     describe,
   ) fails :item_too_early(0)
 }
+
+data Unpriced { order: Text }
+type Bill = cents(Int) | failed(Unpriced)
+
+fn price_of(order: Str) -> Int fails Unpriced {
+  if order == "c" { fail Unpriced { order } }
+  250
+}
+
+// This report can't fail, since it returns its failure.
+fn bill(window: variety.Window<Text>) -> Bill {
+  cents = price_of(window.leaders()[0]) catch failure { return :failed(failure) }
+  :cents(cents)
+}
+
+test "a failure that's returned as an answer loses no others" {
+  var feed = variety.ItemFeed<Text>.new(size: 1, step: 1)
+  expect feed.add(["a", "b", "c", "d"], order => order, bill)
+    == [:cents(250), :cents(250), :failed(Unpriced { order: "c" }), :cents(250)]
+
+  // The feed goes on.
+  expect feed.add(["e"], order => order, bill) == [:cents(250)]
+}
