@@ -157,6 +157,41 @@ test "a failure that's returned as an answer loses no others" {
 }
 ```
 
+### Keeping a feed in a server
+**A feed can't be copied,** and nor can a record that holds one. So the compiler refuses one in `shared_state`, whose state is copied for each change, in a page's `var`, and in a `Frozen` that you edit. A feed can't be saved either, so it can't go in the store or in a file, and it ends with the process. You can keep one in a local variable, a record or a Map.
+
+To share one among a server's requests, put it behind a `locked port`, which changes it in place, one call at a time. `threaded`'s feeds are kept the same way.
+
+```stet
+import stats/variety { FeedProblem, Period }
+
+type Visitors { feed: variety.TimeFeed<Text> }
+
+locked port Live = Visitors { record }
+
+// Returns each period that the visit completes, and how many different visitors it had.
+fn Visitors.record(edit self, visitor: Str, at: Moment) -> List<(Period, Size)> fails FeedProblem {
+  @feed.add([visitor], name => name, _ => at, (period, window) => (period, window.distinct_count()))
+}
+
+test "two requests share a feed" {
+  opened = Moment.epoch()
+  with Live = Visitors { feed: variety.TimeFeed<Text>.endless(opened, size: 1s, step: 1s) } {
+    // A server calls `http.serve` here, and each request's handler calls `Live.record`.
+    expect Live.record("a", opened) == []
+    expect Live.record("b", opened + 2s) == [
+      (Period { start: opened, end: opened + 1s }, 1),
+      (Period { start: opened + 1s, end: opened + 2s }, 0),
+    ]
+  }
+}
+```
+
+- Put the `with` around `http.serve`, and around `cores.each` if you use that, or each core gets a feed of its own.
+- Each period's answer goes to just one request, the one that completed it.
+- Requests can overtake each other, so open the feed with an allowance unless you want the slower one refused as too early.
+- Other requests wait while your report runs, and a panic in it ends the whole server. So keep it short, and have it return any failure as an answer.
+
 ## What a window tells you
 | Call | What it gives | Its cost |
 |-|-|-|
@@ -257,6 +292,7 @@ Your own `stet prove` or release only proves the package again if a claim of you
 - Where `by_time` puts an empty window's `start` and `end`, and that a feed puts them in the same place.
 - A feed's speed, and the memory that its tables really take. test/large_feeds.stet gives feeds ten million different keys, with a limit of 1 MB, and 300,000 items in reverse order, with a limit on time.
 - That a few busy keys don't slow `most_common`. test/busy_keys.stet draws logs with bursts, and has a limit on time.
+- That requests on several cores can share a feed as shown above.
 - The wording of the messages.
 - That `variety` accepts a host's handle as a key.
 - That another project can be released with the package (test/release.sh), and can prove a claim about a call for keys of many types (slow/claims.sh, which the gate doesn't run).

@@ -78,7 +78,8 @@ pub fn ItemFeed.new(size: Int, step: Int) -> ItemFeed<K, threaded> fails Problem
 
 // Accepts the next items, and returns what `report` makes of each window that they complete.
 //
-// `key` is called once for each item. If `report` fails, the feed stops there for good.
+// `key` is called once for each item. If `report` fails, the call's earlier answers are lost, and
+// the feed stops there for good.
 pub fn ItemFeed.add<K, threaded, T, R: Owned, E>(
   edit self,
   items: [T],
@@ -253,7 +254,8 @@ fn TimeFeed.with_allowance(take schedule: Schedule, allowance: Duration) -> Time
 //
 // No item may be more than the allowance earlier than one before it, or earlier than the clock. A
 // batch that's refused changes nothing. `key` and `time` are called once for each item that's
-// accepted. If `report` fails, the feed stops there for good.
+// accepted. If `report` fails, the call's earlier answers are lost, and the feed stops there for
+// good.
 pub fn TimeFeed.add<K, threaded, T, R: Owned, E>(
   edit self,
   items: [T],
