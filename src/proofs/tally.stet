@@ -64,6 +64,7 @@ proof fn adding_keeps_others(
 
 proof fn adding_first(ring: [Int], ids: [Id], positions: [Int], start: Int, id: Id, position: Int) {
   require 0 <= start <= ids.size < 1 << 63 and are_linked(ring, ids, positions, start)
+  require -(1 << 63) <= position < 1 << 63
   require every turn in start..ids.size { ids[turn] != id }
   claim is_entry_for(
     Entry { id, count: 1, first: position, last: ids.size },
