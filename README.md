@@ -213,7 +213,7 @@ All of the first window's keys are newcomers. The slide takes constant time for 
 
 **The cost of cutting a tie.** Where a few keys are busy and the rest occur once, the time for `most_common` depends on your limit, and not on the window or the burst. The top ten of a million windows, each of a million items, took 0.3 s with a burst of 500,000 in them.
 
-It can still be slow where your limit cuts a large tie among keys that each occur *twice or more*, and many other keys come before that tie's winners in the window. Then each window sorts the whole tie again, which adds up if the step is small. With 50,000 keys that each occurred twice, after 100,000 that occurred once, that took about 0.6 ms a window when the tie's items were in random order, and 0.15 ms when they took turns. With ten times as many, it took 13 ms and 2 ms.
+It can still be slow where your limit cuts a large tie among keys that each occur *twice or more*, and many other keys come before that tie's winners in the window. Then each window sorts the whole tie again, which adds up if the step is small. With 50,000 keys that each occurred twice, after 100,000 that occurred once, that took about 0.7 ms a window when the tie's items were in random order, and 0.15 ms when they took turns. With ten times as many, it took about 15 ms and 2 ms.
 
 **Memory.** A call of `by_items` or `by_time` uses 4 bytes for each item that's in some window, a table with a copy of each different key among those, and tables in proportion to the largest window and to the number of windows. It also holds the keys of up to 16,384 items at once, or 65,536 with `threaded`, even if they're all the same. So if your keys are long, have `key` return a borrow, as in `page => page.text[..]`.
 

@@ -6,7 +6,7 @@ part proofs/ranks
 import parallel
 
 import ./shards { Ranked, Shards, ids_are_right, same_size, undivided_is_right }
-import ./tally { Entry, Id, is_highest_first }
+import ./tally { Entry, Id, is_highest_first, zone_size }
 
 // Up to this many entries are sorted without allocating.
 pub const few = 32
@@ -115,23 +115,36 @@ fn sort_tie(shards: Shards, count: Size, edit tie: [Ranked]) {
 // for each id in the tie, this gives up before it has cost more than the sort.
 //
 // It jumps over the zones that only repeat earlier ids. So for ids that occur once, it looks at no
-// more than a zone for each id in the whole answer and one more, however busy the others are.
+// more than a zone for each id in the whole answer and one more, however busy the others are. If it
+// has fewer tries than that, the tie is small enough to sort.
 fn search(shards: Shards, ids: [Id], count: Size, wanted: Int, tries: Int) -> List<Ranked>? {
   proved require ids == shards.ids and count > 0
   claim if result is some(found) {
     are_ranked(shards, ids_of(found), number_at_least(shards, count + 1))
   }
 
-  var found = List<Ranked>(), at = shards.start
-  for _ in 0..tries {
+  // With less than a zone's worth of tries for each id, jumps would cost more than they'd find.
+  may_jump = tries / zone_size >= wanted
+  var found = List<Ranked>(), start = shards.start, left = tries
+  while left > 0 {
     // No id of the tie that comes earlier has been missed.
-    invariant is_tie_before(shards, found, count, at)
+    invariant is_tie_before(shards, found, count, start)
 
-    entry = shards.entry_of(ids[at]) else panic("an id in the window is counted")
-    if entry.count == count and entry.first == at { found.push(Ranked { id: entry.id, first: at }) }
-    proof tie_is_ranked(shards, found, count, at + 1)
-    if found.size == wanted { return found }
-    at = shards.skip_repeats(at + 1)
+    length = if may_jump { min(left, zone_size - (start & (zone_size - 1))) } else { left }
+    for at in start..start + length {
+      invariant is_tie_before(shards, found, count, at)
+
+      entry = shards.entry_of(ids[at]) else panic("an id in the window is counted")
+      if entry.count == count and entry.first == at {
+        found.push(Ranked { id: entry.id, first: at })
+      }
+
+      proof tie_is_ranked(shards, found, count, at + 1)
+      if found.size == wanted { return found }
+    }
+
+    left -= length
+    start = shards.skip_repeats(start + length)
   }
 
   none

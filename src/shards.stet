@@ -6,7 +6,9 @@
 
 part proofs/shards
 
-import ./tally { Entry, Id, Queue, Tally, entries_are_right, is_highest_first, next_at, zone_bits }
+import ./tally {
+  Entry, Id, Queue, Tally, entries_are_right, is_highest_first, next_at, zone_bits, zone_size,
+}
 
 // How many ids ahead a loop asks for an id's entry. It asks for the entry's place earlier still.
 pub const lookahead = 12
@@ -52,8 +54,13 @@ pub fn bits_for(id_count: Size, items_per_move: Int) -> Bits {
   if id_count < 32_768 or items_per_move < 8192 { 0 } else { 2 }
 }
 
-// Returns empty tallies for the ids below `id_count`.
-pub fn Shards.new(id_count: Size, bits: Bits, ids: ProofOnly<List<Id>>) -> Shards {
+// Returns empty tallies for a list of `item_count` ids, each below `id_count`.
+pub fn Shards.new(
+  id_count: Size,
+  item_count: Size,
+  bits: Bits,
+  ids: ProofOnly<List<Id>>,
+) -> Shards {
   claim result.start == 0 and result.end == 0 and result.ids == ids
 
   prove every number in 0..1 << bits {
@@ -63,12 +70,15 @@ pub fn Shards.new(id_count: Size, bits: Bits, ids: ProofOnly<List<Id>>) -> Shard
   Shards {
     ids,
     bits,
-    shards: List.filled_by(1 << bits, _ => Shard { tally: Tally.new((id_count >> bits) + 1) }),
+    shards: List.filled_by(1 << bits, _ => Shard {
+      tally: Tally.new((id_count >> bits) + 1, item_count),
+    }),
   }
 }
 
-// Notes that the list has one more id at its end. It isn't counted until a move reaches it.
-pub inline fn Shards.append(edit self, id: Id) {
+// Notes that the list has one more id at its end, in this position. It isn't counted until a move
+// reaches it.
+pub inline fn Shards.append(edit self, id: Id, position: Size) {
   claim @start == old @start and @end == old @end and @ids == old @ids + [id]
 
   prove every number, shard in @shards {
@@ -84,7 +94,7 @@ pub inline fn Shards.append(edit self, id: Id) {
   }
 
   @ids = proof_only(@ids + [id])
-  @shards[id & ((1 << @bits) - 1)].tally.allow_ids(Int(id >> @bits) + 1)
+  @shards[id & ((1 << @bits) - 1)].tally.allow(id >> @bits, position)
 }
 
 // Counts the next `entering` ids, and then stops counting the first `leaving`. Because of that
@@ -422,7 +432,7 @@ pub inline fn Shards.skip_repeats(self, at: Size) -> Int {
     @count_of(id) == 0 or @first_of(id) < at or @first_of(id) >= result
   }
 
-  if at % (1 << zone_bits) != 0 { return at }
+  if at % zone_size != 0 { return at }
 
   var next = @end
   for number, shard in @shards {

@@ -19,8 +19,9 @@ pub data Entry { id: Id, count: Size, first: Int, last: Int }
 // The place of an id that isn't in the queue.
 const nowhere: u32 = 0xffff_ffff
 
-// Positions are grouped into *zones*, of as many as this many bits can number.
+// Positions are grouped into *zones*. A position's low bits are its place in its zone.
 pub const zone_bits = 5
+pub const zone_size = 1 << zone_bits
 
 pub type Tally {
   // The queue holds the turns start..end.
@@ -47,7 +48,7 @@ pub type Tally {
   // The zones that have ever held an entry's first item. An item stays first until it leaves, so
   // each of these that's past the front of the queue still holds one. Marking the items themselves
   // would slow some slides by a fifth.
-  first_zones: Marks = Marks.empty(),
+  first_zones: Marks,
 }
   claim 0 <= @start <= @end <= @start + @next.size and @next.size.is_power_of_two()
   claim every place, entry in @ranking {
@@ -67,19 +68,23 @@ pub type Tally {
   claim are_linked(@next, @ids, @positions, @start)
   claim every entry in @ranking { @first_zones.has(entry.first >> zone_bits) }
 
-// Returns an empty tally for the ids below `id_count`.
-pub fn Tally.new(id_count: Size) -> Tally {
+// Returns an empty tally for the ids below `id_count`, and the positions below `item_count`.
+pub fn Tally.new(id_count: Size, item_count: Size) -> Tally {
   claim result.queue() == Queue { ids: [], positions: [], start: 0 }
 
-  Tally { places: List.filled(id_count, nowhere) }
+  Tally { places: List.filled(id_count, nowhere), first_zones: Marks.new(item_count >> zone_bits) }
 }
 
-// Lets the tally count the ids below `id_count`, as well as those that it already could.
-pub inline fn Tally.allow_ids(edit self, id_count: Size) {
+// Lets the tally count an item with this id and position, as well as those that it already could.
+pub inline fn Tally.allow(edit self, id: Id, position: Size) {
   claim @queue() == (old self).queue()
 
-  @places.grow_to(id_count, nowhere)
+  @places.grow_to(Int(id) + 1, nowhere)
+  @first_zones.allow(position >> zone_bits)
 }
+
+// In a `require`, the bare difference would be worked out in 128 bits.
+inline fn Tally.size(self) -> Int { @end - @start }
 
 // Makes room in the queue for this many more items.
 pub fn Tally.reserve(edit self, more: Size) {
@@ -105,7 +110,7 @@ pub inline fn Tally.prefetch(self, soon: Id, later: Id) {
 
 // Adds an item to the back of the queue, which needs room for it. Returns whether its id is new.
 pub inline fn Tally.add(edit self, id: Id, position: Int) -> Bool {
-  require @end - @start < @next.size
+  require @size() < @next.size
   claim @queue() == (old self).queue().with_added(id, position)
   claim result == ((old self).count_of(id) == 0)
   claim every other: Id {

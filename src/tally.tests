@@ -1,7 +1,7 @@
 fn ids_of(entries: [Entry]) -> List<Id> { entries.map(entry => entry.id) }
 
 test "a group's last id can leave, and the next group then leads" {
-  var tally = Tally.new(3)
+  var tally = Tally.new(3, 3)
   tally.reserve(3)
   expect [tally.add(2, 0), tally.add(2, 1), tally.add(1, 2)] == [true, false, true]
   expect tally.highest_count() == 2
@@ -26,7 +26,7 @@ fn plain_entry(queue: [Id], start: Int, id: Id) -> Entry? {
 }
 
 test "it agrees with a plain queue" (steps: List<Step>) {
-  var tally = Tally.new(5), ids = List<Id>(), start = 0
+  var tally = Tally.new(5, 10 * steps.size), ids = List<Id>(), start = 0
   for step in steps {
     match step {
       :add(id) => {

@@ -97,7 +97,12 @@ fn slide<T, K: Key + Copy, R: Owned, E, threaded>(
   (covered, count) = (route.covered(), route.count())
   numbered: Numbering<K, threaded> = numbering.of(items, key, covered)
   usual_bits = shards.bits_for(numbered.keys.size, numbered.ids.size / max(count, 1))
-  tally = Shards.new(numbered.keys.size, bits else usual_bits, proof_only(numbered.ids))
+  tally = Shards.new(
+    numbered.keys.size,
+    numbered.ids.size,
+    bits else usual_bits,
+    proof_only(numbered.ids),
+  )
   var window = Window { start: 0, end: 0, numbering: numbered, tally }
   var reports = List<R>()
   reports.reserve_exact(count)
@@ -145,7 +150,12 @@ inline fn answer_of<K: Key + Copy, R: Owned, E, threaded>(
 internal fn Window.empty() -> Window<K, threaded> {
   claim result.start == 0 and result.end == 0 and result.is_tidy() and result.waiting().size == 0
 
-  Window { start: 0, end: 0, numbering: Numbering.empty(), tally: Shards.new(0, 0, proof_only([])) }
+  Window {
+    start: 0,
+    end: 0,
+    numbering: Numbering.empty(),
+    tally: Shards.new(0, 0, 0, proof_only([])),
+  }
 }
 
 // Adds an item to the list, for the next move to count.
@@ -155,7 +165,8 @@ internal inline fn Window.append(edit self, take key: K) {
   claim if (old self).is_tidy() { @is_tidy() }
 
   spec before = @tally.ids
-  @tally.append(@numbering.append(key))
+  position = @numbering.ids.size
+  @tally.append(@numbering.append(key), position)
   proof arrivals_stay(before, @tally.ids, @previous.start, @previous.end, @tally.end)
   proof exits_stay(before, @tally.ids, @previous.start, @tally.start, @tally.end)
 }

@@ -60,7 +60,7 @@ test "so do windows whose search for the top keys jumps over busy keys" (
   step: Stride,
   bits: Bits,
 ) {
-  // The tie is too large to be sorted without a search.
+  // The tie is large enough for a search that jumps.
   var keys = List<Int>()
   for run in runs + [:busy(100), :quiet(3), :busy(100), :quiet(20), :quiet(20), :quiet(20)] {
     match run {
