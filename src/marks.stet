@@ -58,6 +58,7 @@ pub fn Marks.first_from(self, number: Size) -> Size? {
 
   var at = number
   while at >> 6 < @words.size {
+    // No mark has been jumped over.
     invariant at >= number and every other in number..at { not @has(other) }
 
     if (@words[at >> 6][0] >> (at & 63)) & 1 == 1 { return at }
