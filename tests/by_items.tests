@@ -1,4 +1,5 @@
 import variety
+import ./answers
 
 fn distinct_counts(letters: Str, size: Int, step: Int) -> List<Size> {
   variety.by_items(
@@ -39,6 +40,11 @@ fn changes(letters: Str, size: Int, step: Int) -> List<Text> {
 }
 
 expect changes("abbcd", size: 3, step: 1) == ["+ab -", "+c -a", "+d -"]
+
+test "keys, newcomers and departures each have an order of their own" {
+  found = variety.by_items("abacdd".char_list(), letter => "{letter}", 3, 3, answers.summary)
+  expect found == ["0..3 [a b] +[a b] -[]", "3..6 [d c] +[c d] -[b a]"]
+}
 
 test "a key that leaves and comes back in one step is neither a newcomer nor a departure" {
   expect changes("aba", size: 2, step: 1) == ["+ab -", "+ -"]

@@ -1,4 +1,5 @@
 import variety { Period, Problem }
+import ./answers
 
 fn day(number: Int) -> Moment { Moment.epoch() + number * 24h }
 fn days(start: Int, end: Int) -> Period { Period { start: day(start), end: day(end) } }
@@ -22,6 +23,24 @@ test "a period has its start and not its end" {
 test "a quiet period is reported" {
   expect visitors([("ann", 0), ("bob", 2)], days(0, 3).windows(24h, 24h)) == ["ann", "", "bob"]
   expect visitors([], [days(0, 1), days(1, 1)]) == ["", ""]
+}
+
+test "an empty window starts and ends where its items would be" {
+  visits = [("a", 1), ("b", 5)]
+  periods = [(-5, 0), (2, 4), (5, 5), (9, 12)].map(((start, end)) => Period {
+    start: Moment.epoch() + start * 1s,
+    end: Moment.epoch() + end * 1s,
+  })
+
+  found = variety.by_time(
+    visits,
+    visit => "{visit.0}",
+    visit => Moment.epoch() + visit.1 * 1s,
+    periods,
+    (_, window) => { answers.summary(window) },
+  )
+
+  expect found == ["0..0 [] +[] -[]", "1..1 [] +[] -[]", "1..1 [] +[] -[]", "2..2 [] +[] -[]"]
 }
 
 test "an item that's far in the future adds no windows" {

@@ -83,6 +83,22 @@ test "a report's failure is passed on, and stops the feed" {
   expect "{FeedProblem.report_failed}" == "the feed has stopped, because an earlier report failed"
 }
 
+test "once a report has failed, the rest of the batch isn't asked for keys" {
+  var feed = ItemFeed<Text>.new(size: 1, step: 1), keyed = List<Text>()
+  expect feed.add(
+    ["a", "b", "c", "d"],
+    word => {
+      keyed.push(word)
+      word
+    },
+    window => {
+      if window.count_of("b") > 0 { fail Unwelcome {} }
+    },
+  ) fails Unwelcome {}
+
+  expect keyed == ["a", "b"]
+}
+
 type Outcome = fine(Text) | failed(Unwelcome)
 
 fn refuse_c(keys: [Text]) -> Text fails Unwelcome {

@@ -196,6 +196,25 @@ test "a report's failure is passed on, and then every call is refused" {
   expect feed.advance_to(second(each(0, 9)), summary) fails :report_failed
 }
 
+data Unwelcome {}
+
+test "an item isn't asked for its key if a period that it completes fails, and nor is the rest" {
+  var feed = TimeFeed<Text>.endless(second(0), size: 1s, step: 1s), keyed = List<Text>()
+  expect feed.add(
+    visits("a@0 b@1 c@2 d@3"),
+    visit => {
+      keyed.push(visit.name)
+      visit.name
+    },
+    visit => visit.at,
+    (_, window) => {
+      if window.count_of("b") > 0 { fail Unwelcome {} }
+    },
+  ) fails Unwelcome {}
+
+  expect keyed == ["a", "b"]
+}
+
 // The rest are about feeds with an allowance.
 
 fn every_ten_seconds(allowance: Duration) -> TimeFeed<Text> {
@@ -235,6 +254,24 @@ test "the allowance counts from the latest item, and a refused batch doesn't mov
   expect feed.advance_to(second(10), summary) == ["0 to 10: 0..1 [d] +[d] -[]"]
 }
 
+test "a batch with an item that's too late is asked for all of its times, and for no keys" {
+  var feed = every_ten_seconds(allowance: 3s), keyed = List<Text>(), timed = List<Text>()
+  expect feed.add(
+    visits("a@8 b@6 c@4 d@9"),
+    visit => {
+      keyed.push(visit.name)
+      visit.name
+    },
+    visit => {
+      timed.push(visit.name)
+      visit.at
+    },
+    summary,
+  ) fails problem and "{problem}" == "item 2 is earlier than the item before it, or than the clock"
+
+  expect timed == ["a", "b", "c", "d"] and keyed == []
+}
+
 test "the clock gets no allowance" {
   var feed = every_ten_seconds(allowance: 3s)
   expect add(edit feed, "a@6") == [] and feed.advance_to(second(5), summary) == []
@@ -248,6 +285,14 @@ test "listed periods take late items too" {
   expect add(edit feed, "a@6 b@4 c@5") == []
   expect add(edit feed, "d@20")
     == ["0 to 10: 0..3 [b c a] +[b c a] -[]", "5 to 15: 1..3 [c a] +[] -[b]"]
+}
+
+test "late items before and between the listed periods count toward a window's start and end" {
+  periods: List<Period> = [seconds(10, 20), seconds(30, 40)]
+  var feed = TimeFeed<Text>.listed_with_allowance(periods, allowance: 50s)
+  expect add(edit feed, "d@35 x@25 a@5 z@40 b@12") == []
+  expect feed.advance_to(second(40), summary)
+    == ["10 to 20: 1..2 [b] +[b] -[]", "30 to 40: 3..4 [d] +[d] -[b]"]
 }
 
 test "an item after the last period still completes periods, and makes others too early" {
@@ -348,6 +393,13 @@ test "the longest allowance reaches from the last moment to the first" {
 
   expect feed.advance_to(last, (_, window) => answers.summary(window))
     == ["0..1 [c] +[c] -[]", "0..2 [c a] +[a] -[]"]
+}
+
+test "an allowance reaches no further back than the first moment" {
+  first = Moment.epoch() - (1 << 59) * 1us
+  var feed = TimeFeed<Text>.listed_with_allowance([Period { start: first, end: first }], 10s)
+  expect feed.add(["a"], key => key, _ => first, (_, window) => answers.summary(window))
+    == ["0..0 [] +[] -[]"]
 }
 
 test "a report that fails while late items are counted stops the feed" {
