@@ -4,15 +4,16 @@
 
 pub module
 
-import ./src/feeds
-import ./src/window as windows
-import ./variety
+import ./src/item_feed
 import ./src/schedule
 import ./src/stream
+import ./src/time_feed
+import ./src/window as windows
+import ./variety
 
-pub type TimeState = feeds.TimeState
+pub type TimeState = time_feed.TimeState
 
-pub type ItemState = feeds.ItemState
+pub type ItemState = item_feed.ItemState
 
 pub type Accepted<K> = stream.Accepted<K>
 
@@ -24,8 +25,8 @@ pub type Period = variety.Period
 pub type Problem = variety.Problem
 
 // A feed copies long answers on all cores, but looks keys up on your own thread.
-pub type ItemFeed<K: Key + Copy + Owned> = feeds.ItemFeed<K, 1>
-pub type TimeFeed<K: Key + Copy + Owned> = feeds.TimeFeed<K, 1>
+pub type ItemFeed<K: Key + Copy + Owned> = item_feed.ItemFeed<K, 1>
+pub type TimeFeed<K: Key + Copy + Owned> = time_feed.TimeFeed<K, 1>
 pub type FeedProblem = variety.FeedProblem
 pub type NegativeAllowance = variety.NegativeAllowance
 

@@ -3,15 +3,17 @@
 
 pub module
 
-import ./src/feeds
-import ./src/spans
-import ./src/window as windows
+import ./src/item_feed
+import ./src/refusals
 import ./src/schedule
+import ./src/spans
 import ./src/stream
+import ./src/time_feed
+import ./src/window as windows
 
-pub type TimeState = feeds.TimeState
+pub type TimeState = time_feed.TimeState
 
-pub type ItemState = feeds.ItemState
+pub type ItemState = item_feed.ItemState
 
 pub type Accepted<K> = stream.Accepted<K>
 
@@ -23,10 +25,10 @@ pub type Period = spans.Period
 pub type Problem = spans.Problem
 
 // A feed gives the same answers for a log that's still growing.
-pub type ItemFeed<K: Key + Copy + Owned> = feeds.ItemFeed<K, 0>
-pub type TimeFeed<K: Key + Copy + Owned> = feeds.TimeFeed<K, 0>
-pub type FeedProblem = feeds.FeedProblem
-pub type NegativeAllowance = feeds.NegativeAllowance
+pub type ItemFeed<K: Key + Copy + Owned> = item_feed.ItemFeed<K, 0>
+pub type TimeFeed<K: Key + Copy + Owned> = time_feed.TimeFeed<K, 0>
+pub type FeedProblem = refusals.FeedProblem
+pub type NegativeAllowance = refusals.NegativeAllowance
 
 // Returns what `report` makes of each window of `size` items. The first begins at the first item,
 // and each later one `step` items further on. Only whole windows are reported.

@@ -3,7 +3,7 @@
 
 import threaded
 import variety { FeedProblem, Period }
-import /src/feeds { TimeFeed }
+import /src/time_feed { TimeFeed }
 import ./answers { Answers }
 import ./plain { Visit }
 

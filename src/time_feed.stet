@@ -1,146 +1,15 @@
-// Feeds, which are given a log a batch at a time, and report each window when it's complete.
+// A feed that's given a log a batch at a time, and reports each period of time when it's complete.
 
-part proofs/feeds
+part proofs/time_feed
 
 import ./backlog { Backlog }
 import ./placing { batch_begins, place_divides, place_follows, place_of, with_batch, with_item }
+import ./refusals { FeedProblem, NegativeAllowance, period_limit }
 import ./schedule { Schedule, periods_move_forward }
 import ./spans { Period, Problem, Span, times_are_in_order }
-import ./stream { Accepted, Stream, answer_of }
+import ./stream { Accepted, Stream }
 import ./window { Window, is_view, view_of }
 
-// The most periods without end that one call may complete. A mistyped year could otherwise ask for
-// more answers than the memory holds.
-const period_limit = 10_000_000
-
-// Why a feed refused a call. These aren't cases of Problem, so that a caller's `match` on that
-// doesn't have to name them. A number is the position in the batch of the first item at fault.
-pub type FeedProblem = item_too_early(Size) | too_many_periods | report_failed
-
-FeedProblem is Shown {
-  fn text(self) -> Text {
-    match self {
-      :item_too_early(at) => "item {at} is earlier than the item before it, or than the clock"
-      :too_many_periods => "the call would complete more than {period_limit.with_commas()} periods"
-      :report_failed => "the feed has stopped, because an earlier report failed"
-    }
-  }
-}
-
-// Why an allowance was refused. It has a type of its own, and calls of its own that fail with it,
-// so that a caller who names no allowance has no new failure to handle.
-pub data NegativeAllowance {}
-
-NegativeAllowance is Shown {
-  fn text(self) -> Text { "a feed's allowance can't be negative" }
-}
-
-// A feed whose windows are measured in items.
-pub type ItemFeed<K: Key + Copy + Owned, threaded> {
-  size: Int,
-  step: Int,
-
-  // How many windows have been reported.
-  reported: ProofOnly<Int> = proof_only(0),
-
-  // How many more items it takes to complete the next window.
-  missing: Int,
-  stream: Stream<K, threaded>,
-}
-  claim @size > 0 and @step > 0 and 0 <= @reported <= @stream.count
-  // Every complete window has been reported, and only the next one's items are waiting.
-  claim @missing > 0 and @stream.count + @missing == @reported * @step + @size
-  claim @stream.last_span() == nth_run(@size, @step, @reported - 1)
-  claim @reported == 0 or (@reported - 1) * @step + @size <= @stream.count
-  claim @stream.waiting_count()
-    == max(0, @stream.count - max(@stream.last_span().end, @reported * @step))
-
-// Opens a feed for windows of `size` items. The first begins at the first item, and each later one
-// `step` items further on.
-pub fn ItemFeed.new(size: Int, step: Int) -> ItemFeed<K, threaded> fails Problem {
-  claim fails == (size <= 0 or step <= 0)
-  claim if fails problem {
-    problem == if size <= 0 { :size_not_positive } else { :step_not_positive }
-  }
-
-  claim if succeeds {
-    result.size == size
-      and result.step == step
-      and result.reported == 0
-      and result.accepted().keys.size == 0
-      and not result.has_stopped()
-  }
-
-  if size <= 0 { fail :size_not_positive }
-  if step <= 0 { fail :step_not_positive }
-  ItemFeed { size, step, missing: size, stream: Stream.empty() }
-}
-
-// Accepts the next items, and returns what `report` makes of each window that they complete.
-//
-// `key` is called once for each item. If `report` fails, the call's earlier answers are lost, and
-// the feed stops there for good.
-pub fn ItemFeed.add<K, threaded, T, R: Owned, E>(
-  edit self,
-  items: [T],
-  key: fn(T) -> K,
-  report: fn(Window<K, threaded>) -> R fails E,
-) -> List<R> fails FeedProblem | E {
-  spec all = (old self).accepted().keys + items.map(key)
-  spec first = old @reported
-  claim fails == @has_stopped() and @size == old @size and @step == old @step
-  claim if (old self).has_stopped() { fails and identical(self, old self) }
-  claim if succeeds { @accepted().keys == all and @reported == first + result.size }
-
-  // Each answer is what `report` made of the next window, which came after the one before.
-  claim if succeeds {
-    every n, answer in result {
-      any window: Window<K, threaded> {
-        is_view(
-          view_of(window),
-          all,
-          nth_run(@size, @step, first + n),
-          nth_run(@size, @step, first + n - 1),
-        )
-          and answer_of(window, report) returns _
-          and identical(answer_of(window, report), answer)
-      }
-    }
-  }
-
-  if @stream.has_report_failed { fail FeedProblem.report_failed }
-
-  var answers = List<R>()
-  for at, item in items {
-    invariant not @stream.has_report_failed and @reported == first + answers.size
-    invariant @stream.count == old @stream.count + at
-    invariant @stream.accepted.keys == all[..@stream.count]
-    invariant every n, answer in answers {
-      any window: Window<K, threaded> {
-        is_view(
-          view_of(window),
-          all,
-          nth_run(@size, @step, first + n),
-          nth_run(@size, @step, first + n - 1),
-        )
-          and answer_of(window, report) returns _
-          and identical(answer_of(window, report), answer)
-      }
-    }
-
-    @stream.accept(key(item), is_in_next: @missing <= @size)
-    @missing -= 1
-    if @missing == 0 {
-      @missing = @step
-      @reported = proof_only(@reported + 1)
-      answers.push(@stream.report_newest(@size, report))
-    }
-  }
-
-  answers
-}
-
-// A feed whose windows are periods of time.
 pub type TimeFeed<K: Key + Copy + Owned, threaded> {
   schedule: Schedule,
 
@@ -565,9 +434,7 @@ inline fn has_begun(period: Period?, moment: Moment) -> Bool {
 
 // The claims above are written in terms of these definitions, which are never compiled.
 
-// The key of each item that has been accepted. A feed of time has them in order of time.
-pub spec fn ItemFeed.accepted(self) -> Accepted<K> { @stream.accepted }
-
+// The key of each item that has been accepted, in order of time.
 pub spec fn TimeFeed.accepted(self) -> Accepted<K> {
   Accepted { keys: @stream.accepted.keys + @backlog.keys() + @dropped.keys }
 }
@@ -584,18 +451,12 @@ spec fn Dropped.with_item(self, key: K, time: Moment) -> Dropped<K> {
 }
 
 // A feed's private fields, for the laws in proved.stet.
-pub spec data ItemState { size: Int, step: Int, reported: Int }
-
 pub spec data TimeState {
   schedule: Schedule,
   allowance: Duration,
   reported: Int,
   reached: Moment?,
   times: List<Moment>,
-}
-
-pub spec fn ItemFeed.state(self) -> ItemState {
-  ItemState { size: @size, step: @step, reported: @reported }
 }
 
 pub spec fn TimeFeed.state(self) -> TimeState {
@@ -608,7 +469,6 @@ pub spec fn TimeFeed.state(self) -> TimeState {
   }
 }
 
-pub spec fn ItemFeed.has_stopped(self) -> Bool { @stream.has_report_failed }
 pub spec fn TimeFeed.has_stopped(self) -> Bool { @stream.has_report_failed }
 
 pub spec fn TimeFeed.is_new(self) -> Bool {
@@ -708,15 +568,6 @@ pub spec fn are_complete(schedule: Schedule, count: Int, reached: Moment?) -> Bo
   count >= 0
     and (count == 0 or is_complete(schedule.nth(count - 1), reached))
     and not is_complete(schedule.nth(count), reached)
-}
-
-// The nth window of items. The one before the first is empty.
-pub spec fn nth_run(size: Int, step: Int, n: Int) -> Span {
-  if n < 0 or not (0 <= n * step <= n * step + size <= Size.largest()) {
-    return Span { start: 0, end: 0 }
-  }
-
-  Span { start: n * step, end: n * step + size }
 }
 
 // Where the nth period's items are, among items with these times. The one before the first is

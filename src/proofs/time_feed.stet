@@ -1,6 +1,6 @@
 // Why the items that a feed of time keeps are those of its next period.
 
-part of feeds
+part of time_feed
 
 // Whether a feed has what it needs to report period n. `kept` is the times that it has, `last` is
 // its last window, and `waiting` is how many of the kept items weren't in that.
