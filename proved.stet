@@ -3,13 +3,13 @@
 // A Window's claims are about the keys that it holds. These laws go from the caller's list to the
 // list that comes back, to show that those are the right keys and the right answers.
 
+import ./src/completion { are_complete, batch_keeps_past, earlier_times_are_first, is_complete }
 import ./src/item_feed { ItemFeed }
+import ./src/lateness { can_follow, is_first_too_early, is_reached, reached_after }
 import ./src/placing { place_divides, place_of, with_batch, with_item }
 import ./src/schedule { Schedule }
 import ./src/spans { Span, is_first_fault, is_span_of, periods_are_in_order, times_are_in_order }
-import ./src/time_feed {
-  TimeFeed, are_complete, batch_keeps_past, earlier_times_are_first, is_reached, reached_after,
-}
+import ./src/time_feed { TimeFeed }
 import ./src/window {
   Window, are_seen, changes_balance, fresh_count, is_difference, is_in_arrival_order,
   is_in_exit_order, is_in_rank_order, ranks_before,
@@ -309,7 +309,7 @@ fn make_calls<threads>(
   claim result.allowance == allowance
   claim every n, reported in result.all { schedule.nth(n) == reported.0 }
   claim every n in 0..=max(result.all.size, 1 << 48) {
-    (n < result.all.size) == time_feed.is_complete(schedule.nth(n), result.reached())
+    (n < result.all.size) == is_complete(schedule.nth(n), result.reached())
   }
 
   claim are_period_answers(
@@ -360,14 +360,14 @@ fn make_call<threads>(
     :add(visits) => {
       prove every count in 0..=visits.size {
         are_in_time(visits[..count], run)
-          == time_feed.can_follow(visits.map(time_of)[..count], run.reached(), run.allowance)
+          == can_follow(visits.map(time_of)[..count], run.reached(), run.allowance)
       } by {
         in_time_is_can_follow(visits[..count], run)
       }
 
       proof in_time_is_can_follow(visits, run)
       prove every at in 0..visits.size {
-        if time_feed.is_first_too_early(
+        if is_first_too_early(
           at,
           visits.map(time_of),
           feed.state().reached,
@@ -675,10 +675,8 @@ spec fn are_in_time(visits: [Visit], run: Run) -> Bool {
 spec fn is_too_far(call: Call, run: Run, schedule: Schedule) -> Bool {
   one_too_many = schedule.nth(run.all.size + 10_000_000)
   not schedule.has_list() and match call {
-    :add(visits) => any visit in visits {
-      time_feed.is_complete(one_too_many, visit.at - run.allowance)
-    }
-    :advance_to(moment) => time_feed.is_complete(one_too_many, moment)
+    :add(visits) => any visit in visits { is_complete(one_too_many, visit.at - run.allowance) }
+    :advance_to(moment) => is_complete(one_too_many, moment)
   }
 }
 
@@ -703,8 +701,8 @@ spec fn is_nth_answer(
   schedule: Schedule,
 ) -> Bool {
   (period, answers) = reported
-  span = time_feed.nth_span(schedule, n, visits.map(visit => visit.at))
-  before = time_feed.nth_span(schedule, n - 1, visits.map(visit => visit.at))
+  span = completion.nth_span(schedule, n, visits.map(visit => visit.at))
+  before = completion.nth_span(schedule, n - 1, visits.map(visit => visit.at))
   schedule.nth(n) == period
     and answers.start == span.start
     and answers.end == span.end
@@ -726,7 +724,7 @@ proof fn answers_are_final(
   }
 
   require all.size == 0
-    or every visit in later { time_feed.is_complete(schedule.nth(all.size - 1), visit.at) }
+    or every visit in later { is_complete(schedule.nth(all.size - 1), visit.at) }
   claim every n, reported in all {
     is_nth_answer(reported, n, question, in_time_order(visits + later), schedule)
   }
@@ -741,8 +739,8 @@ proof fn answers_are_final(
     times_of(later),
   )
   prove every n in -1..all.size {
-    span = time_feed.nth_span(schedule, n, times_of(in_time_order(visits)))
-    span == time_feed.nth_span(schedule, n, times_of(in_time_order(visits + later)))
+    span = completion.nth_span(schedule, n, times_of(in_time_order(visits)))
+    span == completion.nth_span(schedule, n, times_of(in_time_order(visits + later)))
       and visitors_in(span, in_time_order(visits + later))
         == visitors_in(span, in_time_order(visits))
   }
@@ -784,15 +782,12 @@ proof fn reached_in_two_steps(
 
 proof fn in_time_is_can_follow(visits: [Visit], run: Run) {
   require run.allowance >= 0s
-  claim are_in_time(visits, run)
-    == time_feed.can_follow(times_of(visits), run.reached(), run.allowance)
+  claim are_in_time(visits, run) == can_follow(times_of(visits), run.reached(), run.allowance)
 }
 
 proof fn periods_are_complete(schedule: Schedule, count: Int, reached: Moment?) {
   require are_complete(schedule, count, reached)
-  claim every n in 0..=max(count, 1 << 48) {
-    (n < count) == time_feed.is_complete(schedule.nth(n), reached)
-  }
+  claim every n in 0..=max(count, 1 << 48) { (n < count) == is_complete(schedule.nth(n), reached) }
 }
 
 proof fn answers_are_for_periods(

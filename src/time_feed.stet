@@ -3,6 +3,13 @@
 part proofs/time_feed
 
 import ./backlog { Backlog }
+import ./completion {
+  are_complete, batch_keeps_past, earlier_times_are_first, has_same_past, is_complete, nth_span,
+  spans_are_final,
+}
+import ./lateness {
+  can_follow, check_order, is_first_too_early, is_reached, later_of, reached_after,
+}
 import ./placing { batch_begins, place_divides, place_follows, place_of, with_batch, with_item }
 import ./refusals { FeedProblem, NegativeAllowance, period_limit }
 import ./schedule { Schedule, periods_move_forward }
@@ -228,35 +235,6 @@ pub fn TimeFeed.advance_to<K, threaded, R: Owned, E>(
   if @allowance == 0s { @reach(moment, report) } else { @catch_up(moment, report) }
 }
 
-// Returns the moment that a feed would reach by accepting these times.
-fn check_order(times: [Moment], reached: Moment?, allowance: Duration) -> Moment?
-    fails FeedProblem {
-  proved require allowance >= 0s
-  claim succeeds == can_follow(times, reached, allowance)
-  claim if succeeds { result == reached_after(times, reached, allowance) }
-  claim if fails problem {
-    problem is :item_too_early(at) and is_first_too_early(at, times, reached, allowance)
-  }
-
-  var latest = reached else try times.first()
-  for at, moment in times {
-    invariant can_follow(times[..at], reached, allowance)
-    invariant if at == 0 and reached is none {
-      latest == times[0]
-    } else {
-      reached_after(times[..at], reached, allowance) == later_of(reached, latest - allowance)
-    }
-
-    if moment >= latest {
-      latest = moment
-    } else if moment < later_of(reached, latest - allowance) {
-      fail :item_too_early(at)
-    }
-  }
-
-  later_of(reached, latest - allowance)
-}
-
 fn TimeFeed.check_limit(self, moment: Moment) fails FeedProblem {
   proved require not @has_stopped()
   claim fails == @is_too_far(moment)
@@ -426,8 +404,6 @@ inline fn TimeFeed.settle(edit self, take key: K, moment: Moment) {
   @times = proof_only(@times + [moment])
 }
 
-inline fn later_of(reached: Moment?, moment: Moment) -> Moment { max(reached else moment, moment) }
-
 inline fn has_begun(period: Period?, moment: Moment) -> Bool {
   period is some(Period { start, .. }) and start <= moment
 }
@@ -525,65 +501,4 @@ spec fn TimeFeed.is_problem_with(self, times: [Moment], problem: FeedProblem) ->
 // Whether reaching this moment would complete too many periods without end.
 pub spec fn TimeFeed.is_too_far(self, moment: Moment) -> Bool {
   not @schedule.has_list() and is_complete(@schedule.nth(@reported + period_limit), moment)
-}
-
-pub spec fn can_follow(times: [Moment], reached: Moment?, allowance: Duration) -> Bool {
-  every at, time in times {
-    (reached else time) <= time and every earlier in 0..at { times[earlier] - time <= allowance }
-  }
-}
-
-pub spec fn is_first_too_early(
-  at: Int,
-  times: [Moment],
-  reached: Moment?,
-  allowance: Duration,
-) -> Bool {
-  0 <= at < times.size
-    and can_follow(times[..at], reached, allowance)
-    and not can_follow(times[..at + 1], reached, allowance)
-}
-
-// The moment that a feed has reached, once it has accepted items with these times.
-pub spec fn reached_after(times: [Moment], reached: Moment?, allowance: Duration) -> Moment? {
-  claim reached is none or reached is some(before) and is_reached(before, result)
-  claim every time in times { is_reached(time - allowance, result) }
-  claim result == reached or any time in times { result == time - allowance }
-
-  last = times.last() else return reached
-  moment = last - allowance
-  max(reached_after(times[..times.size - 1], reached, allowance) else moment, moment)
-}
-
-pub spec fn is_reached(moment: Moment, reached: Moment?) -> Bool {
-  reached is some(latest) and moment <= latest
-}
-
-pub spec fn is_complete(period: Period?, reached: Moment?) -> Bool {
-  period is some(Period { end, .. }) and is_reached(end, reached)
-}
-
-// Whether just the first `count` periods are complete.
-pub spec fn are_complete(schedule: Schedule, count: Int, reached: Moment?) -> Bool {
-  count >= 0
-    and (count == 0 or is_complete(schedule.nth(count - 1), reached))
-    and not is_complete(schedule.nth(count), reached)
-}
-
-// Where the nth period's items are, among items with these times. The one before the first is
-// empty.
-pub spec fn nth_span(schedule: Schedule, n: Int, times: [Moment]) -> Span {
-  opaque
-
-  period = schedule.nth(n) else return Span { start: 0, end: 0 }
-  Span {
-    start: min(count_before(period.start, times), Size.largest()),
-    end: min(count_before(period.end, times), Size.largest()),
-  }
-}
-
-pub spec fn count_before(moment: Moment, times: [Moment]) -> Int {
-  claim 0 <= result <= times.size
-
-  times.count(time => time < moment)
 }

@@ -34,43 +34,6 @@ spec fn is_rest_of(rest: [Moment], times: [Moment], period: Period?) -> Bool {
     and (rest.size == 0 or has_begun(period, rest[0]))
 }
 
-pub proof fn earlier_times_are_first(moment: Moment, times: [Moment]) {
-  require times_are_in_order(times)
-  decreases times.size
-  claim every at, time in times { (at < count_before(moment, times)) == (time < moment) }
-
-  if times.size > 0 { earlier_times_are_first(moment, times[..times.size - 1]) }
-}
-
-// Items that come after the first `count` periods make no difference to their spans.
-pub proof fn spans_are_final(schedule: Schedule, count: Int, times: [Moment], later: [Moment]) {
-  require count >= 0
-  require count == 0 or every time in later { is_complete(schedule.nth(count - 1), time) }
-  claim every n in -1..count {
-    nth_span(schedule, n, times + later) == nth_span(schedule, n, times)
-  } by {
-    periods_move_forward(schedule, count - 1)
-    periods_move_forward(schedule, n)
-  }
-}
-
-// Whether the first `count` periods have the same spans and keys among all the items as among some.
-pub spec fn has_same_past<K: Exact + Equal>(
-  schedule: Schedule,
-  count: Int,
-  keys: [K],
-  times: [Moment],
-  all_keys: [K],
-  all_times: [Moment],
-) -> Bool {
-  every n in -1..count {
-    span = nth_span(schedule, n, times)
-    span == nth_span(schedule, n, all_times)
-      and span.end <= keys.size <= all_keys.size
-      and all_keys[..span.end] == keys[..span.end]
-  }
-}
-
 // Answers that are right for some of the items are then right for all of them.
 proof fn answers_follow<K: Key + Copy, threaded, R: Owned, E>(
   answers: [R],
@@ -143,58 +106,6 @@ proof fn backlog_keeps_answers<K: Key + Copy + Owned, threaded, R: Owned, E>(
 
   spans_are_final(schedule, feed.reported, times, feed.backlog.times() + feed.dropped.times)
   answers_follow(answers, more, first, schedule, keys, times, all_keys, all_times, report)
-}
-
-// Nor does a batch of late items, since they go among the items that follow those periods.
-pub proof fn batch_keeps_past<K: Exact + Equal>(
-  schedule: Schedule,
-  count: Int,
-  keys: [K],
-  times: [Moment],
-  batch: [K],
-  batch_times: [Moment],
-) {
-  spec all_keys = with_batch(keys, times, batch, batch_times)
-  spec all_times = with_batch(times, times, batch_times, batch_times)
-
-  require count >= 0 and times_are_in_order(times)
-  require keys.size == times.size and batch.size == batch_times.size
-  require count == 0 or every time in batch_times { is_complete(schedule.nth(count - 1), time) }
-  decreases batch.size
-
-  claim has_same_past(schedule, count, keys, times, all_keys, all_times)
-
-  if batch.size > 0 {
-    time = batch_times[0]
-    item_keeps_past(schedule, count, times, time)
-    batch_keeps_past(
-      schedule,
-      count,
-      with_item(keys, times, batch[0], time),
-      with_item(times, times, time, time),
-      batch[1..],
-      batch_times[1..],
-    )
-  }
-}
-
-proof fn item_keeps_past(schedule: Schedule, count: Int, times: [Moment], time: Moment) {
-  spec at = place_of(time, times)
-  spec all_times = with_item(times, times, time, time)
-
-  require count >= 0 and times_are_in_order(times)
-  require count == 0 or is_complete(schedule.nth(count - 1), time)
-
-  claim times_are_in_order(all_times)
-  claim every n in -1..count {
-    nth_span(schedule, n, all_times) == nth_span(schedule, n, times)
-      and nth_span(schedule, n, times).end <= at
-  }
-
-  // The item and all that follow its place come after those periods.
-  place_divides(time, times)
-  spans_are_final(schedule, count, times[..at], times[at..])
-  spans_are_final(schedule, count, times[..at], [time] + times[at..])
 }
 
 proof fn next_is_newest(
