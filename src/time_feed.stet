@@ -177,11 +177,7 @@ pub fn TimeFeed.add<K, threaded, T, R: Owned, E>(
       == all_times
     invariant are_answers(answers, old @reported, @schedule, all_keys, all_times, report)
 
-    more = if @allowance == 0s {
-      @reach(times[at], report)
-    } else {
-      @catch_up(times[at] - @allowance, report)
-    }
+    more = @reach(times[at] - @allowance, report)
 
     // The rest of the batch comes after these periods, so their answers are final.
     spec (keys_now, times_now) = (@accepted().keys, @accepted_times())
@@ -197,7 +193,9 @@ pub fn TimeFeed.add<K, threaded, T, R: Owned, E>(
       all_times,
       report,
     )
-    answers.append(more)
+
+    // Most items complete no period, and appending even an empty list takes a call.
+    if not more.is_empty() { answers.append(more) }
     proof batch_begins(keys_now, times_now, keys, times, at)
     proof batch_begins(times_now, times_now, times, times, at)
     @accept(key(item), times[at])
@@ -232,7 +230,7 @@ pub fn TimeFeed.advance_to<K, threaded, R: Owned, E>(
 
   if @stream.has_report_failed { fail FeedProblem.report_failed }
   @check_limit(moment)
-  if @allowance == 0s { @reach(moment, report) } else { @catch_up(moment, report) }
+  @reach(moment, report)
 }
 
 fn TimeFeed.check_limit(self, moment: Moment) fails FeedProblem {
@@ -245,9 +243,21 @@ fn TimeFeed.check_limit(self, moment: Moment) fails FeedProblem {
   }
 }
 
-// Settles the backlog's items up to `moment`, and returns what `report` makes of each period that's
-// left and ends by then.
-fn TimeFeed.catch_up<K, threaded, R: Owned, E>(
+// Has the feed reach `moment`, and returns what `report` makes of each period that this completes.
+//
+// `settle_and_report` would be right for any feed. But one with no allowance never has a backlog,
+// so it skips that call and its second list of answers, which each item would otherwise pay for.
+inline fn TimeFeed.reach<K, threaded, R: Owned, E>(
+  edit self,
+  moment: Moment,
+  report: fn(Period, Window<K, threaded>) -> R fails E,
+) -> List<R> fails E {
+  if @allowance == 0s { @report_until(moment, report) } else { @settle_and_report(moment, report) }
+}
+
+// Does the job of `reach`, and settles the backlog's items up to `moment` on the way. The stream's
+// window is always its newest items, so each waits until the periods before it have been reported.
+fn TimeFeed.settle_and_report<K, threaded, R: Owned, E>(
   edit self,
   moment: Moment,
   report: fn(Period, Window<K, threaded>) -> R fails E,
@@ -278,20 +288,20 @@ fn TimeFeed.catch_up<K, threaded, R: Owned, E>(
     invariant max(@reached else moment, moment) == max(old @reached else moment, moment)
     invariant are_answers(answers, old @reported, @schedule, all_keys, all_times, report)
 
-    more = @reach(first, report)
+    more = @report_until(first, report)
     proof backlog_keeps_answers(self, answers, more, old @reported, report)
     answers.append(more)
     @settle(@backlog.take_first(), first)
   }
 
-  more = @reach(moment, report)
+  more = @report_until(moment, report)
   proof backlog_keeps_answers(self, answers, more, old @reported, report)
   answers.append(more)
   answers
 }
 
-// The same, if the backlog has no item before `moment`.
-inline fn TimeFeed.reach<K, threaded, R: Owned, E>(
+// Does the job of `reach`, if the backlog has no item before `moment`.
+inline fn TimeFeed.report_until<K, threaded, R: Owned, E>(
   edit self,
   moment: Moment,
   report: fn(Period, Window<K, threaded>) -> R fails E,
@@ -361,7 +371,8 @@ inline fn drop_earlier(edit times: Deque<Moment>, period: Period?) {
   while times.first() is some(oldest) and not has_begun(period, oldest) { times.pop_front() }
 }
 
-// With no allowance, an item is settled as it comes.
+// Settles, drops or holds back one item. With no allowance, no other can come before it, so it
+// needn't go through the backlog.
 inline fn TimeFeed.accept(edit self, take key: K, moment: Moment) {
   spec old_times = (old self).accepted_times()
   proved require not @has_stopped()
