@@ -15,7 +15,7 @@ pub type TimeState = time_feed.TimeState
 
 pub type ItemState = item_feed.ItemState
 
-pub type Accepted<K> = stream.Accepted<K>
+pub type Accepted<K> = stream.KeyList<K>
 
 pub type Schedule = schedule.Schedule
 

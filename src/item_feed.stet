@@ -3,7 +3,7 @@
 
 import ./refusals { FeedProblem }
 import ./spans { Problem, Span }
-import ./stream { Accepted, Stream, answer_of }
+import ./stream { KeyList, Stream, answer_of }
 import ./window { Window, is_view, view_of }
 
 pub type ItemFeed<K: Key + Copy + Owned, threaded> {
@@ -84,7 +84,7 @@ pub fn ItemFeed.add<K, threaded, T, R: Owned, E>(
   for at, item in items {
     invariant not @stream.has_report_failed and @reported == first + answers.size
     invariant @stream.count == old @stream.count + at
-    invariant @stream.accepted.keys == all[..@stream.count]
+    invariant @stream.settled.keys == all[..@stream.count]
     invariant every n, answer in answers {
       any window: Window<K, threaded> {
         is_view(
@@ -98,7 +98,7 @@ pub fn ItemFeed.add<K, threaded, T, R: Owned, E>(
       }
     }
 
-    @stream.accept(key(item), is_in_next: @missing <= @size)
+    @stream.settle(key(item), is_in_next: @missing <= @size)
     @missing -= 1
     if @missing == 0 {
       @missing = @step
@@ -112,8 +112,8 @@ pub fn ItemFeed.add<K, threaded, T, R: Owned, E>(
 
 // The claims above are written in terms of these definitions, which are never compiled.
 
-// The key of each item that has been accepted.
-pub spec fn ItemFeed.accepted(self) -> Accepted<K> { @stream.accepted }
+// The key of each item that has been accepted. This feed settles them all as they come.
+pub spec fn ItemFeed.accepted(self) -> KeyList<K> { @stream.settled }
 
 // A feed's private fields, for the laws in proved.stet.
 pub spec data ItemState { size: Int, step: Int, reported: Int }

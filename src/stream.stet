@@ -1,22 +1,23 @@
-// What every kind of feed has: the items that it has put in order, and a window that follows them.
+// What every kind of feed has: its settled items, and a window that follows them.
 //
-// A window is complete before any later item is accepted here, so it's always the newest items.
+// An item is *settled* once its place is final, because no other can come before it. A window is
+// reported before any later item is settled, so it's always the newest items here.
 
 import ./spans { Span }
 import ./window { Window, is_view, view_of }
 
 pub type Stream<K: Key + Copy + Owned, threaded> {
-  // How many items have been accepted, and the key of each.
+  // How many items have been settled, and the key of each.
   pub readonly count: Size = 0,
-  pub readonly accepted: ProofOnly<Accepted<K>> = proof_only(Accepted { keys: [] }),
+  pub readonly settled: ProofOnly<KeyList<K>> = proof_only(KeyList { keys: [] }),
   pub readonly has_report_failed: Bool = false,
 
   // The last window that was reported. Its list also has the items that will enter the next one.
   window: Window<K, threaded>,
 }
-  claim @accepted.keys.size == @count and @window.end + @window.waiting().size <= @count
-  claim @window.held() == @accepted.keys[@window.start..@window.end]
-  claim @window.waiting() == @accepted.keys[@count - @window.waiting().size..]
+  claim @settled.keys.size == @count and @window.end + @window.waiting().size <= @count
+  claim @window.held() == @settled.keys[@window.start..@window.end]
+  claim @window.waiting() == @settled.keys[@count - @window.waiting().size..]
   claim @has_report_failed or @window.is_tidy()
 
 internal fn Stream.empty() -> Stream<K, threaded> {
@@ -26,15 +27,15 @@ internal fn Stream.empty() -> Stream<K, threaded> {
   Stream { window: Window.empty() }
 }
 
-// Accepts an item. Its key is only kept if the next window holds it, since otherwise none does.
-internal inline fn Stream.accept(edit self, take key: K, is_in_next: Bool) {
+// Adds the next item. Its key is only kept if the next window holds it, since otherwise none does.
+internal inline fn Stream.settle(edit self, take key: K, is_in_next: Bool) {
   proved require is_in_next or @waiting_count() == 0
-  claim @accepted.keys == old @accepted.keys + [old key]
+  claim @settled.keys == old @settled.keys + [old key]
     and @has_report_failed == old @has_report_failed
   claim @last_span() == (old self).last_span()
   claim @waiting_count() == (old self).waiting_count() + Int(is_in_next)
 
-  @accepted = proof_only(Accepted { keys: @accepted.keys + [key] })
+  @settled = proof_only(KeyList { keys: @settled.keys + [key] })
   if is_in_next { @window.append(key) }
   @count += 1
 }
@@ -47,11 +48,11 @@ internal inline fn Stream.report_newest<K, threaded, R: Owned, E>(
 ) -> R fails E {
   proved require not @has_report_failed and @last_span().start <= @count - size
   proved require @waiting_count() == min(size, @count - @last_span().end)
-  claim @accepted.keys == old @accepted.keys and @has_report_failed == fails
+  claim @settled.keys == old @settled.keys and @has_report_failed == fails
   claim @last_span().start == @count - size and @last_span().end == @count and @waiting_count() == 0
   claim if succeeds {
     any window: Window<K, threaded> {
-      is_view(view_of(window), @accepted.keys, @last_span(), (old self).last_span())
+      is_view(view_of(window), @settled.keys, @last_span(), (old self).last_span())
         and answer_of(window, report) returns _
         and identical(answer_of(window, report), result)
     }
@@ -59,14 +60,9 @@ internal inline fn Stream.report_newest<K, threaded, R: Owned, E>(
 
   spec before = @last_span()
   @window.move_to(Span { start: @count - size, end: @count })
-  prove @window.held() == @accepted.keys[@count - size..]
-  prove @window.held_before() == @accepted.keys[before.start..before.end]
-  prove is_view(
-    view_of(@window),
-    @accepted.keys,
-    Span { start: @count - size, end: @count },
-    before,
-  )
+  prove @window.held() == @settled.keys[@count - size..]
+  prove @window.held_before() == @settled.keys[before.start..before.end]
+  prove is_view(view_of(@window), @settled.keys, Span { start: @count - size, end: @count }, before)
   answer = answer_of(@window, report) catch failure {
     @has_report_failed = true
     fail failure
@@ -87,7 +83,7 @@ pub inline fn answer_of<K: Key + Copy, R: Owned, E, threaded>(
 // The claims above are written in terms of these definitions, which are never compiled.
 
 // Keys in a spec type have no limit on their size, so a proof needn't show that they fit.
-pub spec data Accepted<K: Exact> { keys: List<K> }
+pub spec data KeyList<K: Exact> { keys: List<K> }
 
 // The last window that was reported, or an empty one before the first.
 pub spec fn Stream.last_span(self) -> Span { Span { start: @window.start, end: @window.end } }

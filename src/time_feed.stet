@@ -1,4 +1,12 @@
 // A feed that's given a log a batch at a time, and reports each period of time when it's complete.
+//
+// An item is *accepted* unless its batch is refused. Each accepted item is then one of these, which
+// come in this order of time:
+// - *settled*, and in the stream, once no other can come before it
+// - *held back*, in the backlog, while a late one still could
+// - *dropped*, if it would be held back but comes after all the listed periods
+//
+// With no allowance, every item is settled as it comes.
 
 part proofs/time_feed
 
@@ -14,7 +22,7 @@ import ./placing { batch_begins, place_divides, place_follows, place_of, with_ba
 import ./refusals { FeedProblem, NegativeAllowance, period_limit }
 import ./schedule { Schedule, periods_move_forward }
 import ./spans { Period, Problem, Span, times_are_in_order }
-import ./stream { Accepted, Stream }
+import ./stream { KeyList, Stream }
 import ./window { Window, is_view, view_of }
 
 pub type TimeFeed<K: Key + Copy + Owned, threaded> {
@@ -30,23 +38,21 @@ pub type TimeFeed<K: Key + Copy + Owned, threaded> {
   // this, so the periods that end by then are complete.
   reached: Moment? = none,
 
-  // An item is *settled*, and goes on to the stream, once no other can come before it. These are
-  // the accepted items that aren't settled yet.
+  // The items that are held back.
   backlog: Backlog<K> = Backlog.empty(),
 
-  // An item that comes after all the listed periods is in no window, and before none. So it's
-  // dropped instead of joining the backlog, and only proofs keep it.
+  // A dropped item is in no window, and before none, so only proofs keep it.
   dropped: ProofOnly<Dropped<K>> = proof_only(Dropped { keys: [], times: [] }),
 
   // The time of each settled item.
-  times: ProofOnly<List<Moment>> = proof_only([]),
+  settled_times: ProofOnly<List<Moment>> = proof_only([]),
 
   // The times of the settled items that are in the next period. They're always the newest ones.
   times_in_next: Deque<Moment> = Deque(),
   stream: Stream<K, threaded>,
 }
-  claim @times.size == @stream.count and times_are_in_order(@times)
-  claim every time in @times { is_reached(time, @reached) }
+  claim @settled_times.size == @stream.count and times_are_in_order(@settled_times)
+  claim every time in @settled_times { is_reached(time, @reached) }
   // The backlog only has items that are within the allowance, and that the clock hasn't passed.
   claim @allowance > 0s or @allowance == 0s and @backlog.times().size == 0
   claim every time in @backlog.times() {
@@ -57,14 +63,14 @@ pub type TimeFeed<K: Key + Copy + Owned, threaded> {
   // The dropped items come after all the others.
   claim @dropped.keys.size == @dropped.times.size and times_are_in_order(@dropped.times)
   claim every time in @dropped.times { @allowance > 0s and @schedule.is_over_by(time) }
-  claim every time in @times { @allowance == 0s or not @schedule.is_over_by(time) }
+  claim every time in @settled_times { @allowance == 0s or not @schedule.is_over_by(time) }
   // Every complete period has been reported, and only the next one's items are kept.
   claim @stream.has_report_failed or are_complete(@schedule, @reported, @reached)
   claim @stream.has_report_failed
     or is_ready_for(
       @reported,
       @schedule,
-      @times,
+      @settled_times,
       @times_in_next.items(),
       @stream.last_span(),
       @stream.waiting_count(),
@@ -308,38 +314,45 @@ inline fn TimeFeed.report_until<K, threaded, R: Owned, E>(
 ) -> List<R> fails E {
   proved require not @has_stopped() and every time in @backlog.times() { moment <= time }
   claim identical(@schedule, old @schedule)
-    and @stream.accepted.keys == old @stream.accepted.keys
-    and @times == old @times
+    and @stream.settled.keys == old @stream.settled.keys
+    and @settled_times == old @settled_times
   claim fails == @has_stopped()
   claim if succeeds {
     @reported == old @reported + result.size and @reached == max(old @reached else moment, moment)
   }
 
   claim if succeeds {
-    are_answers(result, old @reported, @schedule, @stream.accepted.keys, @times, report)
+    are_answers(result, old @reported, @schedule, @stream.settled.keys, @settled_times, report)
   }
 
   @reached = later_of(@reached, moment)
   var answers = List<R>()
   while @schedule.get(@reported) is some(next) and next.end <= moment {
-    invariant not @stream.has_report_failed and @stream.accepted.keys == old @stream.accepted.keys
+    invariant not @stream.has_report_failed and @stream.settled.keys == old @stream.settled.keys
     invariant @reported == old @reported + answers.size
     invariant @reported == 0 or is_complete(@schedule.nth(@reported - 1), @reached)
     invariant not is_complete(@schedule.nth(@reported), old @reached)
     invariant is_ready_for(
       @reported,
       @schedule,
-      @times,
+      @settled_times,
       @times_in_next.items(),
       @stream.last_span(),
       @stream.waiting_count(),
     )
-    invariant are_answers(answers, old @reported, @schedule, @stream.accepted.keys, @times, report)
+    invariant are_answers(
+      answers,
+      old @reported,
+      @schedule,
+      @stream.settled.keys,
+      @settled_times,
+      report,
+    )
 
     proof next_is_newest(
       @reported,
       @schedule,
-      @times,
+      @settled_times,
       @times_in_next.items(),
       @stream.last_span(),
       @stream.waiting_count(),
@@ -349,7 +362,7 @@ inline fn TimeFeed.report_until<K, threaded, R: Owned, E>(
     answers.push(@stream.report_newest(size, window => answer_for(next, window, report)))
     @reported += 1
     drop_earlier(edit @times_in_next, @schedule.get(@reported))
-    proof ready_after_report(@reported, @schedule, @times, kept, @times_in_next.items())
+    proof ready_after_report(@reported, @schedule, @settled_times, kept, @times_in_next.items())
   }
 
   answers
@@ -392,18 +405,19 @@ inline fn TimeFeed.accept(edit self, take key: K, moment: Moment) {
   }
 }
 
+// Passes an item on to the stream, once the periods that end by its time have been reported.
 inline fn TimeFeed.settle(edit self, take key: K, moment: Moment) {
   proved require not @has_stopped() and @reached == moment
   proved require @allowance == 0s or not @schedule.is_over_by(moment)
   claim not @has_stopped() and identical(@schedule, old @schedule)
   claim @reported == old @reported and @reached == old @reached
-  claim @stream.accepted.keys == old @stream.accepted.keys + [old key]
-    and @times == old @times + [moment]
+  claim @stream.settled.keys == old @stream.settled.keys + [old key]
+    and @settled_times == old @settled_times + [moment]
 
   proof ready_after_item(
     @reported,
     @schedule,
-    @times,
+    @settled_times,
     @times_in_next.items(),
     @stream.last_span(),
     @stream.waiting_count(),
@@ -411,8 +425,8 @@ inline fn TimeFeed.settle(edit self, take key: K, moment: Moment) {
   )
   is_in_next = has_begun(@schedule.get(@reported), moment)
   if is_in_next { @times_in_next.push_back(moment) }
-  @stream.accept(key, is_in_next)
-  @times = proof_only(@times + [moment])
+  @stream.settle(key, is_in_next)
+  @settled_times = proof_only(@settled_times + [moment])
 }
 
 inline fn has_begun(period: Period?, moment: Moment) -> Bool {
@@ -422,11 +436,13 @@ inline fn has_begun(period: Period?, moment: Moment) -> Bool {
 // The claims above are written in terms of these definitions, which are never compiled.
 
 // The key of each item that has been accepted, in order of time.
-pub spec fn TimeFeed.accepted(self) -> Accepted<K> {
-  Accepted { keys: @stream.accepted.keys + @backlog.keys() + @dropped.keys }
+pub spec fn TimeFeed.accepted(self) -> KeyList<K> {
+  KeyList { keys: @stream.settled.keys + @backlog.keys() + @dropped.keys }
 }
 
-spec fn TimeFeed.accepted_times(self) -> [Moment] { @times + @backlog.times() + @dropped.times }
+spec fn TimeFeed.accepted_times(self) -> [Moment] {
+  @settled_times + @backlog.times() + @dropped.times
+}
 
 spec data Dropped<K: Exact> { keys: List<K>, times: List<Moment> }
 

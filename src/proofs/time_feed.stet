@@ -72,7 +72,7 @@ proof fn place_is_found<K: Key + Copy + Owned, threaded>(
   require feed.reached is some(reached) and reached <= moment
 
   claim place_of(moment, feed.accepted_times())
-    == feed.times.size
+    == feed.settled_times.size
       + if feed.schedule.is_over_by(moment) {
         backlog.size + place_of(moment, dropped)
       } else {
@@ -82,7 +82,7 @@ proof fn place_is_found<K: Key + Copy + Owned, threaded>(
   claim every at, time in dropped { (at < place_of(moment, dropped)) == (time <= moment) }
 
   place_divides(moment, dropped)
-  place_follows(moment, feed.times, backlog + dropped)
+  place_follows(moment, feed.settled_times, backlog + dropped)
 }
 
 // The backlog and the dropped items make no difference to the periods that are complete.
@@ -93,7 +93,7 @@ proof fn backlog_keeps_answers<K: Key + Copy + Owned, threaded, R: Owned, E>(
   first: Int,
   report: fn(Period, Window<K, threaded>) -> R fails E,
 ) {
-  spec (schedule, keys, times) = (feed.schedule, feed.stream.accepted.keys, feed.times[..])
+  spec (schedule, keys, times) = (feed.schedule, feed.stream.settled.keys, feed.settled_times[..])
   spec (all_keys, all_times) = (feed.accepted().keys, feed.accepted_times())
 
   require not feed.has_stopped()
