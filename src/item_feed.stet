@@ -3,8 +3,8 @@
 
 import ./refusals { FeedProblem }
 import ./spans { Problem, Span }
-import ./stream { KeyList, Stream, answer_of }
-import ./window { Window, is_view, view_of }
+import ./stream { KeyList, Stream }
+import ./window { Window, is_answer }
 
 pub type ItemFeed<K: Key + Copy + Owned, threaded> {
   size: Int,
@@ -56,54 +56,45 @@ pub fn ItemFeed.add<K, threaded, T, R: Owned, E>(
   key: fn(T) -> K,
   report: fn(Window<K, threaded>) -> R fails E,
 ) -> List<R> fails FeedProblem | E {
-  spec all = (old self).accepted().keys + items.map(key)
-  spec first = old @reported
   claim fails == @has_stopped() and @size == old @size and @step == old @step
   claim if (old self).has_stopped() { fails and identical(self, old self) }
-  claim if succeeds { @accepted().keys == all and @reported == first + result.size }
-
-  // Each answer is what `report` made of the next window, which came after the one before.
   claim if succeeds {
-    every n, answer in result {
-      any window: Window<K, threaded> {
-        is_view(
-          view_of(window),
-          all,
-          nth_run(@size, @step, first + n),
-          nth_run(@size, @step, first + n - 1),
-        )
-          and answer_of(window, report) returns _
-          and identical(answer_of(window, report), answer)
-      }
-    }
+    @accepted().keys == (old self).accepted().keys + items.map(key)
+      and @reported == old @reported + result.size
   }
 
   if @stream.has_report_failed { fail FeedProblem.report_failed }
+  @settle_and_report(items, key, (_, window) => report(window))
+}
+
+// The body of `add`, with the claim about its answers. `is_answer` needs a report that takes a
+// label, and if the closure that adds one were written in a claim, some callers' proofs would fail.
+inline fn ItemFeed.settle_and_report<K, threaded, T, R: Owned, E>(
+  edit self,
+  items: [T],
+  key: fn(T) -> K,
+  report: fn((), Window<K, threaded>) -> R fails E,
+) -> List<R> fails E {
+  spec all = (old self).accepted().keys + items.map(key)
+  spec first = old @reported
+  proved require not @has_stopped()
+  claim fails == @has_stopped() and @size == old @size and @step == old @step
+  claim if succeeds { @accepted().keys == all and @reported == first + result.size }
+  claim if succeeds { are_run_answers(result, first, @size, @step, all, report) }
 
   var answers = List<R>()
   for at, item in items {
     invariant not @stream.has_report_failed and @reported == first + answers.size
     invariant @stream.count == old @stream.count + at
     invariant @stream.settled.keys == all[..@stream.count]
-    invariant every n, answer in answers {
-      any window: Window<K, threaded> {
-        is_view(
-          view_of(window),
-          all,
-          nth_run(@size, @step, first + n),
-          nth_run(@size, @step, first + n - 1),
-        )
-          and answer_of(window, report) returns _
-          and identical(answer_of(window, report), answer)
-      }
-    }
+    invariant are_run_answers(answers, first, @size, @step, all, report)
 
     @stream.settle(key(item), is_in_next: @missing <= @size)
     @missing -= 1
     if @missing == 0 {
       @missing = @step
       @reported = proof_only(@reported + 1)
-      answers.push(@stream.report_newest(@size, report))
+      answers.push(@stream.report_newest(@size, (), report))
     }
   }
 
@@ -123,6 +114,27 @@ pub spec fn ItemFeed.state(self) -> ItemState {
 }
 
 pub spec fn ItemFeed.has_stopped(self) -> Bool { @stream.has_report_failed }
+
+// Whether these are the answers for the runs of items from number `first` on, in order.
+spec fn are_run_answers<K: Key + Copy, threaded, R: Owned, E>(
+  answers: [R],
+  first: Int,
+  size: Int,
+  step: Int,
+  keys: [K],
+  report: fn((), Window<K, threaded>) -> R fails E,
+) -> Bool {
+  every n, answer in answers {
+    is_answer(
+      answer,
+      (),
+      keys,
+      nth_run(size, step, first + n),
+      nth_run(size, step, first + n - 1),
+      report,
+    )
+  }
+}
 
 // The nth window of items. The one before the first is empty.
 spec fn nth_run(size: Int, step: Int, n: Int) -> Span {

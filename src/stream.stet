@@ -4,7 +4,7 @@
 // reported before any later item is settled, so it's always the newest items here.
 
 import ./spans { Span }
-import ./window { Window, is_view, view_of }
+import ./window { Window, answer_of, is_answer, is_view, view_of }
 
 pub type Stream<K: Key + Copy + Owned, threaded> {
   // How many items have been settled, and the key of each.
@@ -40,22 +40,19 @@ internal inline fn Stream.settle(edit self, take key: K, is_in_next: Bool) {
   @count += 1
 }
 
-// Returns what `report` makes of the window of the newest `size` items.
-internal inline fn Stream.report_newest<K, threaded, R: Owned, E>(
+// Returns what `report` makes of the label and the window of the newest `size` items.
+internal inline fn Stream.report_newest<K, threaded, L, R: Owned, E>(
   edit self,
   size: Size,
-  report: fn(Window<K, threaded>) -> R fails E,
+  label: L,
+  report: fn(L, Window<K, threaded>) -> R fails E,
 ) -> R fails E {
   proved require not @has_report_failed and @last_span().start <= @count - size
   proved require @waiting_count() == min(size, @count - @last_span().end)
   claim @settled.keys == old @settled.keys and @has_report_failed == fails
   claim @last_span().start == @count - size and @last_span().end == @count and @waiting_count() == 0
   claim if succeeds {
-    any window: Window<K, threaded> {
-      is_view(view_of(window), @settled.keys, @last_span(), (old self).last_span())
-        and answer_of(window, report) returns _
-        and identical(answer_of(window, report), result)
-    }
+    is_answer(result, label, @settled.keys, @last_span(), (old self).last_span(), report)
   }
 
   spec before = @last_span()
@@ -63,21 +60,13 @@ internal inline fn Stream.report_newest<K, threaded, R: Owned, E>(
   prove @window.held() == @settled.keys[@count - size..]
   prove @window.held_before() == @settled.keys[before.start..before.end]
   prove is_view(view_of(@window), @settled.keys, Span { start: @count - size, end: @count }, before)
-  answer = answer_of(@window, report) catch failure {
+  answer = answer_of(label, @window, report) catch failure {
     @has_report_failed = true
     fail failure
   }
 
   @window.forget_past()
   answer
-}
-
-// A claim can say that a call of this returns, which it can't say of a call of `report`.
-pub inline fn answer_of<K: Key + Copy, R: Owned, E, threaded>(
-  window: Window<K, threaded>,
-  report: fn(Window<K, threaded>) -> R fails E,
-) -> R fails E {
-  report(window)
 }
 
 // The claims above are written in terms of these definitions, which are never compiled.

@@ -23,7 +23,7 @@ import ./refusals { FeedProblem, NegativeAllowance, period_limit }
 import ./schedule { Schedule, periods_move_forward }
 import ./spans { Period, Problem, Span, times_are_in_order }
 import ./stream { KeyList, Stream }
-import ./window { Window, is_view, view_of }
+import ./window { Window, is_answer }
 
 pub type TimeFeed<K: Key + Copy + Owned, threaded> {
   schedule: Schedule,
@@ -163,9 +163,8 @@ pub fn TimeFeed.add<K, threaded, T, R: Owned, E>(
       and @reached == reached_after(items.map(time), old @reached, @allowance)
   }
 
-  // Each answer is what `report` made of the next period's window, which came after the one before.
   claim if succeeds {
-    are_answers(result, old @reported, @schedule, all_keys, all_times, report)
+    are_schedule_answers(result, old @reported, @schedule, all_keys, all_times, report)
   }
 
   if @stream.has_report_failed { fail FeedProblem.report_failed }
@@ -181,7 +180,7 @@ pub fn TimeFeed.add<K, threaded, T, R: Owned, E>(
     invariant with_batch(@accepted().keys, @accepted_times(), keys[at..], times[at..]) == all_keys
     invariant with_batch(@accepted_times(), @accepted_times(), times[at..], times[at..])
       == all_times
-    invariant are_answers(answers, old @reported, @schedule, all_keys, all_times, report)
+    invariant are_schedule_answers(answers, old @reported, @schedule, all_keys, all_times, report)
 
     more = @reach(times[at] - @allowance, report)
 
@@ -231,7 +230,7 @@ pub fn TimeFeed.advance_to<K, threaded, R: Owned, E>(
   }
 
   claim if succeeds {
-    are_answers(result, old @reported, @schedule, all_keys, all_times, report)
+    are_schedule_answers(result, old @reported, @schedule, all_keys, all_times, report)
   }
 
   if @stream.has_report_failed { fail FeedProblem.report_failed }
@@ -281,7 +280,7 @@ fn TimeFeed.settle_and_report<K, threaded, R: Owned, E>(
   }
 
   claim if succeeds {
-    are_answers(result, old @reported, @schedule, all_keys, all_times, report)
+    are_schedule_answers(result, old @reported, @schedule, all_keys, all_times, report)
   }
 
   var answers = List<R>()
@@ -292,7 +291,7 @@ fn TimeFeed.settle_and_report<K, threaded, R: Owned, E>(
       and @accepted_times() == all_times
     invariant @reported == old @reported + answers.size
     invariant max(@reached else moment, moment) == max(old @reached else moment, moment)
-    invariant are_answers(answers, old @reported, @schedule, all_keys, all_times, report)
+    invariant are_schedule_answers(answers, old @reported, @schedule, all_keys, all_times, report)
 
     more = @report_until(first, report)
     proof backlog_keeps_answers(self, answers, more, old @reported, report)
@@ -322,7 +321,14 @@ inline fn TimeFeed.report_until<K, threaded, R: Owned, E>(
   }
 
   claim if succeeds {
-    are_answers(result, old @reported, @schedule, @stream.settled.keys, @settled_times, report)
+    are_schedule_answers(
+      result,
+      old @reported,
+      @schedule,
+      @stream.settled.keys,
+      @settled_times,
+      report,
+    )
   }
 
   @reached = later_of(@reached, moment)
@@ -340,7 +346,7 @@ inline fn TimeFeed.report_until<K, threaded, R: Owned, E>(
       @stream.last_span(),
       @stream.waiting_count(),
     )
-    invariant are_answers(
+    invariant are_schedule_answers(
       answers,
       old @reported,
       @schedule,
@@ -359,22 +365,13 @@ inline fn TimeFeed.report_until<K, threaded, R: Owned, E>(
     )
     spec kept = @times_in_next.items()
     size = @times_in_next.size
-    answers.push(@stream.report_newest(size, window => answer_for(next, window, report)))
+    answers.push(@stream.report_newest(size, next, report))
     @reported += 1
     drop_earlier(edit @times_in_next, @schedule.get(@reported))
     proof ready_after_report(@reported, @schedule, @settled_times, kept, @times_in_next.items())
   }
 
   answers
-}
-
-// A claim can say that a call of this returns, which it can't say of a call of `report`.
-inline fn answer_for<K: Key + Copy, R: Owned, E, threaded>(
-  period: Period,
-  window: Window<K, threaded>,
-  report: fn(Period, Window<K, threaded>) -> R fails E,
-) -> R fails E {
-  report(period, window)
 }
 
 // Drops the times that are before the period, or all of them if there's none.
@@ -478,8 +475,8 @@ pub spec fn TimeFeed.is_new(self) -> Bool {
   @accepted_times().size == 0 and @reported == 0 and @reached is none and not @has_stopped()
 }
 
-// Whether each answer is what `report` made of the next period's window, from period `first` on.
-spec fn are_answers<K: Key + Copy, threaded, R: Owned, E>(
+// Whether these are the answers for the schedule's periods from number `first` on, in order.
+spec fn are_schedule_answers<K: Key + Copy, threaded, R: Owned, E>(
   answers: [R],
   first: Int,
   schedule: Schedule,
@@ -488,11 +485,11 @@ spec fn are_answers<K: Key + Copy, threaded, R: Owned, E>(
   report: fn(Period, Window<K, threaded>) -> R fails E,
 ) -> Bool {
   every n in first..first + answers.size {
-    is_nth_answer(answers[n - first], n, schedule, keys, times, report)
+    is_schedule_answer(answers[n - first], n, schedule, keys, times, report)
   }
 }
 
-spec fn is_nth_answer<K: Key + Copy, threaded, R: Owned, E>(
+spec fn is_schedule_answer<K: Key + Copy, threaded, R: Owned, E>(
   answer: R,
   n: Int,
   schedule: Schedule,
@@ -500,12 +497,15 @@ spec fn is_nth_answer<K: Key + Copy, threaded, R: Owned, E>(
   times: [Moment],
   report: fn(Period, Window<K, threaded>) -> R fails E,
 ) -> Bool {
-  any window: Window<K, threaded> {
-    is_view(view_of(window), keys, nth_span(schedule, n, times), nth_span(schedule, n - 1, times))
-      and schedule.nth(n) is some(period)
-      and answer_for(period, window, report) returns _
-      and identical(answer_for(period, window, report), answer)
-  }
+  schedule.nth(n) is some(period)
+    and is_answer(
+      answer,
+      period,
+      keys,
+      nth_span(schedule, n, times),
+      nth_span(schedule, n - 1, times),
+      report,
+    )
 }
 
 // Whether a batch with these times is accepted.

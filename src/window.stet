@@ -82,17 +82,7 @@ fn slide<T, K: Key + Copy, R: Owned, E, threaded>(
 ) -> List<R> fails E {
   proved require route.moves_forward(items.size)
   claim if succeeds { result.size == route.count() }
-
-  // Each answer is what `report` made of a window over that span, which came after the span before.
-  claim if succeeds {
-    every n, answer in result {
-      any window: Window<K, threaded> {
-        is_view(view_of(window), items.map(key), route.span(n), route.span(n - 1))
-          and answer_of(window, n, report) returns _
-          and identical(answer_of(window, n, report), answer)
-      }
-    }
-  }
+  claim if succeeds { are_route_answers(result, route, items.map(key), report) }
 
   (covered, count) = (route.covered(), route.count())
   numbered: Numbering<K, threaded> = numbering.of(items, key, covered)
@@ -114,13 +104,7 @@ fn slide<T, K: Key + Copy, R: Owned, E, threaded>(
       covered_values(items.map(key), covered, items.size),
       window.numbering.keys.keys(),
     )
-    invariant every done, answer in reports {
-      any other: Window<K, threaded> {
-        is_view(view_of(other), items.map(key), route.span(done), route.span(done - 1))
-          and answer_of(other, done, report) returns _
-          and identical(answer_of(other, done, report), answer)
-      }
-    }
+    invariant are_route_answers(reports, route, items.map(key), report)
 
     spec before = Span { start: window.start, end: window.end }
     span = route.at(n)
@@ -131,19 +115,21 @@ fn slide<T, K: Key + Copy, R: Owned, E, threaded>(
       stretch_is_kept(items.map(key), covered, before.start, before.end)
     }
 
-    reports.push(answer_of(window, n, report))
+    reports.push(answer_of(n, window, report))
   }
 
   reports
 }
 
-// A claim can say that a call of this returns, which it can't say of a call of `report`.
-inline fn answer_of<K: Key + Copy, R: Owned, E, threaded>(
+// Every answer is made here, since a claim can say that a call of this returns, which it can't say
+// of a call of `report`. The *label* tells `report` which window it is: a slide gives the span's
+// number, a feed of time gives the period, and a feed of items gives `()`.
+pub inline fn answer_of<L, K: Key + Copy, R: Owned, E, threaded>(
+  label: L,
   window: Window<K, threaded>,
-  n: Size,
-  report: fn(Size, Window<K, threaded>) -> R fails E,
+  report: fn(L, Window<K, threaded>) -> R fails E,
 ) -> R fails E {
-  report(n, window)
+  report(label, window)
 }
 
 // Returns a window over no items, whose list is then built by `append`.
@@ -475,6 +461,35 @@ pub spec fn Window.is_tidy(self) -> Bool {
 }
 
 pub spec fn Window.has_no_spare_keys(self) -> Bool { @numbering.keys.size <= @numbering.ids.size }
+
+// Whether `answer` is what `report` made of the label and a window over this span of the keys,
+// which came after one over `before`. A slide and both feeds claim this of each of their answers.
+pub spec fn is_answer<L, K: Key + Copy, threaded, R: Owned, E>(
+  answer: R,
+  label: L,
+  keys: [K],
+  span: Span,
+  before: Span,
+  report: fn(L, Window<K, threaded>) -> R fails E,
+) -> Bool {
+  any window: Window<K, threaded> {
+    is_view(view_of(window), keys, span, before)
+      and answer_of(label, window, report) returns _
+      and identical(answer_of(label, window, report), answer)
+  }
+}
+
+// Whether these are the answers for the route's first spans, in order.
+spec fn are_route_answers<K: Key + Copy, threaded, R: Owned, E>(
+  answers: [R],
+  route: Route,
+  keys: [K],
+  report: fn(Size, Window<K, threaded>) -> R fails E,
+) -> Bool {
+  every n, answer in answers {
+    is_answer(answer, n, keys, route.span(n), route.span(n - 1), report)
+  }
+}
 
 // All that a window's answers depend on.
 pub spec data View<K: Exact> { start: Int, end: Int, held: List<K>, held_before: List<K> }

@@ -48,16 +48,16 @@ proof fn answers_follow<K: Key + Copy, threaded, R: Owned, E>(
 ) {
   spec next = first + answers.size
 
-  require first >= 0 and are_answers(answers, first, schedule, all_keys, all_times, report)
-  require are_answers(more, next, schedule, keys, times, report)
+  require first >= 0 and are_schedule_answers(answers, first, schedule, all_keys, all_times, report)
+  require are_schedule_answers(more, next, schedule, keys, times, report)
   require has_same_past(schedule, next + more.size, keys, times, all_keys, all_times)
 
-  claim are_answers(answers + more, first, schedule, all_keys, all_times, report)
+  claim are_schedule_answers(answers + more, first, schedule, all_keys, all_times, report)
 
   prove every n in next..next + more.size {
-    is_nth_answer(more[n - next], n, schedule, all_keys, all_times, report)
+    is_schedule_answer(more[n - next], n, schedule, all_keys, all_times, report)
   } by {
-    prove is_nth_answer(more[n - next], n, schedule, keys, times, report)
+    prove is_schedule_answer(more[n - next], n, schedule, keys, times, report)
   }
 }
 
@@ -99,10 +99,10 @@ proof fn backlog_keeps_answers<K: Key + Copy + Owned, threaded, R: Owned, E>(
   require not feed.has_stopped()
     and first >= 0
     and feed.reported == first + answers.size + more.size
-  require are_answers(answers, first, schedule, all_keys, all_times, report)
-  require are_answers(more, first + answers.size, schedule, keys, times, report)
+  require are_schedule_answers(answers, first, schedule, all_keys, all_times, report)
+  require are_schedule_answers(more, first + answers.size, schedule, keys, times, report)
 
-  claim are_answers(answers + more, first, schedule, all_keys, all_times, report)
+  claim are_schedule_answers(answers + more, first, schedule, all_keys, all_times, report)
 
   spans_are_final(schedule, feed.reported, times, feed.backlog.times() + feed.dropped.times)
   answers_follow(answers, more, first, schedule, keys, times, all_keys, all_times, report)
