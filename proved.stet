@@ -3,9 +3,11 @@
 // A Window's claims are about the keys that it holds. These laws go from the caller's list to the
 // list that comes back, to show that those are the right keys and the right answers.
 
-import ./src/completion { are_complete, batch_keeps_past, earlier_times_are_first, is_complete }
+import ./src/completion {
+  are_complete, batch_keeps_past, earlier_times_are_first, is_complete, period_span,
+}
 import ./src/item_feed { ItemFeed }
-import ./src/lateness { can_follow, is_first_too_early, is_reached, reached_after }
+import ./src/lateness { none_is_too_early, is_first_too_early, is_reached, reached_after }
 import ./src/placing { place_divides, place_of, with_batch, with_item }
 import ./src/schedule { Schedule }
 import ./src/spans { Span, is_first_fault, is_span_of, periods_are_in_order, times_are_in_order }
@@ -360,12 +362,12 @@ fn make_call<threads>(
     :add(visits) => {
       prove every count in 0..=visits.size {
         are_in_time(visits[..count], run)
-          == can_follow(visits.map(time_of)[..count], run.reached(), run.allowance)
+          == none_is_too_early(visits.map(time_of)[..count], run.reached(), run.allowance)
       } by {
-        in_time_is_can_follow(visits[..count], run)
+        in_time_is_not_too_early(visits[..count], run)
       }
 
-      proof in_time_is_can_follow(visits, run)
+      proof in_time_is_not_too_early(visits, run)
       prove every at in 0..visits.size {
         if is_first_too_early(
           at,
@@ -390,7 +392,7 @@ fn make_call<threads>(
       prove feed.state().times == in_time_order(run.accepted).map(visit => visit.at)
       prove feed.accepted().keys == in_time_order(run.accepted).map(visit => visit.visitor)
       prove every n, reported in more {
-        is_nth_answer(
+        is_right_for_period(
           reported,
           run.all.size + n,
           question,
@@ -406,7 +408,7 @@ fn make_call<threads>(
       run.clock = max(run.clock else moment, moment)
       prove feed.state().reached == run.reached()
       prove every n, reported in more {
-        is_nth_answer(
+        is_right_for_period(
           reported,
           run.all.size + n,
           question,
@@ -513,13 +515,13 @@ spec fn is_item_answer(
     and are_right(
       answers,
       question,
-      nth_run(visits, size, step, n),
-      nth_run(visits, size, step, n - 1),
+      visitors_in_run(visits, size, step, n),
+      visitors_in_run(visits, size, step, n - 1),
     )
 }
 
 // The visitors in the nth window of items. There are none in the window before the first.
-spec fn nth_run(visits: [Visit], size: Int, step: Int, n: Int) -> [Int] {
+spec fn visitors_in_run(visits: [Visit], size: Int, step: Int, n: Int) -> [Int] {
   if n < 0 or not (0 <= n * step <= n * step + size <= visits.size) { return [] }
   visits.map(visit => visit.visitor)[n * step..n * step + size]
 }
@@ -539,14 +541,14 @@ spec fn are_period_answers(
       and are_right(
         answers,
         question,
-        nth_period(visits, periods, n),
-        nth_period(visits, periods, n - 1),
+        visitors_in_period(visits, periods, n),
+        visitors_in_period(visits, periods, n - 1),
       )
   }
 }
 
 // The visitors in the nth period. There are none in the period before the first.
-spec fn nth_period(visits: [Visit], periods: [Period], n: Int) -> [Int] {
+spec fn visitors_in_period(visits: [Visit], periods: [Period], n: Int) -> [Int] {
   period = periods.get(n) else return []
   visits_in(period, visits).map(visit => visit.visitor)
 }
@@ -565,7 +567,7 @@ proof fn spans_are_periods(
   require all.size == periods.size
   require every n, reported in all {
     reported.0 == periods[n]
-      and is_span_of(nth_span(all, n), periods[n], visits.map(visit => visit.at))
+      and is_span_of(reported_span(all, n), periods[n], visits.map(visit => visit.at))
       and reported.1.start <= reported.1.end <= visits.size
   }
 
@@ -573,8 +575,8 @@ proof fn spans_are_periods(
     are_right(
       reported.1,
       question,
-      visitors_in(nth_span(all, n), visits),
-      visitors_in(nth_span(all, n - 1), visits),
+      visitors_in(reported_span(all, n), visits),
+      visitors_in(reported_span(all, n - 1), visits),
     )
   }
 
@@ -587,7 +589,8 @@ proof fn spans_are_periods(
   }
 }
 
-spec fn nth_span(all: [(Period, Answers)], n: Int) -> Span {
+// The span that the nth answers give. The one before the first is empty.
+spec fn reported_span(all: [(Period, Answers)], n: Int) -> Span {
   (_, answers) = all.get(n) else return Span { start: 0, end: 0 }
   Span { start: answers.start, end: answers.end }
 }
@@ -688,12 +691,12 @@ spec fn is_run_of<threads>(run: Run, feed: TimeFeed<Int, threads>, question: Que
     and feed.state().times == in_time_order(run.accepted).map(visit => visit.at)
     and feed.accepted().keys == in_time_order(run.accepted).map(visit => visit.visitor)
     and every n, reported in run.all {
-      is_nth_answer(reported, n, question, in_time_order(run.accepted), feed.state().schedule)
+      is_right_for_period(reported, n, question, in_time_order(run.accepted), feed.state().schedule)
     }
 }
 
 // Whether the answers are right for the span of the schedule's nth period.
-spec fn is_nth_answer(
+spec fn is_right_for_period(
   reported: (Period, Answers),
   n: Int,
   question: Question,
@@ -701,8 +704,8 @@ spec fn is_nth_answer(
   schedule: Schedule,
 ) -> Bool {
   (period, answers) = reported
-  span = completion.nth_span(schedule, n, visits.map(visit => visit.at))
-  before = completion.nth_span(schedule, n - 1, visits.map(visit => visit.at))
+  span = period_span(schedule, n, visits.map(visit => visit.at))
+  before = period_span(schedule, n - 1, visits.map(visit => visit.at))
   schedule.nth(n) == period
     and answers.start == span.start
     and answers.end == span.end
@@ -720,13 +723,13 @@ proof fn answers_are_final(
   schedule: Schedule,
 ) {
   require every n, reported in all {
-    is_nth_answer(reported, n, question, in_time_order(visits), schedule)
+    is_right_for_period(reported, n, question, in_time_order(visits), schedule)
   }
 
   require all.size == 0
     or every visit in later { is_complete(schedule.nth(all.size - 1), visit.at) }
   claim every n, reported in all {
-    is_nth_answer(reported, n, question, in_time_order(visits + later), schedule)
+    is_right_for_period(reported, n, question, in_time_order(visits + later), schedule)
   }
 
   batch_is_placed(visits, later)
@@ -739,8 +742,8 @@ proof fn answers_are_final(
     times_of(later),
   )
   prove every n in -1..all.size {
-    span = completion.nth_span(schedule, n, times_of(in_time_order(visits)))
-    span == completion.nth_span(schedule, n, times_of(in_time_order(visits + later)))
+    span = period_span(schedule, n, times_of(in_time_order(visits)))
+    span == period_span(schedule, n, times_of(in_time_order(visits + later)))
       and visitors_in(span, in_time_order(visits + later))
         == visitors_in(span, in_time_order(visits))
   }
@@ -780,9 +783,10 @@ proof fn reached_in_two_steps(
     == reached_after(later, reached_after(first, clock, allowance), allowance)
 }
 
-proof fn in_time_is_can_follow(visits: [Visit], run: Run) {
+proof fn in_time_is_not_too_early(visits: [Visit], run: Run) {
   require run.allowance >= 0s
-  claim are_in_time(visits, run) == can_follow(times_of(visits), run.reached(), run.allowance)
+  claim are_in_time(visits, run)
+    == none_is_too_early(times_of(visits), run.reached(), run.allowance)
 }
 
 proof fn periods_are_complete(schedule: Schedule, count: Int, reached: Moment?) {
@@ -800,11 +804,11 @@ proof fn answers_are_for_periods(
   spec periods = all.map(reported => reported.0)
 
   require times_are_in_order(times) and visits.size <= Size.largest()
-  require every n, reported in all { is_nth_answer(reported, n, question, visits, schedule) }
+  require every n, reported in all { is_right_for_period(reported, n, question, visits, schedule) }
 
   claim are_period_answers(all, question, visits, periods)
 
-  prove every n, period in periods { is_span_of(nth_span(all, n), period, times) } by {
+  prove every n, period in periods { is_span_of(reported_span(all, n), period, times) } by {
     earlier_times_are_first(period.start, times)
     earlier_times_are_first(period.end, times)
   }

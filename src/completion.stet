@@ -19,7 +19,7 @@ pub spec fn are_complete(schedule: Schedule, count: Int, reached: Moment?) -> Bo
 
 // Where the nth period's items are, among items with these times. The one before the first is
 // empty.
-pub spec fn nth_span(schedule: Schedule, n: Int, times: [Moment]) -> Span {
+pub spec fn period_span(schedule: Schedule, n: Int, times: [Moment]) -> Span {
   opaque
 
   period = schedule.nth(n) else return Span { start: 0, end: 0 }
@@ -48,7 +48,7 @@ pub proof fn spans_are_final(schedule: Schedule, count: Int, times: [Moment], la
   require count >= 0
   require count == 0 or every time in later { is_complete(schedule.nth(count - 1), time) }
   claim every n in -1..count {
-    nth_span(schedule, n, times + later) == nth_span(schedule, n, times)
+    period_span(schedule, n, times + later) == period_span(schedule, n, times)
   } by {
     periods_move_forward(schedule, count - 1)
     periods_move_forward(schedule, n)
@@ -65,8 +65,8 @@ pub spec fn has_same_past<K: Exact + Equal>(
   all_times: [Moment],
 ) -> Bool {
   every n in -1..count {
-    span = nth_span(schedule, n, times)
-    span == nth_span(schedule, n, all_times)
+    span = period_span(schedule, n, times)
+    span == period_span(schedule, n, all_times)
       and span.end <= keys.size <= all_keys.size
       and all_keys[..span.end] == keys[..span.end]
   }
@@ -115,8 +115,8 @@ proof fn item_keeps_past(schedule: Schedule, count: Int, times: [Moment], time: 
 
   claim times_are_in_order(all_times)
   claim every n in -1..count {
-    nth_span(schedule, n, all_times) == nth_span(schedule, n, times)
-      and nth_span(schedule, n, times).end <= at
+    period_span(schedule, n, all_times) == period_span(schedule, n, times)
+      and period_span(schedule, n, times).end <= at
   }
 
   // The item and all that follow its place come after those periods.

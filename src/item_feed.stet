@@ -20,7 +20,7 @@ pub type ItemFeed<K: Key + Copy + Owned, threaded> {
   claim @size > 0 and @step > 0 and 0 <= @reported <= @stream.count
   // Every complete window has been reported, and only the next one's items are waiting.
   claim @missing > 0 and @stream.count + @missing == @reported * @step + @size
-  claim @stream.last_span() == nth_run(@size, @step, @reported - 1)
+  claim @stream.last_span() == run_span(@size, @step, @reported - 1)
   claim @reported == 0 or (@reported - 1) * @step + @size <= @stream.count
   claim @stream.waiting_count()
     == max(0, @stream.count - max(@stream.last_span().end, @reported * @step))
@@ -129,15 +129,15 @@ spec fn are_run_answers<K: Key + Copy, threaded, R: Owned, E>(
       answer,
       (),
       keys,
-      nth_run(size, step, first + n),
-      nth_run(size, step, first + n - 1),
+      run_span(size, step, first + n),
+      run_span(size, step, first + n - 1),
       report,
     )
   }
 }
 
-// The nth window of items. The one before the first is empty.
-spec fn nth_run(size: Int, step: Int, n: Int) -> Span {
+// Where the nth run of items is. The one before the first is empty.
+spec fn run_span(size: Int, step: Int, n: Int) -> Span {
   if n < 0 or not (0 <= n * step <= n * step + size <= Size.largest()) {
     return Span { start: 0, end: 0 }
   }

@@ -9,7 +9,7 @@ import ./refusals { FeedProblem }
 internal fn check_order(times: [Moment], reached: Moment?, allowance: Duration) -> Moment?
     fails FeedProblem {
   proved require allowance >= 0s
-  claim succeeds == can_follow(times, reached, allowance)
+  claim succeeds == none_is_too_early(times, reached, allowance)
   claim if succeeds { result == reached_after(times, reached, allowance) }
   claim if fails problem {
     problem is :item_too_early(at) and is_first_too_early(at, times, reached, allowance)
@@ -17,7 +17,7 @@ internal fn check_order(times: [Moment], reached: Moment?, allowance: Duration) 
 
   var latest = reached else try times.first()
   for at, moment in times {
-    invariant can_follow(times[..at], reached, allowance)
+    invariant none_is_too_early(times[..at], reached, allowance)
     invariant if at == 0 and reached is none {
       latest == times[0]
     } else {
@@ -41,7 +41,7 @@ internal inline fn later_of(reached: Moment?, moment: Moment) -> Moment {
 // The claims above are written in terms of these definitions, which are never compiled.
 
 // Whether a feed that has reached this moment finds none of these times too early.
-pub spec fn can_follow(times: [Moment], reached: Moment?, allowance: Duration) -> Bool {
+pub spec fn none_is_too_early(times: [Moment], reached: Moment?, allowance: Duration) -> Bool {
   every at, time in times {
     (reached else time) <= time and every earlier in 0..at { times[earlier] - time <= allowance }
   }
@@ -54,8 +54,8 @@ pub spec fn is_first_too_early(
   allowance: Duration,
 ) -> Bool {
   0 <= at < times.size
-    and can_follow(times[..at], reached, allowance)
-    and not can_follow(times[..at + 1], reached, allowance)
+    and none_is_too_early(times[..at], reached, allowance)
+    and not none_is_too_early(times[..at + 1], reached, allowance)
 }
 
 // The moment that a feed has reached, once it has accepted items with these times.

@@ -22,7 +22,7 @@ pub fn Marks.new(highest: Size) -> Marks {
 }
 
 // Makes room for the numbers up to `highest`.
-pub inline fn Marks.allow(edit self, highest: Size) {
+pub inline fn Marks.make_room_for(edit self, highest: Size) {
   claim every number: Int { @has(number) == (old self).has(number) }
 
   @words.grow_to((highest >> 6) + 1, [0; 3])

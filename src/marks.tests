@@ -7,7 +7,7 @@ test "a jump ends at the next mark, as a search of a list would" (drawn: Numbers
   numbers = drawn.map(((digits, shift)) => (digits << shift) + shift % 2 * digits)
   var marks = Marks.new(0)
   for count, added in numbers {
-    marks.allow(added)
+    marks.make_room_for(added)
     marks.add(added)
     for near in numbers + [1] {
       for from in max(near - 1, 0)..=near + 1 {

@@ -94,7 +94,7 @@ pub inline fn Shards.append(edit self, id: Id, position: Size) {
   }
 
   @ids = proof_only(@ids + [id])
-  @shards[id & ((1 << @bits) - 1)].tally.allow(id >> @bits, position)
+  @shards[id & ((1 << @bits) - 1)].tally.make_room_for(id >> @bits, position)
 }
 
 // Counts the next `entering` ids, and then stops counting the first `leaving`. Because of that

@@ -75,12 +75,13 @@ pub fn Tally.new(id_count: Size, item_count: Size) -> Tally {
   Tally { places: List.filled(id_count, nowhere), first_zones: Marks.new(item_count >> zone_bits) }
 }
 
-// Lets the tally count an item with this id and position, as well as those that it already could.
-pub inline fn Tally.allow(edit self, id: Id, position: Size) {
+// Grows the tables that go by id and by position, so that they can take this item. The queue itself
+// is grown by `reserve`.
+pub inline fn Tally.make_room_for(edit self, id: Id, position: Size) {
   claim @queue() == (old self).queue()
 
   @places.grow_to(Int(id) + 1, nowhere)
-  @first_zones.allow(position >> zone_bits)
+  @first_zones.make_room_for(position >> zone_bits)
 }
 
 // In a `require`, the bare difference would be worked out in 128 bits.

@@ -12,11 +12,11 @@ part proofs/time_feed
 
 import ./backlog { Backlog }
 import ./completion {
-  are_complete, batch_keeps_past, earlier_times_are_first, has_same_past, is_complete, nth_span,
+  are_complete, batch_keeps_past, earlier_times_are_first, has_same_past, is_complete, period_span,
   spans_are_final,
 }
 import ./lateness {
-  can_follow, check_order, is_first_too_early, is_reached, later_of, reached_after,
+  none_is_too_early, check_order, is_first_too_early, is_reached, later_of, reached_after,
 }
 import ./placing { batch_begins, place_divides, place_follows, place_of, with_batch, with_item }
 import ./refusals { FeedProblem, NegativeAllowance, period_limit }
@@ -176,7 +176,7 @@ pub fn TimeFeed.add<K, threaded, T, R: Owned, E>(
     invariant not @stream.has_report_failed and identical(@schedule, old @schedule)
     invariant @reported == old @reported + answers.size and @allowance == old @allowance
     invariant @reached == reached_after(times[..at], old @reached, @allowance)
-    invariant can_follow(times[at..], @reached, @allowance)
+    invariant none_is_too_early(times[at..], @reached, @allowance)
     invariant with_batch(@accepted().keys, @accepted_times(), keys[at..], times[at..]) == all_keys
     invariant with_batch(@accepted_times(), @accepted_times(), times[at..], times[at..])
       == all_times
@@ -502,8 +502,8 @@ spec fn is_schedule_answer<K: Key + Copy, threaded, R: Owned, E>(
       answer,
       period,
       keys,
-      nth_span(schedule, n, times),
-      nth_span(schedule, n - 1, times),
+      period_span(schedule, n, times),
+      period_span(schedule, n - 1, times),
       report,
     )
 }
@@ -511,7 +511,7 @@ spec fn is_schedule_answer<K: Key + Copy, threaded, R: Owned, E>(
 // Whether a batch with these times is accepted.
 pub spec fn TimeFeed.accepts(self, times: [Moment]) -> Bool {
   not @has_stopped()
-    and can_follow(times, @reached, @allowance)
+    and none_is_too_early(times, @reached, @allowance)
     and not (reached_after(times, @reached, @allowance) is some(reached) and @is_too_far(reached))
 }
 
@@ -520,7 +520,7 @@ spec fn TimeFeed.is_problem_with(self, times: [Moment], problem: FeedProblem) ->
   match problem {
     :item_too_early(at) =>
       not @has_stopped() and is_first_too_early(at, times, @reached, @allowance)
-    :too_many_periods => not @has_stopped() and can_follow(times, @reached, @allowance)
+    :too_many_periods => not @has_stopped() and none_is_too_early(times, @reached, @allowance)
     :report_failed => @has_stopped()
   }
 }

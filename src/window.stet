@@ -9,7 +9,7 @@ import ./ranks {
   ranks_follow_order, untied_is_ranked,
 }
 import ./shards {
-  Bits, Changes, Shards, arrivals, exits, ids_are_right, is_arrival, lookahead, same_size,
+  Bits, Changes, Shards, arrivals, bits_for, exits, ids_are_right, is_arrival, lookahead, same_size,
   undivided_is_right,
 }
 import ./spans { Period, Problem, Route, Span, leads_to }
@@ -32,20 +32,20 @@ pub unique type Window<K: Key + Copy, threaded> {
   pub readonly start: Size,
   pub readonly end: Size,
 
-  // The items that some window holds. The tally's positions are in its list of ids.
+  // The items that some window holds. The shards' positions are in its list of ids.
   numbering: Numbering<K, threaded>,
-  tally: Shards,
+  shards: Shards,
 
   // What the last move changed.
   changes: Changes = Changes {},
 
-  // Where the tally was before that move.
+  // Where the shards were before that move.
   previous: ProofOnly<Span> = proof_only(Span { start: 0, end: 0 }),
 }
-  claim @tally.ids == @numbering.ids and @end - @start == @tally.end - @tally.start
-  claim @previous.start <= @tally.start <= @previous.end <= @tally.end
-  claim @changes.newcomers == arrivals(@tally.ids, @previous.start, @previous.end, @tally.end)
-  claim @changes.departures == exits(@tally.ids, @previous.start, @tally.start, @tally.end)
+  claim @shards.ids == @numbering.ids and @end - @start == @shards.end - @shards.start
+  claim @previous.start <= @shards.start <= @previous.end <= @shards.end
+  claim @changes.newcomers == arrivals(@shards.ids, @previous.start, @previous.end, @shards.end)
+  claim @changes.departures == exits(@shards.ids, @previous.start, @shards.start, @shards.end)
 
 pub fn by_items<T, K: Key + Copy, R: Owned, E, threaded>(
   items: [T],
@@ -86,14 +86,14 @@ fn slide<T, K: Key + Copy, R: Owned, E, threaded>(
 
   (covered, count) = (route.covered(), route.count())
   numbered: Numbering<K, threaded> = numbering.of(items, key, covered)
-  usual_bits = shards.bits_for(numbered.keys.size, numbered.ids.size / max(count, 1))
-  tally = Shards.new(
+  usual_bits = bits_for(numbered.keys.size, numbered.ids.size / max(count, 1))
+  shards = Shards.new(
     numbered.keys.size,
     numbered.ids.size,
     bits else usual_bits,
     proof_only(numbered.ids),
   )
-  var window = Window { start: 0, end: 0, numbering: numbered, tally }
+  var window = Window { start: 0, end: 0, numbering: numbered, shards }
   var reports = List<R>()
   reports.reserve_exact(count)
   for n in 0..count {
@@ -140,7 +140,7 @@ internal fn Window.empty() -> Window<K, threaded> {
     start: 0,
     end: 0,
     numbering: Numbering.empty(),
-    tally: Shards.new(0, 0, 0, proof_only([])),
+    shards: Shards.new(0, 0, 0, proof_only([])),
   }
 }
 
@@ -150,11 +150,11 @@ internal inline fn Window.append(edit self, take key: K) {
   claim @waiting() == (old self).waiting() + [old key]
   claim if (old self).is_tidy() { @is_tidy() }
 
-  spec before = @tally.ids
+  spec before = @shards.ids
   position = @numbering.ids.size
-  @tally.append(@numbering.append(key), position)
-  proof arrivals_stay(before, @tally.ids, @previous.start, @previous.end, @tally.end)
-  proof exits_stay(before, @tally.ids, @previous.start, @tally.start, @tally.end)
+  @shards.append(@numbering.append(key), position)
+  proof arrivals_stay(before, @shards.ids, @previous.start, @previous.end, @shards.end)
+  proof exits_stay(before, @shards.ids, @previous.start, @shards.start, @shards.end)
 }
 
 // Drops the items that have left, and their keys, once they outnumber those that are still here. So
@@ -164,7 +164,7 @@ internal inline fn Window.forget_past(edit self) {
   claim @start == old @start and @end == old @end and @held() == (old self).held()
   claim @waiting().size == 0 and @is_tidy()
 
-  if @tally.start > @end - @start + spare_items { self = @counted_afresh() }
+  if @shards.start > @end - @start + spare_items { self = @counted_afresh() }
 }
 
 fn Window.counted_afresh(self) -> Window<K, threaded> {
@@ -172,8 +172,8 @@ fn Window.counted_afresh(self) -> Window<K, threaded> {
   claim result.waiting().size == 0 and result.is_tidy()
 
   var fresh = Window<K, threaded>.empty()
-  for at, id in @numbering.ids[@tally.start..@tally.end] {
-    invariant fresh.start == 0 and fresh.end == 0 and fresh.tally.end == 0
+  for at, id in @numbering.ids[@shards.start..@shards.end] {
+    invariant fresh.start == 0 and fresh.end == 0 and fresh.shards.end == 0
     invariant fresh.waiting() == @held()[..at] and fresh.is_tidy()
 
     fresh.append(@numbering.key_of(id))
@@ -186,25 +186,25 @@ fn Window.counted_afresh(self) -> Window<K, threaded> {
 // Items in a gap between the two windows are never counted.
 internal inline fn Window.move_to(edit self, span: Span) {
   proved require @start <= span.start <= span.end and @end <= span.end
-  proved require @tally.end + span.end - max(@end, span.start) <= @numbering.ids.size
+  proved require @shards.end + span.end - max(@end, span.start) <= @numbering.ids.size
   claim @start == span.start and @end == span.end and identical(@numbering, old @numbering)
-  claim @previous.start == old @tally.start and @previous.end == old @tally.end
-  claim @tally.end == old @tally.end + span.end - max(old @end, span.start)
+  claim @previous.start == old @shards.start and @previous.end == old @shards.end
+  claim @shards.end == old @shards.end + span.end - max(old @end, span.start)
   claim (old self).distinct_count() + @newcomers().size - @departures().size == @distinct_count()
 
-  @previous = proof_only(Span { start: @tally.start, end: @tally.end })
+  @previous = proof_only(Span { start: @shards.start, end: @shards.end })
   ids = @numbering.ids[..]
-  if span.start == @start + 1 and span.end == @end + 1 and @tally.can_shift() {
-    if @tally.end + lookahead < ids.size {
-      @numbering.prefetch_key(ids[@tally.end + lookahead])
-      @numbering.prefetch_key(ids[@tally.start + lookahead])
+  if span.start == @start + 1 and span.end == @end + 1 and @shards.can_shift() {
+    if @shards.end + lookahead < ids.size {
+      @numbering.prefetch_key(ids[@shards.end + lookahead])
+      @numbering.prefetch_key(ids[@shards.start + lookahead])
     }
 
-    @tally.shift(ids, edit @changes)
+    @shards.shift(ids, edit @changes)
   } else {
     entering = span.end - max(@end, span.start)
     leaving = min(@end, span.start) - @start
-    @tally.advance(ids, entering, leaving, edit @changes)
+    @shards.advance(ids, entering, leaving, edit @changes)
   }
 
   @start = span.start
@@ -225,7 +225,7 @@ pub fn Window.count_of(self, key: read K) -> Size {
 
   proof counts_carry_over(self)
   id = @numbering.keys.position(key) else return 0
-  @tally.entry_of(Id(id))?.count else 0
+  @shards.entry_of(Id(id))?.count else 0
 }
 
 // Returns how many different keys the window has.
@@ -241,8 +241,8 @@ pub fn Window.count_seen_at_least(self, times: Int) -> Size {
   claim result == fresh_count(@held(), times)
   claim if @seen_at_least(times) returns keys { result == keys.size }
 
-  proof tally_is_fresh(self, times)
-  @tally.count_at_least(times)
+  proof shards_are_fresh(self, times)
+  @shards.count_at_least(times)
 }
 
 // Returns how often the most common key occurs, or 0 if the window is empty.
@@ -255,7 +255,7 @@ pub fn Window.highest_count(self) -> Size {
   }
 
   proof counts_carry_over(self)
-  @tally.highest_count()
+  @shards.highest_count()
 }
 
 // Returns each of the window's keys once, in rank order.
@@ -286,9 +286,9 @@ pub fn Window.seen_at_least(self, times: Int) -> List<K> {
 inline fn Window.keys_seen(self, times: Int) -> List<K> {
   claim result.size == fresh_count(@held(), times) and are_seen(result, @held(), times)
 
-  size = @tally.count_at_least(times)
-  proof tally_is_fresh(self, times)
-  proof count_ends_tie(@tally, times)
+  size = @shards.count_at_least(times)
+  proof shards_are_fresh(self, times)
+  proof count_ends_tie(@shards, times)
   keys = @first_keys(size)
   proof first_keys_are_seen(self, keys, times)
   keys
@@ -296,11 +296,11 @@ inline fn Window.keys_seen(self, times: Int) -> List<K> {
 
 // Returns the first `size` keys in rank order, which can't end partway through a tie.
 inline fn Window.first_keys(self, size: Size) -> List<K> {
-  proved require is_whole_ties(@tally, size)
+  proved require is_whole_ties(@shards, size)
   claim result.size == size and every rank, key in result { @has_rank(key, rank) }
 
-  if size == 1 and @tally.undivided() is some(tally) {
-    proof untied_is_ranked(@tally, 0)
+  if size == 1 and @shards.undivided() is some(tally) {
+    proof untied_is_ranked(@shards, 0)
     return [@numbering.key_of(tally.at_least(1)[0].id)]
   }
 
@@ -308,18 +308,18 @@ inline fn Window.first_keys(self, size: Size) -> List<K> {
 }
 
 fn Window.sorted_keys(self, size: Size) -> List<K> {
-  proved require is_whole_ties(@tally, size)
+  proved require is_whole_ties(@shards, size)
   claim result.size == size and every rank, key in result { @has_rank(key, rank) }
 
-  if size <= ranks.few and @tally.undivided() is some(tally) {
-    proof undivided_is_right(@tally, 1)
+  if size <= ranks.few and @shards.undivided() is some(tally) {
+    proof undivided_is_right(@shards, 1)
     entries = tally.at_least(1)[..size]
     order = ranks.order_of_few(entries)
-    proof few_are_ranked(@tally, 0, size, order[..size])
+    proof few_are_ranked(@shards, 0, size, order[..size])
     return order[..size].map(at => @numbering.key_of(entries[at].id))
   }
 
-  @numbering.keys_of(ranks.first_ranked(@tally, @numbering.ids, size))
+  @numbering.keys_of(ranks.first_ranked(@shards, @numbering.ids, size))
 }
 
 // Returns all the keys that tie for the highest count, in rank order.
@@ -348,19 +348,19 @@ pub inline fn Window.most_common(self, limit: Int) -> List<Counted<K>> {
   }
 
   size = min(max(limit, 0), @distinct_count())
-  proof tally_is_fresh(self, 1)
+  proof shards_are_fresh(self, 1)
   var top = List<Counted<K>>()
   top.reserve_exact(size)
 
   // Up to its first tie, a tally's order is the rank order.
-  if @tally.undivided() is some(tally) {
+  if @shards.undivided() is some(tally) {
     entries = tally.at_least(1)
-    proof undivided_is_right(@tally, 1)
+    proof undivided_is_right(@shards, 1)
     for at in 0..min(size, entries.size - 1) {
-      invariant top.size == at and ends_tie(@tally, at) and @are_top(top)
+      invariant top.size == at and ends_tie(@shards, at) and @are_top(top)
 
       if entries[at].count == entries[at + 1].count { break }
-      proof untied_is_ranked(@tally, at)
+      proof untied_is_ranked(@shards, at)
       top.push(@counted(entries[at]))
     }
   }
@@ -372,18 +372,18 @@ pub inline fn Window.most_common(self, limit: Int) -> List<Counted<K>> {
 
 // Extends `top`, which doesn't end partway through a tie, to the first `size` keys in rank order.
 fn Window.with_ties_added(self, take top: List<Counted<K>>, size: Size) -> List<Counted<K>> {
-  proved require @are_top(top) and is_whole_ties(@tally, top.size)
-  proved require top.size < size <= number_at_least(@tally, 1)
+  proved require @are_top(top) and is_whole_ties(@shards, top.size)
+  proved require top.size < size <= number_at_least(@shards, 1)
   claim result.size == size and @are_top(result)
 
   done = top.size
-  if @tally.undivided() is some(tally) {
+  if @shards.undivided() is some(tally) {
     lowest = tally.at_least(1)[size - 1].count
-    proof undivided_is_right(@tally, lowest)
+    proof undivided_is_right(@shards, lowest)
     entries = tally.at_least(lowest)[done..]
     if entries.size <= ranks.few {
       order = ranks.order_of_few(entries)
-      proof few_are_ranked(@tally, done, done + entries.size, order[..entries.size])
+      proof few_are_ranked(@shards, done, done + entries.size, order[..entries.size])
       for n, at in order[..size - done] {
         invariant top.size == done + n and @are_top(top)
 
@@ -394,18 +394,18 @@ fn Window.with_ties_added(self, take top: List<Counted<K>>, size: Size) -> List<
     }
   }
 
-  for n, id in ranks.first_ranked(@tally, @numbering.ids, size)[done..] {
+  for n, id in ranks.first_ranked(@shards, @numbering.ids, size)[done..] {
     invariant top.size == done + n and @are_top(top)
 
-    top.push(@counted(@tally.entry_of(id) else panic("a ranked id is counted")))
+    top.push(@counted(@shards.entry_of(id) else panic("a ranked id is counted")))
   }
 
   top
 }
 
 inline fn Window.counted(self, entry: Entry) -> Counted<K> {
-  proved require @tally.has(entry)
-  claim @is_counted(result, rank_of(@tally, entry.id))
+  proved require @shards.has(entry)
+  claim @is_counted(result, rank_of(@shards, entry.id))
 
   Counted { key: @numbering.key_of(entry.id), count: entry.count }
 }
@@ -445,7 +445,7 @@ inline fn Window.changed_keys(self, ids: [Id]) -> List<K> {
 // The key of each item in the window.
 pub spec fn Window.held(self) -> [K] { @keys_in(@held_ids()) }
 
-spec fn Window.held_ids(self) -> [Id] { @numbering.ids[@tally.start..@tally.end] }
+spec fn Window.held_ids(self) -> [Id] { @numbering.ids[@shards.start..@shards.end] }
 
 // The same for the previous window, which is empty if this is the first.
 pub spec fn Window.held_before(self) -> [K] { @keys_in(@ids_before()) }
@@ -453,11 +453,11 @@ pub spec fn Window.held_before(self) -> [K] { @keys_in(@ids_before()) }
 spec fn Window.ids_before(self) -> [Id] { @numbering.ids[@previous.start..@previous.end] }
 
 // The keys of the items in the list that no move has reached yet.
-pub spec fn Window.waiting(self) -> [K] { @keys_in(@numbering.ids[@tally.end..]) }
+pub spec fn Window.waiting(self) -> [K] { @keys_in(@numbering.ids[@shards.end..]) }
 
 // Whether the list has few items that have left, and no more keys than items.
 pub spec fn Window.is_tidy(self) -> Bool {
-  @has_no_spare_keys() and @tally.start <= @end - @start + spare_items
+  @has_no_spare_keys() and @shards.start <= @end - @start + spare_items
 }
 
 pub spec fn Window.has_no_spare_keys(self) -> Bool { @numbering.keys.size <= @numbering.ids.size }

@@ -15,7 +15,7 @@ spec fn is_ready_for(
   opaque
 
   is_kept_for(schedule.nth(n), times, kept)
-    and last == nth_span(schedule, n - 1, times)
+    and last == period_span(schedule, n - 1, times)
     and waiting == min(kept.size, times.size - last.end)
 }
 
@@ -122,9 +122,9 @@ proof fn next_is_newest(
   require schedule.nth(n) is some(next) and every time in times { time < next.end }
 
   claim is_kept_for(schedule.nth(n), times, kept)
-  claim nth_span(schedule, n, times).start == times.size - kept.size
-    and nth_span(schedule, n, times).end == times.size
-  claim last == nth_span(schedule, n - 1, times) and last.start <= times.size - kept.size
+  claim period_span(schedule, n, times).start == times.size - kept.size
+    and period_span(schedule, n, times).end == times.size
+  claim last == period_span(schedule, n - 1, times) and last.start <= times.size - kept.size
   claim waiting == min(kept.size, times.size - last.end)
 
   if schedule.nth(n) is some(period) { earlier_times_are_first(period.start, times) }
@@ -139,8 +139,8 @@ proof fn ready_after_report(
 ) {
   require n > 0 and times_are_in_order(times) and is_kept_for(schedule.nth(n - 1), times, kept)
   require is_rest_of(rest, kept, schedule.nth(n))
-    and nth_span(schedule, n - 1, times).end == times.size
-  claim is_ready_for(n, schedule, times, rest, nth_span(schedule, n - 1, times), 0)
+    and period_span(schedule, n - 1, times).end == times.size
+  claim is_ready_for(n, schedule, times, rest, period_span(schedule, n - 1, times), 0)
 
   // A time that was too early for the last period is too early for this one.
   periods_move_forward(schedule, n)

@@ -3,7 +3,7 @@
 part of window
 
 // Whether a window can move from `before` to `span` by counting only covered items.
-spec fn can_follow(span: Span, before: Span, covered: [Span], size: Int) -> Bool {
+spec fn can_move_to(span: Span, before: Span, covered: [Span], size: Int) -> Bool {
   before.start <= span.start <= span.end <= size
     and before.end <= span.end
     and leads_to(covered, before.end, span.start, span.end)
@@ -17,14 +17,14 @@ spec fn Window.is_placed(self, span: Span, covered: [Span], size: Int) -> Bool {
   @start == span.start
     and @end == span.end
     and is_all_covered(span, covered, size)
-    and @tally.start == covered_before(covered, span.start)
-    and @tally.end == covered_before(covered, span.end)
+    and @shards.start == covered_before(covered, span.start)
+    and @shards.end == covered_before(covered, span.end)
 }
 
 proof fn move_is_covered(before: Span, span: Span, covered: [Span], size: Int) {
   spec end = covered_before(covered, span.end)
 
-  require can_follow(span, before, covered, size)
+  require can_move_to(span, before, covered, size)
 
   claim end == covered_before(covered, before.end) + span.end - max(before.end, span.start)
   claim end == covered_before(covered, span.start) + span.end - span.start
@@ -62,7 +62,8 @@ proof fn counts_carry_over<K: Key + Copy, threaded>(window: Window<K, threaded>)
   spec known = window.numbering.keys.keys()
   claim are_ids_of(window.held_ids(), window.held(), known) and known.all_distinct(key => key)
   claim every id: Id {
-    window.tally.count_of(id) == if id < known.size { window.held().count_of(known[id]) } else { 0 }
+    window.shards.count_of(id)
+      == if id < known.size { window.held().count_of(known[id]) } else { 0 }
   }
 }
 
@@ -128,8 +129,8 @@ proof fn newcomers_are_right<K: Key + Copy, threaded>(window: Window<K, threaded
     and is_in_arrival_order(keys, window.held())
 
   arrivals_are_newcomers(
-    window.tally.ids, window.previous.start, window.previous.end, window.tally.start,
-    window.tally.end,
+    window.shards.ids, window.previous.start, window.previous.end, window.shards.start,
+    window.shards.end,
   )
   changes_carry_over(
     window.changes.newcomers,
@@ -146,8 +147,8 @@ proof fn departures_are_right<K: Key + Copy, threaded>(window: Window<K, threade
     and is_in_exit_order(keys, window.held_before())
 
   exits_are_departures(
-    window.tally.ids, window.previous.start, window.previous.end, window.tally.start,
-    window.tally.end,
+    window.shards.ids, window.previous.start, window.previous.end, window.shards.start,
+    window.shards.end,
   )
   changes_carry_over(
     window.changes.departures,
@@ -188,14 +189,14 @@ pub proof fn changes_balance<K: Exact + Equal>(
   pigeonhole(new_keys + departures, key => key, old_keys + newcomers)
 }
 
-proof fn tally_is_fresh<K: Key + Copy, threaded>(window: Window<K, threaded>, times: Int) {
-  claim window.tally.ids_at_least(times).size == fresh_count(window.held(), times)
+proof fn shards_are_fresh<K: Key + Copy, threaded>(window: Window<K, threaded>, times: Int) {
+  claim window.shards.ids_at_least(times).size == fresh_count(window.held(), times)
 
   ids = window.held_ids()
   keys = window.held()
   counts_carry_over(window)
-  ids_are_right(window.tally, times)
-  same_size(window.tally.ids_at_least(times), firsts(ids, times, ids.size))
+  ids_are_right(window.shards, times)
+  same_size(window.shards.ids_at_least(times), firsts(ids, times, ids.size))
   prove every at in 0..ids.size {
     is_first_of_many(ids, at, times) == is_first_of_many(keys, at, times)
   } by {
@@ -205,15 +206,15 @@ proof fn tally_is_fresh<K: Key + Copy, threaded>(window: Window<K, threaded>, ti
 
 spec fn Window.has_rank(self, key: K, rank: Int) -> Bool {
   any id: Id {
-    has_rank(@tally, id, rank) and is_id_of(id, key, @numbering.keys.keys())
+    has_rank(@shards, id, rank) and is_id_of(id, key, @numbering.keys.keys())
   }
 }
 
 spec fn Window.is_counted(self, counted: Counted<K>, rank: Int) -> Bool {
   any id: Id {
-    has_rank(@tally, id, rank)
+    has_rank(@shards, id, rank)
       and is_id_of(id, counted.key, @numbering.keys.keys())
-      and counted.count == @tally.count_of(id)
+      and counted.count == @shards.count_of(id)
   }
 }
 
@@ -223,50 +224,50 @@ spec fn Window.are_top(self, top: [Counted<K>]) -> Bool {
 
 // Whether there are this many keys, and the first so many don't end partway through a tie. That
 // only matters in an undivided tally.
-spec fn is_whole_ties(tally: Shards, size: Int) -> Bool {
-  size <= number_at_least(tally, 1) and (not tally.is_undivided() or ends_tie(tally, size))
+spec fn is_whole_ties(shards: Shards, size: Int) -> Bool {
+  size <= number_at_least(shards, 1) and (not shards.is_undivided() or ends_tie(shards, size))
 }
 
-proof fn count_ends_tie(tally: Shards, times: Int) {
-  claim is_whole_ties(tally, number_at_least(tally, times))
+proof fn count_ends_tie(shards: Shards, times: Int) {
+  claim is_whole_ties(shards, number_at_least(shards, times))
 
-  ids_are_right(tally, times)
-  ids_are_right(tally, 1)
-  pigeonhole(tally.ids_at_least(times), id => id, tally.ids_at_least(1))
+  ids_are_right(shards, times)
+  ids_are_right(shards, 1)
+  pigeonhole(shards.ids_at_least(times), id => id, shards.ids_at_least(1))
 }
 
 proof fn rank_carries_over<K: Key + Copy, threaded>(window: Window<K, threaded>, a: Id, b: Id) {
   spec known = window.numbering.keys.keys()
 
-  require window.tally.count_of(a) > 0 and window.tally.count_of(b) > 0
-  require rank_of(window.tally, a) < rank_of(window.tally, b)
+  require window.shards.count_of(a) > 0 and window.shards.count_of(b) > 0
+  require rank_of(window.shards, a) < rank_of(window.shards, b)
 
   claim a < known.size and b < known.size and ranks_before(known[a], known[b], window.held())
 
   counts_carry_over(window)
-  ranks_follow_order(window.tally, a, b)
-  if window.tally.count_of(a) == window.tally.count_of(b) {
-    at = window.tally.first_of(a) - window.tally.start
+  ranks_follow_order(window.shards, a, b)
+  if window.shards.count_of(a) == window.shards.count_of(b) {
+    at = window.shards.first_of(a) - window.shards.start
     prove 0 <= at < window.held().size and window.held()[at] == known[a]
     prove not window.held()[..=at].has(known[b])
   }
 }
 
 // The id that has this rank, if one does.
-spec fn id_at(tally: Shards, rank: Int) -> Id {
+spec fn id_at(shards: Shards, rank: Int) -> Id {
   opaque
 
-  tally.ids_at_least(1).first_where(id => rank_of(tally, id) == rank) else 0
+  shards.ids_at_least(1).first_where(id => rank_of(shards, id) == rank) else 0
 }
 
-proof fn id_is_at_its_rank(tally: Shards) {
+proof fn id_is_at_its_rank(shards: Shards) {
   claim every id: Id {
-    if tally.count_of(id) > 0 {
-      rank_of(tally, id) >= 0 and id_at(tally, rank_of(tally, id)) == id
+    if shards.count_of(id) > 0 {
+      rank_of(shards, id) >= 0 and id_at(shards, rank_of(shards, id)) == id
     }
   } by {
-    ids_are_right(tally, 1)
-    ranks_follow_order(tally, id, id_at(tally, rank_of(tally, id)))
+    ids_are_right(shards, 1)
+    ranks_follow_order(shards, id, id_at(shards, rank_of(shards, id)))
   }
 }
 
@@ -274,12 +275,12 @@ proof fn id_is_at_its_rank(tally: Shards) {
 spec fn Window.ranked_keys(self, size: Int) -> [K] {
   require @has_ranks(size)
 
-  @keys_in(range_list(0, size).map(rank => id_at(@tally, rank)))
+  @keys_in(range_list(0, size).map(rank => id_at(@shards, rank)))
 }
 
 spec fn Window.has_ranks(self, size: Int) -> Bool {
   size >= 0 and every rank in 0..size {
-    has_rank(@tally, id_at(@tally, rank), rank) and id_at(@tally, rank) < @numbering.keys.size
+    has_rank(@shards, id_at(@shards, rank), rank) and id_at(@shards, rank) < @numbering.keys.size
   }
 }
 
@@ -292,7 +293,7 @@ proof fn ranked_keys_are_right<K: Key + Copy, threaded>(window: Window<K, thread
   claim keys.all_distinct(key => key) and every key in keys { held.has(key) }
   claim is_in_rank_order(keys, held)
   claim every at, id in window.held_ids() {
-    keys.has(held[at]) == (rank_of(window.tally, id) < size)
+    keys.has(held[at]) == (rank_of(window.shards, id) < size)
   }
 
   claim every other in held {
@@ -300,21 +301,21 @@ proof fn ranked_keys_are_right<K: Key + Copy, threaded>(window: Window<K, thread
   }
 
   counts_carry_over(window)
-  id_is_at_its_rank(window.tally)
+  id_is_at_its_rank(window.shards)
   known = window.numbering.keys.keys()
-  prove every rank in 0..size { keys[rank] == known[id_at(window.tally, rank)] }
+  prove every rank in 0..size { keys[rank] == known[id_at(window.shards, rank)] }
   prove every i in 0..size {
     every j in 0..i { ranks_before(keys[j], keys[i], held) }
   } by {
-    rank_carries_over(window, id_at(window.tally, j), id_at(window.tally, i))
+    rank_carries_over(window, id_at(window.shards, j), id_at(window.shards, i))
   }
 
   prove every at, id in window.held_ids() {
     every rank in 0..size {
-      if rank_of(window.tally, id) >= size { ranks_before(keys[rank], held[at], held) }
+      if rank_of(window.shards, id) >= size { ranks_before(keys[rank], held[at], held) }
     }
   } by {
-    rank_carries_over(window, id_at(window.tally, rank), id)
+    rank_carries_over(window, id_at(window.shards, rank), id)
   }
 }
 
@@ -323,11 +324,11 @@ proof fn first_keys_are_seen<K: Key + Copy, threaded>(
   keys: [K],
   times: Int,
 ) {
-  require keys.size == number_at_least(window.tally, times)
+  require keys.size == number_at_least(window.shards, times)
     and every rank, key in keys { window.has_rank(key, rank) }
   claim are_seen(keys, window.held(), times)
 
-  id_is_at_its_rank(window.tally)
+  id_is_at_its_rank(window.shards)
 
   prove window.has_ranks(keys.size) and keys == window.ranked_keys(keys.size)
   ranked_keys_are_right(window, keys.size)
@@ -335,7 +336,7 @@ proof fn first_keys_are_seen<K: Key + Copy, threaded>(
   prove every at, id in window.held_ids() {
     keys.has(window.held()[at]) == (window.held().count_of(window.held()[at]) >= times)
   } by {
-    ranks_follow_counts(window.tally, id, times)
+    ranks_follow_counts(window.shards, id, times)
   }
 }
 
@@ -350,7 +351,7 @@ proof fn top_is_right<K: Key + Copy, threaded>(window: Window<K, threaded>, top:
     top.any(each => each.key == key) or every each in top { ranks_before(each.key, key, held) }
   }
 
-  id_is_at_its_rank(window.tally)
+  id_is_at_its_rank(window.shards)
 
   prove window.has_ranks(top.size) and top.map(each => each.key) == window.ranked_keys(top.size)
   ranked_keys_are_right(window, top.size)
