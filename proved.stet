@@ -153,8 +153,8 @@ pub fn feed_by_items(
   }
 }
 
-fn add_batches<threads>(
-  take feed: ItemFeed<Int, threads>,
+fn add_batches<threading>(
+  take feed: ItemFeed<Int, threading>,
   visits: [Visit],
   batch_sizes: [Size],
   question: Question,
@@ -300,8 +300,8 @@ pub fn feed_without_end(
   }
 }
 
-fn make_calls<threads>(
-  take feed: TimeFeed<Int, threads>,
+fn make_calls<threading>(
+  take feed: TimeFeed<Int, threading>,
   allowance: Duration,
   calls: [Call],
   question: Question,
@@ -334,8 +334,8 @@ fn make_calls<threads>(
 }
 
 // A call is refused just when it has a problem, and then the feed is just as it was.
-fn make_call<threads>(
-  edit feed: TimeFeed<Int, threads>,
+fn make_call<threading>(
+  edit feed: TimeFeed<Int, threading>,
   call: Call,
   question: Question,
   edit run: Run,
@@ -430,7 +430,7 @@ fn counted_time_of(visit: Visit, edit calls: Int) -> Moment {
   visit.at
 }
 
-fn ask<threads>(window: Window<Int, threads>, question: Question) -> Answers {
+fn ask<threading>(window: Window<Int, threading>, question: Question) -> Answers {
   claim result.start == window.start and result.end == window.end
   claim are_right(result, question, window.held(), window.held_before())
 
@@ -683,7 +683,7 @@ spec fn is_too_far(call: Call, run: Run, schedule: Schedule) -> Bool {
   }
 }
 
-spec fn is_run_of<threads>(run: Run, feed: TimeFeed<Int, threads>, question: Question) -> Bool {
+spec fn is_run_of<threading>(run: Run, feed: TimeFeed<Int, threading>, question: Question) -> Bool {
   not feed.has_stopped()
     and feed.state().reported == run.all.size
     and feed.state().allowance == run.allowance

@@ -6,7 +6,7 @@ import ./spans { Problem, Span }
 import ./stream { KeyList, Stream }
 import ./window { Window, is_answer }
 
-pub type ItemFeed<K: Key + Copy + Owned, threaded> {
+pub type ItemFeed<K: Key + Copy + Owned, threading> {
   size: Int,
   step: Int,
 
@@ -15,7 +15,7 @@ pub type ItemFeed<K: Key + Copy + Owned, threaded> {
 
   // How many more items it takes to complete the next window.
   missing: Int,
-  stream: Stream<K, threaded>,
+  stream: Stream<K, threading>,
 }
   claim @size > 0 and @step > 0 and 0 <= @reported <= @stream.count
   // Every complete window has been reported, and only the next one's items are waiting.
@@ -27,7 +27,7 @@ pub type ItemFeed<K: Key + Copy + Owned, threaded> {
 
 // Opens a feed for windows of `size` items. The first begins at the first item, and each later one
 // `step` items further on.
-pub fn ItemFeed.new(size: Int, step: Int) -> ItemFeed<K, threaded> fails Problem {
+pub fn ItemFeed.new(size: Int, step: Int) -> ItemFeed<K, threading> fails Problem {
   claim fails == (size <= 0 or step <= 0)
   claim if fails problem {
     problem == if size <= 0 { :size_not_positive } else { :step_not_positive }
@@ -50,11 +50,11 @@ pub fn ItemFeed.new(size: Int, step: Int) -> ItemFeed<K, threaded> fails Problem
 //
 // `key` is called once for each item. If `report` fails, the call's earlier answers are lost, and
 // the feed stops there for good.
-pub fn ItemFeed.add<K, threaded, T, R: Owned, E>(
+pub fn ItemFeed.add<K, threading, T, R: Owned, E>(
   edit self,
   items: [T],
   key: fn(T) -> K,
-  report: fn(Window<K, threaded>) -> R fails E,
+  report: fn(Window<K, threading>) -> R fails E,
 ) -> List<R> fails FeedProblem | E {
   claim fails == @has_stopped() and @size == old @size and @step == old @step
   claim if (old self).has_stopped() { fails and identical(self, old self) }
@@ -69,11 +69,11 @@ pub fn ItemFeed.add<K, threaded, T, R: Owned, E>(
 
 // The body of `add`, with the claim about its answers. `is_answer` needs a report that takes a
 // label, and if the closure that adds one were written in a claim, some callers' proofs would fail.
-inline fn ItemFeed.settle_and_report<K, threaded, T, R: Owned, E>(
+inline fn ItemFeed.settle_and_report<K, threading, T, R: Owned, E>(
   edit self,
   items: [T],
   key: fn(T) -> K,
-  report: fn((), Window<K, threaded>) -> R fails E,
+  report: fn((), Window<K, threading>) -> R fails E,
 ) -> List<R> fails E {
   spec all = (old self).accepted().keys + items.map(key)
   spec first = old @reported
@@ -116,13 +116,13 @@ pub spec fn ItemFeed.state(self) -> ItemState {
 pub spec fn ItemFeed.has_stopped(self) -> Bool { @stream.has_report_failed }
 
 // Whether these are the answers for the runs of items from number `first` on, in order.
-spec fn are_run_answers<K: Key + Copy, threaded, R: Owned, E>(
+spec fn are_run_answers<K: Key + Copy, threading, R: Owned, E>(
   answers: [R],
   first: Int,
   size: Int,
   step: Int,
   keys: [K],
-  report: fn((), Window<K, threaded>) -> R fails E,
+  report: fn((), Window<K, threading>) -> R fails E,
 ) -> Bool {
   every n, answer in answers {
     is_answer(

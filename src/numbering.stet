@@ -4,9 +4,9 @@
 // up a batch at a time, which lets the waits overlap, and only the new ones are added in turn. The
 // caller's key function may have effects, so it always runs on the caller's thread, in order.
 //
-// If `threaded` is 1, keys are looked up and copied on all cores. It's a size and not a Bool so
-// that with 0 those loops aren't even built, since they don't compile for a key that holds a host's
-// handle.
+// `threading` is 0 for variety.stet, and 1 for threaded.stet, whose keys are looked up and copied
+// on all cores. It's a size and not a Bool so that with 0 those loops aren't even built, since they
+// don't compile for a key that holds a host's handle.
 
 part proofs/numbering
 
@@ -45,7 +45,7 @@ pub data Batching {
 // A set of keys. A Set can't prefetch a key, but a Map can prefetch the empty array beside it.
 pub type Known<K: Key> = Map<K, [u8; 0]>
 
-pub type Numbering<K: Key + Copy, threaded> {
+pub type Numbering<K: Key + Copy, threading> {
   // A key's id is its position here.
   pub readonly keys: Known<K>,
 
@@ -67,12 +67,12 @@ type Part<K: Key + Copy> {
 
 // Numbers the keys of the items in `covered`, whose spans are in order and don't overlap. `key` is
 // called on the other items too, as the package's callers are promised.
-internal fn of<T, K: Key + Copy, threaded>(
+internal fn of<T, K: Key + Copy, threading>(
   items: [T],
   key: fn(T) -> K,
   covered: [Span],
   batching: Batching = Batching {},
-) -> Numbering<K, threaded> {
+) -> Numbering<K, threading> {
   spec wanted = covered_values(items.map(key), covered, items.size)
   proved require are_apart(covered, items.size)
   claim result.ids.size == covered_before(covered, items.size)
@@ -93,7 +93,7 @@ internal fn of<T, K: Key + Copy, threaded>(
     ids[at] = id_of(edit known, first_key)
   }
 
-  most_parts = if threaded > 0 { batching.parts } else { 1 }
+  most_parts = if threading > 0 { batching.parts } else { 1 }
   var frequent = Map<K, Id>(), next_sample = batching.sample
   while done < ids.size {
     invariant cursor.is_at(covered, items.size) and covered_before(covered, cursor.item) == done
@@ -110,7 +110,7 @@ internal fn of<T, K: Key + Copy, threaded>(
     size = min(ids.size - done, part_size * most_parts)
     var batch_keys: ProofOnly<List<K>> = proof_only([])
     cursor.read_parts(items, key, covered, size, part_size, edit parts, edit batch_keys)
-    number_batch<K, threaded>(
+    number_batch<K, threading>(
       edit parts,
       part_size,
       batch_keys,
@@ -127,7 +127,7 @@ internal fn of<T, K: Key + Copy, threaded>(
 }
 
 // Sets `ids` to those of the keys that the parts hold, and numbers the keys that are new.
-inline fn number_batch<K: Key + Copy, threaded>(
+inline fn number_batch<K: Key + Copy, threading>(
   edit parts: [Part<K>],
   part_size: Size,
   keys: ProofOnly<List<K>>,
@@ -139,14 +139,14 @@ inline fn number_batch<K: Key + Copy, threaded>(
     and keys.size == ids.size > 0
     and are_dealt(keys, part_size, keys_in(parts))
   proved require every part in parts { part.new_keys.size == 0 }
-  proved require threaded > 0 or ids.size <= part_size
+  proved require threading > 0 or ids.size <= part_size
   proved require agrees_with(frequent, known.keys())
   claim are_ids_of(ids, keys, known.keys()) and (old known).keys().is_prefix_of(known.keys())
   claim every part in parts { part.is_idle() }
 
   part_count = ids.size.ceil_div(part_size)
   spec dealt = parts
-  if threaded > 0 {
+  if threading > 0 {
     parallel.each_index(part_count, n => {
       invariant every later in n..parts.size { identical(parts[later], dealt[later]) }
       invariant every done in 0..n {
@@ -364,7 +364,7 @@ inline fn id_of<K: Key + Copy>(edit known: Known<K>, take key: K) -> Id {
   Id(known.size - 1)
 }
 
-pub fn Numbering.empty() -> Numbering<K, threaded> {
+pub fn Numbering.empty() -> Numbering<K, threading> {
   claim result.keys.size == 0 and result.ids.size == 0
 
   Numbering { keys: Known<K>(), ids: [] }
@@ -387,7 +387,7 @@ pub inline fn Numbering.prefetch_key(self, id: Id) { @keys.value_at(id).prefetch
 pub fn Numbering.keys_of(self, ids: [Id]) -> List<K> {
   claim are_ids_of(ids, result, @keys.keys())
 
-  if threaded > 0 {
+  if threading > 0 {
     if ids.size >= many_keys { return parallel.filled_by(ids.size, n => @nth_key(ids, n)) }
   }
 

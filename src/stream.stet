@@ -6,21 +6,21 @@
 import ./spans { Span }
 import ./window { Window, answer_of, is_answer, is_view, view_of }
 
-pub type Stream<K: Key + Copy + Owned, threaded> {
+pub type Stream<K: Key + Copy + Owned, threading> {
   // How many items have been settled, and the key of each.
   pub readonly count: Size = 0,
   pub readonly settled: ProofOnly<KeyList<K>> = proof_only(KeyList { keys: [] }),
   pub readonly has_report_failed: Bool = false,
 
   // The last window that was reported. Its list also has the items that will enter the next one.
-  window: Window<K, threaded>,
+  window: Window<K, threading>,
 }
   claim @settled.keys.size == @count and @window.end + @window.waiting().size <= @count
   claim @window.held() == @settled.keys[@window.start..@window.end]
   claim @window.waiting() == @settled.keys[@count - @window.waiting().size..]
   claim @has_report_failed or @window.is_tidy()
 
-internal fn Stream.empty() -> Stream<K, threaded> {
+internal fn Stream.empty() -> Stream<K, threading> {
   claim result.count == 0 and not result.has_report_failed
   claim result.last_span() == Span { start: 0, end: 0 } and result.waiting_count() == 0
 
@@ -41,11 +41,11 @@ internal inline fn Stream.settle(edit self, take key: K, is_in_next: Bool) {
 }
 
 // Returns what `report` makes of the label and the window of the newest `size` items.
-internal inline fn Stream.report_newest<K, threaded, L, R: Owned, E>(
+internal inline fn Stream.report_newest<K, threading, L, R: Owned, E>(
   edit self,
   size: Size,
   label: L,
-  report: fn(L, Window<K, threaded>) -> R fails E,
+  report: fn(L, Window<K, threading>) -> R fails E,
 ) -> R fails E {
   proved require not @has_report_failed and @last_span().start <= @count - size
   proved require @waiting_count() == min(size, @count - @last_span().end)

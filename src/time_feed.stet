@@ -25,7 +25,7 @@ import ./spans { Period, Problem, Span, times_are_in_order }
 import ./stream { KeyList, Stream }
 import ./window { Window, is_answer }
 
-pub type TimeFeed<K: Key + Copy + Owned, threaded> {
+pub type TimeFeed<K: Key + Copy + Owned, threading> {
   schedule: Schedule,
 
   // How much earlier than the latest item another may be.
@@ -49,7 +49,7 @@ pub type TimeFeed<K: Key + Copy + Owned, threaded> {
 
   // The times of the settled items that are in the next period. They're always the newest ones.
   times_in_next: Deque<Moment> = Deque(),
-  stream: Stream<K, threaded>,
+  stream: Stream<K, threading>,
 }
   claim @settled_times.size == @stream.count and times_are_in_order(@settled_times)
   claim every time in @settled_times { is_reached(time, @reached) }
@@ -77,7 +77,7 @@ pub type TimeFeed<K: Key + Copy + Owned, threaded> {
     )
 
 // Opens a feed for these periods. None may start or end earlier than the one before it.
-pub fn TimeFeed.listed(take periods: List<Period>) -> TimeFeed<K, threaded> fails Problem {
+pub fn TimeFeed.listed(take periods: List<Period>) -> TimeFeed<K, threading> fails Problem {
   claim if succeeds {
     result.is_new() and result.schedule.is_listed(old periods) and result.allowance == 0s
   }
@@ -87,7 +87,7 @@ pub fn TimeFeed.listed(take periods: List<Period>) -> TimeFeed<K, threaded> fail
 
 // Opens a feed for periods of length `size`, without end. The first begins at `start`, and each
 // later one `step` further on. A call that would complete more than ten million is refused.
-pub fn TimeFeed.endless(start: Moment, size: Duration, step: Duration) -> TimeFeed<K, threaded>
+pub fn TimeFeed.endless(start: Moment, size: Duration, step: Duration) -> TimeFeed<K, threading>
     fails Problem {
   claim if succeeds {
     result.is_new() and result.schedule.is_endless(start, size, step) and result.allowance == 0s
@@ -101,7 +101,7 @@ pub fn TimeFeed.endless(start: Moment, size: Duration, step: Duration) -> TimeFe
 pub fn TimeFeed.listed_with_allowance(
   take periods: List<Period>,
   allowance: Duration,
-) -> TimeFeed<K, threaded> fails Problem | NegativeAllowance {
+) -> TimeFeed<K, threading> fails Problem | NegativeAllowance {
   claim if succeeds {
     result.is_new() and result.schedule.is_listed(old periods) and result.allowance == allowance
   }
@@ -115,7 +115,7 @@ pub fn TimeFeed.endless_with_allowance(
   size: Duration,
   step: Duration,
   allowance: Duration,
-) -> TimeFeed<K, threaded> fails Problem | NegativeAllowance {
+) -> TimeFeed<K, threading> fails Problem | NegativeAllowance {
   claim if succeeds {
     result.is_new()
       and result.schedule.is_endless(start, size, step)
@@ -125,7 +125,7 @@ pub fn TimeFeed.endless_with_allowance(
   TimeFeed.with_allowance(Schedule.endless(start, size, step), allowance)
 }
 
-fn TimeFeed.with_allowance(take schedule: Schedule, allowance: Duration) -> TimeFeed<K, threaded>
+fn TimeFeed.with_allowance(take schedule: Schedule, allowance: Duration) -> TimeFeed<K, threading>
     fails NegativeAllowance {
   if allowance < 0s { fail NegativeAllowance {} }
   TimeFeed { schedule, allowance, stream: Stream.empty() }
@@ -138,12 +138,12 @@ fn TimeFeed.with_allowance(take schedule: Schedule, allowance: Duration) -> Time
 // batch that's refused changes nothing. `key` and `time` are called once for each item that's
 // accepted. If `report` fails, the call's earlier answers are lost, and the feed stops there for
 // good.
-pub fn TimeFeed.add<K, threaded, T, R: Owned, E>(
+pub fn TimeFeed.add<K, threading, T, R: Owned, E>(
   edit self,
   items: [T],
   key: fn(T) -> K,
   time: fn(T) -> Moment,
-  report: fn(Period, Window<K, threaded>) -> R fails E,
+  report: fn(Period, Window<K, threading>) -> R fails E,
 ) -> List<R> fails FeedProblem | E {
   spec keys = items.map(key)
   spec old_times = (old self).accepted_times()
@@ -212,10 +212,10 @@ pub fn TimeFeed.add<K, threaded, T, R: Owned, E>(
 // Says that the clock has reached `moment`, and returns what `report` makes of each period that
 // this completes, even an empty one. The clock gets no allowance, so from now on no item may be
 // earlier than `moment`. If that was already so, it does nothing.
-pub fn TimeFeed.advance_to<K, threaded, R: Owned, E>(
+pub fn TimeFeed.advance_to<K, threading, R: Owned, E>(
   edit self,
   moment: Moment,
-  report: fn(Period, Window<K, threaded>) -> R fails E,
+  report: fn(Period, Window<K, threading>) -> R fails E,
 ) -> List<R> fails FeedProblem | E {
   spec all_keys = (old self).accepted().keys
   spec all_times = (old self).accepted_times()
@@ -252,20 +252,20 @@ fn TimeFeed.check_limit(self, moment: Moment) fails FeedProblem {
 //
 // `settle_and_report` would be right for any feed. But one with no allowance never has a backlog,
 // so it skips that call and its second list of answers, which each item would otherwise pay for.
-inline fn TimeFeed.reach<K, threaded, R: Owned, E>(
+inline fn TimeFeed.reach<K, threading, R: Owned, E>(
   edit self,
   moment: Moment,
-  report: fn(Period, Window<K, threaded>) -> R fails E,
+  report: fn(Period, Window<K, threading>) -> R fails E,
 ) -> List<R> fails E {
   if @allowance == 0s { @report_until(moment, report) } else { @settle_and_report(moment, report) }
 }
 
 // Does the job of `reach`, and settles the backlog's items up to `moment` on the way. The stream's
 // window is always its newest items, so each waits until the periods before it have been reported.
-fn TimeFeed.settle_and_report<K, threaded, R: Owned, E>(
+fn TimeFeed.settle_and_report<K, threading, R: Owned, E>(
   edit self,
   moment: Moment,
-  report: fn(Period, Window<K, threaded>) -> R fails E,
+  report: fn(Period, Window<K, threading>) -> R fails E,
 ) -> List<R> fails E {
   spec all_keys = (old self).accepted().keys
   spec all_times = (old self).accepted_times()
@@ -306,10 +306,10 @@ fn TimeFeed.settle_and_report<K, threaded, R: Owned, E>(
 }
 
 // Does the job of `reach`, if the backlog has no item before `moment`.
-inline fn TimeFeed.report_until<K, threaded, R: Owned, E>(
+inline fn TimeFeed.report_until<K, threading, R: Owned, E>(
   edit self,
   moment: Moment,
-  report: fn(Period, Window<K, threaded>) -> R fails E,
+  report: fn(Period, Window<K, threading>) -> R fails E,
 ) -> List<R> fails E {
   proved require not @has_stopped() and every time in @backlog.times() { moment <= time }
   claim identical(@schedule, old @schedule)
@@ -476,26 +476,26 @@ pub spec fn TimeFeed.is_new(self) -> Bool {
 }
 
 // Whether these are the answers for the schedule's periods from number `first` on, in order.
-spec fn are_schedule_answers<K: Key + Copy, threaded, R: Owned, E>(
+spec fn are_schedule_answers<K: Key + Copy, threading, R: Owned, E>(
   answers: [R],
   first: Int,
   schedule: Schedule,
   keys: [K],
   times: [Moment],
-  report: fn(Period, Window<K, threaded>) -> R fails E,
+  report: fn(Period, Window<K, threading>) -> R fails E,
 ) -> Bool {
   every n in first..first + answers.size {
     is_schedule_answer(answers[n - first], n, schedule, keys, times, report)
   }
 }
 
-spec fn is_schedule_answer<K: Key + Copy, threaded, R: Owned, E>(
+spec fn is_schedule_answer<K: Key + Copy, threading, R: Owned, E>(
   answer: R,
   n: Int,
   schedule: Schedule,
   keys: [K],
   times: [Moment],
-  report: fn(Period, Window<K, threaded>) -> R fails E,
+  report: fn(Period, Window<K, threading>) -> R fails E,
 ) -> Bool {
   schedule.nth(n) is some(period)
     and is_answer(

@@ -26,14 +26,14 @@ pub data Counted<K> { key: K, count: Size }
 // the one that first occurs earliest in the window.
 //
 // It's unique because it holds tables for the whole list, which a caller who kept each window would
-// copy every time. numbering.stet explains `threaded`.
-pub unique type Window<K: Key + Copy, threaded> {
+// copy every time. numbering.stet explains `threading`.
+pub unique type Window<K: Key + Copy, threading> {
   // The window holds items[start..end].
   pub readonly start: Size,
   pub readonly end: Size,
 
   // The items that some window holds. The shards' positions are in its list of ids.
-  numbering: Numbering<K, threaded>,
+  numbering: Numbering<K, threading>,
   shards: Shards,
 
   // What the last move changed.
@@ -47,37 +47,42 @@ pub unique type Window<K: Key + Copy, threaded> {
   claim @changes.newcomers == arrivals(@shards.ids, @previous.start, @previous.end, @shards.end)
   claim @changes.departures == exits(@shards.ids, @previous.start, @shards.start, @shards.end)
 
-pub fn by_items<T, K: Key + Copy, R: Owned, E, threaded>(
+pub fn by_items<T, K: Key + Copy, R: Owned, E, threading>(
   items: [T],
   key: fn(T) -> K,
   size: Int,
   step: Int,
-  report: fn(Window<K, threaded>) -> R fails E,
+  report: fn(Window<K, threading>) -> R fails E,
 ) -> List<R> fails Problem | E {
   runs = spans.of_items(items.size, size, step)
-  slide<T, K, R, E, threaded>(items, key, :runs(runs), (_, window) => report(window))
+  slide<T, K, R, E, threading>(items, key, :runs(runs), (_, window) => report(window))
 }
 
-pub fn by_time<T, K: Key + Copy, R: Owned, E, threaded>(
+pub fn by_time<T, K: Key + Copy, R: Owned, E, threading>(
   items: [T],
   key: fn(T) -> K,
   time: fn(T) -> Moment,
   periods: [Period],
-  report: fn(Period, Window<K, threaded>) -> R fails E,
+  report: fn(Period, Window<K, threading>) -> R fails E,
 ) -> List<R> fails Problem | E {
   claim if succeeds { result.size == periods.size }
 
   found = spans.of_periods(items, time, periods)
-  slide<T, K, R, E, threaded>(items, key, :listed(found), (n, window) => report(periods[n], window))
+  slide<T, K, R, E, threading>(
+    items,
+    key,
+    :listed(found),
+    (n, window) => report(periods[n], window),
+  )
 }
 
 // Moves a window to each span in turn, and returns what `report` makes of it there. `report` is
 // also given the span's number. Tests give `bits` to divide the tally of a short list.
-fn slide<T, K: Key + Copy, R: Owned, E, threaded>(
+fn slide<T, K: Key + Copy, R: Owned, E, threading>(
   items: [T],
   key: fn(T) -> K,
   route: Route,
-  report: fn(Size, Window<K, threaded>) -> R fails E,
+  report: fn(Size, Window<K, threading>) -> R fails E,
   bits: Bits? = none,
 ) -> List<R> fails E {
   proved require route.moves_forward(items.size)
@@ -85,7 +90,7 @@ fn slide<T, K: Key + Copy, R: Owned, E, threaded>(
   claim if succeeds { are_route_answers(result, route, items.map(key), report) }
 
   (covered, count) = (route.covered(), route.count())
-  numbered: Numbering<K, threaded> = numbering.of(items, key, covered)
+  numbered: Numbering<K, threading> = numbering.of(items, key, covered)
   usual_bits = bits_for(numbered.keys.size, numbered.ids.size / max(count, 1))
   shards = Shards.new(
     numbered.keys.size,
@@ -124,16 +129,16 @@ fn slide<T, K: Key + Copy, R: Owned, E, threaded>(
 // Every answer is made here, since a claim can say that a call of this returns, which it can't say
 // of a call of `report`. The *label* tells `report` which window it is: a slide gives the span's
 // number, a feed of time gives the period, and a feed of items gives `()`.
-pub inline fn answer_of<L, K: Key + Copy, R: Owned, E, threaded>(
+pub inline fn answer_of<L, K: Key + Copy, R: Owned, E, threading>(
   label: L,
-  window: Window<K, threaded>,
-  report: fn(L, Window<K, threaded>) -> R fails E,
+  window: Window<K, threading>,
+  report: fn(L, Window<K, threading>) -> R fails E,
 ) -> R fails E {
   report(label, window)
 }
 
 // Returns a window over no items, whose list is then built by `append`.
-internal fn Window.empty() -> Window<K, threaded> {
+internal fn Window.empty() -> Window<K, threading> {
   claim result.start == 0 and result.end == 0 and result.is_tidy() and result.waiting().size == 0
 
   Window {
@@ -167,11 +172,11 @@ internal inline fn Window.forget_past(edit self) {
   if @shards.start > @end - @start + spare_items { self = @counted_afresh() }
 }
 
-fn Window.counted_afresh(self) -> Window<K, threaded> {
+fn Window.counted_afresh(self) -> Window<K, threading> {
   claim result.start == @start and result.end == @end and result.held() == @held()
   claim result.waiting().size == 0 and result.is_tidy()
 
-  var fresh = Window<K, threaded>.empty()
+  var fresh = Window<K, threading>.empty()
   for at, id in @numbering.ids[@shards.start..@shards.end] {
     invariant fresh.start == 0 and fresh.end == 0 and fresh.shards.end == 0
     invariant fresh.waiting() == @held()[..at] and fresh.is_tidy()
@@ -464,15 +469,15 @@ pub spec fn Window.has_no_spare_keys(self) -> Bool { @numbering.keys.size <= @nu
 
 // Whether `answer` is what `report` made of the label and a window over this span of the keys,
 // which came after one over `before`. A slide and both feeds claim this of each of their answers.
-pub spec fn is_answer<L, K: Key + Copy, threaded, R: Owned, E>(
+pub spec fn is_answer<L, K: Key + Copy, threading, R: Owned, E>(
   answer: R,
   label: L,
   keys: [K],
   span: Span,
   before: Span,
-  report: fn(L, Window<K, threaded>) -> R fails E,
+  report: fn(L, Window<K, threading>) -> R fails E,
 ) -> Bool {
-  any window: Window<K, threaded> {
+  any window: Window<K, threading> {
     is_view(view_of(window), keys, span, before)
       and answer_of(label, window, report) returns _
       and identical(answer_of(label, window, report), answer)
@@ -480,11 +485,11 @@ pub spec fn is_answer<L, K: Key + Copy, threaded, R: Owned, E>(
 }
 
 // Whether these are the answers for the route's first spans, in order.
-spec fn are_route_answers<K: Key + Copy, threaded, R: Owned, E>(
+spec fn are_route_answers<K: Key + Copy, threading, R: Owned, E>(
   answers: [R],
   route: Route,
   keys: [K],
-  report: fn(Size, Window<K, threaded>) -> R fails E,
+  report: fn(Size, Window<K, threading>) -> R fails E,
 ) -> Bool {
   every n, answer in answers {
     is_answer(answer, n, keys, route.span(n), route.span(n - 1), report)
@@ -494,7 +499,7 @@ spec fn are_route_answers<K: Key + Copy, threaded, R: Owned, E>(
 // All that a window's answers depend on.
 pub spec data View<K: Exact> { start: Int, end: Int, held: List<K>, held_before: List<K> }
 
-pub spec fn view_of<K: Key + Copy, threaded>(window: Window<K, threaded>) -> View<K> {
+pub spec fn view_of<K: Key + Copy, threading>(window: Window<K, threading>) -> View<K> {
   View {
     start: window.start,
     end: window.end,

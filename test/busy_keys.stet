@@ -59,7 +59,7 @@ fn slide<R: Owned + Copy>(
   }
 }
 
-fn top_ten<threads>(window: Window<Int, threads>) -> Top { window.most_common(10) }
+fn top_ten<threading>(window: Window<Int, threading>) -> Top { window.most_common(10) }
 
 // Two million items, of which those at 500,000 to 999,999 take turns at the busy keys.
 fn keys_with_a_burst(busy: [Int]) -> List<Int> {
@@ -125,7 +125,7 @@ fn drawn_keys(edit rng: random.Rng, busy_count: Int) -> List<Int> {
 
 // Asks for the top keys once for every four items that go by, however long the step is. A few of
 // the windows are also compared with a plain count.
-fn ask_often<threads>(window: Window<Int, threads>, keys: [Int], step: Int, limit: Int) {
+fn ask_often<threading>(window: Window<Int, threading>, keys: [Int], step: Int, limit: Int) {
   for n in 0..(window.start + step) / 4 - window.start / 4 {
     wanted = limit + n % 3
     check(window.most_common(wanted).size == min(wanted, window.distinct_count()), "size of top")

@@ -12,7 +12,7 @@ pub data Answers {
 }
 
 // `names` are the keys to ask `count_of` about.
-pub fn of<threaded>(window: Window<Text, threaded>, names: [Text]) -> Answers {
+pub fn of<threading>(window: Window<Text, threading>, names: [Text]) -> Answers {
   Answers {
     start: window.start,
     end: window.end,

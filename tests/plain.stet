@@ -23,8 +23,8 @@ pub fn names_in(period: Period, visits: [Visit]) -> List<Text> {
 
 // Returns a call on which the window and a fresh count disagree, if there is one. `held` is the
 // keys that the window should have, and `previous` is the same for the window before.
-pub fn disagreement<K: Key + Copy, threaded>(
-  window: Window<K, threaded>,
+pub fn disagreement<K: Key + Copy, threading>(
+  window: Window<K, threading>,
   held: [K],
   previous: [K],
 ) -> Str? {

@@ -59,7 +59,7 @@ fn Model.first_too_early(self, batch: [Visit]) -> Size? {
   none
 }
 
-fn add<threads>(edit feed: TimeFeed<Text, threads>, batch: [Visit]) -> List<(Period, Answers)> {
+fn add<threading>(edit feed: TimeFeed<Text, threading>, batch: [Visit]) -> List<(Period, Answers)> {
   feed.add(
     batch,
     visit => visit.name,
@@ -84,8 +84,8 @@ fn batch_of(call: Call, now: Moment) -> List<Visit> {
   }
 }
 
-fn expect_model<threads>(
-  take feed: TimeFeed<Text, threads>,
+fn expect_model<threading>(
+  take feed: TimeFeed<Text, threading>,
   periods: [Period],
   calls: [Call],
   allowance: Duration = 0s,

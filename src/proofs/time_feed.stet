@@ -35,7 +35,7 @@ spec fn is_rest_of(rest: [Moment], times: [Moment], period: Period?) -> Bool {
 }
 
 // Answers that are right for some of the items are then right for all of them.
-proof fn answers_follow<K: Key + Copy, threaded, R: Owned, E>(
+proof fn answers_follow<K: Key + Copy, threading, R: Owned, E>(
   answers: [R],
   more: [R],
   first: Int,
@@ -44,7 +44,7 @@ proof fn answers_follow<K: Key + Copy, threaded, R: Owned, E>(
   times: [Moment],
   all_keys: [K],
   all_times: [Moment],
-  report: fn(Period, Window<K, threaded>) -> R fails E,
+  report: fn(Period, Window<K, threading>) -> R fails E,
 ) {
   spec next = first + answers.size
 
@@ -63,8 +63,8 @@ proof fn answers_follow<K: Key + Copy, threaded, R: Owned, E>(
 
 // A new item belongs among the dropped ones if it comes after all the periods, and otherwise among
 // those of the backlog.
-proof fn place_is_found<K: Key + Copy + Owned, threaded>(
-  feed: TimeFeed<K, threaded>,
+proof fn place_is_found<K: Key + Copy + Owned, threading>(
+  feed: TimeFeed<K, threading>,
   moment: Moment,
 ) {
   spec (backlog, dropped) = (feed.backlog.times(), feed.dropped.times[..])
@@ -86,12 +86,12 @@ proof fn place_is_found<K: Key + Copy + Owned, threaded>(
 }
 
 // The backlog and the dropped items make no difference to the periods that are complete.
-proof fn backlog_keeps_answers<K: Key + Copy + Owned, threaded, R: Owned, E>(
-  feed: TimeFeed<K, threaded>,
+proof fn backlog_keeps_answers<K: Key + Copy + Owned, threading, R: Owned, E>(
+  feed: TimeFeed<K, threading>,
   answers: [R],
   more: [R],
   first: Int,
-  report: fn(Period, Window<K, threaded>) -> R fails E,
+  report: fn(Period, Window<K, threading>) -> R fails E,
 ) {
   spec (schedule, keys, times) = (feed.schedule, feed.stream.settled.keys, feed.settled_times[..])
   spec (all_keys, all_times) = (feed.accepted().keys, feed.accepted_times())

@@ -58,7 +58,7 @@ proof fn ids_stand_for_keys<K: Exact + Equal>(ids: [Id], keys: [K], known: [K]) 
   }
 }
 
-proof fn counts_carry_over<K: Key + Copy, threaded>(window: Window<K, threaded>) {
+proof fn counts_carry_over<K: Key + Copy, threading>(window: Window<K, threading>) {
   spec known = window.numbering.keys.keys()
   claim are_ids_of(window.held_ids(), window.held(), known) and known.all_distinct(key => key)
   claim every id: Id {
@@ -122,7 +122,7 @@ proof fn exits_are_departures(ids: [Id], start: Int, end: Int, new_start: Int, n
   claim is_difference(found, held, ids[new_start..new_end]) and is_in_exit_order(found, held)
 }
 
-proof fn newcomers_are_right<K: Key + Copy, threaded>(window: Window<K, threaded>) {
+proof fn newcomers_are_right<K: Key + Copy, threading>(window: Window<K, threading>) {
   spec keys = window.keys_in(window.changes.newcomers)
   claim every id in window.changes.newcomers { id < window.numbering.keys.size }
   claim is_difference(keys, window.held(), window.held_before())
@@ -140,7 +140,7 @@ proof fn newcomers_are_right<K: Key + Copy, threaded>(window: Window<K, threaded
   )
 }
 
-proof fn departures_are_right<K: Key + Copy, threaded>(window: Window<K, threaded>) {
+proof fn departures_are_right<K: Key + Copy, threading>(window: Window<K, threading>) {
   spec keys = window.keys_in(window.changes.departures)
   claim every id in window.changes.departures { id < window.numbering.keys.size }
   claim is_difference(keys, window.held_before(), window.held())
@@ -189,7 +189,7 @@ pub proof fn changes_balance<K: Exact + Equal>(
   pigeonhole(new_keys + departures, key => key, old_keys + newcomers)
 }
 
-proof fn shards_are_fresh<K: Key + Copy, threaded>(window: Window<K, threaded>, times: Int) {
+proof fn shards_are_fresh<K: Key + Copy, threading>(window: Window<K, threading>, times: Int) {
   claim window.shards.ids_at_least(times).size == fresh_count(window.held(), times)
 
   ids = window.held_ids()
@@ -236,7 +236,7 @@ proof fn count_ends_tie(shards: Shards, times: Int) {
   pigeonhole(shards.ids_at_least(times), id => id, shards.ids_at_least(1))
 }
 
-proof fn rank_carries_over<K: Key + Copy, threaded>(window: Window<K, threaded>, a: Id, b: Id) {
+proof fn rank_carries_over<K: Key + Copy, threading>(window: Window<K, threading>, a: Id, b: Id) {
   spec known = window.numbering.keys.keys()
 
   require window.shards.count_of(a) > 0 and window.shards.count_of(b) > 0
@@ -284,7 +284,7 @@ spec fn Window.has_ranks(self, size: Int) -> Bool {
   }
 }
 
-proof fn ranked_keys_are_right<K: Key + Copy, threaded>(window: Window<K, threaded>, size: Int) {
+proof fn ranked_keys_are_right<K: Key + Copy, threading>(window: Window<K, threading>, size: Int) {
   spec keys = window.ranked_keys(size)
   spec held = window.held()
 
@@ -319,8 +319,8 @@ proof fn ranked_keys_are_right<K: Key + Copy, threaded>(window: Window<K, thread
   }
 }
 
-proof fn first_keys_are_seen<K: Key + Copy, threaded>(
-  window: Window<K, threaded>,
+proof fn first_keys_are_seen<K: Key + Copy, threading>(
+  window: Window<K, threading>,
   keys: [K],
   times: Int,
 ) {
@@ -340,7 +340,7 @@ proof fn first_keys_are_seen<K: Key + Copy, threaded>(
   }
 }
 
-proof fn top_is_right<K: Key + Copy, threaded>(window: Window<K, threaded>, top: [Counted<K>]) {
+proof fn top_is_right<K: Key + Copy, threading>(window: Window<K, threading>, top: [Counted<K>]) {
   spec held = window.held()
 
   require window.are_top(top)
