@@ -1,4 +1,5 @@
-// A set of numbers that only grows, and that can jump to its next one over a long gap.
+// A set of numbers that only grows, and that can jump to its next one over a long gap. The numbers
+// are those of zones, which zones.stet explains.
 //
 // A tally's inner loops mark numbers, and a loop or a call inside those would slow them by up to a
 // quarter. So this is a tree with a fixed number of levels, in one list that's grown beforehand.

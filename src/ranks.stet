@@ -6,7 +6,8 @@ part proofs/ranks
 import parallel
 
 import ./shards { Ranked, Shards, ids_are_right, same_size, undivided_is_right }
-import ./tally { Entry, Id, is_highest_first, zone_size }
+import ./tally { Entry, Id, is_highest_first }
+import ./zones { rest_of_zone, zone_size }
 
 // Up to this many entries are sorted without allocating.
 pub const few = 32
@@ -113,10 +114,6 @@ fn sort_tie(shards: Shards, count: Size, edit tie: [Ranked]) {
 // If most keys occur once, nearly all of them tie, and sorting those for each window would be as
 // slow as counting it afresh. But then the winners are usually near the window's start. With a try
 // for each id in the tie, this gives up before it has cost more than the sort.
-//
-// It jumps over the zones that only repeat earlier ids. So for ids that occur once, it looks at no
-// more than a zone for each id in the whole answer and one more, however busy the others are. If it
-// has fewer tries than that, the tie is small enough to sort.
 fn search(shards: Shards, ids: [Id], count: Size, wanted: Int, tries: Int) -> List<Ranked>? {
   proved require ids == shards.ids and count > 0
   claim if result is some(found) {
@@ -124,30 +121,79 @@ fn search(shards: Shards, ids: [Id], count: Size, wanted: Int, tries: Int) -> Li
   }
 
   // With less than a zone's worth of tries for each id, jumps would cost more than they'd find.
-  may_jump = tries / zone_size >= wanted
-  var found = List<Ranked>(), start = shards.start, left = tries
-  while left > 0 {
-    // No id of the tie that comes earlier has been missed.
+  var found = List<Ranked>()
+  has_enough = if tries / zone_size < wanted {
+    search_items(shards, ids, count, wanted, shards.start, tries, edit found)
+  } else {
+    search_zones(shards, ids, count, wanted, tries, edit found)
+  }
+
+  if has_enough { found } else { none }
+}
+
+// Does the search a zone at a time, and jumps over those that only repeat earlier ids. Returns
+// whether `found` got the `wanted` ids.
+//
+// For ids that occur once, it reads no more than a zone for each id in the whole answer and one
+// more, however busy the others are. If it has fewer tries than that, the tie is small enough to
+// sort.
+inline fn search_zones(
+  shards: Shards,
+  ids: [Id],
+  count: Size,
+  wanted: Int,
+  tries: Int,
+  edit found: List<Ranked>,
+) -> Bool {
+  proved require ids == shards.ids and count > 0 and found.size == 0
+  claim if result {
+    are_ranked(shards, ids_of(found), number_at_least(shards, count + 1))
+  }
+
+  var start = shards.start, tries_left = tries
+  while tries_left > 0 {
     invariant is_tie_before(shards, found, count, start)
 
-    length = if may_jump { min(left, zone_size - (start & (zone_size - 1))) } else { left }
-    for at in start..start + length {
-      invariant is_tie_before(shards, found, count, at)
-
-      entry = shards.entry_of(ids[at]) else panic("an id in the window is counted")
-      if entry.count == count and entry.first == at {
-        found.push(Ranked { id: entry.id, first: at })
-      }
-
-      proof tie_is_ranked(shards, found, count, at + 1)
-      if found.size == wanted { return found }
-    }
-
-    left -= length
+    length = min(tries_left, rest_of_zone(start))
+    if search_items(shards, ids, count, wanted, start, length, edit found) { return true }
+    tries_left -= length
     start = shards.skip_repeats(start + length)
   }
 
-  none
+  false
+}
+
+// Reads `length` items from `start` on, and adds each id with this count whose first item it meets.
+// Returns true as soon as `found` has `wanted` ids.
+inline fn search_items(
+  shards: Shards,
+  ids: [Id],
+  count: Size,
+  wanted: Int,
+  start: Int,
+  length: Int,
+  edit found: List<Ranked>,
+) -> Bool {
+  proved require ids == shards.ids and count > 0 and is_tie_before(shards, found, count, start)
+  claim if result {
+    are_ranked(shards, ids_of(found), number_at_least(shards, count + 1))
+  } else {
+    is_tie_before(shards, found, count, start + max(length, 0))
+  }
+
+  for at in start..start + length {
+    // No id of the tie that comes earlier has been missed.
+    invariant is_tie_before(shards, found, count, at)
+
+    entry = shards.entry_of(ids[at]) else panic("an id in the window is counted")
+    if entry.count == count and entry.first == at {
+      found.push(Ranked { id: entry.id, first: at })
+      proof tie_is_ranked(shards, found, count, at + 1)
+      if found.size == wanted { return true }
+    }
+  }
+
+  false
 }
 
 // The claims above are written in terms of these definitions, which are never compiled.

@@ -6,9 +6,8 @@
 
 part proofs/shards
 
-import ./tally {
-  Entry, Id, Queue, Tally, entries_are_right, is_highest_first, next_at, zone_bits, zone_size,
-}
+import ./tally { Entry, Id, Queue, Tally, entries_are_right, is_highest_first, next_at }
+import ./zones { zone_of, zone_size, zone_start }
 
 // How many ids ahead a loop asks for an id's entry. It asks for the entry's place earlier still.
 pub const lookahead = 12
@@ -425,7 +424,7 @@ internal inline fn Shards.highest_count(self) -> Size {
 }
 
 // Returns the next position, from `at` on, that may have an id's first item. It only skips whole
-// zones.
+// zones, as zones.stet explains.
 pub inline fn Shards.skip_repeats(self, at: Size) -> Int {
   claim result >= min(at, @end)
   claim every id: Id {
@@ -444,9 +443,7 @@ pub inline fn Shards.skip_repeats(self, at: Size) -> Int {
     }
 
     proof shard_is_right(self, number)
-    if shard.tally.next_first_zone(at >> zone_bits) is some(zone) {
-      next = min(next, zone << zone_bits)
-    }
+    if shard.tally.next_first_zone(zone_of(at)) is some(zone) { next = min(next, zone_start(zone)) }
   }
 
   next

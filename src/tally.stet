@@ -8,6 +8,7 @@
 part proofs/tally
 
 import ./marks { Marks }
+import ./zones { zone_of }
 
 // A key's number. They start at 0 and have no gaps. A Set holds fewer than 2^32 keys, so they fit.
 pub type Id = u32
@@ -18,10 +19,6 @@ pub data Entry { id: Id, count: Size, first: Int, last: Int }
 
 // The place of an id that isn't in the queue.
 const nowhere: u32 = 0xffff_ffff
-
-// Positions are grouped into *zones*. A position's low bits are its place in its zone.
-pub const zone_bits = 5
-pub const zone_size = 1 << zone_bits
 
 pub type Tally {
   // The queue holds the turns start..end.
@@ -45,9 +42,9 @@ pub type Tally {
   // one. It's a ring, whose size is a power of two.
   next: List<Int> = [0],
 
-  // The zones that have ever held an entry's first item. An item stays first until it leaves, so
-  // each of these that's past the front of the queue still holds one. Marking the items themselves
-  // would slow some slides by a fifth.
+  // The zones that have ever held an entry's first item, for the jump that zones.stet explains. An
+  // item stays first until it leaves, so each of these that's past the front of the queue still
+  // holds one, and no mark ever needs clearing.
   first_zones: Marks,
 }
   claim 0 <= @start <= @end <= @start + @next.size and @next.size.is_power_of_two()
@@ -66,13 +63,13 @@ pub type Tally {
   claim every turn in @start..@end { @ids[turn] < @places.size and @places[@ids[turn]] != nowhere }
   claim every entry in @ranking { is_entry_for(entry, @ids, @positions, @start) }
   claim are_linked(@next, @ids, @positions, @start)
-  claim every entry in @ranking { @first_zones.has(entry.first >> zone_bits) }
+  claim every entry in @ranking { @first_zones.has(zone_of(entry.first)) }
 
 // Returns an empty tally for the ids below `id_count`, and the positions below `item_count`.
 pub fn Tally.new(id_count: Size, item_count: Size) -> Tally {
   claim result.queue() == Queue { ids: [], positions: [], start: 0 }
 
-  Tally { places: List.filled(id_count, nowhere), first_zones: Marks.new(item_count >> zone_bits) }
+  Tally { places: List.filled(id_count, nowhere), first_zones: Marks.new(zone_of(item_count)) }
 }
 
 // Grows the tables that go by id and by position, so that they can take this item. The queue itself
@@ -81,7 +78,7 @@ pub inline fn Tally.make_room_for(edit self, id: Id, position: Size) {
   claim @queue() == (old self).queue()
 
   @places.grow_to(Int(id) + 1, nowhere)
-  @first_zones.make_room_for(position >> zone_bits)
+  @first_zones.make_room_for(zone_of(position))
 }
 
 // In a `require`, the bare difference would be worked out in 128 bits.
@@ -134,7 +131,7 @@ pub inline fn Tally.add(edit self, id: Id, position: Int) -> Bool {
     proof adding_first(@next, was.ids, was.positions, @start, id, position)
     @places[id] = @above[0]
     @above[0] += 1
-    @first_zones.add(position >> zone_bits)
+    @first_zones.add(zone_of(position))
     @ranking.push(Entry { id, count: 1, first: position, last: turn })
     return true
   }
@@ -183,7 +180,7 @@ internal inline fn Tally.remove(edit self, id: Id) -> Bool {
   }
 
   first = @next[turn & (@next.size - 1)]
-  @first_zones.add(first >> zone_bits)
+  @first_zones.add(zone_of(first))
   @ranking[edge] = Entry { id, count: count - 1, first, last }
   @places[id] = edge
   false
@@ -208,9 +205,7 @@ pub fn Tally.entry_of(self, id: Id) -> Entry? {
 pub inline fn Tally.next_first_zone(self, zone: Size) -> Size? {
   claim if result is some(next) { next >= zone }
   claim every entry in @entries_from(1) {
-    if entry.first >> zone_bits >= zone {
-      result is some(next) and next <= entry.first >> zone_bits
-    }
+    if zone_of(entry.first) >= zone { result is some(next) and next <= zone_of(entry.first) }
   }
 
   @first_zones.first_from(zone)
