@@ -19,6 +19,10 @@ import ./src/window {
 import ./threaded
 import ./variety { Counted, FeedProblem, NegativeAllowance, Period, Problem }
 
+// No list in Stet holds more items than this. So a claim about the periods up to this number covers
+// every period that a caller can list.
+const longest_list = 1 << 48
+
 pub data Visit { visitor: Int, at: Moment }
 
 // The arguments for the calls that take one.
@@ -310,7 +314,7 @@ fn make_calls<threading>(
   proved require feed.is_new() and feed.state().allowance == allowance
   claim result.allowance == allowance
   claim every n, reported in result.all { schedule.nth(n) == reported.0 }
-  claim every n in 0..=max(result.all.size, 1 << 48) {
+  claim every n in 0..=max(result.all.size, longest_list) {
     (n < result.all.size) == is_complete(schedule.nth(n), result.reached())
   }
 
@@ -791,7 +795,9 @@ proof fn in_time_is_not_too_early(visits: [Visit], run: Run) {
 
 proof fn periods_are_complete(schedule: Schedule, count: Int, reached: Moment?) {
   require are_complete(schedule, count, reached)
-  claim every n in 0..=max(count, 1 << 48) { (n < count) == is_complete(schedule.nth(n), reached) }
+  claim every n in 0..=max(count, longest_list) {
+    (n < count) == is_complete(schedule.nth(n), reached)
+  }
 }
 
 proof fn answers_are_for_periods(

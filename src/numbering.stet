@@ -16,7 +16,7 @@ import ./coverage {
   are_apart, coverage_grows, covered_before, covered_values, end_before, sizes_add_up,
   stretch_is_kept,
 }
-import ./spans { Span }
+import ./spans { Span, item_lookahead }
 import ./tally { Id }
 
 // Shorter lists of keys are copied faster than another thread can be woken.
@@ -253,7 +253,7 @@ fn Cursor.read_keys<T, K>(
     for at in start..end {
       invariant keys.size == before.size + at - start
 
-      items.prefetch(at + 4 * lookahead)
+      items.prefetch(at + item_lookahead)
       keys.push(key(items[at]))
     }
 

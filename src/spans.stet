@@ -3,6 +3,10 @@
 
 import ./coverage { are_apart, end_before, is_covered }
 
+// How many items ahead a loop over the caller's list asks for the memory that it will need. It only
+// affects the speed.
+pub const item_lookahead = 64
+
 // The items from position `start` up to, but not including, `end`.
 pub data Span { start: Size, end: Size }
 
@@ -142,7 +146,7 @@ pub fn of_periods<T>(items: [T], time: fn(T) -> Moment, periods: [Period]) -> Li
       }
     }
 
-    items.prefetch(at + 64)
+    items.prefetch(at + item_lookahead)
     moment = time(item)
     if latest is some(before) and moment < before and first_out_of_order is none {
       first_out_of_order = at

@@ -16,8 +16,8 @@ import ./spans { Period, Problem, Route, Span, leads_to }
 import ./tally { Entry, Id, next_at }
 
 // A feed may keep this many more of the items that have left, so that a small window isn't forever
-// making new tables.
-pub const spare_items = 64
+// making new tables. It's the "plus 64" in README.md's bound on what a feed keeps.
+const spare_items = 64
 
 // A key, and how many of a window's items have it.
 pub data Counted<K> { key: K, count: Size }
@@ -460,9 +460,10 @@ spec fn Window.ids_before(self) -> [Id] { @numbering.ids[@previous.start..@previ
 // The keys of the items in the list that no move has reached yet.
 pub spec fn Window.waiting(self) -> [K] { @keys_in(@numbering.ids[@shards.end..]) }
 
-// Whether the list has few items that have left, and no more keys than items.
+// Whether the list has few items that have left, and no more keys than items. README.md promises
+// the 64, so it's written out here, and a larger `spare_items` won't be proved.
 pub spec fn Window.is_tidy(self) -> Bool {
-  @has_no_spare_keys() and @shards.start <= @end - @start + spare_items
+  @has_no_spare_keys() and @shards.start <= @end - @start + 64
 }
 
 pub spec fn Window.has_no_spare_keys(self) -> Bool { @numbering.keys.size <= @numbering.ids.size }
