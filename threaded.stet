@@ -5,19 +5,9 @@
 pub module
 
 import ./src/item_feed
-import ./src/schedule
-import ./src/stream
 import ./src/time_feed
 import ./src/window as windows
 import ./variety
-
-pub type TimeState = time_feed.TimeState
-
-pub type ItemState = item_feed.ItemState
-
-pub type Accepted<K> = stream.KeyList<K>
-
-pub type Schedule = schedule.Schedule
 
 pub type Window<K: Key + Copy> = windows.Window<K, 1>
 pub type Counted<K> = variety.Counted<K>
@@ -51,3 +41,9 @@ pub fn by_time<T, K: Key + Copy, R: Owned, E>(
 ) -> List<R> fails Problem | E {
   windows.by_time(items, key, time, periods, report)
 }
+
+// Only claims need the rest. See variety.stet.
+pub type ItemState = variety.ItemState
+pub type TimeState = variety.TimeState
+pub type Schedule = variety.Schedule
+pub type Accepted<K> = variety.Accepted<K>

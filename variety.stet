@@ -11,14 +11,7 @@ import ./src/stream
 import ./src/time_feed
 import ./src/window as windows
 
-pub type TimeState = time_feed.TimeState
-
-pub type ItemState = item_feed.ItemState
-
-pub type Accepted<K> = stream.KeyList<K>
-
-pub type Schedule = schedule.Schedule
-
+// A report is given a Window, which it can ask about its keys.
 pub type Window<K: Key + Copy> = windows.Window<K, 0>
 pub type Counted<K> = windows.Counted<K>
 pub type Period = spans.Period
@@ -58,3 +51,10 @@ pub fn by_time<T, K: Key + Copy, R: Owned, E>(
 ) -> List<R> fails Problem | E {
   windows.by_time(items, key, time, periods, report)
 }
+
+// Only claims need the rest. They're the types of `feed.state()` and `feed.accepted()`, by which a
+// claim can speak of a feed's private fields, as in `feed.state().allowance == 0s`.
+pub type ItemState = item_feed.ItemState
+pub type TimeState = time_feed.TimeState
+pub type Schedule = schedule.Schedule
+pub type Accepted<K> = stream.KeyList<K>

@@ -2,7 +2,8 @@
 # A user's claim about a call has the package's claims proved again, for that user's type of key. A
 # proof can pass in this project and fail in theirs, so this tries it in a new one.
 #
-# Run it from the top of the project, after changing a generic function in src/ or its proof.
+# Run it from the top of the project, after any change in src/. A caller's project proves all the
+# code that its call reaches again, so a change to code that isn't generic can break this too.
 set -eu
 
 package=$PWD
