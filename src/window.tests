@@ -18,15 +18,14 @@ test "windows that grow, shrink and jump agree with a plain count, however the t
   })
 
   names = plain.skewed_names(seed, end + 2, name_count)
-  var previous = List<Text>()
+  var recount = plain.Recount<Text>()
   _ = slide(
     names,
     name => name,
     :listed(found),
     (n: Size, window: Window<Text, 0>) => {
       held = names[found[n].start..found[n].end]
-      expect plain.disagreement(window, held, previous) is none
-      previous = held
+      expect recount.disagreement(window, held) is none
     },
     bits,
   )
@@ -38,14 +37,13 @@ test "so do windows whose items are added just before each move" (
   moves: Moves,
 ) {
   names = plain.skewed_names(seed, 20 * moves.size, name_count)
-  var window = Window<Text, 0>.empty()
+  var window = Window<Text, 0>.empty(), recount = plain.Recount<Text>()
   for (start_by, end_by) in moves {
-    previous = names[window.start..window.end]
     start = window.start + start_by
     end = max(start, window.end + end_by)
     for name in names[max(start, window.end)..end] { window.append(name) }
     window.move_to(Span { start, end })
-    expect plain.disagreement(window, names[start..end], previous) is none
+    expect recount.disagreement(window, names[start..end]) is none
   }
 }
 
@@ -69,7 +67,7 @@ test "so do windows whose search for the top keys jumps over busy keys" (
     }
   }
 
-  var found = List<Span>(), previous = List<Int>()
+  var found = List<Span>(), recount = plain.Recount<Int>()
   for start in 0..keys.size by 20 + step {
     found.push(Span { start, end: min(start + 400, keys.size) })
   }
@@ -80,8 +78,7 @@ test "so do windows whose search for the top keys jumps over busy keys" (
     :listed(found),
     (n: Size, window: Window<Int, 0>) => {
       held = keys[found[n].start..found[n].end]
-      expect plain.disagreement(window, held, previous) is none
-      previous = held
+      expect recount.disagreement(window, held) is none
     },
     bits,
   )

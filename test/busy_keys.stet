@@ -7,13 +7,10 @@ import tasks
 import threaded
 import variety { Counted, Period }
 import /src/window { Window }
+import /tests/common { check, second }
 import /tests/plain
 
 type Top = List<Counted<Int>>
-
-fn check(is_right: Bool, what: Str) {
-  if not is_right { panic("wrong {what}") }
-}
 
 fn within_limit(what: Str, work: fn() fails variety.Problem | variety.FeedProblem) {
   tasks.isolated(limits: tasks.Limits { cpu: :total(5s) }, work) catch tasks.StopReport(report) {
@@ -22,8 +19,6 @@ fn within_limit(what: Str, work: fn() fails variety.Problem | variety.FeedProble
 }
 
 type Call = by_items | threaded_by_items | item_feed | threaded_item_feed | by_time | time_feed
-
-fn second(number: Int) -> Moment { Moment.epoch() + number * 1s }
 
 // Returns what `ask` makes of each window. It's given twice, since the two modules' windows have
 // different types. For windows of time, an item comes each second.

@@ -3,14 +3,11 @@
 
 import threaded
 import variety { Counted, Period }
+import /tests/common { check, second }
 import /tests/plain { Visit }
 
 const item_count = 1_000_000
 const size = 100_000
-
-fn check(is_right: Bool, what: Str) {
-  if not is_right { panic("wrong {what}") }
-}
 
 fn all_keys_differ(numbers: [Int]) {
   reports = variety.by_items(numbers, n => n, size, step: 1, window => {
@@ -51,11 +48,10 @@ fn a_year_of_visits(numbers: [Int]) {
 // These are long enough to reach the code that only runs on large windows.
 fn skewed_names_agree_with_a_plain_count(window_size: Int, step: Int, moves: Int) {
   names = plain.skewed_names(seed: 1, window_size + moves * step + 17, name_count: 50_000_000)
-  var previous = List<Text>()
+  var recount = plain.Recount<Text>()
   _ = variety.by_items(names, name => name, window_size, step, window => {
     held = names[window.start..window.end]
-    if plain.disagreement(window, held, previous) is some(call) { check(false, call) }
-    previous = held
+    if recount.disagreement(window, held) is some(call) { check(false, call) }
   })
 
   expected = variety.by_items(names, name => name, window_size, step, window => {
@@ -73,18 +69,15 @@ fn skewed_names_agree_with_a_plain_count(window_size: Int, step: Int, moves: Int
 fn visits_with_a_lull(count: Int) -> List<Visit> {
   names = plain.skewed_names(seed: 2, count, name_count: 50_000_000)
   List.filled_by(count, n => {
-    second = n / 3 + if n < count / 2 { 0 } else { 10_000 }
-    Visit { name: names[n], at: Moment.epoch() + second * 1s }
+    lull = if n < count / 2 { 0 } else { 10_000 }
+    Visit { name: names[n], at: second(n / 3 + lull) }
   })
 }
 
 fn periods_agree_with_a_plain_count(visits: [Visit], seconds: [(Int, Int)]) {
-  periods = seconds.map(((start, end)) => Period {
-    start: Moment.epoch() + start * 1s,
-    end: Moment.epoch() + end * 1s,
-  })
+  periods = seconds.map(((start, end)) => Period { start: second(start), end: second(end) })
 
-  var previous = List<Text>()
+  var recount = plain.Recount<Text>()
   reported = variety.by_time(
     visits,
     visit => visit.name,
@@ -92,15 +85,14 @@ fn periods_agree_with_a_plain_count(visits: [Visit], seconds: [(Int, Int)]) {
     periods,
     (period, window) => {
       held = plain.names_in(period, visits)
-      if plain.disagreement(window, held, previous) is some(call) { check(false, call) }
-      previous = held
+      if recount.disagreement(window, held) is some(call) { check(false, call) }
       period
     },
   )
 
   check(reported == periods, "periods")
 
-  previous = []
+  recount = plain.Recount<Text>()
   threaded_reported = threaded.by_time(
     visits,
     visit => visit.name,
@@ -108,11 +100,7 @@ fn periods_agree_with_a_plain_count(visits: [Visit], seconds: [(Int, Int)]) {
     periods,
     (period, window) => {
       held = plain.names_in(period, visits)
-      if plain.disagreement(window, held, previous) is some(call) {
-        check(false, "threaded {call}")
-      }
-
-      previous = held
+      if recount.disagreement(window, held) is some(call) { check(false, "threaded {call}") }
       period
     },
   )

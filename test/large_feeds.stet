@@ -5,13 +5,10 @@ import tasks
 import threaded
 import variety { ItemFeed, Period, TimeFeed }
 import /tests/answers { Answers }
+import /tests/common { check, second }
 import /tests/plain
 
 const little_memory = 1 << 20
-
-fn check(is_right: Bool, what: Str) {
-  if not is_right { panic("wrong {what}") }
-}
 
 fn a_large_window_slides_one_item_at_a_time() {
   var feed = ItemFeed<Int>.new(size: 100_000, step: 1), reported = 0
@@ -43,8 +40,6 @@ fn ten_million_keys_go_by(size: Int, step: Int) {
 
   check(reported == (10_000_000 - size) / step + 1, "number of windows")
 }
-
-fn second(number: Int) -> Moment { Moment.epoch() + number * 1s }
 
 fn a_long_period_slides_one_item_at_a_time() {
   var feed = TimeFeed<Int>.endless(second(0), size: 100_000s, step: 1s), reported = 0

@@ -1,5 +1,6 @@
 import variety { Period, Problem }
 import ./answers
+import ./common { second }
 
 fn day(number: Int) -> Moment { Moment.epoch() + number * 24h }
 fn days(start: Int, end: Int) -> Period { Period { start: day(start), end: day(end) } }
@@ -28,14 +29,14 @@ test "a quiet period is reported" {
 test "an empty window starts and ends where its items would be" {
   visits = [("a", 1), ("b", 5)]
   periods = [(-5, 0), (2, 4), (5, 5), (9, 12)].map(((start, end)) => Period {
-    start: Moment.epoch() + start * 1s,
-    end: Moment.epoch() + end * 1s,
+    start: second(start),
+    end: second(end),
   })
 
   found = variety.by_time(
     visits,
     visit => "{visit.0}",
-    visit => Moment.epoch() + visit.1 * 1s,
+    visit => second(visit.1),
     periods,
     (_, window) => { answers.summary(window) },
   )

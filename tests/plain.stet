@@ -21,6 +21,24 @@ pub fn names_in(period: Period, visits: [Visit]) -> List<Text> {
   visits.filter(visit => period.start <= visit.at < period.end).map(visit => visit.name)
 }
 
+// Counts each of a slide's windows afresh, and remembers the last one for the next.
+pub type Recount<K: Key + Copy + Owned> { previous: List<K> }
+
+pub fn Recount.new() -> Recount<K> { Recount { previous: [] } }
+
+// Returns a call on which the slide's next window is wrong, if there is one.
+pub fn Recount.disagreement<K, threading>(
+  edit self,
+  window: Window<K, threading>,
+  held: [K],
+) -> Str? {
+  from constants
+
+  found = disagreement(window, held, @previous)
+  @previous = held
+  found
+}
+
 // Returns a call on which the window and a fresh count disagree, if there is one. `held` is the
 // keys that the window should have, and `previous` is the same for the window before.
 pub fn disagreement<K: Key + Copy, threading>(

@@ -10,11 +10,10 @@ test "longer windows of skewed names agree with a plain count" (
   step: WindowSize,
 ) {
   names = skewed_names(seed, size + 3 * step, name_count)
-  var previous = List<Text>()
+  var recount = Recount<Text>()
   reports = variety.by_items(names, name => name, size, step, window => {
     held = names[window.start..window.end]
-    expect disagreement(window, held, previous) is none
-    previous = held
+    expect recount.disagreement(window, held) is none
   })
 
   expect reports.size == 4

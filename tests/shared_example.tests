@@ -3,6 +3,7 @@
 import cores
 import threaded
 import variety { FeedProblem, Period }
+import ./common { second }
 
 type Visitors { feed: variety.TimeFeed<Text> }
 
@@ -35,8 +36,6 @@ fn ThreadedVisitors.record(edit self, visitor: Str, at: Moment) -> List<(Period,
     fails FeedProblem {
   @feed.add([visitor], name => name, _ => at, (period, window) => (period, window.distinct_count()))
 }
-
-fn second(number: Int) -> Moment { Moment.epoch() + number * 1s }
 
 // Each request has its own visitor. Returns none for one that's refused as too early.
 fn request(is_threaded: Bool, number: Int, at: Moment) -> List<(Period, Size)>? {

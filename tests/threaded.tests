@@ -34,11 +34,10 @@ test "threaded windows of items agree with a plain count" (
   step: Stride,
 ) {
   names = plain.skewed_names(seed, length, name_count: 20)
-  var previous = List<Text>()
+  var recount = plain.Recount<Text>()
   reported = threaded.by_items(names, name => name, size, step, window => {
     held = names[window.start..window.end]
-    expect plain.disagreement(window, held, previous) is none
-    previous = held
+    expect recount.disagreement(window, held) is none
     (window.start, window.end)
   })
 
@@ -57,7 +56,7 @@ test "threaded windows of time agree with a plain count" (seed: Int, length: Len
     Period { start, end }
   })
 
-  var previous = List<Text>()
+  var recount = plain.Recount<Text>()
   reported = threaded.by_time(
     visits,
     visit => visit.name,
@@ -65,8 +64,7 @@ test "threaded windows of time agree with a plain count" (seed: Int, length: Len
     periods,
     (period, window) => {
       held = plain.names_in(period, visits)
-      expect plain.disagreement(window, held, previous) is none
-      previous = held
+      expect recount.disagreement(window, held) is none
       period
     },
   )

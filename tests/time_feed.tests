@@ -1,8 +1,8 @@
 import variety { FeedProblem, NegativeAllowance, Period, Problem, TimeFeed, Window }
 import ./answers
+import ./common { second }
 import ./plain { Visit }
 
-fn second(number: Int) -> Moment { Moment.epoch() + number * 1s }
 fn seconds(start: Int, end: Int) -> Period { Period { start: second(start), end: second(end) } }
 
 // Reads a batch such as "a@1 b@6", where b comes at second 6.
