@@ -1,8 +1,8 @@
+import /tests/moves { Advance, Move, spans_of }
 import /tests/plain
 
 type NameCount = Int where 1 <= it <= 100
-type Advance = Int where 0 <= it <= 20
-type Moves = List<(Advance, Advance)> where it.size <= 6
+type Moves = List<Move> where it.size <= 6
 
 test "windows that grow, shrink and jump agree with a plain count, however the tally is divided" (
   seed: Int,
@@ -10,14 +10,8 @@ test "windows that grow, shrink and jump agree with a plain count, however the t
   moves: Moves,
   bits: Bits,
 ) {
-  var start: Size = 0, end: Size = 0
-  found = moves.map(((start_by, end_by)) => {
-    start += start_by
-    end = max(start, end + end_by)
-    Span { start, end }
-  })
-
-  names = plain.skewed_names(seed, end + 2, name_count)
+  found = spans_of(moves)
+  names = plain.skewed_names(seed, (found.last()?.end else 0) + 2, name_count)
   var recount = plain.Recount<Text>()
   _ = slide(
     names,
@@ -38,12 +32,10 @@ test "so do windows whose items are added just before each move" (
 ) {
   names = plain.skewed_names(seed, 20 * moves.size, name_count)
   var window = Window<Text, 0>.empty(), recount = plain.Recount<Text>()
-  for (start_by, end_by) in moves {
-    start = window.start + start_by
-    end = max(start, window.end + end_by)
-    for name in names[max(start, window.end)..end] { window.append(name) }
-    window.move_to(Span { start, end })
-    expect recount.disagreement(window, names[start..end]) is none
+  for span in spans_of(moves) {
+    for name in names[max(span.start, window.end)..span.end] { window.append(name) }
+    window.move_to(span)
+    expect recount.disagreement(window, names[span.start..span.end]) is none
   }
 }
 

@@ -1,6 +1,7 @@
 // Compares the package with a fresh count of each window, which shares no code with it.
 
 import variety { Counted, Period, Window }
+import ./moves { ShortMove, short_periods_of }
 
 // With so few keys, most windows have repeats and ties.
 type Letter = a | b | c | d | e
@@ -108,7 +109,6 @@ test "any size, step, count or limit is answered or refused" (
 
 // Times are a few microseconds apart, so that many items tie or fall on a period's edge.
 type Gap = Int where 0 <= it <= 3
-type Advance = Int where 0 <= it <= 9
 data Visit { letter: Letter, at: Moment }
 
 fn visits_after(first: Moment, gaps: [(Letter, Gap)]) -> List<Visit> {
@@ -144,15 +144,9 @@ fn expect_time_windows(visits: [Visit], periods: [Period]) {
 test "windows that grow, shrink, repeat and jump agree with a fresh count" (
   first: Moment,
   gaps: List<(Letter, Gap)>,
-  advances: List<(Advance, Advance)>,
+  moves: List<ShortMove>,
 ) {
-  var start = first - 3us, end = start
-  periods = advances.map(((start_by, end_by)) => {
-    start += start_by * 1us
-    end = max(start, end + end_by * 1us)
-    Period { start, end }
-  })
-
+  periods = short_periods_of(moves, first - 3us)
   expect_time_windows(visits_after(first, gaps), periods)
 }
 

@@ -1,6 +1,7 @@
 // test/large.stet also tries these calls on lists that are long enough for threads.
 
 import threaded { Period }
+import ./moves { Move, periods_of }
 import ./plain { Visit }
 
 const words: List<Text> = ["b", "a", "a", "c"]
@@ -23,9 +24,8 @@ test "the threaded calls have windows of time too" {
 }
 
 type Length = Int where 0 <= it <= 60
-type Advance = Int where 0 <= it <= 20
 type Stride = Int where 1 <= it <= 20
-type Moves = List<(Advance, Advance)> where it.size <= 8
+type Moves = List<Move> where it.size <= 8
 
 test "threaded windows of items agree with a plain count" (
   seed: Int,
@@ -49,13 +49,7 @@ test "threaded windows of items agree with a plain count" (
 test "threaded windows of time agree with a plain count" (seed: Int, length: Length, moves: Moves) {
   names = plain.skewed_names(seed, length, name_count: 20)
   visits = List.filled_by(length, n => Visit { name: names[n], at: Moment.epoch() + n / 2 * 3s })
-  var start = Moment.epoch() - 5s, end = start
-  periods = moves.map(((start_by, end_by)) => {
-    start += start_by * 1s
-    end = max(start, end + end_by * 1s)
-    Period { start, end }
-  })
-
+  periods = periods_of(moves, Moment.epoch() - 5s, unit: 1s)
   var recount = plain.Recount<Text>()
   reported = threaded.by_time(
     visits,

@@ -5,6 +5,7 @@ import threaded
 import variety { FeedProblem, Period }
 import /src/time_feed { TimeFeed }
 import ./answers { Answers }
+import ./moves { ShortMove, short_periods_of }
 import ./plain { Visit }
 
 // Times are a few microseconds apart, so that many tie or fall on a period's edge. Each is counted
@@ -109,17 +110,7 @@ fn expect_model<threading>(
   }
 }
 
-type Advance = Int where 0 <= it <= 9
 type Stride = Int where 1 <= it <= 25
-
-fn listed_periods(first: Jump, advances: [(Advance, Advance)]) -> List<Period> {
-  var start = micro(first), end = start
-  advances.map(((start_by, end_by)) => {
-    start += start_by * 1us
-    end = max(start, end + end_by * 1us)
-    Period { start, end }
-  })
-}
 
 // No calls can reach the end of these.
 fn endless_periods(first: Jump, size: Stride, step: Stride) -> List<Period> {
@@ -131,10 +122,10 @@ fn endless_periods(first: Jump, size: Stride, step: Stride) -> List<Period> {
 
 test "listed periods that grow, shrink, repeat and jump get the answers of one call" (
   first: Jump,
-  advances: List<(Advance, Advance)>,
+  moves: List<ShortMove>,
   calls: Calls,
 ) {
-  periods = listed_periods(first, advances)
+  periods = short_periods_of(moves, micro(first))
   expect_model(variety.TimeFeed<Text>.listed(periods), periods, calls)
   expect_model(threaded.TimeFeed<Text>.listed(periods), periods, calls)
 }
@@ -150,11 +141,11 @@ type Allowance = Int where 0 <= it <= 30
 
 test "listed periods get those answers with an allowance" (
   first: Jump,
-  advances: List<(Advance, Advance)>,
+  moves: List<ShortMove>,
   micros: Allowance,
   calls: Calls,
 ) {
-  (periods, allowance) = (listed_periods(first, advances), micros * 1us)
+  (periods, allowance) = (short_periods_of(moves, micro(first)), micros * 1us)
   expect_model(
     variety.TimeFeed<Text>.listed_with_allowance(periods, allowance),
     periods,
