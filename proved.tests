@@ -9,14 +9,14 @@ test "a visitor is followed as they come, stay, leave and come back" {
   expect all.map(answers => answers.departures.has(1)) == [false, false, false, true, false]
 }
 
-test "a feed follows a visitor too" {
+test "a feed of items follows a visitor across batches" {
   visits = [2, 1, 1, 2, 2, 1].map(visitor => Visit { visitor, at: Moment.epoch() })
   question = Question { visitor: 1, times: 2, limit: 1 }
   all = feed_by_items(each(Module.all), visits, [1, 0, 3, 2], question, size: 2, step: 1)
   expect all.map(answers => answers.count_of) == [1, 2, 1, 0, 1]
 }
 
-test "so does a feed of time, which goes on after a refusal" {
+test "a feed of time follows a visitor, and goes on after a refusal" {
   (start, question) = (Moment.epoch(), Question { visitor: 1, times: 2, limit: 1 })
   calls: List<Call> = [
     :add([Visit { visitor: 1, at: start + 1s }]),
@@ -32,7 +32,7 @@ test "so does a feed of time, which goes on after a refusal" {
     == run
 }
 
-test "and a feed with an allowance, which takes a late visit" {
+test "a feed with an allowance follows a visitor whose visit is late" {
   (start, question) = (Moment.epoch(), Question { visitor: 1, times: 2, limit: 1 })
   calls: List<Call> = [
     :add([Visit { visitor: 1, at: start + 2s }]),

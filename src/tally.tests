@@ -25,7 +25,7 @@ fn plain_entry(queue: [Id], start: Int, id: Id) -> Entry? {
   }
 }
 
-test "it agrees with a plain queue" (steps: List<Step>) {
+test "a tally agrees with a plain queue" (steps: List<Step>) {
   var tally = Tally.new(5, 10 * steps.size), ids = List<Id>(), start = 0
   for step in steps {
     match step {

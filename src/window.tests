@@ -1,4 +1,4 @@
-import /tests/moves { Advance, Move, spans_of }
+import /tests/moves { Move, spans_of }
 import /tests/plain
 
 type NameCount = Int where 1 <= it <= 100
@@ -25,7 +25,7 @@ test "windows that grow, shrink and jump agree with a plain count, however the t
   )
 }
 
-test "so do windows whose items are added just before each move" (
+test "windows whose items are added just before each move agree with a plain count" (
   seed: Int,
   name_count: NameCount,
   moves: Moves,
@@ -40,13 +40,16 @@ test "so do windows whose items are added just before each move" (
 }
 
 // Each run has the same busy keys, or else keys that come round again after a while.
-type Run = busy(NameCount) | quiet(Advance)
+type Run = busy(BusyLength) | quiet(QuietLength)
+type BusyLength = Int where 1 <= it <= 100
+type QuietLength = Int where 0 <= it <= 20
 type Runs = List<Run> where it.size <= 10
+type BusyCount = Int where 1 <= it <= 3
 type Stride = Int where 1 <= it <= 150
 
-test "so do windows whose search for the top keys jumps over busy keys" (
+test "windows whose search for the top keys jumps over busy keys agree with a plain count" (
   runs: Runs,
-  busy_count: Bits,
+  busy_count: BusyCount,
   step: Stride,
   bits: Bits,
 ) {
@@ -54,7 +57,7 @@ test "so do windows whose search for the top keys jumps over busy keys" (
   var keys = List<Int>()
   for run in runs + [:busy(100), :quiet(3), :busy(100), :quiet(20), :quiet(20), :quiet(20)] {
     match run {
-      :busy(length) => for n in 0..length { keys.push(-1 - n % (busy_count + 1)) }
+      :busy(length) => for n in 0..length { keys.push(-1 - n % busy_count) }
       :quiet(length) => for _ in 0..3 * length { keys.push(keys.size % 350) }
     }
   }

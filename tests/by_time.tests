@@ -55,7 +55,7 @@ test "items out of order are refused, even outside the periods" {
   expect "{Problem.item_out_of_order(2)}" == "item 2 is earlier than the item before it"
 }
 
-test "the other problems have messages too" {
+test "problems with a size, a step or a period have messages" {
   expect "{Problem.size_not_positive}" == "a window's size has to be more than 0"
   expect "{Problem.step_not_positive}" == "the step between windows has to be more than 0"
   expect "{Problem.period_reversed(3)}" == "period 3 ends before it starts"

@@ -158,7 +158,7 @@ test "each batch gets the answers that it adds to one call on all the items" (
 }
 
 // The generated lists are often too short for a feed to drop its past more than once.
-test "the answers stay the same over many times the window" {
+test "a feed gives one call's answers over many times its window" {
   (size, step) = each((1, 1), (7, 2), (5, 9), (70, 1), (70, 69))
   names = plain.skewed_names(seed: 1, 700, name_count: each(5, 5000))
   asked = names.first_items(10)

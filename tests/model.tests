@@ -74,7 +74,7 @@ test "windows of items agree with a fresh count" (letters: List<Letter>, size: S
   expect_item_windows(letters, size, step)
 }
 
-test "so does every window of every list of six letters from three" {
+test "every window of every list of six letters from three agrees with a fresh count" {
   for number in 0..3.pow(6) {
     letters = List.filled_by(6, digit => Letter.all[number / 3.pow(digit) % 3])
     for size in 1..=6 {

@@ -4,7 +4,7 @@ import variety { Period }
 import /src/spans { Span }
 
 // How far a window's start and its end each advance. The end keeps up with the start.
-pub type Advance = Int where 0 <= it <= 20
+type Advance = Int where 0 <= it <= 20
 pub type Move = (Advance, Advance)
 
 pub fn spans_of(moves: [Move]) -> List<Span> {
@@ -23,7 +23,7 @@ pub fn periods_of(moves: [Move], first: Moment, unit: Duration) -> List<Period> 
 }
 
 // With moves of a few microseconds, many items fall on a period's edge.
-pub type ShortAdvance = Int where 0 <= it <= 9
+type ShortAdvance = Int where 0 <= it <= 9
 pub type ShortMove = (ShortAdvance, ShortAdvance)
 
 pub fn short_periods_of(moves: [ShortMove], first: Moment) -> List<Period> {

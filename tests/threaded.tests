@@ -9,7 +9,7 @@ const words: List<Text> = ["b", "a", "a", "c"]
 expect threaded.by_items(words, word => word, size: 3, step: 1, window => window.keys().join(""))
   == ["ab", "ac"]
 
-test "the threaded calls have windows of time too" {
+test "the threaded calls report windows of time" {
   start = Moment.epoch()
   periods = Period { start, end: start + 4s }.windows(size: 3s, step: 1s)
   found = threaded.by_time(
@@ -66,7 +66,7 @@ test "threaded windows of time agree with a plain count" (seed: Int, length: Len
   expect reported == periods
 }
 
-test "the threaded calls refuse the same input" {
+test "the threaded calls refuse a bad size, step, order or period" {
   start = Moment.epoch()
   backward = [Period { start: start + 1s, end: start }]
   expect threaded.by_items(words, word => word, size: 0, step: 1, _ => 0) fails :size_not_positive

@@ -198,7 +198,7 @@ test "a report's failure is passed on, and then every call is refused" {
 
 data Unwelcome {}
 
-test "an item isn't asked for its key if a period that it completes fails, and nor is the rest" {
+test "a report that fails stops a batch before the key of the item that completed its period" {
   var feed = TimeFeed<Text>.endless(second(0), size: 1s, step: 1s), keyed = List<Text>()
   expect feed.add(
     visits("a@0 b@1 c@2 d@3"),

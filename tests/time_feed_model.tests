@@ -23,7 +23,7 @@ const asked: List<Text> = ["0", "1", "2", "3", "4", "5"]
 
 fn micro(number: Int) -> Moment { Moment.epoch() + number * 1us }
 
-// What the ticket's rules say that a feed has accepted and reported.
+// What README.md's rules say that a feed has accepted and reported.
 type Model {
   periods: List<Period>,
   allowance: Duration,
@@ -130,7 +130,12 @@ test "listed periods that grow, shrink, repeat and jump get the answers of one c
   expect_model(threaded.TimeFeed<Text>.listed(periods), periods, calls)
 }
 
-test "so do periods without end" (first: Jump, size: Stride, step: Stride, calls: Calls) {
+test "periods without end get the answers of one call" (
+  first: Jump,
+  size: Stride,
+  step: Stride,
+  calls: Calls,
+) {
   periods = endless_periods(first, size, step)
   (start, length, stride) = (micro(first), size * 1us, step * 1us)
   expect_model(variety.TimeFeed<Text>.endless(start, length, stride), periods, calls)
@@ -139,7 +144,7 @@ test "so do periods without end" (first: Jump, size: Stride, step: Stride, calls
 
 type Allowance = Int where 0 <= it <= 30
 
-test "listed periods get those answers with an allowance" (
+test "listed periods with an allowance get the answers of one call" (
   first: Jump,
   moves: List<ShortMove>,
   micros: Allowance,
@@ -160,7 +165,7 @@ test "listed periods get those answers with an allowance" (
   )
 }
 
-test "and so do periods without end" (
+test "periods without end with an allowance get the answers of one call" (
   first: Jump,
   size: Stride,
   step: Stride,
