@@ -7,7 +7,7 @@ import ./src/completion {
   are_complete, batch_keeps_past, earlier_times_are_first, is_complete, period_span,
 }
 import ./src/item_feed { ItemFeed }
-import ./src/lateness { none_is_too_early, is_first_too_early, is_reached, reached_after }
+import ./src/lateness { is_first_too_early, is_reached, none_is_too_early, reached_after }
 import ./src/placing { place_divides, place_of, with_batch, with_item }
 import ./src/schedule { Schedule }
 import ./src/spans { Span, is_first_fault, is_span_of, periods_are_in_order, times_are_in_order }

@@ -64,12 +64,12 @@ pub fn ItemFeed.add<K, threading, T, R: Owned, E>(
   }
 
   if @stream.has_report_failed { fail FeedProblem.report_failed }
-  @settle_and_report(items, key, (_, window) => report(window))
+  @add_labeled(items, key, (_, window) => report(window))
 }
 
 // The body of `add`, with the claim about its answers. `is_answer` needs a report that takes a
 // label, and if the closure that adds one were written in a claim, some callers' proofs would fail.
-inline fn ItemFeed.settle_and_report<K, threading, T, R: Owned, E>(
+inline fn ItemFeed.add_labeled<K, threading, T, R: Owned, E>(
   edit self,
   items: [T],
   key: fn(T) -> K,

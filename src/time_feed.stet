@@ -16,7 +16,7 @@ import ./completion {
   spans_are_final,
 }
 import ./lateness {
-  none_is_too_early, check_order, is_first_too_early, is_reached, later_of, reached_after,
+  check_order, is_first_too_early, is_reached, later_of, none_is_too_early, reached_after,
 }
 import ./placing { batch_begins, place_divides, place_follows, place_of, with_batch, with_item }
 import ./refusals { FeedProblem, NegativeAllowance, period_limit }
@@ -248,7 +248,8 @@ fn TimeFeed.check_limit(self, moment: Moment) fails FeedProblem {
   }
 }
 
-// Has the feed reach `moment`, and returns what `report` makes of each period that this completes.
+// Moves the feed on to `moment`, and returns what `report` makes of each period that this
+// completes.
 //
 // `settle_and_report` would be right for any feed. But one with no allowance never has a backlog,
 // so it skips that call and its second list of answers, which each item would otherwise pay for.
@@ -261,7 +262,7 @@ inline fn TimeFeed.reach<K, threading, R: Owned, E>(
 }
 
 // Does the job of `reach`, and settles the backlog's items up to `moment` on the way. The stream's
-// window is always its newest items, so each waits until the periods before it have been reported.
+// window is always its newest items, so the periods that end by an item's time are reported first.
 fn TimeFeed.settle_and_report<K, threading, R: Owned, E>(
   edit self,
   moment: Moment,
