@@ -152,6 +152,7 @@ inline fn search_zones(
 
   var start = shards.start, tries_left = tries
   while tries_left > 0 {
+    // No jump has passed an id's first item, so none of the tie has been missed.
     invariant is_tie_before(shards, found, count, start)
 
     length = min(tries_left, rest_of_zone(start))
